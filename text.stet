@@ -1,0 +1,117 @@
+// Readings as text, which is also how they appear in JSON and CSV.
+//
+//   1.25    <=0.05 ice    >=9.50 estimated provisional    missing:frozen ice
+
+part of readings
+
+// Each case has the word that couldn't be read.
+pub type Unreadable =
+  | not_a_number(Text)
+  | does_not_fit(Text)
+  | unknown_reason(Text)
+  | unknown_warning(Text)
+
+pub Unreadable is Shown {
+  fn text(self) -> Text {
+    match self {
+      :not_a_number(word) => "\"{word}\" isn't a number"
+      :does_not_fit(word) => "{word} needs more than 6 digits or 4 places, or is a billion or more"
+      :unknown_reason(word) => "\"{word}\" isn't a reason for a reading to be missing"
+      :unknown_warning(word) => "\"{word}\" isn't a warning"
+    }
+  }
+}
+
+pub Reading is Shown, FromText {
+  misfit = "must be a reading, such as 1.25, <=0.05 ice or missing:frozen"
+
+  fn text(self) -> Text {
+    var text: Text = match @kind() {
+      :missing => "missing:{@reason().name}"
+      :exact => number_text(@number(), @known_places())
+      :at_most => "<={number_text(@number(), @known_places())}"
+      :at_least => ">={number_text(@number(), @known_places())}"
+    }
+
+    for warning in @warnings().list() { text.add(" {warning.name}") }
+    text
+  }
+
+  fn read(text: Str) -> Reading? {
+    Reading.parse(text) catch _ { return none }
+  }
+}
+
+fn number_text(number: Number, places: Places) -> Text {
+  if places > 0 {
+    sign = if number < 0 { "-" } else { "" }
+    one = step(0) / step(places)
+    "{sign}{number.abs() / one}.{(number.abs() % one).zero_pad(places)}"
+  } else if places == 0 or number.abs() * 10 > max_number {
+    "{number * step(places) / step(0)}"
+  } else {
+    // Written out, its zeros would be read back as digits that were measured.
+    "{number}e{-places}"
+  }
+}
+
+// Reads what a Reading prints. It also takes `<` and `>` for limits, and takes blank text or a bare
+// `missing` as `missing:unrecorded`. It never rounds: a number that doesn't fit is refused.
+pub fn Reading.parse(text: Str) -> Reading fails Unreadable {
+  words = text.words().list()
+  first = words.first() else return Reading.missing(:unrecorded)
+  var reading = parse_value(first)
+  for word in words[1..] {
+    warning = Warning.from_name(word) else fail Unreadable.unknown_warning(word)
+    reading = reading.marked(warning)
+  }
+
+  reading
+}
+
+fn parse_value(word: Str) -> Reading {
+  if word == "missing" { return Reading.missing(:unrecorded) }
+  if word.strip_prefix("missing:") is some(name) {
+    return Reading.missing(Reason.from_name(name) else fail Unreadable.unknown_reason(name))
+  }
+
+  if word.strip_prefix("<") is some(rest) { return parse_number(rest.trim_prefix("="), :at_most) }
+  if word.strip_prefix(">") is some(rest) { return parse_number(rest.trim_prefix("="), :at_least) }
+  parse_number(word, :exact)
+}
+
+fn parse_number(word: Str, kind: Kind) -> Reading {
+  require kind != :missing
+
+  (mantissa, exponent_text) = word.cut_in(exponent_marks)
+  exponent = (exponent_text else "0").to_int() else fail Unreadable.not_a_number(word)
+  (whole, fraction) = (mantissa.strip_prefix("-") else mantissa.trim_prefix("+")).cut('.')
+  digits = "{whole}{fraction else ""}"
+  if digits.is_empty() or not digits.bytes.all(byte => byte.is_digit()) {
+    fail Unreadable.not_a_number(word)
+  }
+
+  (number, places) =
+    fit_digits(digits, (fraction else "").size, exponent) else fail Unreadable.does_not_fit(word)
+  pack(kind, if mantissa.starts_with("-") { -number } else { number }, places, Warnings {})
+}
+
+const exponent_marks = ascii_set("eE")
+
+// Keeps the places that were written if it can, and otherwise adds or drops zeros at the end.
+fn fit_digits(digits: Str, after_point: Size, exponent: Int) -> (Number, Places)? {
+  written_places = i128(after_point) - exponent
+  most_places: Places = Int(written_places.clamp(min_places, max_places))
+  significant = digits.bytes.trim_end_chars("0")
+  if significant.is_empty() { return (0, most_places) }
+  leading = try significant.parse_digits_max(10, max_number)
+  fewest_places = written_places - (digits.size - significant.size)
+  for places in reverse min_places..=most_places {
+    zeros = places - fewest_places
+    if 0 <= zeros < 6 and Number.of(leading * 10.pow(Int(zeros))) is some(number) {
+      return (number, places)
+    }
+  }
+
+  none
+}

@@ -1,0 +1,70 @@
+import json
+
+test "each kind has its own spelling" {
+  expect "{Reading.exact(125, 2)}" == "1.25"
+  expect "{Reading.exact(-50, 4)}" == "-0.0050"
+  expect "{Reading.at_most(5, 2).marked(:ice).marked(:estimated)}" == "<=0.05 estimated ice"
+  expect "{Reading.at_least(12, 0)}" == ">=12"
+  expect "{Reading.missing(:frozen).marked(:ice)}" == "missing:frozen ice"
+  expect "{Reading.exact(230_000, -1)}" == "2300000"
+  expect "{Reading.exact(23, -2)}" == "23e2"
+}
+
+test "what's printed reads back as the same word" (reading: Reading) {
+  expect Reading.parse("{reading}") == reading
+}
+
+test "the edges of the range read back too" {
+  number: Number = each(0, 1, -1, 10, 99_999, 100_000, -100_000, 999_999, -999_999)
+  reading = Reading.at_most(number, each(-3..5))
+  expect Reading.parse("{reading}") == reading
+}
+
+fn respelled(text: Str) -> Text { "{Reading.parse(text)}" }
+
+test respelled {
+  "<0.05"                       => "<=0.05"
+  ">-3"                         => ">=-3"
+  "  +007.50  ice ice "         => "7.50 ice"
+  ".5"                          => "0.5"
+  "-0.00"                       => "0.00"
+  "1.5E-3"                      => "0.0015"
+  "1e5"                         => "100e3"
+  "1.2500000000000000000000000" => "1.2500"
+  "1234.500"                    => "1234.50"
+  "999999000"                   => "999999000"
+  "missing ice"                 => "missing:unrecorded ice"
+}
+
+test "a blank is missing, and isn't zero" {
+  expect Reading.parse(each("", " ")) == Reading.missing(:unrecorded)
+}
+
+test "a number is refused, and never rounded" {
+  text = each(
+    "1234.567",
+    "0.00001",
+    "1000001",
+    "1000000000",
+    "99999999999999999999999",
+    "1e9223372036854775807",
+    "1e-9223372036854775808",
+  )
+  expect Reading.parse(text) fails :does_not_fit(_)
+}
+
+test "nonsense is refused" {
+  text = each("ice", "-", ".", "<", "<=", "--1", "-+1", "1.2.3", "1,5", "1e", "e1", "NaN", "<>1")
+  expect Reading.parse(text) fails :not_a_number(_)
+}
+
+test "a mark that isn't known is refused, and not dropped" {
+  expect Reading.parse("1.25 icy") fails :unknown_warning("icy")
+  expect Reading.parse("missing:lunch") fails :unknown_reason("lunch")
+}
+
+test "a reading keeps its marks in JSON" {
+  readings: List<Reading> = [Reading.at_most(5, 2).marked(:ice), Reading.missing(:dry)]
+  expect json.encode(readings) == `["<=0.05 ice","missing:dry"]`
+  expect json.decode<List<Reading>>(json.encode(readings)) == readings
+}
