@@ -6,4 +6,4 @@ pub module
 
 must only panic explicitly
 
-part warnings, word, text
+part warnings, word, text, storage

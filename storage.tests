@@ -1,0 +1,19 @@
+test "the bytes, worked by hand" {
+  stored = encode([Reading.exact(125, 2).marked(:ice), Reading.missing(:frozen)])
+  expect stored == [0x42, 0xed, 0x03, 0x80, 0x00, 0x18, 0x00, 0x00]
+  expect encode([]).is_empty() and decode([]).is_empty()
+}
+
+test "stored series can be joined" (earlier: List<Reading>, later: List<Reading>) {
+  expect decode(encode(earlier) + encode(later)) == earlier + later
+}
+
+test "a hole in a file reads as missing" {
+  expect decode([0; 8]) == List.filled(2, Reading.missing(:unrecorded))
+}
+
+test "damage is refused, with its place" {
+  stored = encode([Reading.exact(1, 0), Reading.exact(2, 0)])
+  expect decode(stored[..7]) fails :truncated(4)
+  expect decode(stored + [0xff, 0xff, 0xff, 0xff] + stored) fails :invalid_word(8)
+}
