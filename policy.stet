@@ -1,0 +1,102 @@
+// An agency's choices, and the one way in which a result that's been worked out becomes a Reading.
+//
+// A policy can refuse readings and add warnings. It can't drop a warning, give a missing reading a
+// value or make a limit exact.
+
+part of readings
+
+pub data Policy {
+  // Readings with any of these warnings aren't used, though their warnings are still passed on.
+  rejects: Warnings = Warnings {},
+  // A result that has any of these warnings is marked as estimated too.
+  estimated_when: Warnings = Warnings {},
+  // How an exact result is rounded when it's halfway. A limit is always rounded so as to stay true.
+  ties: Ties = :to_even,
+}
+
+pub type Ties = to_even | away_from_zero
+
+pub fn Policy.can_use(self, reading: Reading) -> Bool {
+  reading.kind() != :missing and not reading.warnings().has_any(@rejects)
+}
+
+// Why a result can't be worked out from this reading, or none if it can.
+fn Policy.refusal(self, reading: Reading) -> Reason? {
+  if @can_use(reading) { return none }
+  if reading.kind() == :missing { reading.reason() } else { :rejected }
+}
+
+// The warnings of a result whose inputs had these.
+fn Policy.carry(self, warnings: Warnings) -> Warnings {
+  claim result.has_all(warnings)
+  claim result == warnings or result == warnings.including(:estimated)
+
+  if warnings.has_any(@estimated_when) { warnings.including(:estimated) } else { warnings }
+}
+
+// A value in ten-thousandths that hasn't been rounded yet.
+type Fraction { numerator: i128, denominator: Int = 1 } where denominator >= 1
+
+spec fn Fraction.fits(self, places: Places) -> Bool {
+  -max_number * (@denominator * step(places))
+    <= @numerator
+    <= max_number * (@denominator * step(places))
+}
+
+// Rounds a value once, to `places`, or to fewer if it would otherwise need more than six digits.
+fn Policy.finish(self, kind: Kind, value: Fraction, places: Places, warnings: Warnings) -> Reading {
+  require kind != :missing
+  claim result.kind() == kind or result.value() == :missing(:too_large)
+  claim result.warnings().has_all(warnings)
+  claim result.is_true_of(value.numerator, value.denominator)
+  claim if value.fits(min_places) { result.kind() == kind }
+
+  for fewer in reverse min_places..places + 1 {
+    invariant fewer > min_places or not value.fits(min_places)
+
+    if @rounded(kind, value, fewer) is some(number) {
+      return pack(kind, number, fewer, @carry(warnings))
+    }
+  }
+
+  pack_missing(:too_large, warnings)
+}
+
+// Returns none if the value needs more than six digits at these places.
+fn Policy.rounded(self, kind: Kind, value: Fraction, places: Places) -> Number? {
+  claim if value.fits(places) { result is not none }
+
+  rounding: Round = match kind {
+    :at_most => :ceiling
+    :at_least => :floor
+    else => if @ties == :to_even { :half_even } else { :half_up }
+  }
+
+  divisor = i128(value.denominator) * step(places)
+  Number.of(value.numerator.div_round(divisor, rounding) else never)
+}
+
+// Whether a reading tells the truth about `numerator / denominator` ten-thousandths: a limit holds,
+// and an exact reading is right to its last place. A missing one says nothing, so it can't be
+// wrong.
+pub spec fn Reading.is_true_of(self, numerator: Int, denominator: Int) -> Bool {
+  match @kind() {
+    :missing => true
+    :at_most => numerator <= @units() * denominator
+    :at_least => numerator >= @units() * denominator
+    :exact => {
+      half_steps = 2 * (numerator - @units() * denominator)
+      -step(@known_places()) * denominator <= half_steps <= step(@known_places()) * denominator
+    }
+  }
+}
+
+// Whether an input could stand for this many ten-thousandths. An exact one is taken at its word.
+pub spec fn Reading.could_be(self, units: Int) -> Bool {
+  match @value() {
+    :missing(_) => true
+    :exact(amount) => units == amount.units
+    :at_most(amount) => units <= amount.units
+    :at_least(amount) => units >= amount.units
+  }
+}
