@@ -25,12 +25,90 @@ pub fn Reading.negated(self) -> Reading {
   pack(opposite(@kind()), -@number(), @known_places(), @warnings())
 }
 
+// Multiplies by an exact ratio, as from feet to meters with 3048 and 10_000. A ratio of 1 to 1 just
+// rounds.
+pub fn Reading.scaled(
+  self,
+  numerator: Int,
+  denominator: Int,
+  places: Places,
+  policy: Policy,
+) -> Reading {
+  require denominator >= 1
+
+  if policy.refusal(self) is some(reason) { return pack_missing(reason, @warnings()) }
+  product = Fraction { numerator: i128(@units()) * numerator, denominator }
+  policy.finish(kind_when_scaled(@kind(), numerator), product, places, @warnings())
+}
+
+pub fn Reading.times(self, other: Reading, places: Places, policy: Policy) -> Reading {
+  warnings = @warnings().union(other.warnings())
+  if (policy.refusal(self) else policy.refusal(other)) is some(reason) {
+    return pack_missing(reason, warnings)
+  }
+
+  kind = kind_of_product(@kind(), @units(), other.kind(), other.units())
+    else return pack_missing(:indeterminate, warnings)
+  product = Fraction { numerator: i128(@units()) * other.units(), denominator: step(0) }
+  policy.finish(kind, product, places, warnings)
+}
+
+pub fn Reading.divided_by(self, other: Reading, places: Places, policy: Policy) -> Reading {
+  warnings = @warnings().union(other.warnings())
+  if (policy.refusal(self) else policy.refusal(other)) is some(reason) {
+    return pack_missing(reason, warnings)
+  }
+
+  if other.kind() == :exact and other.units() == 0 { return pack_missing(:zero_divisor, warnings) }
+  (dividend, divisor) = if other.units() < 0 {
+    (@negated(), other.negated())
+  } else {
+    (self, other)
+  }
+
+  if divisor.kind() == :at_most or divisor.units() == 0 {
+    return pack_missing(:indeterminate, warnings)  // The true divisor may be zero.
+  }
+
+  kind = kind_of_quotient(dividend.kind(), dividend.units(), divisor.kind())
+    else return pack_missing(:indeterminate, warnings)
+  quotient = Fraction { numerator: i128(dividend.units()) * step(0), denominator: divisor.units() }
+  policy.finish(kind, quotient, places, warnings)
+}
+
 // Returns none where the sum could be anything at all.
 table kind_of_sum(a: Kind, b: Kind) -> Kind? {
   :exact              | :exact              => :exact
   :exact or :at_most  | :exact or :at_most  => :at_most
   :exact or :at_least | :exact or :at_least => :at_least
   _                   | _                   => none
+}
+
+// Even a factor of 0 leaves a limit as a limit.
+fn kind_when_scaled(kind: Kind, factor: Int) -> Kind {
+  if factor < 0 { opposite(kind) } else { kind }
+}
+
+fn kind_of_product(a: Kind, a_units: Int, b: Kind, b_units: Int) -> Kind? {
+  if a == :exact { return kind_when_scaled(b, a_units) }
+  if b == :exact { return kind_when_scaled(a, b_units) }
+
+  // Two limits only limit their product if neither true value can be on the other side of zero.
+  if not points_away_from_zero(a, a_units) or not points_away_from_zero(b, b_units) { return none }
+  if a == b { :at_least } else { :at_most }
+}
+
+fn points_away_from_zero(limit: Kind, units: Int) -> Bool {
+  if limit == :at_least { units >= 0 } else { units <= 0 }
+}
+
+// The divisor is exactly or at least some number above zero. The larger it truly is, the nearer to
+// zero the quotient is.
+fn kind_of_quotient(dividend: Kind, dividend_units: Int, divisor: Kind) -> Kind? {
+  if divisor == :exact { return dividend }
+  if dividend != :at_least and dividend_units >= 0 { return :at_most }
+  if dividend != :at_most and dividend_units <= 0 { return :at_least }
+  none
 }
 
 table opposite(kind: Kind) -> Kind {

@@ -50,3 +50,53 @@ test "the policy can mark results as estimated" {
   expect plus("1 ice", "2", winter) == "3 estimated ice"
   expect plus("1 suspect", "2", winter) == "3 suspect"
 }
+
+fn scaled(a: Str, numerator: Int, denominator: Int, places: Places) -> Text {
+  "{Reading.parse(a).scaled(numerator, denominator, places, plain)}"
+}
+
+fn times(a: Str, b: Str) -> Text { "{Reading.parse(a).times(Reading.parse(b), 2, plain)}" }
+
+fn divided_by(a: Str, b: Str) -> Text {
+  "{Reading.parse(a).divided_by(Reading.parse(b), 2, plain)}"
+}
+
+test scaled {
+  "10.00 ice", 3048, 10_000, 3                     => "3.048 ice"
+  "250.0", 86_400, 1, 0                            => "21600000"
+  "1.25", 1, 1, 1                                  => "1.2"
+  "<=0.01", 1, 1, 0                                => "<=1"
+  ">=0.99", 1, 1, 0                                => ">=0"
+  "<=2", -1, 3, 2                                  => ">=-0.67"
+  "<=2", 0, 1, 0                                   => "<=0"
+  "missing:dry", 0, 1, 0                           => "missing:dry"
+  "-999999000", Int.min_value(), 1, 0              => "missing:too_large"
+  "999999000", Int.max_value(), Int.max_value(), 4 => "999999000"
+}
+
+test times {
+  "12.5 estimated", "0.333 ice" => "4.16 estimated ice"
+  "12.5", "<=0.333"             => "<=4.17"
+  "<=3", "-2"                   => ">=-6.00"
+  ">=2", ">=3"                  => ">=6.00"
+  "<=-2", "<=-3"                => ">=6.00"
+  ">=2", "<=-3"                 => "<=-6.00"
+  "<=2", "<=3"                  => "missing:indeterminate"
+  "0", ">=3"                    => ">=0.00"
+  "0", "missing:equipment"      => "missing:equipment"
+}
+
+test divided_by {
+  "1 ice", "3 suspect" => "0.33 ice suspect"
+  "<=1", "3"           => "<=0.34"
+  "<=1", "-3"          => ">=-0.34"
+  "1", ">=3"           => "<=0.34"
+  "-1", ">=3"          => ">=-0.34"
+  "1", "<=-3"          => ">=-0.34"
+  ">=1", ">=3"         => "missing:indeterminate"
+  "1", "<=3"           => "missing:indeterminate"
+  "1", ">=0"           => "missing:indeterminate"
+  "1", ">=-1"          => "missing:indeterminate"
+  "1 ice", "0.00"      => "missing:zero_divisor ice"
+  "1", "missing:dry"   => "missing:dry"
+}

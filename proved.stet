@@ -1,6 +1,6 @@
 // The rules of NOTES.md, stated from a user's side. Nothing imports this file, which is only here
 // to be proved.
-import ./readings { Policy, Reading, decode, encode }
+import ./readings { Places, Policy, Reading, decode, encode }
 
 pub fn what_was_stored_comes_back(series: [Reading]) -> List<Reading> {
   claim succeeds and result == series
@@ -30,4 +30,58 @@ pub proof fn sums_are_true(a: Reading, b: Reading, true_a: Int, true_b: Int, pol
 
   claim a.plus(b, policy).is_true_of(true_a + true_b, 1)
   claim a.minus(b, policy).is_true_of(true_a - true_b, 1)
+}
+
+pub proof fn products_keep_doubts(a: Reading, b: Reading, places: Places, policy: Policy) {
+  claim keeps_doubts(a, b, a.times(b, places, policy), policy)
+  claim keeps_doubts(a, b, a.divided_by(b, places, policy), policy)
+}
+
+pub proof fn products_are_true(
+  a: Reading,
+  b: Reading,
+  true_a: Int,
+  true_b: Int,
+  places: Places,
+  policy: Policy,
+) {
+  require a.could_be(true_a), b.could_be(true_b)
+
+  claim a.times(b, places, policy).is_true_of(true_a * true_b, 10_000)
+}
+
+pub proof fn quotients_are_true(
+  a: Reading,
+  b: Reading,
+  true_a: Int,
+  true_b: Int,
+  places: Places,
+  policy: Policy,
+) {
+  require a.could_be(true_a), b.could_be(true_b)
+
+  claim if true_b > 0 {
+    a.divided_by(b, places, policy).is_true_of(10_000 * true_a, true_b)
+  }
+
+  claim if true_b < 0 {
+    a.divided_by(b, places, policy).is_true_of(-10_000 * true_a, -true_b)
+  }
+
+  claim if true_b == 0 { a.divided_by(b, places, policy).value() is :missing(_) }
+}
+
+pub proof fn scaling_is_true_and_keeps_doubts(
+  a: Reading,
+  true_a: Int,
+  numerator: Int,
+  denominator: Int,
+  places: Places,
+  policy: Policy,
+) {
+  require a.could_be(true_a), denominator >= 1
+
+  spec outcome = a.scaled(numerator, denominator, places, policy)
+  claim keeps_doubts_of(a, outcome, policy)
+  claim outcome.is_true_of(true_a * numerator, denominator)
 }
