@@ -12,6 +12,8 @@ pub data Policy {
   estimated_when: Warnings = Warnings {},
   // How an exact result is rounded when it's halfway. A limit is always rounded so as to stay true.
   ties: Ties = :to_even,
+  // Whether a stage above the top of a rating gets a flow, marked as extrapolated, or only a limit.
+  extrapolates: Bool = false,
 }
 
 pub type Ties = to_even | away_from_zero

@@ -1,6 +1,6 @@
 // The rules of NOTES.md, stated from a user's side. Nothing imports this file, which is only here
 // to be proved.
-import ./readings { Places, Policy, Reading, decode, encode }
+import ./readings { Places, Policy, Rating, Reading, decode, encode }
 
 pub fn what_was_stored_comes_back(series: [Reading]) -> List<Reading> {
   claim succeeds and result == series
@@ -84,4 +84,8 @@ pub proof fn scaling_is_true_and_keeps_doubts(
   spec outcome = a.scaled(numerator, denominator, places, policy)
   claim keeps_doubts_of(a, outcome, policy)
   claim outcome.is_true_of(true_a * numerator, denominator)
+}
+
+pub proof fn flows_keep_doubts(rating: Rating, stage: Reading, policy: Policy) {
+  claim keeps_doubts_of(stage, rating.flow(stage, policy), policy)
 }

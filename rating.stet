@@ -1,0 +1,96 @@
+// Conversion from water height (stage) to flow, by a table that's read along straight lines.
+
+part of readings
+
+pub data Point { stage: Amount, flow: Amount }
+
+// Flow never falls as the stage rises, which is why a limit on one is a limit on the other.
+pub type Rating { pub readonly points: List<Point>, pub readonly places: Places }
+  claim @points.size >= 2
+  claim every point in @points { point.is_in_range() }
+  claim every j in 0..@points.size {
+    every i in 0..j {
+      @points[i].stage < @points[j].stage and @points[i].flow <= @points[j].flow
+    }
+  }
+
+// Each case but the first has the index of the point that's at fault.
+pub type BadRating =
+  | too_few_points
+  | out_of_range(Size)
+  | stage_not_rising(Size)
+  | flow_falling(Size)
+
+pub BadRating is Shown {
+  fn text(self) -> Text {
+    match self {
+      :too_few_points => "a rating needs at least two points"
+      :out_of_range(i) => "point {i} has a negative flow, or a value too large for a reading"
+      :stage_not_rising(i) => "point {i} has a stage no higher than the one before"
+      :flow_falling(i) => "point {i} has less flow than the one before"
+    }
+  }
+}
+
+// The points go from lowest to highest, and `places` is how many decimal places the flows get.
+pub fn Rating.new(points: [Point], places: Places) -> Rating fails BadRating {
+  if points.size < 2 { fail :too_few_points }
+  for i, point in points {
+    if not point.is_in_range() { fail :out_of_range(i) }
+    if i > 0 and point.stage <= points[i - 1].stage { fail :stage_not_rising(i) }
+    if i > 0 and point.flow < points[i - 1].flow { fail :flow_falling(i) }
+  }
+
+  Rating { points: copy points, places }
+}
+
+fn Point.is_in_range(self) -> Bool {
+  -max_units <= @stage.units <= max_units and 0 <= @flow.units <= max_units
+}
+
+// Below the table, the flow is at most the first point's, or is zero if that point's is. Above it,
+// the flow is at least the last point's, unless the policy extrapolates.
+pub fn Rating.flow(self, stage: Reading, policy: Policy) -> Reading {
+  if policy.refusal(stage) is some(reason) { return pack_missing(reason, stage.warnings()) }
+  height = stage.units()
+  (bottom, top) = (@points[0], @points[@points.size - 1])
+  (table_kind, flow): (Kind, Fraction) = if height < bottom.stage.units {
+    (if bottom.flow == 0 { :exact } else { :at_most }, Fraction { numerator: bottom.flow.units })
+  } else if height > top.stage.units and not policy.extrapolates {
+    (:at_least, Fraction { numerator: top.flow.units })
+  } else {
+    line = @line_for(height)
+    (:exact, along_line(@points[line], @points[line + 1], height))
+  }
+
+  is_extrapolated = height > top.stage.units and policy.extrapolates
+  warnings = if is_extrapolated {
+    stage.warnings().including(:extrapolated)
+  } else {
+    stage.warnings()
+  }
+
+  // The two doubts add up as they do in a sum, so if they point opposite ways nothing is known.
+  kind = kind_of_sum(stage.kind(), table_kind) else return pack_missing(:outside_rating, warnings)
+  policy.finish(kind, flow, @places, warnings)
+}
+
+// Line n joins points n and n + 1. A height above the table gets the last line.
+fn Rating.line_for(self, height: Units) -> Size {
+  claim result + 1 < @points.size
+  claim result == 0 or @points[result].stage.units < height
+  claim result + 2 == @points.size or height <= @points[result + 1].stage.units
+
+  @points[1..@points.size - 1].partition_point(point => point.stage.units < height)
+}
+
+fn along_line(low: Point, high: Point, height: Units) -> Fraction {
+  proved require low.is_in_range(), high.is_in_range(), low.stage < high.stage
+
+  run = high.stage.units - low.stage.units
+  rise = high.flow.units - low.flow.units
+  Fraction {
+    numerator: i128(low.flow.units) * run + i128(height - low.stage.units) * rise,
+    denominator: run,
+  }
+}

@@ -1,0 +1,82 @@
+// The proof that a flow is true, even when its stage is only a limit. None of this is compiled.
+
+part of readings
+
+// The flow at a height on a line of the table is `flow_times_run / run`.
+pub spec fn Rating.run(self, line: Int) -> Int {
+  require 0 <= line < @points.size - 1
+
+  @points[line + 1].stage.units - @points[line].stage.units
+}
+
+pub spec fn Rating.flow_times_run(self, line: Int, height: Int) -> Int {
+  require 0 <= line < @points.size - 1
+
+  (low, high) = (@points[line], @points[line + 1])
+  low.flow.units * @run(line) + (height - low.stage.units) * (high.flow.units - low.flow.units)
+}
+
+// Whether a line gives the flow at this height, if the last one goes on for ever.
+pub spec fn Rating.covers(self, line: Int, height: Int) -> Bool {
+  0 <= line < @points.size - 1
+    and @points[line].stage.units <= height
+    and (line + 2 == @points.size or height <= @points[line + 1].stage.units)
+}
+
+// Wherever the water truly stands, the answer is true of the table's flow at that height.
+pub proof fn flows_are_true(
+  rating: Rating,
+  stage: Reading,
+  true_stage: Int,
+  line: Int,
+  policy: Policy,
+) {
+  require stage.could_be(true_stage), rating.covers(line, true_stage)
+
+  spec flow = rating.flow(stage, policy)
+  spec (numerator, run) = (rating.flow_times_run(line, true_stage), rating.run(line))
+  claim flow.is_true_of(numerator, run)
+
+  if flow.kind() == :missing { return }
+  height = stage.units()
+  (bottom, top) = (rating.points[0], rating.points[rating.points.size - 1])
+  if height < bottom.stage.units {
+    stays_between_its_points(rating, line, true_stage)
+    holds_for_another(flow, bottom.flow.units, 1, numerator, run)
+  } else if height > top.stage.units and not policy.extrapolates {
+    holds_for_another(flow, top.flow.units, 1, numerator, run)
+  } else {
+    used = rating.line_for(height)
+    if true_stage <= height { never_falls(rating, line, true_stage, used, height) }
+    if height <= true_stage { never_falls(rating, used, height, line, true_stage) }
+    holds_for_another(flow, rating.flow_times_run(used, height), rating.run(used), numerator, run)
+  }
+}
+
+proof fn stays_between_its_points(rating: Rating, line: Int, height: Int) {
+  require rating.covers(line, height)
+
+  claim rating.flow_times_run(line, height) >= rating.points[line].flow.units * rating.run(line)
+  claim if height <= rating.points[line + 1].stage.units {
+    rating.flow_times_run(line, height) <= rating.points[line + 1].flow.units * rating.run(line)
+  }
+}
+
+proof fn never_falls(rating: Rating, line_a: Int, a: Int, line_b: Int, b: Int) {
+  require rating.covers(line_a, a), rating.covers(line_b, b), a <= b
+
+  claim rating.flow_times_run(line_a, a) * rating.run(line_b)
+    <= rating.flow_times_run(line_b, b) * rating.run(line_a)
+
+  stays_between_its_points(rating, line_a, a)
+  stays_between_its_points(rating, line_b, b)
+}
+
+// What's true of a / a_run is true of b / b_run, if that's equal or on the safe side of a limit.
+proof fn holds_for_another(flow: Reading, a: Int, a_run: Int, b: Int, b_run: Int) {
+  require a_run >= 1, b_run >= 1, flow.is_true_of(a, a_run)
+  require flow.kind() == :at_least or b * a_run <= a * b_run
+  require flow.kind() == :at_most or b * a_run >= a * b_run
+
+  claim flow.is_true_of(b, b_run)
+}
