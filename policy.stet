@@ -14,9 +14,19 @@ pub data Policy {
   ties: Ties = :to_even,
   // Whether a stage above the top of a rating gets a flow, marked as extrapolated, or only a limit.
   extrapolates: Bool = false,
+  // How many of a period's readings have to be usable for it to get a mean. By default, all of
+  // them.
+  coverage: Coverage = Coverage { usable: 1, out_of: 1 },
 }
 
 pub type Ties = to_even | away_from_zero
+
+// A share, such as 20 out of 24 or 80 out of 100. It can't be zero.
+pub data Coverage { usable: Int, out_of: Int } where 1 <= usable <= out_of
+
+fn Policy.is_enough(self, usable: Size, due: Size) -> Bool {
+  usable > 0 and i128(usable) * @coverage.out_of >= i128(due) * @coverage.usable
+}
 
 pub fn Policy.can_use(self, reading: Reading) -> Bool {
   reading.kind() != :missing and not reading.warnings().has_any(@rejects)

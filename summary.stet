@@ -1,0 +1,128 @@
+// Summaries of a day, or of any other period.
+
+part of readings
+
+// Each reading here has every warning from the period, and `incomplete` too unless all the readings
+// that were due were usable. They have the places of the usable reading that has most.
+pub data Summary {
+  // Of the usable readings, if the policy finds that there are enough.
+  mean: Reading,
+  minimum: Reading,
+  maximum: Reading,
+  // This needs every reading, since leaving one out would count it as zero.
+  total: Reading,
+  usable: Size,
+}
+
+// `due` is how many readings the period should have, so any that never arrived count as missing.
+pub fn summarize(readings: [Reading], due: Size, policy: Policy) -> Summary {
+  require readings.size <= due
+
+  spec usable = usable_count(readings, policy)
+  spec has_enough = usable > 0 and usable * policy.coverage.out_of >= due * policy.coverage.usable
+  spec has_at_most = has_usable(readings, :at_most, policy)
+  spec has_at_least = has_usable(readings, :at_least, policy)
+
+  claim result.usable == usable
+  claim every reading in readings { result.carries(reading.warnings()) }
+  claim if usable < due { result.carries(Warnings {}.including(:incomplete)) }
+  claim if usable < due { result.total.value() == :missing(:too_few) }
+  claim if not has_enough { result.mean.value() == :missing(:too_few) }
+  claim if has_enough and not (has_at_most and has_at_least) { result.mean.kind() != :missing }
+  claim if has_at_most {
+    result.mean.kind() is :at_most | :missing and result.total.kind() is :at_most | :missing
+  }
+
+  claim if has_at_least {
+    result.mean.kind() is :at_least | :missing and result.total.kind() is :at_least | :missing
+  }
+
+  claim if has_at_most { result.minimum.kind() != :exact }
+  claim if has_at_least { result.maximum.kind() != :exact }
+  claim result.mean.is_true_of(usable_sum(readings, policy), usable)
+  claim result.total.is_true_of(usable_sum(readings, policy), 1)
+
+  tally_one_by_one(readings, policy).summary(due, policy)
+}
+
+spec fn Summary.carries(self, warnings: Warnings) -> Bool {
+  @mean.warnings().has_all(warnings)
+    and @minimum.warnings().has_all(warnings)
+    and @maximum.warnings().has_all(warnings)
+    and @total.warnings().has_all(warnings)
+}
+
+// Summarizes each day of a series that starts at midnight and has a reading, perhaps a missing one,
+// for every interval. If the last day is cut short, the rest of it counts as missing.
+pub fn summarize_days(readings: [Reading], per_day: Size, policy: Policy) -> List<Summary> {
+  require per_day >= 1
+
+  var days = List<Summary>()
+  for day in readings.chunks(per_day) { days.push(summarize(day, per_day, policy)) }
+  days
+}
+
+fn Tally.summary(self, due: Size, policy: Policy) -> Summary {
+  proved require @usable == 0 or @has_span()
+
+  is_complete = @usable == due
+  warnings = if is_complete { @warnings } else { @warnings.including(:incomplete) }
+  too_few = pack_missing(:too_few, warnings)
+  if not policy.is_enough(@usable, due) {
+    return Summary {
+      mean: too_few,
+      minimum: too_few,
+      maximum: too_few,
+      total: too_few,
+      usable: @usable,
+    }
+  }
+
+  Summary {
+    mean: @sum_over(@usable, warnings, policy),
+    minimum: @minimum(warnings, policy),
+    maximum: @maximum(warnings, policy),
+    total: if is_complete { @sum_over(1, warnings, policy) } else { too_few },
+    usable: @usable,
+  }
+}
+
+fn Tally.sum_over(self, divisor: Size, warnings: Warnings, policy: Policy) -> Reading {
+  require divisor >= 1
+
+  kind = @kind() else return pack_missing(:indeterminate, warnings)
+  policy.finish(kind, Fraction { numerator: @sum, denominator: divisor }, @places, warnings)
+}
+
+fn Tally.minimum(self, warnings: Warnings, policy: Policy) -> Reading {
+  proved require @has_span()
+
+  (kind, units) = lowest(@exact?.low, @at_most?.low, @at_least?.low)
+  policy.finish(kind, Fraction { numerator: units }, @places, warnings)
+}
+
+// The maximum is the opposite of the minimum of the readings' opposites.
+fn Tally.maximum(self, warnings: Warnings, policy: Policy) -> Reading {
+  proved require @has_span()
+
+  (kind, units) = lowest(
+    @exact.map(span => -span.high),
+    @at_least.map(span => -span.high),
+    @at_most.map(span => -span.high),
+  )
+  policy.finish(opposite(kind), Fraction { numerator: -units }, @places, warnings)
+}
+
+// What's known of the lowest true value, given the lowest reading of each kind.
+fn lowest(exact: Units?, at_most: Units?, at_least: Units?) -> (Kind, Units) {
+  proved require exact is not none or at_most is not none or at_least is not none
+
+  match (exact, at_most, at_least) {
+    (some(value), some(limit), _) => (:at_most, min(value, limit))
+    (none, some(limit), _) => (:at_most, limit)
+    (some(value), none, some(limit)) if limit < value => (:at_least, limit)
+    (some(value), none, _) => (:exact, value)
+    (none, none, some(limit)) => (:at_least, limit)
+    (none, none, none) => never
+  }
+}

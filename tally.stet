@@ -1,0 +1,93 @@
+// What a summary needs to know about its readings. Nothing here is rounded.
+
+part of readings
+
+type Span { low: Units, high: Units }
+
+// The warnings are from all the readings, and everything else is from the usable ones.
+type Tally {
+  warnings: Warnings = Warnings {},
+  usable: Size = 0,
+  sum: i128 = 0,
+  places: Places = min_places,
+  exact: Span? = none,
+  at_most: Span? = none,
+  at_least: Span? = none,
+}
+
+fn tally_one_by_one(readings: [Reading], policy: Policy) -> Tally {
+  claim result.describes(readings, policy)
+
+  var tally = Tally {}
+  for at, reading in readings {
+    invariant tally.describes(readings[..at], policy)
+    invariant tally.is_within(at)
+
+    tally.add(reading, policy)
+  }
+
+  tally
+}
+
+fn Tally.add(edit self, reading: Reading, policy: Policy) {
+  @warnings = @warnings.union(reading.warnings())
+  if not policy.can_use(reading) { return }
+  units = reading.units()
+  @usable += 1
+  @sum += units
+  @places = max(@places, reading.known_places())
+  span = Span { low: units, high: units }
+  match reading.kind() {
+    :exact => @exact = widened(@exact, span)
+    :at_most => @at_most = widened(@at_most, span)
+    :at_least => @at_least = widened(@at_least, span)
+    :missing => never
+  }
+}
+
+fn widened(so_far: Span?, span: Span) -> Span {
+  before = so_far else return span
+  Span { low: min(before.low, span.low), high: max(before.high, span.high) }
+}
+
+// What's known of the sum, or none if there are limits in both directions.
+fn Tally.kind(self) -> Kind? {
+  kind_of_sum(
+    if @at_most is none { :exact } else { :at_most },
+    if @at_least is none { :exact } else { :at_least },
+  )
+}
+
+spec fn Tally.has_span(self) -> Bool {
+  @exact is not none or @at_most is not none or @at_least is not none
+}
+
+// Why the count and the sum can't overflow.
+spec fn Tally.is_within(self, count: Int) -> Bool {
+  @usable <= count and -max_units * @usable <= @sum <= max_units * @usable
+}
+
+spec fn Tally.describes(self, readings: [Reading], policy: Policy) -> Bool {
+  (every reading in readings { @warnings.has_all(reading.warnings()) })
+    and @usable == usable_count(readings, policy)
+    and @sum == usable_sum(readings, policy)
+    and (@usable == 0 or @has_span())
+    and (@at_most is not none) == has_usable(readings, :at_most, policy)
+    and (@at_least is not none) == has_usable(readings, :at_least, policy)
+}
+
+spec fn is_usable(reading: Reading, policy: Policy) -> Bool {
+  reading.value() is not :missing(_) and not reading.warnings().has_any(policy.rejects)
+}
+
+spec fn usable_count(readings: [Reading], policy: Policy) -> Int {
+  readings.count(reading => is_usable(reading, policy))
+}
+
+spec fn usable_sum(readings: [Reading], policy: Policy) -> Int {
+  readings.sum(reading => if is_usable(reading, policy) { reading.units() } else { 0 })
+}
+
+spec fn has_usable(readings: [Reading], kind: Kind, policy: Policy) -> Bool {
+  any reading in readings { is_usable(reading, policy) and reading.kind() == kind }
+}
