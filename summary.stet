@@ -25,7 +25,7 @@ pub fn summarize(readings: [Reading], due: Size, policy: Policy) -> Summary {
 
   claim result.usable == usable
   claim every reading in readings { result.carries(reading.warnings()) }
-  claim if usable < due { result.carries(Warnings {}.including(:incomplete)) }
+  claim if usable < due { result.carries(no_warnings.including(:incomplete)) }
   claim if usable < due { result.total.value() == :missing(:too_few) }
   claim if not has_enough { result.mean.value() == :missing(:too_few) }
   claim if has_enough and not (has_at_most and has_at_least) { result.mean.kind() != :missing }

@@ -6,7 +6,7 @@ type Span { low: Units, high: Units }
 
 // The warnings are from all the readings, and everything else is from the usable ones.
 type Tally {
-  warnings: Warnings = Warnings {},
+  warnings: Warnings = no_warnings,
   usable: Size = 0,
   sum: i128 = 0,
   places: Places = min_places,

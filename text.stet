@@ -93,7 +93,7 @@ fn parse_number(word: Str, kind: Kind) -> Reading {
 
   (number, places) =
     fit_digits(digits, (fraction else "").size, exponent) else fail Unreadable.does_not_fit(word)
-  pack(kind, if mantissa.starts_with("-") { -number } else { number }, places, Warnings {})
+  pack(kind, if mantissa.starts_with("-") { -number } else { number }, places, no_warnings)
 }
 
 const exponent_marks = ascii_set("eE")

@@ -12,13 +12,15 @@ pub table Warning | bit: u8 {
   incomplete      | 32  // It sums up a period in which some readings weren't usable.
 }
 
-// A set of warnings. `Warnings {}` is the empty one.
-pub type Warnings { bits: u8 = 0 } where bits < 64
+// A set of warnings.
+pub type Warnings { bits: u8 } where bits < 64
 
 pub Warnings is Equal
 
+pub const no_warnings: Warnings = Warnings { bits: 0 }
+
 pub fn Warnings.of(warnings: [Warning]) -> Warnings {
-  var set = Warnings {}
+  var set = no_warnings
   for warning in warnings { set = set.including(warning) }
   set
 }

@@ -70,20 +70,20 @@ fn is_valid_word(word: u32) -> Bool {
 }
 
 pub fn Reading.exact(number: Number, places: Places) -> Reading {
-  pack(:exact, number, places, Warnings {})
+  pack(:exact, number, places, no_warnings)
 }
 
 // A reading from below the instrument's range.
 pub fn Reading.at_most(number: Number, places: Places) -> Reading {
-  pack(:at_most, number, places, Warnings {})
+  pack(:at_most, number, places, no_warnings)
 }
 
 // A reading from above the instrument's range.
 pub fn Reading.at_least(number: Number, places: Places) -> Reading {
-  pack(:at_least, number, places, Warnings {})
+  pack(:at_least, number, places, no_warnings)
 }
 
-pub fn Reading.missing(reason: Reason) -> Reading { pack_missing(reason, Warnings {}) }
+pub fn Reading.missing(reason: Reason) -> Reading { pack_missing(reason, no_warnings) }
 
 fn pack(kind: Kind, number: Number, places: Places, warnings: Warnings) -> Reading {
   require kind != :missing
