@@ -6,4 +6,4 @@ pub module
 
 must only panic explicitly
 
-part warnings, word, text, storage, policy, arithmetic, rating, rating_proof, tally, summary
+part warnings, word, text, storage, policy, arithmetic, rating, rating_proof, tally, summary, fast

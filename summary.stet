@@ -17,6 +17,14 @@ pub data Summary {
 // `due` is how many readings the period should have, so any that never arrived count as missing.
 pub fn summarize(readings: [Reading], due: Size, policy: Policy) -> Summary {
   require readings.size <= due
+  tested claim same as summarize_one_by_one
+
+  tally_by_blocks(readings, policy).summary(due, policy)
+}
+
+// The rules for a summary are proved of this version, which has no fast path.
+fn summarize_one_by_one(readings: [Reading], due: Size, policy: Policy) -> Summary {
+  require readings.size <= due
 
   spec usable = usable_count(readings, policy)
   spec has_enough = usable > 0 and usable * policy.coverage.out_of >= due * policy.coverage.usable

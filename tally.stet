@@ -16,7 +16,7 @@ type Tally {
 }
 
 fn tally_one_by_one(readings: [Reading], policy: Policy) -> Tally {
-  claim result.describes(readings, policy)
+  claim result.describes(readings, policy) and result.is_within(readings.size)
 
   var tally = Tally {}
   for at, reading in readings {
@@ -62,16 +62,17 @@ spec fn Tally.has_span(self) -> Bool {
   @exact is not none or @at_most is not none or @at_least is not none
 }
 
-// Why the count and the sum can't overflow.
+// What holds of any tally of `count` readings, and keeps its arithmetic from overflowing.
 spec fn Tally.is_within(self, count: Int) -> Bool {
-  @usable <= count and -max_units * @usable <= @sum <= max_units * @usable
+  @usable <= count
+    and -max_units * @usable <= @sum <= max_units * @usable
+    and (@usable == 0 or @has_span())
 }
 
 spec fn Tally.describes(self, readings: [Reading], policy: Policy) -> Bool {
   (every reading in readings { @warnings.has_all(reading.warnings()) })
     and @usable == usable_count(readings, policy)
     and @sum == usable_sum(readings, policy)
-    and (@usable == 0 or @has_span())
     and (@at_most is not none) == has_usable(readings, :at_most, policy)
     and (@at_least is not none) == has_usable(readings, :at_least, policy)
 }
