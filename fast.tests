@@ -32,3 +32,29 @@ test "the largest numbers add up" {
   run = List.filled(3 * block_size, Reading.exact(each(max_number, -max_number), each(-3, 4)))
   expect tally_by_blocks(run, wary) == tally_one_by_one(run, wary)
 }
+
+fn flows(stages: [Reading]) -> List<Text> {
+  rating = Rating.new([Point { stage: 0, flow: 0 }, Point { stage: 100, flow: 200 }], 1)
+  rating.flows(stages, wary).map(flow => "{flow}")
+}
+
+test "stages with the same digits don't share a flow" {
+  stages = ["5", "5 ice", "<=5", "0.5", "5 suspect", "missing", "5", "5"]
+  expect flows(stages.map(cell => Reading.parse(cell))) == [
+    "10.0",
+    "10.0 ice",
+    "<=10.0",
+    "1.0",
+    "missing:rejected suspect",
+    "missing:unrecorded",
+    "10.0",
+    "10.0",
+  ]
+  expect flows([]).is_empty()
+}
+
+test "a series with more stages than are remembered" {
+  rating = Rating.new([Point { stage: 0, flow: 0 }, Point { stage: 100, flow: 200 }], 3)
+  stages = List.filled_by(max_remembered + 100, i => Reading.exact(i, 3))
+  expect rating.flows(stages, wary) == List.filled_by(stages.size, i => Reading.exact(2 * i, 3))
+}

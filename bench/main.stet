@@ -37,7 +37,7 @@ fn main() {
         series => readings.summarize_days(series, per_day, policy),
       )
       bench.time("one summary", inputs, series => readings.summarize(series, series.size, policy))
-      bench.time("flows", inputs, series => series.map(stage => rating.flow(stage, policy)))
+      bench.time("flows", inputs, series => rating.flows(series, policy))
       bench.time("encode", inputs, series => readings.encode(series))
       bench.time("decode", inputs, _ => readings.decode(stored))
     })
