@@ -89,3 +89,28 @@ pub proof fn scaling_is_true_and_keeps_doubts(
 pub proof fn flows_keep_doubts(rating: Rating, stage: Reading, policy: Policy) {
   claim keeps_doubts_of(stage, rating.flow(stage, policy), policy)
 }
+
+// Calling everything missing would keep all the rules above.
+pub proof fn good_readings_get_answers(
+  a: Reading,
+  b: Reading,
+  rating: Rating,
+  places: Places,
+  policy: Policy,
+) {
+  require is_good(a, policy), is_good(b, policy)
+
+  claim is_answer(a.plus(b, policy)) and is_answer(a.minus(b, policy))
+  claim is_answer(a.times(b, places, policy))
+  claim b.value() == :exact(0) or is_answer(a.divided_by(b, places, policy))
+  claim if a.value() is :exact(stage)
+      and rating.points[0].stage <= stage <= rating.points[rating.points.size - 1].stage {
+    is_answer(rating.flow(a, policy))
+  }
+}
+
+spec fn is_good(reading: Reading, policy: Policy) -> Bool {
+  reading.value() is :exact(_) and not reading.warnings().has_any(policy.rejects)
+}
+
+spec fn is_answer(outcome: Reading) -> Bool { outcome.value() is :exact(_) | :missing(:too_large) }
