@@ -8,7 +8,7 @@ part of readings
 pub data Policy {
   // Readings with any of these warnings aren't used, though their warnings are still passed on.
   rejects: Warnings = no_warnings,
-  // A result that has any of these warnings is marked as estimated too.
+  // A result that has a value and any of these warnings is marked as estimated too.
   estimated_when: Warnings = no_warnings,
   // How an exact result is rounded when it's halfway. A limit is always rounded so as to stay true.
   ties: Ties = :to_even,
