@@ -14,3 +14,17 @@ SPEC.md is a brief, so these were decided here. The owner may want them otherwis
 4. A day with too few usable readings gets no average.
 5. A reading takes four bytes, and what I stored is what I get back.
 6. The fast path gives the same answers as taking the readings one at a time.
+
+## Other rules
+- A limit includes its own value, so `<0.05` is read as `<=0.05`.
+- Blank text is read as `missing:unrecorded`. A number that doesn't fit, or an unknown warning, is refused and never rounded or dropped.
+- A `dry` reading is missing like any other. To record no flow, write an exact zero.
+- A sum or a summary has the places of its most precise input. Products, quotients and flows have the places that the caller asks for.
+- A result that needs more than six digits gives up places, with no warning. If it doesn't fit in thousands either, it's `missing:too_large`.
+- If both inputs are unusable, the result has the first one's reason. A summary says `too_few`, whatever its readings' reasons were.
+- A limit times zero is still a limit, and a missing reading times zero is still missing.
+- Below a rating's first point, the flow is at most that point's, or exactly zero if that point's is zero. Above its last point, the flow is at least that point's, unless the policy extends the last line. Flows can't be negative.
+- A mean gives each usable reading the same weight, so readings should be evenly spaced. It doesn't matter whether a day's gaps are together or apart.
+- A minimum and a maximum need the same coverage as a mean. One can be exact on a day with limits, if no limit could be beyond it.
+- `estimated_when` only marks results that have a value. A policy that also rejects `estimated` will refuse those results as inputs to the next step.
+- Stored readings have no checksum, so a flipped bit can give another valid reading.
