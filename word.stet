@@ -191,4 +191,6 @@ table step(places: Places) -> Step {
   -3 => 10_000_000
 }
 
+claim every places: Places { step(places) == 10.pow(max_places - places) }
+
 type Step = Int where 1 <= it <= 10_000_000
