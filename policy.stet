@@ -63,9 +63,7 @@ fn Policy.finish(self, kind: Kind, value: Fraction, places: Places, warnings: Wa
   claim result.is_true_of(value.numerator, value.denominator)
   claim if value.fits(min_places) { result.kind() == kind }
 
-  for fewer in reverse min_places..places + 1 {
-    invariant fewer > min_places or not value.fits(min_places)
-
+  for fewer in reverse min_places..=places {
     if @rounded(kind, value, fewer) is some(number) {
       return pack(kind, number, fewer, @carry(warnings))
     }

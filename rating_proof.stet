@@ -41,12 +41,15 @@ pub proof fn flows_are_true(
   height = stage.units()
   (bottom, top) = (rating.points[0], rating.points[rating.points.size - 1])
   if height < bottom.stage.units {
+    // No flow in the table is less than its first.
     stays_between_its_points(rating, line, true_stage)
     holds_for_another(flow, bottom.flow.units, 1, numerator, run)
   } else if height > top.stage.units and not policy.extrapolates {
     holds_for_another(flow, top.flow.units, 1, numerator, run)
   } else {
     used = rating.line_for(height)
+
+    // The true flow is on the same side of the reading's as the true stage is.
     if true_stage <= height { never_falls(rating, line, true_stage, used, height) }
     if height <= true_stage { never_falls(rating, used, height, line, true_stage) }
     holds_for_another(flow, rating.flow_times_run(used, height), rating.run(used), numerator, run)

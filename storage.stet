@@ -22,11 +22,7 @@ pub fn encode(readings: [Reading]) -> List<u8> {
   claim every i, reading in readings { result.load_le32(4 * i) == reading.bits() }
 
   var bytes = List.filled(4 * readings.size, u8(0))
-  for i, reading in readings {
-    invariant every j in 0..i { bytes.load_le32(4 * j) == readings[j].bits() }
-
-    bytes.store_le32(4 * i, reading.word)
-  }
+  for i, reading in readings { bytes.store_le32(4 * i, reading.word) }
 
   bytes
 }

@@ -21,7 +21,6 @@ fn tally_one_by_one(readings: [Reading], policy: Policy) -> Tally {
   var tally = Tally {}
   for at, reading in readings {
     invariant tally.describes(readings[..at], policy)
-    invariant tally.is_within(at)
 
     tally.add(reading, policy)
   }
