@@ -68,7 +68,7 @@ inline fn scan(block: [Reading], policy: Policy) -> CleanBlock? {
 }
 
 fn Tally.add_clean(edit self, block: CleanBlock) {
-  proved require @is_within(@usable), @usable + block_size <= 1 << 56
+  proved require @has_room_for(block_size)
 
   unit = step(block.places)
   @warnings = @warnings.union(block.warnings)

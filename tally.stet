@@ -21,6 +21,7 @@ fn tally_one_by_one(readings: [Reading], policy: Policy) -> Tally {
   var tally = Tally {}
   for at, reading in readings {
     invariant tally.describes(readings[..at], policy)
+    invariant tally.is_within(at)
 
     tally.add(reading, policy)
   }
@@ -29,6 +30,8 @@ fn tally_one_by_one(readings: [Reading], policy: Policy) -> Tally {
 }
 
 fn Tally.add(edit self, reading: Reading, policy: Policy) {
+  proved require @has_room_for(1)
+
   @warnings = @warnings.union(reading.warnings())
   if not policy.can_use(reading) { return }
   units = reading.units()
@@ -67,6 +70,8 @@ spec fn Tally.is_within(self, count: Int) -> Bool {
     and -max_units * @usable <= @sum <= max_units * @usable
     and (@usable == 0 or @has_span())
 }
+
+spec fn Tally.has_room_for(self, more: Int) -> Bool { @is_within((1 << 56) - more) }
 
 spec fn Tally.describes(self, readings: [Reading], policy: Policy) -> Bool {
   (every reading in readings { @warnings.has_all(reading.warnings()) })
