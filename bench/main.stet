@@ -15,8 +15,20 @@ fn stages(years: Size, odds: Int?) -> List<Reading> {
   })
 }
 
-fn main() {
-  years = Size.of((Env.args().first()?.to_int()) else 50) else panic("years can't be negative")
+fn years_asked() -> Size? {
+  match Env.args() {
+    [] => 50
+    [text] => Size.of(try text.to_int())
+    else => none
+  }
+}
+
+fn main() -> u8 {
+  years = years_asked() else {
+    Log.line("usage: bench [YEARS]")
+    return 2
+  }
+
   policy = Policy {
     estimated_when: Warnings.of([:ice]),
     coverage: Coverage { usable: 80, out_of: 100 },
@@ -44,4 +56,6 @@ fn main() {
 
     Console.print("{name}: {record.size} readings in {stored.size} bytes\n{report.text()}")
   }
+
+  0
 }
