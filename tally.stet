@@ -31,6 +31,7 @@ fn tally_one_by_one(readings: [Reading], policy: Policy) -> Tally {
 
 fn Tally.add(edit self, reading: Reading, policy: Policy) {
   proved require @has_room_for(1)
+  claim never panics
 
   @warnings = @warnings.union(reading.warnings())
   if not policy.can_use(reading) { return }
