@@ -59,7 +59,7 @@ A result that can't be worked out is a missing reading that says why, such as `m
 | `ties` | Whether a half rounds `to_even` or `away_from_zero` | `to_even` |
 
 ## Speed
-A summary takes 32 readings at a time, in vector code, if they're all exact and usable and have the same places. `flows` remembers the stages that it has converted. These times are from bench/main.stet on one core, for fifty years at 15-minute intervals: 1,752,000 readings in 7 MB.
+A summary takes 32 readings at a time, in vector code, if they're all exact and usable and have the same places. `flows` remembers the stages that it has converted. These times are from bench/main.stet on one core, for fifty years at 15-minute intervals: 1,752,000 readings in 7 MB. A busy machine took up to twice as long.
 
 | | Clean | A gap in 1,000 | A gap in 10 | Clean, without the fast path |
 |-|-:|-:|-:|-:|
