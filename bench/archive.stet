@@ -1,0 +1,89 @@
+// Times the work on a network's archive: 100 gauges of fifty years each, or as many as you ask.
+// Making up a gauge's record isn't timed. The times go to standard error, and a checksum of all the
+// results goes to standard output, so that two builds can be compared.
+import crc
+import readings { Coverage, Policy, Rating, Reading, Warnings }
+import ./network { Gauge }
+
+type Stopwatch { since: MonotonicTime, steps: Map<Text, Duration> = Map() }
+
+fn Stopwatch.lap(edit self, step: Str) {
+  now = Clock.monotonic()
+  @steps.get_or_insert(step, 0s) += now - @since
+  @since = now
+}
+
+data Published { flows: List<u8>, days: List<u8>, text: Text }
+
+fn publish(take gauge: Gauge, policy: Policy, edit watch: Stopwatch) -> Published {
+  Gauge { record, offset, points } = take gauge
+  is_text = record is :text(_)
+  var stages = match take record {
+    :stored(bytes) => readings.decode(bytes)
+    :text(text) => text.lines().map(line => Reading.parse(line))
+  }
+
+  watch.lap(if is_text { "parse" } else { "decode" })
+  for edit stage in stages { stage = stage.plus(offset, policy) }
+  watch.lap("offset")
+  for edit stage in stages { stage = stage.scaled(3048, 10_000, 3, policy) }
+  watch.lap("meters")
+  flows = Rating.new(points, 2).flows(stages, policy)
+  watch.lap("flows")
+  var daily = List<Reading>()
+  for day in readings.summarize_days(flows, network.per_day, policy) {
+    daily.extend([day.mean, day.minimum, day.maximum, day.total])
+  }
+
+  watch.lap("summarize")
+  (stored_flows, stored_days) = (readings.encode(flows), readings.encode(daily))
+  watch.lap("encode")
+  var text: Text = ""
+  if is_text {
+    for flow in flows { text.add("{flow}\n") }
+    watch.lap("print")
+  }
+
+  Published { flows: stored_flows, days: stored_days, text }
+}
+
+fn gauges_asked() -> Size? {
+  match Env.args() {
+    [] => 100
+    [text] => Size.of(try text.to_int())
+    else => none
+  }
+}
+
+fn main() -> u8 {
+  gauges = gauges_asked() else {
+    Log.line("usage: archive [GAUGES]")
+    return 2
+  }
+
+  policy = Policy {
+    estimated_when: Warnings.of([:ice]),
+    coverage: Coverage { usable: 80, out_of: 100 },
+  }
+
+  var watch = Stopwatch { since: Clock.monotonic() }, checksum: u32 = 0
+  for number in 0..gauges {
+    gauge = network.gauge(number, 50)
+    watch.since = Clock.monotonic()
+    published = publish(gauge, policy, edit watch)
+    watch.lap("free")
+    for bytes in [published.flows[..], published.days[..], published.text.bytes] {
+      checksum = crc.crc32(checksum, bytes)
+    }
+  }
+
+  var total = 0s
+  for step, time in watch.steps {
+    Log.line("{step} {time.ms()} ms")
+    total += time
+  }
+
+  Log.line("in all {total.ms()} ms")
+  Console.print(checksum.hex(8))
+  0
+}
