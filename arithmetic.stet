@@ -4,7 +4,14 @@
 part of readings
 
 // The sum has the places of whichever reading has more.
-pub fn Reading.plus(self, other: Reading, policy: Policy) -> Reading {
+pub inline fn Reading.plus(self, other: Reading, policy: Policy) -> Reading {
+  tested claim same as Reading.plain_plus
+
+  @quick_plus(other, policy) else @plain_plus(other, policy)
+}
+
+fn Reading.plain_plus(self, other: Reading, policy: Policy) -> Reading {
+  hint.no_inline()
   warnings = @warnings().union(other.warnings())
   if (policy.refusal(self) else policy.refusal(other)) is some(reason) {
     return pack_missing(reason, warnings)
@@ -15,7 +22,7 @@ pub fn Reading.plus(self, other: Reading, policy: Policy) -> Reading {
   policy.finish(kind, sum, max(@known_places(), other.known_places()), warnings)
 }
 
-pub fn Reading.minus(self, other: Reading, policy: Policy) -> Reading {
+pub inline fn Reading.minus(self, other: Reading, policy: Policy) -> Reading {
   @plus(other.negated(), policy)
 }
 
@@ -27,7 +34,21 @@ pub fn Reading.negated(self) -> Reading {
 
 // Multiplies by an exact ratio, as from feet to meters with 3048 and 10_000. A ratio of 1 to 1 just
 // rounds.
-pub fn Reading.scaled(
+pub inline fn Reading.scaled(
+  self,
+  numerator: Int,
+  denominator: Int,
+  places: Places,
+  policy: Policy,
+) -> Reading {
+  require denominator >= 1
+  tested claim same as Reading.plain_scaled
+
+  @quick_scaled(numerator, denominator, places, policy)
+    else @plain_scaled(numerator, denominator, places, policy)
+}
+
+fn Reading.plain_scaled(
   self,
   numerator: Int,
   denominator: Int,
@@ -36,6 +57,7 @@ pub fn Reading.scaled(
 ) -> Reading {
   require denominator >= 1
 
+  hint.no_inline()
   if policy.refusal(self) is some(reason) { return pack_missing(reason, @warnings()) }
   product = Fraction { numerator: i128(@units()) * numerator, denominator }
   policy.finish(kind_when_scaled(@kind(), numerator), product, places, @warnings())

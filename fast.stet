@@ -5,8 +5,6 @@ part of readings
 // A reading that isn't clean only slows the block that it's in.
 const block_size = 32
 
-const shape_mask: u32 = 0x7c0  // The kind and the places.
-
 // A block is clean if its readings are all exact and usable, and have the same places. Warnings
 // that the policy accepts don't matter, so a provisional year is as quick as an approved one.
 type CleanBlock { warnings: Warnings, places: Places, low: Number, high: Number, sum: BlockSum }

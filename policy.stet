@@ -46,6 +46,16 @@ fn Policy.carry(self, warnings: Warnings) -> Warnings {
   if warnings.has_any(@estimated_when) { warnings.including(:estimated) } else { warnings }
 }
 
+// Whether a word is that of an exact reading that can be used.
+inline fn Policy.is_clean(self, word: u32) -> Bool {
+  (word -% exact_kind) & (kind_mask | u32(@rejects.bits)) == 0
+}
+
+// Does what `carry` does, to the warnings in a word.
+inline fn Policy.carry_in(self, word: u32) -> u32 {
+  if word & u32(@estimated_when.bits) != 0 { word | u32(Warning.estimated.bit) } else { word }
+}
+
 // A value in ten-thousandths that hasn't been rounded yet.
 type Fraction { numerator: i128, denominator: Int = 1 } where denominator >= 1
 

@@ -6,4 +6,7 @@ pub module
 
 must only panic explicitly
 
+import hint
+
 part warnings, word, text, storage, policy, arithmetic, rating, rating_proof, tally, summary, fast
+part fast_arithmetic

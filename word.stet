@@ -18,7 +18,12 @@ const kind_shift = 6
 const places_shift = 8
 const payload_shift = 11
 const warnings_mask: u32 = 0x3f
+const kind_mask: u32 = 0xc0
+const exact_kind: u32 = 0x40
+const shape_mask: u32 = 0x7c0  // The kind and the places.
 const number_bias = 1 << 20
+const min_payload = number_bias - max_number
+const max_payload = number_bias + max_number
 
 // A reading's digits, without the decimal point: 1.25 is the number 125 with 2 places.
 pub type Number = Int where -max_number <= it <= max_number
@@ -56,7 +61,8 @@ pub type Reason =
 pub type Value = missing(Reason) | exact(Amount) | at_most(Amount) | at_least(Amount)
 
 // `==` compares whole words, so 1.5 and 1.50 differ. Compare `value()`s to ignore the places.
-pub type Reading { word: u32 } where is_valid_word(word)
+pub type Reading { word: u32 }
+  claim is_valid_word(@word)
 
 pub Reading is Equal
 
@@ -164,8 +170,11 @@ fn Reading.reason(self) -> Reason {
 fn Reading.number(self) -> Number {
   proved require @kind() != :missing
 
-  Int(@word >> payload_shift) - number_bias
+  number_in(@word)
 }
+
+// This means nothing for a missing reading's word.
+inline fn number_in(word: u32) -> Int { Int(word >> payload_shift) - number_bias }
 
 fn Reading.known_places(self) -> Places {
   proved require @kind() != :missing

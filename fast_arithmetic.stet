@@ -1,0 +1,66 @@
+// Shortcuts for adding and scaling one reading, which are small enough to go into a caller's loop.
+// They work on the words without unpacking them, and leave anything unusual to the plain versions.
+
+part of readings
+
+const powers_of_ten: [Step; 8] = [1, 10, 100, 1000, 10_000, 100_000, 1_000_000, 10_000_000]
+
+// Returns none unless both readings are exact and usable, and the sum needs no rounding.
+inline fn Reading.quick_plus(self, other: Reading, policy: Policy) -> Reading? {
+  tested_bits = shape_mask | u32(policy.rejects.bits)
+  ours = @word & tested_bits
+  theirs = (other.word & tested_bits) | (u32(not policy.is_clean(other.word)) << 16)
+
+  // If the two differ in anything but places, the rotation makes their difference far more than 7.
+  more_places = (ours -% theirs).rotate_right(places_shift)
+  if more_places <= 7 {
+    return @plus_coarser(other, powers_of_ten[more_places], policy)
+  }
+
+  fewer_places = (theirs -% ours).rotate_right(places_shift)
+  if fewer_places <= 7 {
+    return other.plus_coarser(self, powers_of_ten[fewer_places], policy)
+  }
+
+  none
+}
+
+// The other reading's last place is worth `factor` times this one's.
+inline fn Reading.plus_coarser(self, other: Reading, factor: Step, policy: Policy) -> Reading? {
+  proved require @kind() == :exact
+
+  sum = Int(@word) + number_in(other.word) * (1 << payload_shift) * factor
+  if not (min_payload << payload_shift <= sum < (max_payload + 1) << payload_shift) { return none }
+  Reading { word: policy.carry_in(u32(sum) | (other.word & warnings_mask)) }
+}
+
+// What `step` gives, by a word's three bits for places.
+const float_steps: [F64; 8] = [1e7, 1e6, 1e5, 1e4, 1e3, 1e2, 1e1, 1.0]
+
+// From 2^21 to 2^22, an F64's low bits are a fixed-point number with this many after the point.
+const fraction_bits = 31
+const fixed_point_start = F64(1 << 21)
+
+// The six roundings on the way to a scaled number move it by less than 2 in its last bit.
+const fixed_point_doubt: u64 = 8
+
+// Returns none unless the reading is exact and usable, and the result fits at these places. It's
+// worked out in floats, so it's also none if it's so near a tie that their error could matter.
+inline fn Reading.quick_scaled(
+  self,
+  numerator: Int,
+  denominator: Int,
+  places: Places,
+  policy: Policy,
+) -> Reading? {
+  ratio = F64(numerator) / (F64(denominator) * float_steps[places - min_places])
+  if not policy.is_clean(@word) { return none }
+  units = F64(number_in(@word)) * float_steps[(@word >> places_shift) & 7]
+  plus_half = units * ratio + (fixed_point_start + F64(number_bias) + 0.5)
+  fixed = plus_half.bits() -% (fixed_point_start.bits() - fixed_point_doubt)
+  is_near_tie = fixed & ((1 << fraction_bits) - 2 * fixed_point_doubt) == 0
+  payload = fixed >> fraction_bits
+  if is_near_tie or not (min_payload <= payload <= max_payload) { return none }
+  tag = (u32(places - min_places) << places_shift) | (@word & (kind_mask | warnings_mask))
+  Reading { word: policy.carry_in((u32(payload) << payload_shift) | tag) }
+}

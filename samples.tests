@@ -1,0 +1,51 @@
+// Readings and policies for the tests that compare the fast paths with the plain versions.
+import random
+import ./readings { Coverage, Places, Policy, Reading, Reason, Ties, Warning, Warnings }
+
+pub fn any_policy(edit rng: random.Rng) -> Policy {
+  Policy {
+    rejects: Warnings.of(Warning.all.filter(_ => rng.below(6) == 0)),
+    estimated_when: Warnings.of(Warning.all.filter(_ => rng.below(3) == 0)),
+    ties: Ties.all[rng.below(2)],
+    extrapolates: rng.below(2) == 0,
+    coverage: Coverage { usable: 1 + rng.below(10), out_of: 10 },
+  }
+}
+
+pub fn any_places(edit rng: random.Rng) -> Places { rng.below(8) - 3 }
+
+// Mostly alike, with some that are odd. The numbers are around zero or at an end of their range.
+pub fn any_series(edit rng: random.Rng, size: Size) -> List<Reading> {
+  places = any_places(edit rng)
+  spread = [2, 30, 500, 20_000, 999_999][rng.below(5)]
+  center = [0, 0, min(spread, 999_999 - spread), 999_999 - spread, spread - 999_999][rng.below(5)]
+  odds = [1, 4, 30, 300][rng.below(4)]
+  is_provisional = rng.below(4) == 0
+  List.filled_by(size, _ => {
+    number = center - spread + rng.below(2 * spread + 1)
+    var reading = match if rng.below(odds) == 0 { rng.below(6) } else { 5 } {
+      0 | 1 => Reading.missing(Reason.all[rng.below(Reason.all.size)])
+      2 => Reading.at_most(number, places)
+      3 => Reading.at_least(number, places)
+      4 => Reading.exact(number, any_places(edit rng))
+      else => Reading.exact(number, places)
+    }
+
+    while rng.below(odds + 1) == 0 { reading = reading.marked(Warning.all[rng.below(6)]) }
+    if is_provisional { reading.marked(:provisional) } else { reading }
+  })
+}
+
+// A numerator and a denominator, which often give ties or come very near them.
+pub fn any_ratio(edit rng: random.Rng) -> (Int, Int) {
+  large = 1 + rng.below(1 << rng.below(61))
+  (numerator, denominator) = match rng.below(5) {
+    0 => (3048, 10_000)
+    1 => (rng.below(12), 1 + rng.below(12))
+    2 => (large + rng.below(3) - 1, 2 * large)
+    3 => (rng.below(2 * large), large)
+    else => (rng.below(1 << rng.below(63)), large)
+  }
+
+  (if rng.below(4) == 0 { -numerator } else { numerator }, denominator)
+}
