@@ -88,7 +88,6 @@ pub fn Rating.flows(self, stages: [Reading], policy: Policy) -> List<Reading> {
 
   var slots = 1
   while slots < min(stages.size, max_remembered) { slots *= 2 }
-  blank = Reading.missing(:unrecorded)
   var remembered = List.filled(slots, Conversion { stage: blank, flow: @flow(blank, policy) })
   var flows = List.filled(stages.size, blank)
   for i, stage in stages {

@@ -7,6 +7,10 @@ pub module
 must only panic explicitly
 
 import hint
+import cpu/simd512
 
 part warnings, word, text, storage, policy, arithmetic, rating, rating_proof, tally, summary, fast
 part fast_arithmetic
+
+// A long series is shared among the cores in chunks of this many readings.
+const chunk_size = 1 << 15

@@ -18,30 +18,59 @@ pub Damaged is Shown {
 }
 
 pub fn encode(readings: [Reading]) -> List<u8> {
-  claim result.size == 4 * readings.size
-  claim every i, reading in readings { result.load_le32(4 * i) == reading.bits() }
+  tested claim result.size == 4 * readings.size
+  tested claim every i, reading in readings { result.load_le32(4 * i) == reading.bits() }
 
   var bytes = List.filled(4 * readings.size, u8(0))
-  for i, reading in readings { bytes.store_le32(4 * i, reading.word) }
+  bytes.parallel_chunks(4 * chunk_size, (start, edit chunk) => {
+    store_words(readings[start / 4..], edit chunk)
+  })
 
   bytes
 }
 
+simd fn store_words(readings: [Reading], edit bytes: [u8]) {
+  require bytes.size / 4 <= readings.size
+
+  for i in 0..bytes.size / 4 { bytes.store_le32(4 * i, readings[i].word) }
+}
+
 pub fn decode(bytes: [u8]) -> List<Reading> fails Damaged {
-  claim succeeds
+  tested claim succeeds
     == (bytes.size % 4 == 0
       and every i in 0..bytes.size / 4 { is_valid_word(bytes.load_le32(4 * i)) })
-  claim if succeeds {
+  tested claim if succeeds {
     4 * result.size == bytes.size
       and every i, reading in result { reading.bits() == bytes.load_le32(4 * i) }
   }
 
   count = bytes.size / 4
   if bytes.size % 4 != 0 { fail :truncated(4 * count) }
-  var readings = List.filled(count, Reading.missing(:unrecorded))
-  for i in 0..count {
-    readings[i] = Reading.from_bits(bytes.load_le32(4 * i)) else fail :invalid_word(4 * i)
-  }
+  var readings = List.filled(count, blank)
+  readings.parallel_chunks(chunk_size, (start, edit chunk) => {
+    if not load_words(bytes[4 * start..], edit chunk) {
+      for i in start..start + chunk.size {
+        if not is_valid_word(bytes.load_le32(4 * i)) { fail Damaged.invalid_word(4 * i) }
+      }
+    }
+  })
 
   readings
+}
+
+// Returns whether all the words were valid. It doesn't stop at one that isn't, so that it can be
+// vectorized.
+simd fn load_words(bytes: [u8], edit readings: [Reading]) -> Bool {
+  require 4 * readings.size <= bytes.size
+
+  simd512.enable()
+  var lost_bits: u32 = 0
+  for i in 0..readings.size {
+    word = bytes.load_le32(4 * i)
+    kept = if is_valid_word(word) { word } else { blank.word }
+    readings[i] = Reading { word: kept }
+    lost_bits |= word ^ kept
+  }
+
+  lost_bits == 0
 }

@@ -17,3 +17,13 @@ test "damage is refused, with its place" {
   expect decode(stored[..7]) fails :truncated(4)
   expect decode(stored + [0xff, 0xff, 0xff, 0xff] + stored) fails :invalid_word(8)
 }
+
+test "a series of several chunks comes back, and its first damage is the one reported" {
+  series = List.filled_by(2 * chunk_size + 5, i => Reading.exact(i, 2))
+  var stored = encode(series)
+  expect decode(stored) == series
+  for i in [2 * chunk_size + 4, chunk_size + 9, chunk_size, chunk_size - 1] {
+    stored.store_le32(4 * i, 0x100)
+    expect decode(stored) fails :invalid_word(offset) and offset == 4 * i
+  }
+}

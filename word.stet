@@ -66,12 +66,15 @@ pub type Reading { word: u32 }
 
 pub Reading is Equal
 
+// A list of these is all zeros, which is the quickest kind to make.
+const blank = Reading.missing(:unrecorded)
+
 fn is_valid_word(word: u32) -> Bool {
-  payload = Int(word >> payload_shift)
+  payload = word >> payload_shift
   if (word >> kind_shift) & 3 == 0 {
     (word >> places_shift) & 7 == 0 and payload < Reason.all.size
   } else {
-    -max_number <= payload - number_bias <= max_number
+    min_payload <= payload <= max_payload
   }
 }
 
