@@ -9,8 +9,8 @@ must only panic explicitly
 import hint
 import cpu/simd512
 
-part warnings, word, text, storage, policy, arithmetic, rating, rating_proof, tally, summary, fast
-part fast_arithmetic
+part warnings, word, text, storage, policy, arithmetic, rating, rating_proof, tally, summary
+part fast_arithmetic, fast_rating, fast_summary
 
 // A long series is shared among the cores in chunks of this many readings.
 const chunk_size = 1 << 15

@@ -15,11 +15,11 @@ pub data Summary {
 }
 
 // `due` is how many readings the period should have, so any that never arrived count as missing.
-pub fn summarize(readings: [Reading], due: Size, policy: Policy) -> Summary {
+pub simd fn summarize(readings: [Reading], due: Size, policy: Policy) -> Summary {
   require readings.size <= due
   tested claim same as summarize_one_by_one
 
-  tally_by_blocks(readings, policy).summary(due, policy)
+  summarize_by_blocks(readings, due, policy)
 }
 
 // The rules for a summary are proved of this version, which has no fast path.
@@ -65,9 +65,22 @@ spec fn Summary.carries(self, warnings: Warnings) -> Bool {
 pub fn summarize_days(readings: [Reading], per_day: Size, policy: Policy) -> List<Summary> {
   require per_day >= 1
 
-  var days = List<Summary>()
-  for day in readings.chunks(per_day) { days.push(summarize(day, per_day, policy)) }
+  unset = Summary { mean: blank, minimum: blank, maximum: blank, total: blank, usable: 0 }
+  var days = List.filled(readings.size.ceil_div(per_day), unset)
+  days.parallel_chunks(chunk_size.ceil_div(per_day), (first, edit chunk) => {
+    summarize_into(edit chunk, readings[first * per_day..], per_day, policy)
+  })
+
   days
+}
+
+simd fn summarize_into(edit days: [Summary], readings: [Reading], per_day: Size, policy: Policy) {
+  var rest = readings
+  for edit day in days {
+    size = min(per_day, rest.size)
+    day = summarize_by_blocks(rest[..size], per_day, policy)
+    rest = rest[size..]
+  }
 }
 
 fn Tally.summary(self, due: Size, policy: Policy) -> Summary {
