@@ -7,10 +7,11 @@ pub module
 must only panic explicitly
 
 import hint
+import masks
 import cpu/simd512
 
 part warnings, word, text, storage, policy, arithmetic, rating, rating_proof, tally, summary
-part fast_arithmetic, fast_rating, fast_summary
+part series, fast_arithmetic, fast_rating, fast_summary
 
 // A long series is shared among the cores in chunks of this many readings.
 const chunk_size = 1 << 15

@@ -15,7 +15,10 @@ fn Stopwatch.lap(edit self, step: Str) {
 
 data Published { flows: List<u8>, days: List<u8>, text: Text }
 
-fn publish(take gauge: Gauge, policy: Policy, edit watch: Stopwatch) -> Published {
+// A caller can pass the package a whole series, or loop over the readings itself.
+type Calls = whole_series | one_by_one
+
+fn publish(take gauge: Gauge, calls: Calls, policy: Policy, edit watch: Stopwatch) -> Published {
   Gauge { record, offset, points } = take gauge
   is_text = record is :text(_)
   var stages = match take record {
@@ -24,9 +27,21 @@ fn publish(take gauge: Gauge, policy: Policy, edit watch: Stopwatch) -> Publishe
   }
 
   watch.lap(if is_text { "parse" } else { "decode" })
-  for edit stage in stages { stage = stage.plus(offset, policy) }
+  match calls {
+    :whole_series => readings.add_to_each(edit stages, offset, policy)
+    :one_by_one => {
+      for edit stage in stages { stage = stage.plus(offset, policy) }
+    }
+  }
+
   watch.lap("offset")
-  for edit stage in stages { stage = stage.scaled(3048, 10_000, 3, policy) }
+  match calls {
+    :whole_series => readings.scale_each(edit stages, 3048, 10_000, 3, policy)
+    :one_by_one => {
+      for edit stage in stages { stage = stage.scaled(3048, 10_000, 3, policy) }
+    }
+  }
+
   watch.lap("meters")
   flows = Rating.new(points, 2).flows(stages, policy)
   watch.lap("flows")
@@ -47,17 +62,18 @@ fn publish(take gauge: Gauge, policy: Policy, edit watch: Stopwatch) -> Publishe
   Published { flows: stored_flows, days: stored_days, text }
 }
 
-fn gauges_asked() -> Size? {
+fn asked() -> (Calls, Size)? {
   match Env.args() {
-    [] => 100
-    [text] => Size.of(try text.to_int())
+    [] => (:whole_series, 100)
+    [calls] => (try Calls.from_name(calls), 100)
+    [calls, gauges] => (try Calls.from_name(calls), try Size.of(try gauges.to_int()))
     else => none
   }
 }
 
 fn main() -> u8 {
-  gauges = gauges_asked() else {
-    Log.line("usage: archive [GAUGES]")
+  (calls, gauges) = asked() else {
+    Log.line("usage: archive [whole_series|one_by_one [GAUGES]]")
     return 2
   }
 
@@ -70,7 +86,7 @@ fn main() -> u8 {
   for number in 0..gauges {
     gauge = network.gauge(number, 50)
     watch.since = Clock.monotonic()
-    published = publish(gauge, policy, edit watch)
+    published = publish(gauge, calls, policy, edit watch)
     watch.lap("free")
     for bytes in [published.flows[..], published.days[..], published.text.bytes] {
       checksum = crc.crc32(checksum, bytes)

@@ -1,0 +1,139 @@
+// Arithmetic on a whole series at once. It's done in place, in vector code and on all cores.
+
+part of readings
+
+// Replaces each reading with its `plus(other, policy)`, as to correct a gauge's datum.
+pub fn add_to_each(edit series: [Reading], other: Reading, policy: Policy) {
+  tested claim series == (old series).map(reading => reading.plain_plus(other, policy))
+
+  series.parallel_chunks(chunk_size, (_, edit chunk) => add_to_chunk(edit chunk, other, policy))
+}
+
+// Six digits times this, plus six digits times this, fit in 32 bits.
+type Factor = i32 where 1 <= it <= 1000
+
+simd fn add_to_chunk(edit chunk: [Reading], other: Reading, policy: Policy) {
+  simd512.enable()
+  if other.kind() == :exact and policy.can_use(other) and usual_places(chunk) is some(usual) {
+    places = max(usual, other.known_places())
+    if Factor.of(powers_of_ten[places - usual]) is some(factor)
+        and Factor.of(powers_of_ten[places - other.known_places()]) is some(other_factor) {
+      addend = i32(other.number()) * other_factor + number_bias
+      edit_in_lanes(
+        edit chunk,
+        usual,
+        other.warnings(),
+        policy,
+        number => exact_or_blank(number * factor + addend, places),
+        reading => reading.plus(other, policy),
+      )
+      return
+    }
+  }
+
+  for edit reading in chunk { reading = reading.plus(other, policy) }
+}
+
+// Replaces each reading with its `scaled(numerator, denominator, places, policy)`.
+pub fn scale_each(
+  edit series: [Reading],
+  numerator: Int,
+  denominator: Int,
+  places: Places,
+  policy: Policy,
+) {
+  require denominator >= 1
+  tested claim series
+    == (old series).map(reading => reading.plain_scaled(numerator, denominator, places, policy))
+
+  series.parallel_chunks(chunk_size, (_, edit chunk) => {
+    scale_chunk(edit chunk, numerator, denominator, places, policy)
+  })
+}
+
+simd fn scale_chunk(
+  edit chunk: [Reading],
+  numerator: Int,
+  denominator: Int,
+  places: Places,
+  policy: Policy,
+) {
+  require denominator >= 1
+
+  simd512.enable()
+  usual = usual_places(chunk) else return
+  ratio = F64(numerator) * F64(step(usual)) / (F64(denominator) * F64(step(places)))
+  edit_in_lanes(
+    edit chunk,
+    usual,
+    no_warnings,
+    policy,
+    number => {
+      payload = nearest_payload(F64(number) * ratio)
+      exact_or_blank(if payload <= max_payload { i32(payload) } else { 0 }, places)
+    },
+    reading => reading.scaled(numerator, denominator, places, policy),
+  )
+}
+
+inline fn exact_or_blank(payload: i32, places: Places) -> Reading {
+  word = (u32.wrap(payload) <<% payload_shift) | exact_shape(places)
+  Reading { word: if min_payload <= payload <= max_payload { word } else { blank.word } }
+}
+
+inline fn exact_shape(places: Places) -> u32 {
+  (u32(places - min_places) << places_shift) | exact_kind
+}
+
+// A wrong guess only costs time. Returns none if all the readings are missing.
+fn usual_places(readings: [Reading]) -> Places? {
+  (try readings.first_where(reading => reading.kind() != :missing)).places()
+}
+
+const lanes = 32
+
+// Any word's payload, less the bias.
+type LaneNumber = i32 where -number_bias <= it < number_bias
+
+// Replaces each reading with its `plain(reading)`, but calls that only for the odd ones. `quick`
+// gives the result for an exact number that has these places and no warnings, or any missing
+// reading if it can't. Every result gets the `added` warnings.
+inline fn edit_in_lanes(
+  edit series: [Reading],
+  places: Places,
+  added: Warnings,
+  policy: Policy,
+  quick: fn(LaneNumber) -> Reading,
+  plain: fn(Reading) -> Reading,
+) {
+  (rejects, wanted) = (u32(policy.rejects.bits), exact_shape(places))
+  rejected = Reading.missing(:rejected)
+  var at: Size = 0
+  while at + lanes <= series.size {
+    edit block = series[at..at + lanes]
+    var oddness = [u32(0); lanes]
+    for k in 0..lanes {
+      word = block[k].word
+      found = quick(i32(word >> payload_shift) - number_bias).word
+      is_found = (word & (shape_mask | rejects) == wanted) & (found & kind_mask != 0)
+      is_missing = word & kind_mask == 0
+      is_odd = not (is_found | is_missing | (word & rejects != 0))
+      warnings = (word & warnings_mask) | u32(added.bits)
+      refused = (if is_missing { word } else { rejected.word }) | warnings
+      carried = policy.carry_in(found | warnings)
+      block[k] = Reading { word: if is_found { carried } else if is_odd { word } else { refused } }
+      oddness[k] = if is_odd { u32.max_value() } else { 0 }
+    }
+
+    var odd_ones = masks.bitmask_x32(k => oddness[k] != 0)
+    while odd_ones != 0 {
+      edit reading = block[odd_ones.trailing_zeros()]
+      reading = plain(reading)
+      odd_ones &= odd_ones - 1
+    }
+
+    at += lanes
+  }
+
+  for edit reading in series[at..] { reading = plain(reading) }
+}
