@@ -1,31 +1,114 @@
-// Conversion of a whole series from stage to flow.
+// Conversion of a whole series from stage to flow. A river keeps returning to the same stages, so
+// most readings are looked up in a table, and need no search and no division.
 
 part of readings
 
-// Enough for 16 m of stage in millimeters, in 128 KB.
-const max_remembered = 1 << 14
+// Returns the `flow` of each stage.
+pub fn Rating.flows(self, stages: [Reading], policy: Policy) -> List<Reading> {
+  tested claim result == stages.map(stage => @flow(stage, policy))
+
+  tables = @tables_for(stages, policy)
+  var flows = List.filled(stages.size, blank)
+  flows.parallel_chunks(chunk_size, (start, edit chunk) => {
+    chunk.copy_from(stages[start..start + chunk.size])
+    @convert_chunk(edit chunk, tables, policy)
+  })
+
+  flows
+}
+
+// Replaces each stage with its `flow`, which needs no second list.
+pub fn Rating.convert_each(self, edit series: [Reading], policy: Policy) {
+  tested claim series == (old series).map(stage => @flow(stage, policy))
+
+  tables = @tables_for(series, policy)
+  series.parallel_chunks(chunk_size, (_, edit chunk) => @convert_chunk(edit chunk, tables, policy))
+}
+
+// The flows of exact stages that have these places and no warnings, for each number from `first`
+// on. The last item is blank, and stands for all the other numbers.
+type FlowTable { places: Places, first: Number, flows: List<Word> }
+  where 1 <= flows.size <= 2 * number_bias
+
+// The compiler can gather these into a vector, as it can't Readings.
+type Word = u32 where is_valid_word(it)
+
+// A table has at most one item for this many readings, so that one that isn't used costs little.
+const readings_per_item = 16
+
+const sample_size = 256
+
+// Makes a table for each number of places, of the stages that a sample suggests are common.
+fn Rating.tables_for(self, stages: [Reading], policy: Policy) -> List<FlowTable> {
+  var tables = List<FlowTable>()
+  stride = stages.size / sample_size
+  if stride < readings_per_item { return tables }
+  sample = List.filled_by(sample_size, i => stages[i * stride])
+  for places in min_places..=max_places {
+    numbers =
+      sample.filter_map(stage => if stage.places() == places { stage.number() } else { none })
+    (first, last) = usual_range(numbers, numbers.size * (stride / readings_per_item)) else continue
+    var flows = List<Word>.filled(last - first + 2, blank.word)
+    flows[..last - first + 1].parallel_chunks(512, (start, edit chunk) => {
+      for i in 0..chunk.size {
+        chunk[i] = @flow(Reading.exact(first + start + i, places), policy).word
+      }
+    })
+
+    tables.push(FlowTable { places, first, flows })
+  }
+
+  tables
+}
+
+// The range of the numbers, or the part around their median if it's wider than `max_width`.
+fn usual_range(numbers: [Number], max_width: Size) -> (Number, Number)? {
+  (low, high) = (try numbers.min(), try numbers.max())
+  if high - low <= max_width { return (low, high) }
+  median = numbers.sorted()[numbers.size / 2]
+  (max(low, median - max_width / 2), min(high, median + max_width / 2))
+}
+
+const max_remembered = 1 << 12
 
 type Conversion { stage: Reading, flow: Reading }
 
-// Converts a series. A river keeps returning to the same stages, so each answer is remembered in a
-// slot that the stage's number picks, and most readings need no search and no division.
-pub fn Rating.flows(self, stages: [Reading], policy: Policy) -> List<Reading> {
-  claim result == stages.map(stage => @flow(stage, policy))
-
+simd fn Rating.convert_chunk(self, edit chunk: [Reading], tables: [FlowTable], policy: Policy) {
+  simd512.enable()
+  simd.enable_gathers()
   var slots = 1
-  while slots < min(stages.size, max_remembered) { slots *= 2 }
-  var remembered = List.filled(slots, Conversion { stage: blank, flow: @flow(blank, policy) })
-  var flows = List.filled(stages.size, blank)
-  for i, stage in stages {
-    invariant every known in remembered { known.flow == @flow(known.stage, policy) }
-    invariant every j in 0..i { flows[j] == @flow(stages[j], policy) }
-
-    edit slot = remembered[Int(stage.word >> payload_shift) & (slots - 1)]
-
-    // The whole word is compared, so a stage never gets the flow of one with other marks.
-    if slot.stage != stage { slot = Conversion { stage, flow: @flow(stage, policy) } }
-    flows[i] = slot.flow
+  while slots < min(chunk.size, max_remembered) { slots *= 2 }
+  var remembered = List.filled(slots, Conversion { stage: blank, flow: blank })
+  usual = usual_places(chunk)
+  if tables.first_where(table => table.places == usual) is some(table) {
+    (flows, first, last) =
+      (table.flows[..], u32(table.first + number_bias), u32(table.flows.size - 1))
+    edit_in_lanes(
+      edit chunk,
+      table.places,
+      no_warnings,
+      policy,
+      payload => Reading { word: flows[Int(min(payload -% first, last))] },
+      stage => @remembered_flow(stage, edit remembered, policy),
+    )
+  } else {
+    for edit reading in chunk { reading = @remembered_flow(reading, edit remembered, policy) }
   }
+}
 
-  flows
+// A stage that's in no table, such as a limit, has its flow remembered in a slot that its number
+// picks.
+inline fn Rating.remembered_flow(
+  self,
+  stage: Reading,
+  edit remembered: [Conversion],
+  policy: Policy,
+) -> Reading {
+  require remembered.size >= 1
+
+  edit slot = remembered[Int(stage.word >> payload_shift) & (remembered.size - 1)]
+
+  // The whole word is compared, so a stage never gets the flow of one with other marks.
+  if slot.stage != stage { slot = Conversion { stage, flow: @flow(stage, policy) } }
+  slot.flow
 }

@@ -8,6 +8,7 @@ must only panic explicitly
 
 import hint
 import masks
+import cpu/simd
 import cpu/simd512
 
 part warnings, word, text, storage, policy, arithmetic, rating, rating_proof, tally, summary

@@ -24,7 +24,7 @@ simd fn add_to_chunk(edit chunk: [Reading], other: Reading, policy: Policy) {
         usual,
         other.warnings(),
         policy,
-        number => exact_or_blank(number * factor + addend, places),
+        payload => exact_or_blank((i32(payload) - number_bias) * factor + addend, places),
         reading => reading.plus(other, policy),
       )
       return
@@ -68,8 +68,8 @@ simd fn scale_chunk(
     usual,
     no_warnings,
     policy,
-    number => {
-      payload = nearest_payload(F64(number) * ratio)
+    before => {
+      payload = nearest_payload(F64(i32(before) - number_bias) * ratio)
       exact_or_blank(if payload <= max_payload { i32(payload) } else { 0 }, places)
     },
     reading => reading.scaled(numerator, denominator, places, policy),
@@ -92,18 +92,17 @@ fn usual_places(readings: [Reading]) -> Places? {
 
 const lanes = 32
 
-// Any word's payload, less the bias.
-type LaneNumber = i32 where -number_bias <= it < number_bias
+type Payload = u32 where it < 2 * number_bias
 
 // Replaces each reading with its `plain(reading)`, but calls that only for the odd ones. `quick`
-// gives the result for an exact number that has these places and no warnings, or any missing
+// gives the result for an exact payload that has these places and no warnings, or any missing
 // reading if it can't. Every result gets the `added` warnings.
 inline fn edit_in_lanes(
   edit series: [Reading],
   places: Places,
   added: Warnings,
   policy: Policy,
-  quick: fn(LaneNumber) -> Reading,
+  quick: fn(Payload) -> Reading,
   plain: fn(Reading) -> Reading,
 ) {
   (rejects, wanted) = (u32(policy.rejects.bits), exact_shape(places))
@@ -111,10 +110,11 @@ inline fn edit_in_lanes(
   var at: Size = 0
   while at + lanes <= series.size {
     edit block = series[at..at + lanes]
-    var oddness = [u32(0); lanes]
+    var words = [u32(0); lanes], results = [u32(0); lanes], oddness = [u32(0); lanes]
+    for k in 0..lanes { words[k] = block[k].word }
+    for k in 0..lanes { results[k] = quick(words[k] >> payload_shift).word }
     for k in 0..lanes {
-      word = block[k].word
-      found = quick(i32(word >> payload_shift) - number_bias).word
+      (word, found) = (words[k], results[k])
       is_found = (word & (shape_mask | rejects) == wanted) & (found & kind_mask != 0)
       is_missing = word & kind_mask == 0
       is_odd = not (is_found | is_missing | (word & rejects != 0))

@@ -43,7 +43,15 @@ fn publish(take gauge: Gauge, calls: Calls, policy: Policy, edit watch: Stopwatc
   }
 
   watch.lap("meters")
-  flows = Rating.new(points, 2).flows(stages, policy)
+  rating = Rating.new(points, 2)
+  flows = match calls {
+    :whole_series => {
+      rating.convert_each(edit stages, policy)
+      stages
+    }
+    :one_by_one => rating.flows(stages, policy)
+  }
+
   watch.lap("flows")
   var daily = List<Reading>()
   for day in readings.summarize_days(flows, network.per_day, policy) {
