@@ -49,3 +49,10 @@ pub fn any_ratio(edit rng: random.Rng) -> (Int, Int) {
 
   (if rng.below(4) == 0 { -numerator } else { numerator }, denominator)
 }
+
+// Changes, adds or drops one character.
+pub fn misspelled(edit rng: random.Rng, text: Str) -> Text {
+  pieces = ["", "0", "7", "9", ".", "-", "+", "e", " ", "\t", "\r", "/", ":", "<", "\0", "é", "°"]
+  at = rng.below(text.size + 1)
+  "{text[..at]}{pieces[rng.below(pieces.size)]}{text[min(at + rng.below(2), text.size)..]}"
+}

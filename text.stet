@@ -57,7 +57,14 @@ fn number_text(number: Number, places: Places) -> Text {
 
 // Reads what a Reading prints. It also takes `<` and `>` for limits, and takes blank text or a bare
 // `missing` as `missing:unrecorded`. It never rounds: a number that doesn't fit is refused.
-pub fn Reading.parse(text: Str) -> Reading fails Unreadable {
+pub inline fn Reading.parse(text: Str) -> Reading fails Unreadable {
+  tested claim same as plain_parse
+
+  quick_parse(text) else plain_parse(text)
+}
+
+fn plain_parse(text: Str) -> Reading fails Unreadable {
+  hint.no_inline()
   words = text.words().list()
   first = words.first() else return Reading.missing(:unrecorded)
   var reading = parse_value(first)
