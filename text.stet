@@ -26,20 +26,27 @@ pub Reading is Shown, FromText {
   misfit = "must be a reading, such as 1.25, <=0.05 ice or missing:frozen"
 
   fn text(self) -> Text {
-    var text: Text = match @kind() {
-      :missing => "missing:{@reason().name}"
-      :exact => number_text(@number(), @known_places())
-      :at_most => "<={number_text(@number(), @known_places())}"
-      :at_least => ">={number_text(@number(), @known_places())}"
-    }
+    tested claim same as Reading.plain_text
 
-    for warning in @warnings().list() { text.add(" {warning.name}") }
-    text
+    @quick_text() else @plain_text()
   }
 
   fn read(text: Str) -> Reading? {
     Reading.parse(text) catch _ { return none }
   }
+}
+
+fn Reading.plain_text(self) -> Text {
+  hint.no_inline()
+  var text: Text = match @kind() {
+    :missing => "missing:{@reason().name}"
+    :exact => number_text(@number(), @known_places())
+    :at_most => "<={number_text(@number(), @known_places())}"
+    :at_least => ">={number_text(@number(), @known_places())}"
+  }
+
+  for warning in @warnings().list() { text.add(" {warning.name}") }
+  text
 }
 
 fn number_text(number: Number, places: Places) -> Text {
