@@ -8,11 +8,13 @@ must only panic explicitly
 
 import hint
 import masks
+import parallel
 import cpu/simd
 import cpu/simd512
 
 part warnings, word, text, storage, policy, arithmetic, rating, rating_proof, tally, summary
-part series, fast_arithmetic, fast_rating, fast_summary, fast_parsing, fast_printing
+part series, parse_lines
+part fast_arithmetic, fast_rating, fast_summary, fast_parsing, fast_printing
 
 // A long series is shared among the cores in chunks of this many readings.
 const chunk_size = 1 << 15

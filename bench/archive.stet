@@ -23,7 +23,10 @@ fn publish(take gauge: Gauge, calls: Calls, policy: Policy, edit watch: Stopwatc
   is_text = record is :text(_)
   var stages = match take record {
     :stored(bytes) => readings.decode(bytes)
-    :text(text) => text.lines().map(line => Reading.parse(line))
+    :text(text) => match calls {
+      :whole_series => readings.parse_lines(text)
+      :one_by_one => text.lines().map(line => Reading.parse(line))
+    }
   }
 
   watch.lap(if is_text { "parse" } else { "decode" })

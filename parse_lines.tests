@@ -1,0 +1,64 @@
+import random
+import ./samples
+
+fn lines_of(text: Str) -> Text { parse_lines(text).map(reading => "{reading}").join(", ") }
+
+test lines_of {
+  ""                        => ""
+  "\u{feff}"                => ""
+  "\n"                      => "missing:unrecorded"
+  "1.5\n\n<2 ice"           => "1.5, missing:unrecorded, <=2 ice"
+  "\u{feff}1.5\r\n-2.5\r\n" => "1.5, -2.5"
+}
+
+test "the first line that can't be read is reported" {
+  text = "1.25\n".repeat(20) + "1.2:\n" + "1.25 icy\n".repeat(9)
+  expect parse_lines(text) fails problem and "{problem}" == "line 21: \"1.2:\" isn't a number"
+}
+
+fn expect_same_lines(text: Str, piece_size: Size) {
+  plain = plain_parse_lines(text) catch _ {
+    expect parse_in_pieces(text, piece_size) is none
+    return
+  }
+
+  expect parse_in_pieces(text, piece_size) == plain
+}
+
+const usual_lines = [
+  "7\n",
+  "5.\n",
+  "12.34\r\n",
+  "-99.9999\n",
+  "1.5 ice\n",
+  "-12.345 ice provisional\n",
+]
+
+test "a line like the one before is read by its form" {
+  line = each(usual_lines)
+  (text, reading) = (line.repeat(30), Reading.parse(line))
+  expect LineForm.of(text, line.size, reading) is some(form) and form.read(text) == reading
+}
+
+test "one changed character is noticed, wherever it is in a line" {
+  line = each(usual_lines)
+  for at in 0..line.size {
+    for other in ["", "0", "9", "/", ":", "?", ".", "-", " ", "\n", "e", "e1", "°"] {
+      changed = "{line[..at]}{other}{line[at + 1..]}"
+      expect_same_lines(line.repeat(2) + changed.repeat(2) + line.repeat(12), 1000)
+    }
+  }
+}
+
+test "a series agrees with the plain version, however it's cut up" (seed: Int) {
+  var rng = random.new(seed), text: Text = ""
+  (ending, odds) = (["\n", "\r\n"][rng.below(2)], [40, 1000][rng.below(2)])
+  for reading in samples.any_series(edit rng, 60) {
+    text.add(
+      if rng.below(odds) == 0 { samples.misspelled(edit rng, "{reading}") } else { "{reading}" }
+    )
+    text.add(ending)
+  }
+
+  expect_same_lines(text[..text.size - rng.below(3)], rng.below(400))
+}
