@@ -13,7 +13,7 @@ import cpu/simd
 import cpu/simd512
 
 part warnings, word, text, storage, policy, arithmetic, rating, rating_proof, tally, summary
-part series, parse_lines
+part series, parse_lines, print_lines, layout
 part fast_arithmetic, fast_rating, fast_summary, fast_parsing, fast_printing
 
 // A long series is shared among the cores in chunks of this many readings.

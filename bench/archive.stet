@@ -66,7 +66,13 @@ fn publish(take gauge: Gauge, calls: Calls, policy: Policy, edit watch: Stopwatc
   watch.lap("encode")
   var text: Text = ""
   if is_text {
-    for flow in flows { text.add("{flow}\n") }
+    match calls {
+      :whole_series => text = readings.to_lines(flows)
+      :one_by_one => {
+        for flow in flows { text.add("{flow}\n") }
+      }
+    }
+
     watch.lap("print")
   }
 

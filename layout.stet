@@ -1,0 +1,55 @@
+// What a run of readings share when they're printed, so that it's worked out once for them all.
+
+part of readings
+
+// How the readings with the same places, warnings, sign and count of digits are printed.
+type Layout {
+  // They go from this word up to one whose number is `span` more.
+  least_word: u32,
+  span: u32,
+  // Seven zeros with a point among them, and perhaps a minus sign in place of one.
+  template: u64,
+  before_point: u64,
+  // How many bits of the template are zeros that aren't printed.
+  padding: Int where 0 <= it < 64,
+  size: Int where 1 <= it <= 8,
+}
+
+// Returns none unless the reading is exact, and its places aren't negative.
+inline fn Layout.of(reading: Reading) -> Layout? {
+  if reading.word & kind_mask != exact_kind { return none }
+  (number, places) = (reading.number(), reading.known_places())
+  if places < 0 { return none }
+  zeros = min(digits_of(number).trailing_zeros() / 8, 6 - places)
+  smallest = if zeros == 6 - places { Int(number < 0) } else { powers_of_ten[6 - zeros] }
+  largest = powers_of_ten[7 - zeros] - 1
+  least = Number.of(if number < 0 { -largest } else { smallest }) else return none
+  skipped = max(zeros - Int(number < 0), 0)
+  point = u64(1) << (8 * (7 - places))
+  minus = if number < 0 { u64('0' ^ '-') << (8 * skipped) } else { 0 }
+  Layout {
+    least_word: pack(:exact, least, places, reading.warnings()).word,
+    span: try u32.of(largest - smallest),
+    template: ('0' * each_byte) ^ (u64('0' ^ '.') * point) ^ minus,
+    before_point: point - 1,
+    padding: 8 * skipped,
+    size: 7 + Int(places > 0) - skipped,
+  }
+}
+
+// The values of a number's digits, with zeros in front to make seven.
+inline fn digits_of(number: Number) -> u64 {
+  magnitude = u32(number.abs())
+  (u64(digit_triples[magnitude / 1000]) << 8) | (u64(digit_triples[magnitude % 1000]) << 32)
+}
+
+// If anything but the number differs, the rotation makes the difference more than any span.
+inline fn Layout.suits(self, reading: Reading) -> Bool {
+  (reading.word -% @least_word).rotate_right(payload_shift) <= @span
+}
+
+inline fn Layout.spell(self, number: Number) -> Spelling {
+  digits = digits_of(number)
+  spread = (digits & @before_point) | ((digits & ~@before_point) <<% 8)
+  Spelling { characters: (spread | @template) >> @padding, size: @size }
+}
