@@ -9,7 +9,7 @@ pub fn Rating.flows(self, stages: [Reading], policy: Policy) -> List<Reading> {
 
   tables = @tables_for(stages, policy)
   var flows = List.filled(stages.size, blank)
-  flows.parallel_chunks(chunk_size, (start, edit chunk) => {
+  flows.parallel_chunks(conversion_chunk_size(stages.size), (start, edit chunk) => {
     chunk.copy_from(stages[start..start + chunk.size])
     @convert_chunk(edit chunk, tables, policy)
   })
@@ -22,7 +22,9 @@ pub fn Rating.convert_each(self, edit series: [Reading], policy: Policy) {
   tested claim series == (old series).map(stage => @flow(stage, policy))
 
   tables = @tables_for(series, policy)
-  series.parallel_chunks(chunk_size, (_, edit chunk) => @convert_chunk(edit chunk, tables, policy))
+  series.parallel_chunks(conversion_chunk_size(series.size), (_, edit chunk) => {
+    @convert_chunk(edit chunk, tables, policy)
+  })
 }
 
 // The flows of exact stages that have these places and no warnings, for each number from `first`
@@ -36,7 +38,7 @@ type Word = u32 where is_valid_word(it)
 // A table has at most one item for this many readings, so that one that isn't used costs little.
 const readings_per_item = 16
 
-const sample_size = 256
+const sample_size = 512
 
 // Makes a table for each number of places, of the stages that a sample suggests are common.
 fn Rating.tables_for(self, stages: [Reading], policy: Policy) -> List<FlowTable> {
@@ -61,15 +63,20 @@ fn Rating.tables_for(self, stages: [Reading], policy: Policy) -> List<FlowTable>
   tables
 }
 
-// The range of the numbers, or the part around their median if it's wider than `max_width`.
+// The range of the numbers, or of all but their extremes. Returns none if even that's too wide.
 fn usual_range(numbers: [Number], max_width: Size) -> (Number, Number)? {
-  (low, high) = (try numbers.min(), try numbers.max())
-  if high - low <= max_width { return (low, high) }
-  median = numbers.sorted()[numbers.size / 2]
-  (max(low, median - max_width / 2), min(high, median + max_width / 2))
+  (least, greatest) = (try numbers.min(), try numbers.max())
+  if greatest - least <= max_width { return (least, greatest) }
+  (sorted, extremes) = (numbers.sorted(), numbers.size / 16)
+  (low, high) = (sorted[extremes], sorted[sorted.size - 1 - extremes])
+  if high - low <= max_width { (low, high) } else { none }
 }
 
-const max_remembered = 1 << 12
+// Each chunk starts with nothing remembered, so a conversion has fewer chunks than other work does.
+fn conversion_chunk_size(stages: Size) -> Size { max(2 * chunk_size, stages.ceil_div(16)) }
+
+// Enough for 16 m of stage in millimeters, in 128 KB.
+const max_remembered = 1 << 14
 
 type Conversion { stage: Reading, flow: Reading }
 

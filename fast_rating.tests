@@ -57,7 +57,7 @@ test "a series that's long enough for tables agrees with the plain version" (see
 test "a gauge that gains a place gets a table for each part of its record" {
   rating = Rating.new([Point { stage: 0, flow: 0 }, Point { stage: 100, flow: 200 }], 3)
   stages =
-    List.filled_by(2 * chunk_size, i => Reading.exact(i % 301, if i < 20_000 { 2 } else { 3 }))
+    List.filled_by(3 * chunk_size, i => Reading.exact(i % 301, if i < 20_000 { 2 } else { 3 }))
   expect rating.tables_for(stages, wary).map(table => table.places) == [2, 3]
   expect rating.flows(stages, wary)
     == List.filled_by(stages.size, i => Reading.exact(i % 301 * if i < 20_000 { 20 } else { 2 }, 3))

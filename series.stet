@@ -121,10 +121,11 @@ inline fn edit_in_lanes(
       warnings = (word & warnings_mask) | u32(added.bits)
       refused = (if is_missing { word } else { rejected.word }) | warnings
       carried = policy.carry_in(found | warnings)
-      block[k] = Reading { word: if is_found { carried } else if is_odd { word } else { refused } }
+      results[k] = if is_found { carried } else if is_odd { word } else { refused }
       oddness[k] = if is_odd { u32.max_value() } else { 0 }
     }
 
+    for k in 0..lanes { block[k] = Reading { word: results[k] } }
     var odd_ones = masks.bitmask_x32(k => oddness[k] != 0)
     while odd_ones != 0 {
       edit reading = block[odd_ones.trailing_zeros()]

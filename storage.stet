@@ -17,9 +17,18 @@ pub Damaged is Shown {
   }
 }
 
+// For fewer readings, the other cores save less time than it takes to clear the bytes first.
+const min_shared_encoding = 8 * chunk_size
+
 pub fn encode(readings: [Reading]) -> List<u8> {
   tested claim result.size == 4 * readings.size
   tested claim every i, reading in readings { result.load_le32(4 * i) == reading.bits() }
+
+  if readings.size < min_shared_encoding {
+    var bytes = List<u8>()
+    bytes.put_le32s(readings, reading => reading.word)
+    return bytes
+  }
 
   var bytes = List.filled(4 * readings.size, u8(0))
   bytes.parallel_chunks(4 * chunk_size, (start, edit chunk) => {

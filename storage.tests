@@ -19,10 +19,10 @@ test "damage is refused, with its place" {
 }
 
 test "a series of several chunks comes back, and its first damage is the one reported" {
-  series = List.filled_by(2 * chunk_size + 5, i => Reading.exact(i, 2))
+  series = List.filled_by(min_shared_encoding + 5, i => Reading.exact(i, 2))
   var stored = encode(series)
   expect decode(stored) == series
-  for i in [2 * chunk_size + 4, chunk_size + 9, chunk_size, chunk_size - 1] {
+  for i in [series.size - 1, chunk_size + 9, chunk_size, chunk_size - 1] {
     stored.store_le32(4 * i, 0x100)
     expect decode(stored) fails :invalid_word(offset) and offset == 4 * i
   }
