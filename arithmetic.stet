@@ -42,7 +42,7 @@ pub inline fn Reading.scaled(
   policy: Policy,
 ) -> Reading {
   require denominator >= 1
-  tested claim same as Reading.plain_scaled
+  tested claim result == @plain_scaled(numerator, denominator, places, policy)
 
   @quick_scaled(numerator, denominator, places, policy)
     else @plain_scaled(numerator, denominator, places, policy)
@@ -56,6 +56,9 @@ fn Reading.plain_scaled(
   policy: Policy,
 ) -> Reading {
   require denominator >= 1
+  claim every truth: Int {
+    if @could_be(truth) { result.is_true_of(truth * numerator, denominator) }
+  }
 
   hint.no_inline()
   if policy.refusal(self) is some(reason) { return pack_missing(reason, @warnings()) }

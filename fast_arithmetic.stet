@@ -7,6 +7,18 @@ const powers_of_ten: [Step; 8] = [1, 10, 100, 1000, 10_000, 100_000, 1_000_000, 
 
 // Returns none unless both readings are exact and usable, and the sum needs no rounding.
 inline fn Reading.quick_plus(self, other: Reading, policy: Policy) -> Reading? {
+  claim if result is some(sum) {
+    @kind() == :exact
+      and other.kind() == :exact
+      and sum.kind() == :exact
+      and policy.can_use(self)
+      and policy.can_use(other)
+      and sum.warnings().has_all(@warnings())
+      and sum.warnings().has_all(other.warnings())
+  }
+
+  claim if result is some(sum) { sum.units() == @units() + other.units() }
+
   tested_bits = shape_mask | u32(policy.rejects.bits)
   ours = @word & tested_bits
   theirs = (other.word & tested_bits) | (u32(not policy.is_clean(other.word)) << 16)
@@ -14,24 +26,44 @@ inline fn Reading.quick_plus(self, other: Reading, policy: Policy) -> Reading? {
   // If the two differ in anything but places, the rotation makes their difference far more than 7.
   more_places = (ours -% theirs).rotate_right(places_shift)
   if more_places <= 7 {
-    return @plus_coarser(other, powers_of_ten[more_places], policy)
+    prove are_clean(@word, other.word, more_places, policy) by bits
+    prove step(other.known_places()) == step(@known_places()) * powers_of_ten[more_places]
+    return Reading { word: try sum_word(@word, other.word, powers_of_ten[more_places], policy) }
   }
 
   fewer_places = (theirs -% ours).rotate_right(places_shift)
   if fewer_places <= 7 {
-    return other.plus_coarser(self, powers_of_ten[fewer_places], policy)
+    prove are_clean(other.word, @word, fewer_places, policy) by bits
+    prove step(@known_places()) == step(other.known_places()) * powers_of_ten[fewer_places]
+    return Reading { word: try sum_word(other.word, @word, powers_of_ten[fewer_places], policy) }
   }
 
   none
 }
 
-// The other reading's last place is worth `factor` times this one's.
-inline fn Reading.plus_coarser(self, other: Reading, factor: Step, policy: Policy) -> Reading? {
-  proved require @kind() == :exact
+spec fn are_clean(finer: u32, coarser: u32, more_places: u32, policy: Policy) -> Bool {
+  (finer >> kind_shift) & 3 == 1
+    and (coarser >> kind_shift) & 3 == 1
+    and u8(finer & warnings_mask) & policy.rejects.bits == 0
+    and u8(coarser & warnings_mask) & policy.rejects.bits == 0
+    and (finer >> places_shift) & 7 == ((coarser >> places_shift) & 7) + more_places
+}
 
-  sum = Int(@word) + number_in(other.word) * (1 << payload_shift) * factor
+// The coarser word's last place is worth `factor` times the finer one's.
+inline fn sum_word(finer: u32, coarser: u32, factor: Step, policy: Policy) -> u32? {
+  claim if result is some(word) {
+    number_in(word) == number_in(finer) + number_in(coarser) * factor
+  }
+
+  claim if result is some(word) {
+    word & shape_mask == finer & shape_mask and (finer | coarser) & warnings_mask & ~word == 0
+  }
+
+  sum = Int(finer) + number_in(coarser) * (1 << payload_shift) * factor
   if not (min_payload << payload_shift <= sum < (max_payload + 1) << payload_shift) { return none }
-  Reading { word: policy.carry_in(u32(sum) | (other.word & warnings_mask)) }
+  prove u32(sum) & 0x7ff == finer & 0x7ff
+  prove number_in(u32(sum)) == number_in(finer) + number_in(coarser) * factor
+  policy.carry_in(u32(sum) | (coarser & warnings_mask))
 }
 
 // What `step` gives, by a word's three bits for places.

@@ -21,7 +21,7 @@ type Group {
   high: Number,
   count: GroupSize,
   sum: GroupSum,
-} where kind != :missing
+} where kind != :missing and -max_number * count <= sum <= max_number * count
 
 type GroupSize = Int where 1 <= it <= block_size
 type GroupSum = Int where -block_size * max_number <= it <= block_size * max_number
@@ -86,17 +86,24 @@ inline fn Policy.quick_finish(
 }
 
 simd fn tally_by_blocks(readings: [Reading], policy: Policy) -> Tally {
-  tested claim result.is_within(readings.size)
+  claim result.is_within(readings.size)
 
   simd512.enable()
   var tally = Tally {}, at: Size = 0
   while at < readings.size {
+    invariant at <= readings.size and tally.is_within(at)
+
     block = readings[at..min(at + block_size, readings.size)]
     found = survey(block, policy)
     tally.warnings = tally.warnings.union(found.warnings)
-    var shapes = found.shapes
+    var shapes = found.shapes, counted: Size = 0
     while shapes != 0 {
-      tally.add_group(group_of(block, u32(shapes.trailing_zeros()), policy))
+      invariant counted <= block.size and tally.is_within(at + counted)
+
+      group = group_of(block, u32(shapes.trailing_zeros()), policy)
+      counted += group.count
+      if counted > block.size { panic("no reading is in two groups") }
+      tally.add_group(group)
       shapes &= shapes - 1
     }
 
@@ -145,18 +152,21 @@ inline fn group_of(block: [Reading], shape: Shape, policy: Policy) -> Group {
 
 inline fn Group.of(least_word: u32, greatest_payload: u32, payloads: u32, count: u32) -> Group? {
   least = try Reading.from_bits(least_word)
-  if least.kind() == :missing { return none }
+  sum = Int(payloads) - Int(count) * number_bias
+  if least.kind() == :missing or sum.abs() > max_number * Int(count) { return none }
   Group {
     kind: least.kind(),
     places: least.known_places(),
     low: least.number(),
     high: try Number.of(Int(greatest_payload) - number_bias),
     count: try GroupSize.of(Int(count)),
-    sum: try GroupSum.of(Int(payloads) - Int(count) * number_bias),
+    sum: try GroupSum.of(sum),
   }
 }
 
 fn Tally.add_group(edit self, group: Group) {
+  proved require @has_room_for(group.count)
+
   unit = step(group.places)
   @usable += group.count
   @sum += group.sum * unit

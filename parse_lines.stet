@@ -52,6 +52,9 @@ fn bounds_of(sizes: [Size]) -> List<Int> {
 
   var bounds: List<Int> = [0], end: Size = 0
   for size in sizes {
+    invariant bounds.size >= 1 and bounds[bounds.size - 1] == end
+    invariant every k in 1..bounds.size { 0 <= bounds[k - 1] <= bounds[k] <= end }
+
     end = Size.of(end + size) else panic("the parts fit in memory")
     bounds.push(end)
   }
@@ -148,5 +151,6 @@ inline fn LineForm.read(self, text: [u8]) -> Reading? {
 
   moved = values & @before_point
   number = try number_from(((values ^ moved) | (moved <<% 8)) <<% @after_number)
-  Reading { word: (u32(@sign * number + number_bias) << payload_shift) | @tag }
+  signed: Number = @sign * number
+  Reading { word: (u32(signed + number_bias) << payload_shift) | @tag }
 }

@@ -105,24 +105,29 @@ inline fn edit_in_lanes(
   quick: fn(Payload) -> Reading,
   plain: fn(Reading) -> Reading,
 ) {
-  (rejects, wanted) = (u32(policy.rejects.bits), exact_shape(places))
-  rejected = Reading.missing(:rejected)
   var at: Size = 0
   while at + lanes <= series.size {
+    // The compiler only keeps these in vectors if they're words, and each step has its own loop.
     edit block = series[at..at + lanes]
-    var words = [u32(0); lanes], results = [u32(0); lanes], oddness = [u32(0); lanes]
-    for k in 0..lanes { words[k] = block[k].word }
-    for k in 0..lanes { results[k] = quick(words[k] >> payload_shift).word }
+    var words = [u32(0); lanes], found = [u32(0); lanes]
+    var results = [u32(0); lanes], oddness = [u32(0); lanes]
     for k in 0..lanes {
-      (word, found) = (words[k], results[k])
-      is_found = (word & (shape_mask | rejects) == wanted) & (found & kind_mask != 0)
-      is_missing = word & kind_mask == 0
-      is_odd = not (is_found | is_missing | (word & rejects != 0))
-      warnings = (word & warnings_mask) | u32(added.bits)
-      refused = (if is_missing { word } else { rejected.word }) | warnings
-      carried = policy.carry_in(found | warnings)
-      results[k] = if is_found { carried } else if is_odd { word } else { refused }
-      oddness[k] = if is_odd { u32.max_value() } else { 0 }
+      invariant every word in words { is_valid_word(word) }
+
+      words[k] = block[k].word
+    }
+
+    for k in 0..lanes {
+      invariant every word in found { is_valid_word(word) }
+
+      found[k] = quick(words[k] >> payload_shift).word
+    }
+
+    for k in 0..lanes {
+      invariant every word in results { is_valid_word(word) }
+
+      (word, is_odd) = lane_result(words[k], found[k], places, added, policy)
+      (results[k], oddness[k]) = (word, if is_odd { u32.max_value() } else { 0 })
     }
 
     for k in 0..lanes { block[k] = Reading { word: results[k] } }
@@ -138,3 +143,27 @@ inline fn edit_in_lanes(
 
   for edit reading in series[at..] { reading = plain(reading) }
 }
+
+// Gives the word that was found its warnings, unless the input is missing or rejected. An odd input
+// comes back as it was, with true.
+inline fn lane_result(
+  input: u32,
+  found: u32,
+  places: Places,
+  added: Warnings,
+  policy: Policy,
+) -> (u32, Bool) {
+  proved require is_valid_word(input), is_valid_word(found)
+  claim is_valid_word(result.0)
+
+  rejects = u32(policy.rejects.bits)
+  is_found = (input & (shape_mask | rejects) == exact_shape(places)) & (found & kind_mask != 0)
+  is_missing = input & kind_mask == 0
+  is_odd = not (is_found | is_missing | (input & rejects != 0))
+  warnings = (input & warnings_mask) | u32(added.bits)
+  refused = (if is_missing { input } else { rejected.word }) | warnings
+  carried = policy.carry_in(found | warnings)
+  (if is_found { carried } else if is_odd { input } else { refused }, is_odd)
+}
+
+const rejected = Reading.missing(:rejected)

@@ -21,8 +21,8 @@ pub Damaged is Shown {
 const min_shared_encoding = 8 * chunk_size
 
 pub fn encode(readings: [Reading]) -> List<u8> {
-  tested claim result.size == 4 * readings.size
-  tested claim every i, reading in readings { result.load_le32(4 * i) == reading.bits() }
+  claim result.size == 4 * readings.size
+  claim every i, reading in readings { result.load_le32(4 * i) == reading.bits() }
 
   if readings.size < min_shared_encoding {
     var bytes = List<u8>()
@@ -45,10 +45,10 @@ simd fn store_words(readings: [Reading], edit bytes: [u8]) {
 }
 
 pub fn decode(bytes: [u8]) -> List<Reading> fails Damaged {
-  tested claim succeeds
+  claim succeeds
     == (bytes.size % 4 == 0
       and every i in 0..bytes.size / 4 { is_valid_word(bytes.load_le32(4 * i)) })
-  tested claim if succeeds {
+  claim if succeeds {
     4 * result.size == bytes.size
       and every i, reading in result { reading.bits() == bytes.load_le32(4 * i) }
   }
@@ -56,13 +56,20 @@ pub fn decode(bytes: [u8]) -> List<Reading> fails Damaged {
   count = bytes.size / 4
   if bytes.size % 4 != 0 { fail :truncated(4 * count) }
   var readings = List.filled(count, blank)
-  readings.parallel_chunks(chunk_size, (start, edit chunk) => {
-    if not load_words(bytes[4 * start..], edit chunk) {
-      for i in start..start + chunk.size {
-        if not is_valid_word(bytes.load_le32(4 * i)) { fail Damaged.invalid_word(4 * i) }
-      }
+  var is_whole = List.filled(count.ceil_div(chunk_size), false)
+  parallel.each_index(is_whole.size, k => {
+    invariant every i in 0..min(k * chunk_size, count) {
+      if is_whole[i / chunk_size] { readings[i].word == bytes.load_le32(4 * i) }
     }
+
+    is_whole[k] = load_words(bytes[4 * k * chunk_size..], edit readings.chunk_up_to(k, chunk_size))
   })
+
+  if is_whole.has(false) {
+    for i in 0..count {
+      readings[i] = Reading.from_bits(bytes.load_le32(4 * i)) else fail :invalid_word(4 * i)
+    }
+  }
 
   readings
 }
@@ -71,10 +78,17 @@ pub fn decode(bytes: [u8]) -> List<Reading> fails Damaged {
 // vectorized.
 simd fn load_words(bytes: [u8], edit readings: [Reading]) -> Bool {
   require 4 * readings.size <= bytes.size
+  claim if result {
+    every i, reading in readings { reading.word == bytes.load_le32(4 * i) }
+  }
 
   simd512.enable()
   var lost_bits: u32 = 0
   for i in 0..readings.size {
+    invariant if lost_bits == 0 {
+      every j in 0..i { readings[j].word == bytes.load_le32(4 * j) }
+    }
+
     word = bytes.load_le32(4 * i)
     kept = if is_valid_word(word) { word } else { blank.word }
     readings[i] = Reading { word: kept }
