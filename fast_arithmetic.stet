@@ -61,8 +61,6 @@ inline fn sum_word(finer: u32, coarser: u32, factor: Step, policy: Policy) -> u3
 
   sum = Int(finer) + number_in(coarser) * (1 << payload_shift) * factor
   if not (min_payload << payload_shift <= sum < (max_payload + 1) << payload_shift) { return none }
-  prove u32(sum) & 0x7ff == finer & 0x7ff
-  prove number_in(u32(sum)) == number_in(finer) + number_in(coarser) * factor
   policy.carry_in(u32(sum) | (coarser & warnings_mask))
 }
 

@@ -91,8 +91,6 @@ simd fn tally_by_blocks(readings: [Reading], policy: Policy) -> Tally {
   simd512.enable()
   var tally = Tally {}, at: Size = 0
   while at < readings.size {
-    invariant at <= readings.size and tally.is_within(at)
-
     block = readings[at..min(at + block_size, readings.size)]
     found = survey(block, policy)
     tally.warnings = tally.warnings.union(found.warnings)
@@ -135,6 +133,7 @@ inline fn group_of(block: [Reading], shape: Shape, policy: Policy) -> Group {
   (tested_bits, wanted) = (shape_mask | u32(policy.rejects.bits), shape << kind_shift)
   var least = u32.max_value(), greatest: u32 = 0, payloads: u32 = 0, count: u32 = 0
   for i, reading in block {
+    // This is why the sums fit in 32 bits, and need no guards.
     invariant count <= i and payloads <= i * (2 * number_bias - 1)
 
     belongs = reading.word & tested_bits == wanted

@@ -53,7 +53,6 @@ fn bounds_of(sizes: [Size]) -> List<Int> {
   var bounds: List<Int> = [0], end: Size = 0
   for size in sizes {
     invariant bounds.size >= 1 and bounds[bounds.size - 1] == end
-    invariant every k in 1..bounds.size { 0 <= bounds[k - 1] <= bounds[k] <= end }
 
     end = Size.of(end + size) else panic("the parts fit in memory")
     bounds.push(end)

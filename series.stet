@@ -108,6 +108,7 @@ inline fn edit_in_lanes(
   var at: Size = 0
   while at + lanes <= series.size {
     // The compiler only keeps these in vectors if they're words, and each step has its own loop.
+    // The invariants carry what the type Reading would have said of them.
     edit block = series[at..at + lanes]
     var words = [u32(0); lanes], found = [u32(0); lanes]
     var results = [u32(0); lanes], oddness = [u32(0); lanes]

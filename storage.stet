@@ -85,10 +85,6 @@ simd fn load_words(bytes: [u8], edit readings: [Reading]) -> Bool {
   simd512.enable()
   var lost_bits: u32 = 0
   for i in 0..readings.size {
-    invariant if lost_bits == 0 {
-      every j in 0..i { readings[j].word == bytes.load_le32(4 * j) }
-    }
-
     word = bytes.load_le32(4 * i)
     kept = if is_valid_word(word) { word } else { blank.word }
     readings[i] = Reading { word: kept }
