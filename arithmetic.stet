@@ -11,7 +11,6 @@ pub inline fn Reading.plus(self, other: Reading, policy: Policy) -> Reading {
 }
 
 fn Reading.plain_plus(self, other: Reading, policy: Policy) -> Reading {
-  hint.no_inline()
   warnings = @warnings().union(other.warnings())
   if (policy.refusal(self) else policy.refusal(other)) is some(reason) {
     return pack_missing(reason, warnings)
@@ -48,7 +47,8 @@ pub inline fn Reading.scaled(
     else @plain_scaled(numerator, denominator, places, policy)
 }
 
-fn Reading.plain_scaled(
+// `simd` keeps this from being inlined into a caller's loop, which would be a third slower.
+simd fn Reading.plain_scaled(
   self,
   numerator: Int,
   denominator: Int,
@@ -60,7 +60,6 @@ fn Reading.plain_scaled(
     if @could_be(truth) { result.is_true_of(truth * numerator, denominator) }
   }
 
-  hint.no_inline()
   if policy.refusal(self) is some(reason) { return pack_missing(reason, @warnings()) }
   product = Fraction { numerator: i128(@units()) * numerator, denominator }
   policy.finish(kind_when_scaled(@kind(), numerator), product, places, @warnings())

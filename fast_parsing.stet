@@ -18,7 +18,6 @@ inline fn quick_parse(text: Str) -> Reading? {
 }
 
 fn quick_warnings(text: Str) -> Warnings? {
-  hint.no_inline()
   names = try text.strip_prefix(" ")
   if Warning.from_name(names) is some(only) { return no_warnings.including(only) }
   var warnings = no_warnings

@@ -32,7 +32,7 @@ pub fn Rating.convert_each(self, edit series: [Reading], policy: Policy) {
 type FlowTable { places: Places, first: Number, flows: List<Word> }
   where 1 <= flows.size <= 2 * number_bias
 
-// The compiler can gather these into a vector, as it can't Readings.
+// The compiler is quicker at collecting these into a vector than Readings.
 type Word = u32 where is_valid_word(it)
 
 // A table has at most one item for this many readings, so that one that isn't used costs little.
@@ -81,8 +81,6 @@ const max_remembered = 1 << 14
 type Conversion { stage: Reading, flow: Reading }
 
 simd fn Rating.convert_chunk(self, edit chunk: [Reading], tables: [FlowTable], policy: Policy) {
-  simd512.enable()
-  simd.enable_gathers()
   var slots = 1
   while slots < min(chunk.size, max_remembered) { slots *= 2 }
   var remembered = List.filled(slots, Conversion { stage: blank, flow: blank })

@@ -30,7 +30,6 @@ const shapes_with_values: u32 = 0xeeee_eeee
 const exact_shapes: u32 = 0x2222_2222
 
 inline fn summarize_by_blocks(readings: [Reading], due: Size, policy: Policy) -> Summary {
-  simd512.enable()
   if readings.size <= block_size and quick_summary(readings, due, policy) is some(summary) {
     return summary
   }
@@ -88,7 +87,6 @@ inline fn Policy.quick_finish(
 simd fn tally_by_blocks(readings: [Reading], policy: Policy) -> Tally {
   claim result.is_within(readings.size)
 
-  simd512.enable()
   var tally = Tally {}, at: Size = 0
   while at < readings.size {
     block = readings[at..min(at + block_size, readings.size)]

@@ -6,11 +6,8 @@ pub module
 
 must only panic explicitly
 
-import hint
 import masks
 import parallel
-import cpu/simd
-import cpu/simd512
 
 part warnings, word, text, storage, policy, arithmetic, rating, rating_proof, tally, summary
 part series, parse_lines, print_lines, layout

@@ -13,7 +13,6 @@ pub fn add_to_each(edit series: [Reading], other: Reading, policy: Policy) {
 type Factor = i32 where 1 <= it <= 1000
 
 simd fn add_to_chunk(edit chunk: [Reading], other: Reading, policy: Policy) {
-  simd512.enable()
   if other.kind() == :exact and policy.can_use(other) and usual_places(chunk) is some(usual) {
     places = max(usual, other.known_places())
     if Factor.of(powers_of_ten[places - usual]) is some(factor)
@@ -60,7 +59,6 @@ simd fn scale_chunk(
 ) {
   require denominator >= 1
 
-  simd512.enable()
   usual = usual_places(chunk) else return
   ratio = F64(numerator) * F64(step(usual)) / (F64(denominator) * F64(step(places)))
   edit_in_lanes(

@@ -82,7 +82,6 @@ simd fn load_words(bytes: [u8], edit readings: [Reading]) -> Bool {
     every i, reading in readings { reading.word == bytes.load_le32(4 * i) }
   }
 
-  simd512.enable()
   var lost_bits: u32 = 0
   for i in 0..readings.size {
     word = bytes.load_le32(4 * i)

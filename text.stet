@@ -37,7 +37,6 @@ pub Reading is Shown, FromText {
 }
 
 fn Reading.plain_text(self) -> Text {
-  hint.no_inline()
   var text: Text = match @kind() {
     :missing => "missing:{@reason().name}"
     :exact => number_text(@number(), @known_places())
@@ -71,7 +70,6 @@ pub inline fn Reading.parse(text: Str) -> Reading fails Unreadable {
 }
 
 fn plain_parse(text: Str) -> Reading fails Unreadable {
-  hint.no_inline()
   words = text.words().list()
   first = words.first() else return Reading.missing(:unrecorded)
   var reading = parse_value(first)
