@@ -13,11 +13,12 @@ SPEC.md is a brief, so these were decided here. The owner may want them otherwis
 3. A summary, a sum or a flow carries every warning from its inputs, even from those that it couldn't use.
 4. A day with too few usable readings gets no average.
 5. A reading takes four bytes, and what I stored is what I get back.
-6. The fast path gives the same answers as taking the readings one at a time.
+6. A fast path gives the same answers as the plain code does one reading at a time, on any number of cores.
 
 ## Other rules
 - A limit includes its own value, so `<0.05` is read as `<=0.05`.
 - Blank text is read as `missing:unrecorded`. A number that doesn't fit, or an unknown warning, is refused and never rounded or dropped.
+- In a series of lines, a blank line is a missing reading and is never skipped. One line that can't be read refuses them all.
 - A `dry` reading is missing like any other. To record no flow, write an exact zero.
 - A sum or a summary has the places of its most precise input. Products, quotients and flows have the places that the caller asks for.
 - A result that needs more than six digits gives up places, with no warning. If it doesn't fit in thousands either, it's `missing:too_large`.
