@@ -5,9 +5,11 @@ part of readings
 
 // The sum has the places of whichever reading has more.
 pub inline fn Reading.plus(self, other: Reading, policy: Policy) -> Reading {
-  tested claim same as Reading.plain_plus
+  claim same as Reading.plain_plus
 
-  @quick_plus(other, policy) else @plain_plus(other, policy)
+  sum = @quick_plus(other, policy) else return @plain_plus(other, policy)
+  proof is_the_plain_sum(self, other, sum, policy)
+  sum
 }
 
 fn Reading.plain_plus(self, other: Reading, policy: Policy) -> Reading {

@@ -13,8 +13,8 @@ inline fn Reading.quick_plus(self, other: Reading, policy: Policy) -> Reading? {
       and sum.kind() == :exact
       and policy.can_use(self)
       and policy.can_use(other)
-      and sum.warnings().has_all(@warnings())
-      and sum.warnings().has_all(other.warnings())
+      and sum.warnings() == policy.carry(@warnings().union(other.warnings()))
+      and sum.known_places() == max(@known_places(), other.known_places())
   }
 
   claim if result is some(sum) { sum.units() == @units() + other.units() }
@@ -56,7 +56,8 @@ inline fn sum_word(finer: u32, coarser: u32, factor: Step, policy: Policy) -> u3
   }
 
   claim if result is some(word) {
-    word & shape_mask == finer & shape_mask and (finer | coarser) & warnings_mask & ~word == 0
+    word & shape_mask == finer & shape_mask
+      and word & warnings_mask == policy.carry_in((finer | coarser) & warnings_mask)
   }
 
   sum = Int(finer) + number_in(coarser) * (1 << payload_shift) * factor

@@ -72,6 +72,9 @@ fn Policy.finish(self, kind: Kind, value: Fraction, places: Places, warnings: Wa
   claim result.warnings().has_all(warnings)
   claim result.is_true_of(value.numerator, value.denominator)
   claim if value.fits(min_places) { result.kind() == kind }
+  claim if @rounded(kind, value, places) is some(number) {
+    result == pack(kind, number, places, @carry(warnings))
+  }
 
   for fewer in reverse min_places..=places {
     if @rounded(kind, value, fewer) is some(number) {

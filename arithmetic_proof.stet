@@ -1,0 +1,42 @@
+// Why the shortcuts for arithmetic give the plain versions' answers. None of this is compiled.
+
+part of readings
+
+proof fn is_its_parts(reading: Reading) {
+  require reading.kind() != :missing
+
+  claim reading
+    == pack(reading.kind(), reading.number(), reading.known_places(), reading.warnings())
+}
+
+// An exact value that isn't a tie has only one nearest reading, however it's found.
+proof fn is_what_finish_gives(found: Reading, value: Fraction, warnings: Warnings, policy: Policy) {
+  require found.kind() == :exact, found.warnings() == policy.carry(warnings)
+  require is_nearest(
+    found.number(),
+    value.numerator,
+    value.denominator * step(found.known_places()),
+  )
+
+  claim found == policy.finish(:exact, value, found.known_places(), warnings)
+
+  prove policy.rounded(:exact, value, found.known_places()) == found.number()
+
+  is_its_parts(found)
+}
+
+spec fn is_nearest(number: Int, dividend: Int, divisor: Int) -> Bool {
+  -divisor < 2 * (dividend - number * divisor) < divisor
+}
+
+proof fn is_the_plain_sum(a: Reading, b: Reading, sum: Reading, policy: Policy) {
+  require a.kind() == :exact, b.kind() == :exact, sum.kind() == :exact
+  require policy.can_use(a), policy.can_use(b), sum.units() == a.units() + b.units()
+  require sum.warnings() == policy.carry(a.warnings().union(b.warnings()))
+  require sum.known_places() == max(a.known_places(), b.known_places())
+
+  claim sum == a.plain_plus(b, policy)
+
+  value = Fraction { numerator: a.units() + b.units() }
+  is_what_finish_gives(sum, value, a.warnings().union(b.warnings()), policy)
+}
