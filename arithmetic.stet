@@ -43,10 +43,12 @@ pub inline fn Reading.scaled(
   policy: Policy,
 ) -> Reading {
   require denominator >= 1
-  tested claim result == @plain_scaled(numerator, denominator, places, policy)
+  claim result == @plain_scaled(numerator, denominator, places, policy)
 
-  @quick_scaled(numerator, denominator, places, policy)
-    else @plain_scaled(numerator, denominator, places, policy)
+  product = @quick_scaled(numerator, denominator, places, policy)
+    else return @plain_scaled(numerator, denominator, places, policy)
+  proof is_the_plain_product(product, self, numerator, denominator, places, policy)
+  product
 }
 
 // `simd` keeps this from being inlined into a caller's loop, which would be a third slower.

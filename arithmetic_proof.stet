@@ -40,3 +40,47 @@ proof fn is_the_plain_sum(a: Reading, b: Reading, sum: Reading, policy: Policy) 
   value = Fraction { numerator: a.units() + b.units() }
   is_what_finish_gives(sum, value, a.warnings().union(b.warnings()), policy)
 }
+
+spec fn is_floor(number: Int, dividend: Int, divisor: Int) -> Bool {
+  number * divisor <= dividend < (number + 1) * divisor
+}
+
+proof fn rounds_alike(number: Int, units: Int, ratio: Int, dividend: Int, divisor: Int) {
+  require units >= 0, divisor >= 1, is_floor(ratio, dividend * fixed_one, divisor)
+  require number * fixed_one < units * ratio + fixed_one / 2
+  require units * ratio + units + fixed_one / 2 < (number + 1) * fixed_one
+
+  claim is_nearest(number, units * dividend, divisor)
+}
+
+spec fn Reading.is_scaled(
+  self,
+  input: Reading,
+  numerator: Int,
+  denominator: Int,
+  places: Places,
+  policy: Policy,
+) -> Bool {
+  input.kind() == :exact
+    and policy.can_use(input)
+    and @kind() == :exact
+    and @known_places() == places
+    and @warnings() == policy.carry(input.warnings())
+    and is_nearest(@number(), input.units() * numerator, denominator * step(places))
+}
+
+proof fn is_the_plain_product(
+  product: Reading,
+  input: Reading,
+  numerator: Int,
+  denominator: Int,
+  places: Places,
+  policy: Policy,
+) {
+  require denominator >= 1, product.is_scaled(input, numerator, denominator, places, policy)
+
+  claim product == input.plain_scaled(numerator, denominator, places, policy)
+
+  value = Fraction { numerator: input.units() * numerator, denominator }
+  is_what_finish_gives(product, value, input.warnings(), policy)
+}

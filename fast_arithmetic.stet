@@ -1,5 +1,5 @@
-// Shortcuts for adding and scaling one reading, which are small enough to go into a caller's loop.
-// They work on the words without unpacking them, and leave anything unusual to the plain versions.
+// A shortcut for adding one reading, which is small enough to go into a caller's loop. It works on
+// the words without unpacking them, and leaves anything unusual to the plain version.
 
 part of readings
 
@@ -63,41 +63,4 @@ inline fn sum_word(finer: u32, coarser: u32, factor: Step, policy: Policy) -> u3
   sum = Int(finer) + number_in(coarser) * (1 << payload_shift) * factor
   if not (min_payload << payload_shift <= sum < (max_payload + 1) << payload_shift) { return none }
   policy.carry_in(u32(sum) | (coarser & warnings_mask))
-}
-
-// What `step` gives, by a word's three bits for places.
-const float_steps: [F64; 8] = [1e7, 1e6, 1e5, 1e4, 1e3, 1e2, 1e1, 1.0]
-
-// Returns none unless the reading is exact and usable, and the result fits at these places. It's
-// worked out in floats, so it's also none if it's so near a tie that their error could matter.
-inline fn Reading.quick_scaled(
-  self,
-  numerator: Int,
-  denominator: Int,
-  places: Places,
-  policy: Policy,
-) -> Reading? {
-  ratio = F64(numerator) / (F64(denominator) * float_steps[places - min_places])
-  if not policy.is_clean(@word) { return none }
-  units = F64(number_in(@word)) * float_steps[(@word >> places_shift) & 7]
-  payload = nearest_payload(units * ratio)
-  if not (min_payload <= payload <= max_payload) { return none }
-  tag = (u32(places - min_places) << places_shift) | (@word & (kind_mask | warnings_mask))
-  Reading { word: policy.carry_in((u32(payload) << payload_shift) | tag) }
-}
-
-// From 2^21 to 2^22, an F64's low bits are a fixed-point number with this many after the point.
-const fraction_bits = 31
-const fixed_point_start = F64(1 << 21)
-
-// The six roundings on the way to a scaled number move it by less than 2 in its last bit.
-const fixed_point_doubt: u64 = 8
-
-// Rounds a number and adds the bias. Returns a payload that's out of range if the number is, or if
-// it's too near a tie to be sure of.
-inline fn nearest_payload(number: F64) -> u64 {
-  plus_half = number + (fixed_point_start + F64(number_bias) + 0.5)
-  fixed = plus_half.bits() -% fixed_point_start.bits() +% fixed_point_doubt
-  is_near_tie = fixed & ((1 << fraction_bits) - 2 * fixed_point_doubt) == 0
-  if is_near_tie { 0 } else { fixed >> fraction_bits }
 }

@@ -83,7 +83,7 @@ pub proof fn scaling_is_true_and_keeps_doubts(
 
   spec outcome = a.scaled(numerator, denominator, places, policy)
   claim keeps_doubts_of(a, outcome, policy)
-  tested claim outcome.is_true_of(true_a * numerator, denominator)
+  claim outcome.is_true_of(true_a * numerator, denominator)
 }
 
 pub proof fn flows_keep_doubts(rating: Rating, stage: Reading, policy: Policy) {

@@ -11,7 +11,7 @@ import parallel
 
 part warnings, word, text, storage, policy, arithmetic, rating, rating_proof, tally, summary
 part series, parse_lines, print_lines, layout
-part fast_arithmetic, fast_rating, fast_summary, fast_parsing, fast_printing
+part fast_arithmetic, fast_scaling, fast_rating, fast_summary, fast_parsing, fast_printing
 part arithmetic_proof
 
 // A long series is shared among the cores in chunks of this many readings.

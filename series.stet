@@ -60,16 +60,13 @@ simd fn scale_chunk(
   require denominator >= 1
 
   usual = usual_places(chunk) else return
-  ratio = F64(numerator) * F64(step(usual)) / (F64(denominator) * F64(step(places)))
+  (ratio, unit) = (Ratio.of(numerator, denominator, u32(step(places))), u32(step(usual)))
   edit_in_lanes(
     edit chunk,
     usual,
     no_warnings,
     policy,
-    before => {
-      payload = nearest_payload(F64(i32(before) - number_bias) * ratio)
-      exact_or_blank(if payload <= max_payload { i32(payload) } else { 0 }, places)
-    },
+    payload => exact_or_blank(ratio.times(payload, unit), places),
     reading => reading.scaled(numerator, denominator, places, policy),
   )
 }
