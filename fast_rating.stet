@@ -5,7 +5,7 @@ part of readings
 
 // Returns the `flow` of each stage.
 pub fn Rating.flows(self, stages: [Reading], policy: Policy) -> List<Reading> {
-  tested claim result == stages.map(stage => @flow(stage, policy))
+  claim result == stages.map(stage => @flow(stage, policy))
 
   tables = @tables_for(stages, policy)
   var flows = List.filled(stages.size, blank)
@@ -19,7 +19,7 @@ pub fn Rating.flows(self, stages: [Reading], policy: Policy) -> List<Reading> {
 
 // Replaces each stage with its `flow`, which needs no second list.
 pub fn Rating.convert_each(self, edit series: [Reading], policy: Policy) {
-  tested claim series == (old series).map(stage => @flow(stage, policy))
+  claim series == (old series).map(stage => @flow(stage, policy))
 
   tables = @tables_for(series, policy)
   series.parallel_chunks(conversion_chunk_size(series.size), (_, edit chunk) => {
@@ -42,6 +42,8 @@ const sample_size = 512
 
 // Makes a table for each number of places, of the stages that a sample suggests are common.
 fn Rating.tables_for(self, stages: [Reading], policy: Policy) -> List<FlowTable> {
+  claim every table in result { @agrees_with(table, policy) }
+
   var tables = List<FlowTable>()
   stride = stages.size / sample_size
   if stride < readings_per_item { return tables }
@@ -50,17 +52,40 @@ fn Rating.tables_for(self, stages: [Reading], policy: Policy) -> List<FlowTable>
     numbers =
       sample.filter_map(stage => if stage.places() == places { stage.number() } else { none })
     (first, last) = usual_range(numbers, numbers.size * (stride / readings_per_item)) else continue
-    var flows = List<Word>.filled(last - first + 2, blank.word)
-    flows[..last - first + 1].parallel_chunks(512, (start, edit chunk) => {
-      for i in 0..chunk.size {
-        chunk[i] = @flow(Reading.exact(first + start + i, places), policy).word
-      }
-    })
-
-    tables.push(FlowTable { places, first, flows })
+    tables.push(@table_for(first, last, places, policy))
   }
 
   tables
+}
+
+fn Rating.table_for(
+  self,
+  first: Number,
+  last: Number,
+  places: Places,
+  policy: Policy,
+) -> FlowTable {
+  require first <= last
+  claim @agrees_with(result, policy)
+
+  count = last - first + 1
+  var flows = List<Word>.filled(count + 1, blank.word)
+  flows[..count].parallel_chunks(512, (start, edit chunk) => {
+    for i in 0..chunk.size {
+      chunk[i] = @flow(Reading.exact(first + start + i, places), policy).word
+    }
+  })
+
+  FlowTable { places, first, flows }
+}
+
+spec fn Rating.agrees_with(self, table: FlowTable, policy: Policy) -> Bool {
+  count = table.flows.size - 1
+  table.first + count <= max_number + 1
+    and table.flows[count] == blank.word
+    and every i in 0..count {
+      table.flows[i] == @flow(Reading.exact(table.first + i, table.places), policy).word
+    }
 }
 
 // The range of the numbers, or of all but their extremes. Returns none if even that's too wide.
@@ -78,42 +103,43 @@ fn conversion_chunk_size(stages: Size) -> Size { max(2 * chunk_size, stages.ceil
 // Enough for 16 m of stage in millimeters, in 128 KB.
 const max_remembered = 1 << 14
 
-type Conversion { stage: Reading, flow: Reading }
-
+// A stage that's in no table, such as a limit, has its flow remembered.
 simd fn Rating.convert_chunk(self, edit chunk: [Reading], tables: [FlowTable], policy: Policy) {
-  var slots = 1
+  proved require every table in tables { @agrees_with(table, policy) }
+  claim every i in 0..chunk.size { chunk[i] == @flow((old chunk)[i], policy) }
+
+  var slots: Size = 1
   while slots < min(chunk.size, max_remembered) { slots *= 2 }
-  var remembered = List.filled(slots, Conversion { stage: blank, flow: blank })
   usual = usual_places(chunk)
   if tables.first_where(table => table.places == usual) is some(table) {
-    (flows, first, last) =
-      (table.flows[..], u32(table.first + number_bias), u32(table.flows.size - 1))
+    prove every stage: Reading {
+      found = table.look_up(stage.word >> payload_shift)
+      is_shortcut(stage, found, @flow(stage, policy), table.places, no_warnings, policy)
+    } by {
+      tables_are_shortcuts(self, table, stage, policy)
+    }
+
     edit_in_lanes(
       edit chunk,
       table.places,
       no_warnings,
       policy,
-      payload => Reading { word: flows[Int(min(payload -% first, last))] },
-      stage => @remembered_flow(stage, edit remembered, policy),
+      payload => table.look_up(payload),
+      stage => @flow(stage, policy),
+      slots,
     )
   } else {
-    for edit reading in chunk { reading = @remembered_flow(reading, edit remembered, policy) }
+    var remembered = empty_slots(slots, stage => @flow(stage, policy))
+    for done, edit reading in chunk {
+      invariant every slot in remembered { slot.output == @flow(slot.input, policy) }
+      invariant every i in 0..done { chunk[i] == @flow((old chunk)[i], policy) }
+      invariant every i in done..chunk.size { chunk[i] == (old chunk)[i] }
+
+      reading = recall(reading, edit remembered, stage => @flow(stage, policy))
+    }
   }
 }
 
-// A stage that's in no table, such as a limit, has its flow remembered in a slot that its number
-// picks.
-inline fn Rating.remembered_flow(
-  self,
-  stage: Reading,
-  edit remembered: [Conversion],
-  policy: Policy,
-) -> Reading {
-  require remembered.size >= 1
-
-  edit slot = remembered[Int(stage.word >> payload_shift) & (remembered.size - 1)]
-
-  // The whole word is compared, so a stage never gets the flow of one with other marks.
-  if slot.stage != stage { slot = Conversion { stage, flow: @flow(stage, policy) } }
-  slot.flow
+inline fn FlowTable.look_up(self, payload: Payload) -> Reading {
+  Reading { word: @flows[Int(min(payload -% u32(@first + number_bias), u32(@flows.size - 1)))] }
 }

@@ -76,13 +76,25 @@ fn Policy.finish(self, kind: Kind, value: Fraction, places: Places, warnings: Wa
     result == pack(kind, number, places, @carry(warnings))
   }
 
-  for fewer in reverse min_places..=places {
-    if @rounded(kind, value, fewer) is some(number) {
-      return pack(kind, number, fewer, @carry(warnings))
-    }
+  (number, kept) = @fitted(kind, value, places) else return pack_missing(:too_large, warnings)
+  pack(kind, number, kept, @carry(warnings))
+}
+
+// It isn't given the warnings, so it's plain that they can't change a number.
+inline fn Policy.fitted(self, kind: Kind, value: Fraction, places: Places) -> (Number, Places)? {
+  claim if result is some((number, kept)) {
+    @rounded(kind, value, kept) == number
+      and kept <= places
+      and every finer in kept + 1..=places { @rounded(kind, value, finer) is none }
+  } else {
+    every fewer in min_places..=places { @rounded(kind, value, fewer) is none }
   }
 
-  pack_missing(:too_large, warnings)
+  for fewer in reverse min_places..=places {
+    if @rounded(kind, value, fewer) is some(number) { return (number, fewer) }
+  }
+
+  none
 }
 
 // Returns none if the value needs more than six digits at these places.

@@ -4,7 +4,7 @@ part of readings
 
 // Replaces each reading with its `plus(other, policy)`, as to correct a gauge's datum.
 pub fn add_to_each(edit series: [Reading], other: Reading, policy: Policy) {
-  tested claim series == (old series).map(reading => reading.plain_plus(other, policy))
+  claim series == (old series).map(reading => reading.plain_plus(other, policy))
 
   series.parallel_chunks(chunk_size, (_, edit chunk) => add_to_chunk(edit chunk, other, policy))
 }
@@ -13,11 +13,21 @@ pub fn add_to_each(edit series: [Reading], other: Reading, policy: Policy) {
 type Factor = i32 where 1 <= it <= 1000
 
 simd fn add_to_chunk(edit chunk: [Reading], other: Reading, policy: Policy) {
+  claim every i in 0..chunk.size { chunk[i] == (old chunk)[i].plain_plus(other, policy) }
+
   if other.kind() == :exact and policy.can_use(other) and usual_places(chunk) is some(usual) {
     places = max(usual, other.known_places())
     if Factor.of(powers_of_ten[places - usual]) is some(factor)
         and Factor.of(powers_of_ten[places - other.known_places()]) is some(other_factor) {
       addend = i32(other.number()) * other_factor + number_bias
+      prove every input: Reading {
+        found =
+          exact_or_blank((i32(input.word >> payload_shift) - number_bias) * factor + addend, places)
+        is_shortcut(input, found, input.plus(other, policy), usual, other.warnings(), policy)
+      } by {
+        sums_are_shortcuts(input, other, usual, places, factor, other_factor, addend, policy)
+      }
+
       edit_in_lanes(
         edit chunk,
         usual,
@@ -42,7 +52,7 @@ pub fn scale_each(
   policy: Policy,
 ) {
   require denominator >= 1
-  tested claim series
+  claim series
     == (old series).map(reading => reading.plain_scaled(numerator, denominator, places, policy))
 
   series.parallel_chunks(chunk_size, (_, edit chunk) => {
@@ -58,9 +68,34 @@ simd fn scale_chunk(
   policy: Policy,
 ) {
   require denominator >= 1
+  claim every i in 0..chunk.size {
+    chunk[i] == (old chunk)[i].plain_scaled(numerator, denominator, places, policy)
+  }
 
   usual = usual_places(chunk) else return
   (ratio, unit) = (Ratio.of(numerator, denominator, u32(step(places))), u32(step(usual)))
+  prove every input: Reading {
+    found = exact_or_blank(ratio.times(input.word >> payload_shift, unit), places)
+    is_shortcut(
+      input,
+      found,
+      input.scaled(numerator, denominator, places, policy),
+      usual,
+      no_warnings,
+      policy,
+    )
+  } by {
+    products_are_shortcuts(
+      input,
+      ratio.times(input.word >> payload_shift, unit),
+      usual,
+      numerator,
+      denominator,
+      places,
+      policy,
+    )
+  }
+
   edit_in_lanes(
     edit chunk,
     usual,
@@ -72,6 +107,13 @@ simd fn scale_chunk(
 }
 
 inline fn exact_or_blank(payload: i32, places: Places) -> Reading {
+  claim result
+    == if min_payload <= payload <= max_payload {
+      Reading.exact(payload - number_bias, places)
+    } else {
+      blank
+    }
+
   word = (u32.wrap(payload) <<% payload_shift) | exact_shape(places)
   Reading { word: if min_payload <= payload <= max_payload { word } else { blank.word } }
 }
@@ -84,82 +126,3 @@ inline fn exact_shape(places: Places) -> u32 {
 fn usual_places(readings: [Reading]) -> Places? {
   (try readings.first_where(reading => reading.kind() != :missing)).places()
 }
-
-const lanes = 32
-
-type Payload = u32 where it < 2 * number_bias
-
-// Replaces each reading with its `plain(reading)`, but calls that only for the odd ones. `quick`
-// gives the result for an exact payload that has these places and no warnings, or any missing
-// reading if it can't. Every result gets the `added` warnings.
-inline fn edit_in_lanes(
-  edit series: [Reading],
-  places: Places,
-  added: Warnings,
-  policy: Policy,
-  quick: fn(Payload) -> Reading,
-  plain: fn(Reading) -> Reading,
-) {
-  var at: Size = 0
-  while at + lanes <= series.size {
-    // The compiler only keeps these in vectors if they're words, and each step has its own loop.
-    // The invariants carry what the type Reading would have said of them.
-    edit block = series[at..at + lanes]
-    var words = [u32(0); lanes], found = [u32(0); lanes]
-    var results = [u32(0); lanes], oddness = [u32(0); lanes]
-    for k in 0..lanes {
-      invariant every word in words { is_valid_word(word) }
-
-      words[k] = block[k].word
-    }
-
-    for k in 0..lanes {
-      invariant every word in found { is_valid_word(word) }
-
-      found[k] = quick(words[k] >> payload_shift).word
-    }
-
-    for k in 0..lanes {
-      invariant every word in results { is_valid_word(word) }
-
-      (word, is_odd) = lane_result(words[k], found[k], places, added, policy)
-      (results[k], oddness[k]) = (word, if is_odd { u32.max_value() } else { 0 })
-    }
-
-    for k in 0..lanes { block[k] = Reading { word: results[k] } }
-    var odd_ones = masks.bitmask_x32(k => oddness[k] != 0)
-    while odd_ones != 0 {
-      edit reading = block[odd_ones.trailing_zeros()]
-      reading = plain(reading)
-      odd_ones &= odd_ones - 1
-    }
-
-    at += lanes
-  }
-
-  for edit reading in series[at..] { reading = plain(reading) }
-}
-
-// Gives the word that was found its warnings, unless the input is missing or rejected. An odd input
-// comes back as it was, with true.
-inline fn lane_result(
-  input: u32,
-  found: u32,
-  places: Places,
-  added: Warnings,
-  policy: Policy,
-) -> (u32, Bool) {
-  proved require is_valid_word(input), is_valid_word(found)
-  claim is_valid_word(result.0)
-
-  rejects = u32(policy.rejects.bits)
-  is_found = (input & (shape_mask | rejects) == exact_shape(places)) & (found & kind_mask != 0)
-  is_missing = input & kind_mask == 0
-  is_odd = not (is_found | is_missing | (input & rejects != 0))
-  warnings = (input & warnings_mask) | u32(added.bits)
-  refused = (if is_missing { input } else { rejected.word }) | warnings
-  carried = policy.carry_in(found | warnings)
-  (if is_found { carried } else if is_odd { input } else { refused }, is_odd)
-}
-
-const rejected = Reading.missing(:rejected)
