@@ -64,6 +64,26 @@ proof fn warnings_leave_flows_alone(rating: Rating, bare: Reading, stage: Readin
     rating.flow(stage, policy)
       == flow.with_warnings(policy.carry(flow.warnings().union(stage.warnings())))
   }
+
+  if flow.kind() == :missing { return }
+  marked = rating.flow(stage, policy)
+  prove marked.kind() == flow.kind()
+  prove marked.number() == flow.number() and marked.known_places() == flow.known_places()
+  is_extrapolated =
+    policy.extrapolates and stage.units() > rating.points[rating.points.size - 1].stage.units
+  own = if is_extrapolated { no_warnings.including(:extrapolated) } else { no_warnings }
+  both = if is_extrapolated { stage.warnings().including(:extrapolated) } else { stage.warnings() }
+  prove flow.warnings() == policy.carry(own)
+  prove marked.warnings() == policy.carry(both)
+  prove policy.carry(both) == policy.carry(policy.carry(own).union(stage.warnings()))
+  differs_in_warnings(flow, marked)
+}
+
+proof fn differs_in_warnings(a: Reading, b: Reading) {
+  require a.kind() != :missing, b.kind() == a.kind()
+  require b.number() == a.number(), b.known_places() == a.known_places()
+
+  claim b == a.with_warnings(b.warnings())
 }
 
 proof fn sums_are_shortcuts(

@@ -72,11 +72,14 @@ fn Policy.finish(self, kind: Kind, value: Fraction, places: Places, warnings: Wa
   claim result.warnings().has_all(warnings)
   claim result.is_true_of(value.numerator, value.denominator)
   claim if value.fits(min_places) { result.kind() == kind }
+  claim result.answers(kind, value.numerator, value.denominator, places)
   claim if @rounded(kind, value, places) is some(number) {
     result == pack(kind, number, places, @carry(warnings))
   }
 
   (number, kept) = @fitted(kind, value, places) else return pack_missing(:too_large, warnings)
+  prove if kept < places { @rounded(kind, value, kept + 1) is none }
+  prove if kept < places { not value.fits(kept + 1) }
   pack(kind, number, kept, @carry(warnings))
 }
 
@@ -124,6 +127,29 @@ pub spec fn Reading.is_true_of(self, numerator: Int, denominator: Int) -> Bool {
       -step(@known_places()) * denominator <= half_steps <= step(@known_places()) * denominator
     }
   }
+}
+
+// Whether a reading says all that it can of `numerator / denominator` ten-thousandths, which a true
+// one needn't. It's less than a step away, and only gives up places, or is too large, if it has to.
+pub spec fn Reading.answers(
+  self,
+  kind: Kind,
+  numerator: Int,
+  denominator: Int,
+  places: Places,
+) -> Bool {
+  if @kind() == :missing {
+    return @reason() == :too_large and not has_six_digits(numerator, denominator, min_places)
+  }
+
+  (kept, error) = (@known_places(), numerator - @units() * denominator)
+  @kind() == kind
+    and -step(kept) * denominator < error < step(kept) * denominator
+    and (kept == places or kept < places and not has_six_digits(numerator, denominator, kept + 1))
+}
+
+spec fn has_six_digits(numerator: Int, denominator: Int, places: Places) -> Bool {
+  -999_999 * (denominator * step(places)) <= numerator <= 999_999 * (denominator * step(places))
 }
 
 // Whether an input could stand for this many ten-thousandths. An exact one is taken at its word.

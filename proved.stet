@@ -1,6 +1,6 @@
 // The rules of NOTES.md, stated from a user's side. Nothing imports this file, which is only here
 // to be proved.
-import ./readings { Places, Policy, Rating, Reading, decode, encode }
+import ./readings { Kind, Places, Policy, Rating, Reading, decode, encode }
 
 pub fn what_was_stored_comes_back(series: [Reading]) -> List<Reading> {
   claim succeeds and result == series
@@ -90,27 +90,71 @@ pub proof fn flows_keep_doubts(rating: Rating, stage: Reading, policy: Policy) {
   claim keeps_doubts_of(stage, rating.flow(stage, policy), policy)
 }
 
-// Calling everything missing would keep all the rules above.
+// Calling everything missing, or rounding it to thousands, would keep all the rules above.
 pub proof fn good_readings_get_answers(
   a: Reading,
   b: Reading,
-  rating: Rating,
+  true_a: Int,
+  true_b: Int,
   places: Places,
   policy: Policy,
 ) {
-  require is_good(a, policy), is_good(b, policy)
+  require is_good(a, policy), is_good(b, policy), a.could_be(true_a), b.could_be(true_b)
 
-  claim is_answer(a.plus(b, policy)) and is_answer(a.minus(b, policy))
-  claim is_answer(a.times(b, places, policy))
-  claim b.value() == :exact(0) or is_answer(a.divided_by(b, places, policy))
-  claim if a.value() is :exact(stage)
-      and rating.points[0].stage <= stage <= rating.points[rating.points.size - 1].stage {
-    is_answer(rating.flow(a, policy))
-  }
+  spec finest = max(a.places() else never, b.places() else never)
+  claim a.plus(b, policy).answers(:exact, true_a + true_b, 1, finest)
+  claim a.minus(b, policy).answers(:exact, true_a - true_b, 1, finest)
+  claim a.times(b, places, policy).answers(:exact, true_a * true_b, 10_000, places)
+
+  spec quotient = a.divided_by(b, places, policy)
+  claim if true_b > 0 { quotient.answers(:exact, 10_000 * true_a, true_b, places) }
+  claim if true_b < 0 { quotient.answers(:exact, -10_000 * true_a, -true_b, places) }
+}
+
+// A limit gets a limit, which a negative ratio turns around.
+pub proof fn usable_readings_get_scaled(
+  a: Reading,
+  numerator: Int,
+  denominator: Int,
+  places: Places,
+  policy: Policy,
+) {
+  require is_usable(a, policy), denominator >= 1
+
+  spec kind = if numerator < 0 { turned_around(a.kind()) } else { a.kind() }
+  spec outcome = a.scaled(numerator, denominator, places, policy)
+  claim outcome.answers(kind, face_value(a) * numerator, denominator, places)
+}
+
+pub proof fn limits_get_corrected(limit: Reading, offset: Reading, policy: Policy) {
+  require is_usable(limit, policy), is_good(offset, policy)
+
+  spec finest = max(limit.places() else never, offset.places() else never)
+  spec sum = face_value(limit) + face_value(offset)
+  claim limit.plus(offset, policy).answers(limit.kind(), sum, 1, finest)
+}
+
+spec fn is_usable(reading: Reading, policy: Policy) -> Bool {
+  reading.value() is not :missing(_) and not reading.warnings().has_any(policy.rejects)
 }
 
 spec fn is_good(reading: Reading, policy: Policy) -> Bool {
   reading.value() is :exact(_) and not reading.warnings().has_any(policy.rejects)
 }
 
-spec fn is_answer(outcome: Reading) -> Bool { outcome.value() is :exact(_) | :missing(:too_large) }
+spec fn face_value(reading: Reading) -> Int {
+  require reading.value() is not :missing(_)
+
+  match reading.value() {
+    :exact(amount) | :at_most(amount) | :at_least(amount) => amount.units
+    :missing(_) => never
+  }
+}
+
+spec fn turned_around(kind: Kind) -> Kind {
+  match kind {
+    :at_most => :at_least
+    :at_least => :at_most
+    else => kind
+  }
+}

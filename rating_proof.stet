@@ -56,6 +56,55 @@ pub proof fn flows_are_true(
   }
 }
 
+// A usable stage within the table gets a flow of its own kind, and not just one that's true.
+pub proof fn stages_get_flows(rating: Rating, stage: Reading, line: Int, policy: Policy) {
+  require policy.can_use(stage), rating.covers(line, stage.units())
+  require policy.extrapolates or stage.units() <= rating.points[line + 1].stage.units
+
+  spec (flow, height) = (rating.flow(stage, policy), stage.units())
+  spec (numerator, run) = (rating.flow_times_run(line, height), rating.run(line))
+  claim flow.answers(stage.kind(), numerator, run, rating.places)
+
+  // At a point, two lines give the same flow.
+  used = rating.line_for(height)
+  never_falls(rating, line, height, used, height)
+  never_falls(rating, used, height, line, height)
+  (used_numerator, used_run) = (rating.flow_times_run(used, height), rating.run(used))
+  answers_another(flow, stage.kind(), used_numerator, used_run, numerator, run, rating.places)
+}
+
+proof fn answers_another(
+  flow: Reading,
+  kind: Kind,
+  a: Int,
+  a_run: Int,
+  b: Int,
+  b_run: Int,
+  places: Places,
+) {
+  require a_run >= 1, b_run >= 1, b * a_run == a * b_run, flow.answers(kind, a, a_run, places)
+
+  claim flow.answers(kind, b, b_run, places)
+
+  prove every other: Places {
+    has_six_digits(a, a_run, other) == has_six_digits(b, b_run, other)
+  } by {
+    compare_alike(a, a_run, b, b_run, 999_999 * step(other))
+    compare_alike(a, a_run, b, b_run, -999_999 * step(other))
+  }
+
+  if flow.kind() != :missing {
+    compare_alike(a, a_run, b, b_run, flow.units() + step(flow.known_places()))
+    compare_alike(a, a_run, b, b_run, flow.units() - step(flow.known_places()))
+  }
+}
+
+proof fn compare_alike(a: Int, a_run: Int, b: Int, b_run: Int, bound: Int) {
+  require a_run >= 1, b_run >= 1, b * a_run == a * b_run
+
+  claim (a < bound * a_run) == (b < bound * b_run) and (a > bound * a_run) == (b > bound * b_run)
+}
+
 proof fn stays_between_its_points(rating: Rating, line: Int, height: Int) {
   require rating.covers(line, height)
 
