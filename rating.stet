@@ -34,6 +34,15 @@ pub BadRating is Shown {
 
 // The points go from lowest to highest, and `places` is how many decimal places the flows get.
 pub fn Rating.new(points: [Point], places: Places) -> Rating fails BadRating {
+  claim succeeds
+    == (points.size >= 2
+      and (every point in points { point.is_in_range() })
+      and every i in 1..points.size {
+        points[i - 1].stage < points[i].stage and points[i - 1].flow <= points[i].flow
+      })
+
+  claim if succeeds { result.points == points and result.places == places }
+
   if points.size < 2 { fail :too_few_points }
   for i, point in points {
     if not point.is_in_range() { fail :out_of_range(i) }

@@ -56,6 +56,84 @@ pub proof fn flows_are_true(
   }
 }
 
+// Below the table, all that's known of the true flow is that it's between none and the first
+// point's. The answer is true of any such flow, even if the stage is a limit that's in the table.
+pub proof fn low_flows_are_true(
+  rating: Rating,
+  stage: Reading,
+  true_stage: Int,
+  true_flow: Int,
+  policy: Policy,
+) {
+  spec bottom = rating.points[0]
+
+  require stage.could_be(true_stage), true_stage < bottom.stage.units
+  require 0 <= true_flow <= bottom.flow.units
+
+  spec flow = rating.flow(stage, policy)
+  claim flow.is_true_of(true_flow, 1)
+
+  if flow.kind() != :missing and stage.units() >= bottom.stage.units {
+    flows_are_true(rating, stage, bottom.stage.units, 0, policy)
+    holds_for_another(
+      flow,
+      rating.flow_times_run(0, bottom.stage.units),
+      rating.run(0),
+      true_flow,
+      1,
+    )
+  }
+}
+
+// Above the table, a flow that isn't extrapolated is true however the real rating goes on.
+pub proof fn high_flows_are_true(
+  rating: Rating,
+  stage: Reading,
+  true_stage: Int,
+  true_flow: Int,
+  policy: Policy,
+) {
+  spec (line, top) = (rating.points.size - 2, rating.points[rating.points.size - 1])
+
+  require stage.could_be(true_stage), true_stage > top.stage.units
+  require true_flow >= top.flow.units, not policy.extrapolates
+
+  spec flow = rating.flow(stage, policy)
+  claim flow.is_true_of(true_flow, 1)
+
+  if flow.kind() != :missing and stage.units() <= top.stage.units {
+    flows_are_true(rating, stage, top.stage.units, line, policy)
+    holds_for_another(
+      flow,
+      rating.flow_times_run(line, top.stage.units),
+      rating.run(line),
+      true_flow,
+      1,
+    )
+  }
+}
+
+// An exact stage outside the table gets the nearest point's flow, as a limit unless there's no
+// flow.
+pub proof fn outside_stages_get_limits(rating: Rating, stage: Reading, policy: Policy) {
+  require stage.kind() == :exact, policy.can_use(stage)
+
+  spec (bottom, top) = (rating.points[0], rating.points[rating.points.size - 1])
+  spec flow = rating.flow(stage, policy)
+  claim if stage.units() < bottom.stage.units {
+    flow.answers(
+      if bottom.flow == 0 { :exact } else { :at_most },
+      bottom.flow.units,
+      1,
+      rating.places,
+    )
+  }
+
+  claim if stage.units() > top.stage.units and not policy.extrapolates {
+    flow.answers(:at_least, top.flow.units, 1, rating.places)
+  }
+}
+
 // A usable stage within the table gets a flow of its own kind, and not just one that's true.
 pub proof fn stages_get_flows(rating: Rating, stage: Reading, line: Int, policy: Policy) {
   require policy.can_use(stage), rating.covers(line, stage.units())
