@@ -69,7 +69,7 @@ spec fn Fraction.fits(self, places: Places) -> Bool {
 fn Policy.finish(self, kind: Kind, value: Fraction, places: Places, warnings: Warnings) -> Reading {
   require kind != :missing
   claim result.kind() == kind or result.value() == :missing(:too_large)
-  claim result.warnings().has_all(warnings)
+  claim result.warnings().has_all(warnings) and result.is_marked_for(warnings, self)
   claim result.is_true_of(value.numerator, value.denominator)
   claim if value.fits(min_places) { result.kind() == kind }
   claim result.answers(kind, value.numerator, value.denominator, places)
@@ -150,6 +150,12 @@ pub spec fn Reading.answers(
 
 spec fn has_six_digits(numerator: Int, denominator: Int, places: Places) -> Bool {
   -999_999 * (denominator * step(places)) <= numerator <= 999_999 * (denominator * step(places))
+}
+
+// Whether a result has just the warnings that it should, if its inputs had these between them.
+pub spec fn Reading.is_marked_for(self, inputs: Warnings, policy: Policy) -> Bool {
+  is_estimate = @kind() != :missing and inputs.has_any(policy.estimated_when)
+  @warnings() == if is_estimate { inputs.including(:estimated) } else { inputs }
 }
 
 // Whether an input could stand for this many ten-thousandths. An exact one is taken at its word.

@@ -83,11 +83,35 @@ pub proof fn scaling_is_true_and_keeps_doubts(
 
   spec outcome = a.scaled(numerator, denominator, places, policy)
   claim keeps_doubts_of(a, outcome, policy)
+  claim outcome.is_marked_for(a.warnings(), policy)
   claim outcome.is_true_of(true_a * numerator, denominator)
 }
 
 pub proof fn flows_keep_doubts(rating: Rating, stage: Reading, policy: Policy) {
   claim keeps_doubts_of(stage, rating.flow(stage, policy), policy)
+}
+
+// A result is `estimated` if an input is or `estimated_when` says so, and gains no other warning.
+pub proof fn results_are_marked(a: Reading, b: Reading, places: Places, policy: Policy) {
+  spec both = a.warnings().union(b.warnings())
+  claim a.plus(b, policy).is_marked_for(both, policy)
+  claim a.minus(b, policy).is_marked_for(both, policy)
+  claim a.times(b, places, policy).is_marked_for(both, policy)
+  claim a.divided_by(b, places, policy).is_marked_for(both, policy)
+}
+
+// The same goes for a flow, though it's also `extrapolated` if it's from above the table.
+pub proof fn flows_are_marked(rating: Rating, stage: Reading, policy: Policy) {
+  spec is_extrapolated = policy.extrapolates
+    and is_usable(stage, policy)
+    and face_value(stage) > rating.points[rating.points.size - 1].stage.units
+  spec warnings = if is_extrapolated {
+    stage.warnings().including(:extrapolated)
+  } else {
+    stage.warnings()
+  }
+
+  claim rating.flow(stage, policy).is_marked_for(warnings, policy)
 }
 
 // Calling everything missing, or rounding it to thousands, would keep all the rules above.
