@@ -36,6 +36,10 @@ fn summarize_one_by_one(readings: [Reading], due: Size, policy: Policy) -> Summa
   claim if usable < due { result.carries(no_warnings.including(:incomplete)) }
   claim if usable < due { result.total.value() == :missing(:too_few) }
   claim if not has_enough { result.mean.value() == :missing(:too_few) }
+  claim if not has_enough {
+    result.minimum == result.mean and result.maximum == result.mean
+  }
+
   claim if has_enough and not (has_at_most and has_at_least) { result.mean.kind() != :missing }
   claim if has_at_most {
     result.mean.kind() is :at_most | :missing and result.total.kind() is :at_most | :missing

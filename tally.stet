@@ -74,12 +74,65 @@ spec fn Tally.is_within(self, count: Int) -> Bool {
 
 spec fn Tally.has_room_for(self, more: Int) -> Bool { @is_within((1 << 56) - more) }
 
+// Only one tally describes any readings.
 spec fn Tally.describes(self, readings: [Reading], policy: Policy) -> Bool {
-  (every reading in readings { @warnings.has_all(reading.warnings()) })
+  @warnings == all_warnings(readings)
     and @usable == usable_count(readings, policy)
     and @sum == usable_sum(readings, policy)
-    and (@at_most is not none) == has_usable(readings, :at_most, policy)
-    and (@at_least is not none) == has_usable(readings, :at_least, policy)
+    and @bounds(readings, reading => is_usable(reading, policy))
+}
+
+// Whether the places and the spans are those of the readings that count.
+spec fn Tally.bounds(self, readings: [Reading], counts: fn(Reading) -> Bool) -> Bool {
+  is_finest(@places, readings, counts)
+    and is_span(@exact, readings, :exact, counts)
+    and is_span(@at_most, readings, :at_most, counts)
+    and is_span(@at_least, readings, :at_least, counts)
+}
+
+spec fn is_finest(places: Places, readings: [Reading], counts: fn(Reading) -> Bool) -> Bool {
+  (every reading in readings {
+    if counts(reading) { places_or_least(reading) <= places }
+  })
+    and (places == min_places
+      or any reading in readings { counts(reading) and places_or_least(reading) == places })
+}
+
+spec fn is_span(span: Span?, readings: [Reading], kind: Kind, counts: fn(Reading) -> Bool) -> Bool {
+  (every reading in readings {
+    if counts(reading) and reading.kind() == kind {
+      span is some(known) and known.low <= units_or_zero(reading) <= known.high
+    }
+  })
+    and if span is some(known) {
+      has_units(readings, kind, known.low, counts) and has_units(readings, kind, known.high, counts)
+    }
+}
+
+spec fn has_units(
+  readings: [Reading],
+  kind: Kind,
+  units: Int,
+  counts: fn(Reading) -> Bool,
+) -> Bool {
+  any reading in readings {
+    counts(reading) and reading.kind() == kind and units_or_zero(reading) == units
+  }
+}
+
+// A missing reading never counts, so these two can give it anything.
+spec fn units_or_zero(reading: Reading) -> Int {
+  opaque
+  if reading.kind() == :missing { 0 } else { reading.units() }
+}
+
+spec fn places_or_least(reading: Reading) -> Int { reading.places() else min_places }
+
+spec fn all_warnings(readings: [Reading]) -> Warnings {
+  claim every reading in readings { result.has_all(reading.warnings()) }
+
+  last = readings.last() else return no_warnings
+  all_warnings(readings[..readings.size - 1]).union(last.warnings())
 }
 
 spec fn is_usable(reading: Reading, policy: Policy) -> Bool {
