@@ -85,37 +85,69 @@ inline fn Policy.quick_finish(
 }
 
 simd fn tally_by_blocks(readings: [Reading], policy: Policy) -> Tally {
-  claim result.is_within(readings.size)
+  claim never panics
+  claim terminates
+  claim result.describes(readings, policy) and result.is_within(readings.size)
 
   var tally = Tally {}, at: Size = 0
   while at < readings.size {
+    invariant at <= readings.size and tally.is_within(at)
+    invariant tally.describes(readings[..at], policy)
+
     block = readings[at..min(at + block_size, readings.size)]
-    found = survey(block, policy)
-    tally.warnings = tally.warnings.union(found.warnings)
-    var shapes = found.shapes, counted: Size = 0
-    while shapes != 0 {
-      invariant counted <= block.size and tally.is_within(at + counted)
-
-      group = group_of(block, u32(shapes.trailing_zeros()), policy)
-      counted += group.count
-      if counted > block.size { panic("no reading is in two groups") }
-      tally.add_group(group)
-      shapes &= shapes - 1
-    }
-
+    later = tally_of_block(block, policy)
+    proof tallies_join(tally, later, readings[..at + block.size], at, policy)
+    tally = tally.joined(later)
     at += block.size
   }
 
   tally
 }
 
+inline fn tally_of_block(block: [Reading], policy: Policy) -> Tally {
+  require block.size <= block_size
+  claim never panics
+  claim terminates
+  claim result.describes(block, policy) and result.is_within(block.size)
+
+  found = survey(block, policy)
+  var tally = Tally { warnings: found.warnings }, left = found.shapes
+  while left != 0 {
+    invariant tally.warnings == found.warnings and tally.is_within(block.size)
+    invariant every shape in 0..32 {
+      if has_bit32(left, shape) { has_bit32(found.shapes, shape) }
+    }
+
+    invariant tally.has_all_but(left, block, policy)
+    decreases left
+
+    shape = u32(left.trailing_zeros())
+    proof lowest_bit_is_cleared(left)
+    group = group_of(block, shape, policy)
+    proof groups_add_up(tally, group, shape, left, left & (left - 1), block, policy)
+    tally = tally.joined(group.tally())
+    left &= left - 1
+  }
+
+  proof nothing_is_left(tally, block, policy)
+  tally
+}
+
 inline fn survey(block: [Reading], policy: Policy) -> Survey {
+  claim result.warnings == all_warnings(block)
+  claim are_shapes_of(result.shapes, block, policy)
+
   rejects = u32(policy.rejects.bits)
   var in_any: u32 = 0, shapes: u32 = 0
-  for reading in block {
+  for i, reading in block {
+    invariant in_any & warnings_mask == all_warnings(block[..i]).bits
+    invariant are_shapes_of(shapes & shapes_with_values, block[..i], policy)
+
     word = reading.word
+    bit = if word & rejects == 0 { u32(1) << ((word >> kind_shift) & 31) } else { 0 }
+    proof shape_is_noted(shapes, bit, reading, policy)
     in_any |= word
-    shapes |= if word & rejects == 0 { u32(1) << ((word >> kind_shift) & 31) } else { 0 }
+    shapes |= bit
   }
 
   Survey {
@@ -124,17 +156,38 @@ inline fn survey(block: [Reading], policy: Policy) -> Survey {
   }
 }
 
-// The shape has to be one that the block's survey found.
 inline fn group_of(block: [Reading], shape: Shape, policy: Policy) -> Group {
   require block.size <= block_size
+  proved require any reading in block { is_member(reading, shape, policy) }
+  claim never panics
+  claim result.describes(block, shape, policy)
 
   (tested_bits, wanted) = (shape_mask | u32(policy.rejects.bits), shape << kind_shift)
+  prove shape & 3 != 0
   var least = u32.max_value(), greatest: u32 = 0, payloads: u32 = 0, count: u32 = 0
   for i, reading in block {
     // This is why the sums fit in 32 bits, and need no guards.
     invariant count <= i and payloads <= i * (2 * number_bias - 1)
+    invariant min_payload * count <= payloads <= max_payload * count
+    invariant count == member_count(block[..i], shape, policy)
+    invariant payloads - count * number_bias == member_sum(block[..i], shape, policy)
+    invariant every j in 0..i {
+      if is_member(block[j], shape, policy) {
+        least <= block[j].word and block[j].word >> payload_shift <= greatest
+      }
+    }
+
+    invariant if count == 0 { least == u32.max_value() and greatest == 0 }
+    invariant count == 0 or any j in 0..i {
+      is_member(block[j], shape, policy) and block[j].word == least
+    }
+
+    invariant count == 0 or any j in 0..i {
+      is_member(block[j], shape, policy) and block[j].word >> payload_shift == greatest
+    }
 
     belongs = reading.word & tested_bits == wanted
+    prove belongs == is_member(reading, shape, policy)
     payload = if belongs { reading.word >> payload_shift } else { 0 }
 
     // The number is in a word's highest bits, so the least word has the least number.
@@ -161,18 +214,33 @@ inline fn Group.of(least_word: u32, greatest_payload: u32, payloads: u32, count:
   }
 }
 
-fn Tally.add_group(edit self, group: Group) {
-  proved require @has_room_for(group.count)
+inline fn Group.tally(self) -> Tally {
+  claim result.is_within(@count)
 
-  unit = step(group.places)
-  @usable += group.count
-  @sum += group.sum * unit
-  @places = max(@places, group.places)
-  span = Span { low: group.low * unit, high: group.high * unit }
-  match group.kind {
-    :exact => @exact = widened(@exact, span)
-    :at_most => @at_most = widened(@at_most, span)
-    :at_least => @at_least = widened(@at_least, span)
-    :missing => never
+  unit = step(@places)
+  span = Span { low: @low * unit, high: @high * unit }
+  Tally {
+    usable: @count,
+    sum: @sum * unit,
+    places: @places,
+    exact: if @kind == :exact { span } else { none },
+    at_most: if @kind == :at_most { span } else { none },
+    at_least: if @kind == :at_least { span } else { none },
+  }
+}
+
+inline fn Tally.joined(self, other: Tally) -> Tally {
+  proved require other.is_within(other.usable), @has_room_for(other.usable)
+  claim never panics
+  claim result.is_within(@usable + other.usable)
+
+  Tally {
+    warnings: @warnings.union(other.warnings),
+    usable: @usable + other.usable,
+    sum: @sum + other.sum,
+    places: max(@places, other.places),
+    exact: if other.exact is some(span) { widened(@exact, span) } else { @exact },
+    at_most: if other.at_most is some(span) { widened(@at_most, span) } else { @at_most },
+    at_least: if other.at_least is some(span) { widened(@at_least, span) } else { @at_least },
   }
 }
