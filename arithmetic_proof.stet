@@ -84,3 +84,40 @@ proof fn is_the_plain_product(
   value = Fraction { numerator: input.units() * numerator, denominator }
   is_what_finish_gives(product, value, input.warnings(), policy)
 }
+
+proof fn needs_no_rounding(number: Number, places: Places, warnings: Warnings, policy: Policy) {
+  spec found = pack(:exact, number, places, policy.carry(warnings))
+  spec value = Fraction { numerator: number * step(places) }
+  claim found == policy.finish(:exact, value, places, warnings)
+
+  is_what_finish_gives(found, value, warnings, policy)
+}
+
+// Whether a number is the nearest to a quotient, or else the one that the policy picks in a tie.
+spec fn Policy.rounds_to(self, number: Int, dividend: Int, divisor: Int) -> Bool {
+  error = 2 * (number * divisor - dividend)
+  is_picked = if @ties == :to_even { number % 2 == 0 } else { (error > 0) == (dividend > 0) }
+  is_nearest(number, dividend, divisor) or (error.abs() == divisor and is_picked)
+}
+
+proof fn is_what_rounded_gives(
+  number: Number,
+  sum: GroupSum,
+  count: GroupSize,
+  places: Places,
+  policy: Policy,
+) {
+  require policy.rounds_to(number, sum, count)
+
+  spec value = Fraction { numerator: sum * step(places), denominator: count }
+  claim policy.rounded(:exact, value, places) == number
+
+  prove policy.rounds_to(number, sum * step(places), count * step(places)) by { cases places }
+  ties_follow_the_policy(number, value, places, policy)
+}
+
+proof fn ties_follow_the_policy(number: Number, value: Fraction, places: Places, policy: Policy) {
+  require policy.rounds_to(number, value.numerator, value.denominator * step(places))
+
+  claim policy.rounded(:exact, value, places) == number
+}

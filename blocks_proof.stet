@@ -182,3 +182,23 @@ proof fn warnings_join(readings: [Reading], at: Size) {
 
   if at < readings.size { warnings_join(readings[..readings.size - 1], at) }
 }
+
+proof fn is_the_plain_tally(tally: Tally, readings: [Reading], policy: Policy) {
+  require tally.describes(readings, policy)
+
+  claim tally == tally_one_by_one(readings, policy)
+}
+
+proof fn one_group_is_the_tally(group: Group, shape: Shape, block: [Reading], policy: Policy) {
+  require group.describes(block, shape, policy)
+  require every reading in block {
+    is_usable(reading, policy) == is_member(reading, shape, policy)
+  }
+
+  spec tally = Tally { ..group.tally(), warnings: all_warnings(block) }
+  claim tally == tally_one_by_one(block, policy)
+
+  group_has_bounds(group, shape, block, policy)
+  members_share_a_step(block, shape, group.places, policy)
+  is_the_plain_tally(tally, block, policy)
+}

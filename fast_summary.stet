@@ -30,34 +30,61 @@ const shapes_with_values: u32 = 0xeeee_eeee
 const exact_shapes: u32 = 0x2222_2222
 
 inline fn summarize_by_blocks(readings: [Reading], due: Size, policy: Policy) -> Summary {
+  claim result == tally_one_by_one(readings, policy).summary(due, policy)
+
   if readings.size <= block_size and quick_summary(readings, due, policy) is some(summary) {
     return summary
   }
 
-  tally_by_blocks(readings, policy).summary(due, policy)
+  tally = tally_by_blocks(readings, policy)
+  proof is_the_plain_tally(tally, readings, policy)
+  tally.summary(due, policy)
 }
 
 // Returns none unless there are enough usable readings, and they're all exact with the same places.
 inline fn quick_summary(block: [Reading], due: Size, policy: Policy) -> Summary? {
   require block.size <= block_size
+  claim if result is some(summary) {
+    summary == tally_one_by_one(block, policy).summary(due, policy)
+  }
 
   found = survey(block, policy)
   if found.shapes & exact_shapes == 0 or not found.shapes.is_power_of_two() { return none }
-  group = group_of(block, u32(found.shapes.trailing_zeros()), policy)
+  shape = u32(found.shapes.trailing_zeros())
+  proof lowest_bit_is_cleared(found.shapes)
+  group = group_of(block, shape, policy)
   if not policy.is_enough(group.count, due) { return none }
-  is_complete = group.count == due
-  warnings = if is_complete { found.warnings } else { found.warnings.including(:incomplete) }
-  (places, carried) = (group.places, policy.carry(warnings))
+  prove shape & 3 == 1 by bits
+  prove found.shapes & (found.shapes - 1) == 0
+  prove every reading in block {
+    is_usable(reading, policy) == is_member(reading, shape, policy)
+  } by {
+    prove has_bit32(found.shapes, shape_of(reading)) == (shape_of(reading) == shape)
+  }
+
+  proof one_group_is_the_tally(group, shape, block, policy)
+  group.summary(found.warnings, due, policy)
+}
+
+inline fn Group.summary(self, found: Warnings, due: Size, policy: Policy) -> Summary {
+  proved require @kind == :exact, policy.is_enough(@count, due)
+  claim result == Tally { ..@tally(), warnings: found }.summary(due, policy)
+
+  is_complete = @count == due
+  warnings = if is_complete { found } else { found.including(:incomplete) }
+  (places, carried) = (@places, policy.carry(warnings))
+  proof needs_no_rounding(@low, places, warnings, policy)
+  proof needs_no_rounding(@high, places, warnings, policy)
   Summary {
-    mean: policy.quick_finish(group.sum, group.count, places, warnings),
-    minimum: pack(:exact, group.low, places, carried),
-    maximum: pack(:exact, group.high, places, carried),
+    mean: policy.quick_finish(@sum, @count, places, warnings),
+    minimum: pack(:exact, @low, places, carried),
+    maximum: pack(:exact, @high, places, carried),
     total: if is_complete {
-      policy.quick_finish(group.sum, 1, places, warnings)
+      policy.quick_finish(@sum, 1, places, warnings)
     } else {
       pack_missing(:too_few, warnings)
     },
-    usable: group.count,
+    usable: @count,
   }
 }
 
@@ -69,6 +96,9 @@ inline fn Policy.quick_finish(
   places: Places,
   warnings: Warnings,
 ) -> Reading {
+  spec value = Fraction { numerator: sum * step(places), denominator: count }
+  claim result == @finish(:exact, value, places, warnings)
+
   (down, rest) = (u32(sum.abs()) / u32(count), u32(sum.abs()) % u32(count))
   tie_breaker: u32 = if @ties == :to_even { down & 1 } else { 1 }
   nearest = Int(down) + Int(2 * rest + tie_breaker > count)
@@ -81,7 +111,10 @@ inline fn Policy.quick_finish(
     )
   }
 
-  pack(:exact, if sum < 0 { -nearest } else { nearest }, places, @carry(warnings))
+  number = if sum < 0 { -nearest } else { nearest }
+  prove @rounds_to(number, sum, count)
+  proof is_what_rounded_gives(number, sum, count, places, self)
+  pack(:exact, number, places, @carry(warnings))
 }
 
 simd fn tally_by_blocks(readings: [Reading], policy: Policy) -> Tally {

@@ -17,20 +17,15 @@ pub data Summary {
 // `due` is how many readings the period should have, so any that never arrived count as missing.
 pub simd fn summarize(readings: [Reading], due: Size, policy: Policy) -> Summary {
   require readings.size <= due
-  tested claim same as summarize_one_by_one
-
-  summarize_by_blocks(readings, due, policy)
-}
-
-// The rules for a summary are proved of this version, which has no fast path.
-fn summarize_one_by_one(readings: [Reading], due: Size, policy: Policy) -> Summary {
-  require readings.size <= due
 
   spec usable = usable_count(readings, policy)
   spec has_enough = usable > 0 and usable * policy.coverage.out_of >= due * policy.coverage.usable
   spec has_at_most = has_usable(readings, :at_most, policy)
   spec has_at_least = has_usable(readings, :at_least, policy)
 
+  claim same as summarize_one_by_one
+  claim never panics
+  claim terminates
   claim result.usable == usable
   claim every reading in readings { result.carries(reading.warnings()) }
   claim if usable < due { result.carries(no_warnings.including(:incomplete)) }
@@ -54,6 +49,13 @@ fn summarize_one_by_one(readings: [Reading], due: Size, policy: Policy) -> Summa
   claim result.mean.is_true_of(usable_sum(readings, policy), usable)
   claim result.total.is_true_of(usable_sum(readings, policy), 1)
 
+  summarize_by_blocks(readings, due, policy)
+}
+
+// The plain version, which has no fast path.
+fn summarize_one_by_one(readings: [Reading], due: Size, policy: Policy) -> Summary {
+  require readings.size <= due
+
   tally_one_by_one(readings, policy).summary(due, policy)
 }
 
@@ -68,22 +70,65 @@ spec fn Summary.carries(self, warnings: Warnings) -> Bool {
 // for every interval. If the last day is cut short, the rest of it counts as missing.
 pub fn summarize_days(readings: [Reading], per_day: Size, policy: Policy) -> List<Summary> {
   require per_day >= 1
+  claim result.size == readings.size.ceil_div(per_day)
+  claim every day, summary in result {
+    summary == summarize(day_of(readings, day, per_day), per_day, policy)
+  }
 
   unset = Summary { mean: blank, minimum: blank, maximum: blank, total: blank, usable: 0 }
   var days = List.filled(readings.size.ceil_div(per_day), unset)
   days.parallel_chunks(chunk_size.ceil_div(per_day), (first, edit chunk) => {
-    summarize_into(edit chunk, readings[first * per_day..], per_day, policy)
+    invariant every day in 0..min(first, days.size) {
+      is_summary_of(days[day], readings, day, per_day, policy)
+    }
+
+    summarize_into(edit chunk, readings, first, per_day, policy)
   })
 
   days
 }
 
-simd fn summarize_into(edit days: [Summary], readings: [Reading], per_day: Size, policy: Policy) {
-  var rest = readings
-  for edit day in days {
-    size = min(per_day, rest.size)
-    day = summarize_by_blocks(rest[..size], per_day, policy)
-    rest = rest[size..]
+pub spec fn day_of(readings: [Reading], day: Int, per_day: Size) -> [Reading] {
+  require day >= 0
+  claim result.size <= per_day
+
+  start = min(day * per_day, readings.size)
+  readings[start..min(start + per_day, readings.size)]
+}
+
+spec fn is_summary_of(
+  summary: Summary,
+  readings: [Reading],
+  day: Int,
+  per_day: Size,
+  policy: Policy,
+) -> Bool {
+  opaque
+
+  require day >= 0, readings.size <= Size.max_items()
+
+  summary == tally_one_by_one(day_of(readings, day, per_day), policy).summary(per_day, policy)
+}
+
+simd fn summarize_into(
+  edit days: [Summary],
+  readings: [Reading],
+  first: Size,
+  per_day: Size,
+  policy: Policy,
+) {
+  require first * per_day <= readings.size
+  claim every i, summary in days { is_summary_of(summary, readings, first + i, per_day, policy) }
+
+  var start: Size = first * per_day
+  for done, edit day in days {
+    invariant start == min((first + done) * per_day, readings.size)
+    invariant every i in 0..done { is_summary_of(days[i], readings, first + i, per_day, policy) }
+
+    end = min(start + per_day, readings.size)
+    prove readings[start..end] == day_of(readings, first + done, per_day)
+    day = summarize_by_blocks(readings[start..end], per_day, policy)
+    start = end
   }
 }
 

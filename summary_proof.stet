@@ -13,7 +13,7 @@ pub proof fn extremes_are_true(
   require readings.size <= due, could_all_be(readings, truths)
   require at < readings.size <= Size.max_items(), is_usable(readings[at], policy)
 
-  spec summary = summarize_one_by_one(readings, due, policy)
+  spec summary = summarize(readings, due, policy)
   claim if every i, reading in readings {
     not is_usable(reading, policy) or truths[at] <= truths[i]
   } {
@@ -73,7 +73,7 @@ proof fn maximum_is_true(tally: Tally, truth: Int, due: Size, policy: Policy) {
 pub proof fn means_are_true(readings: [Reading], truths: [Int], due: Size, policy: Policy) {
   require readings.size <= due, could_all_be(readings, truths)
 
-  spec summary = summarize_one_by_one(readings, due, policy)
+  spec summary = summarize(readings, due, policy)
   spec sum = true_sum(readings, truths, readings.size, policy)
   claim summary.mean.is_true_of(sum, usable_count(readings, policy))
   claim summary.total.is_true_of(sum, 1)
@@ -116,7 +116,7 @@ pub proof fn enough_readings_get_answers(
   require usable * policy.coverage.out_of >= due * policy.coverage.usable
   require is_finest(places, readings, reading => is_usable(reading, policy))
 
-  spec summary = summarize_one_by_one(readings, due, policy)
+  spec summary = summarize(readings, due, policy)
   spec has_at_most = has_usable(readings, :at_most, policy)
   spec has_at_least = has_usable(readings, :at_least, policy)
   spec kind = if has_at_most {
@@ -150,7 +150,7 @@ spec fn is_one_of(extreme: Reading, readings: [Reading], places: Places, policy:
 pub proof fn summaries_are_marked(readings: [Reading], due: Size, policy: Policy) {
   require readings.size <= due
 
-  spec (summary, found) = (summarize_one_by_one(readings, due, policy), all_warnings(readings))
+  spec (summary, found) = (summarize(readings, due, policy), all_warnings(readings))
   spec warnings = if usable_count(readings, policy) < due {
     found.including(:incomplete)
   } else {
