@@ -37,6 +37,10 @@ pub Reading is Shown, FromText {
 }
 
 fn Reading.plain_text(self) -> Text {
+  claim never panics
+  claim result == text_of(self)
+  claim plain_parse(result) == self by { text_reads_back(result, self) }
+
   var text: Text = match @kind() {
     :missing => "missing:{@reason().name}"
     :exact => number_text(@number(), @known_places())
@@ -44,11 +48,20 @@ fn Reading.plain_text(self) -> Text {
     :at_least => ">={number_text(@number(), @known_places())}"
   }
 
-  for warning in @warnings().list() { text.add(" {warning.name}") }
+  warnings = @warnings().list()
+  for done, warning in warnings {
+    invariant text == value_text(self) + names_text(warnings[..done])
+
+    text.add(" {warning.name}")
+  }
+
   text
 }
 
 fn number_text(number: Number, places: Places) -> Text {
+  claim never panics
+  claim result == Written.of(number, places).bytes()
+
   if places > 0 {
     sign = if number < 0 { "-" } else { "" }
     one = step(0) / step(places)
@@ -69,16 +82,28 @@ pub inline fn Reading.parse(text: Str) -> Reading fails Unreadable {
   quick_parse(text) else plain_parse(text)
 }
 
-fn plain_parse(text: Str) -> Reading fails Unreadable {
-  words = text.words().list()
-  first = words.first() else return Reading.missing(:unrecorded)
-  var reading = parse_value(first)
-  for word in words[1..] {
-    warning = Warning.from_name(word) else fail Unreadable.unknown_warning(word)
-    reading = reading.marked(warning)
+fn plain_parse(text: Str) -> Reading fails Unreadable { parse_words(text.words().list()) }
+
+fn parse_words(words: [Str]) -> Reading fails Unreadable {
+  claim if words.size > 0 {
+    succeeds == (parse_value(words[0]) succeeds and warnings_named(words[1..]) is not none)
   }
 
-  reading
+  claim if words.size > 0 and succeeds and warnings_named(words[1..]) is some(warnings) {
+    result == parse_value(words[0]).with_warnings(warnings)
+  }
+
+  first = words.first() else return Reading.missing(:unrecorded)
+  value = parse_value(first)
+  var warnings = no_warnings
+  for done, word in words[1..] {
+    invariant warnings_named(words[1..][..done]) == warnings
+
+    warning = Warning.from_name(word) else fail Unreadable.unknown_warning(word)
+    warnings = warnings.including(warning)
+  }
+
+  value.with_warnings(warnings)
 }
 
 fn parse_value(word: Str) -> Reading {
@@ -112,15 +137,26 @@ const exponent_marks = ascii_set("eE")
 
 // Keeps the places that were written if it can, and otherwise adds or drops zeros at the end.
 fn fit_digits(digits: Str, after_point: Size, exponent: Int) -> (Number, Places)? {
+  claim never panics
+  claim every number: Number {
+    every places: Places {
+      if is_digits(digits)
+          and stands_for(value_of_digits(digits, 10), after_point - exponent, number, places) {
+        result == (number, places)
+      }
+    }
+  }
+
   written_places = i128(after_point) - exponent
   most_places: Places = Int(written_places.clamp(min_places, max_places))
   significant = digits.bytes.trim_end_chars("0")
+  proof zeros_multiply(digits, significant.size)
   if significant.is_empty() { return (0, most_places) }
   leading = try significant.parse_digits_max(10, max_number)
   fewest_places = written_places - (digits.size - significant.size)
   for places in reverse min_places..=most_places {
     zeros = places - fewest_places
-    if 0 <= zeros < 6 and Number.of(leading * 10.pow(Int(zeros))) is some(number) {
+    if 0 <= zeros < 6 and Number.of(leading * powers_of_ten[Int(zeros)]) is some(number) {
       return (number, places)
     }
   }
