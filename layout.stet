@@ -37,12 +37,6 @@ inline fn Layout.of(reading: Reading) -> Layout? {
   }
 }
 
-// The values of a number's digits, with zeros in front to make seven.
-inline fn digits_of(number: Number) -> u64 {
-  magnitude = u32(number.abs())
-  (u64(digit_triples[magnitude / 1000]) << 8) | (u64(digit_triples[magnitude % 1000]) << 32)
-}
-
 // If anything but the number differs, the rotation makes the difference more than any span.
 inline fn Layout.suits(self, reading: Reading) -> Bool {
   (reading.word -% @least_word).rotate_right(payload_shift) <= @span

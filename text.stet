@@ -26,7 +26,8 @@ pub Reading is Shown, FromText {
   misfit = "must be a reading, such as 1.25, <=0.05 ice or missing:frozen"
 
   fn text(self) -> Text {
-    tested claim same as Reading.plain_text
+    claim same as Reading.plain_text
+    claim result == text_of(self)
 
     @quick_text() else @plain_text()
   }
