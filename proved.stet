@@ -8,6 +8,12 @@ pub fn what_was_stored_comes_back(series: [Reading]) -> List<Reading> {
   decode(encode(series))
 }
 
+pub fn what_was_printed_comes_back(reading: Reading) -> Reading {
+  claim succeeds and result == reading
+
+  Reading.parse("{reading}")
+}
+
 // What every operation on two readings owes its user.
 spec fn keeps_doubts(a: Reading, b: Reading, outcome: Reading, policy: Policy) -> Bool {
   keeps_doubts_of(a, outcome, policy) and keeps_doubts_of(b, outcome, policy)

@@ -28,6 +28,7 @@ pub Reading is Shown, FromText {
   fn text(self) -> Text {
     claim same as Reading.plain_text
     claim result == text_of(self)
+    claim Reading.parse(result) == self by { text_reads_back(result, self) }
 
     @quick_text() else @plain_text()
   }
@@ -40,7 +41,6 @@ pub Reading is Shown, FromText {
 fn Reading.plain_text(self) -> Text {
   claim never panics
   claim result == text_of(self)
-  claim plain_parse(result) == self by { text_reads_back(result, self) }
 
   var text: Text = match @kind() {
     :missing => "missing:{@reason().name}"
@@ -78,12 +78,20 @@ fn number_text(number: Number, places: Places) -> Text {
 // Reads what a Reading prints. It also takes `<` and `>` for limits, and takes blank text or a bare
 // `missing` as `missing:unrecorded`. It never rounds: a number that doesn't fit is refused.
 pub inline fn Reading.parse(text: Str) -> Reading fails Unreadable {
-  tested claim same as plain_parse
+  claim same as plain_parse
+  claim if succeeds { reads_as(text.bytes.word_list(), result) }
 
   quick_parse(text) else plain_parse(text)
 }
 
-fn plain_parse(text: Str) -> Reading fails Unreadable { parse_words(text.words().list()) }
+fn plain_parse(text: Str) -> Reading fails Unreadable {
+  claim never panics
+  claim every reading: Reading {
+    (succeeds and result == reading) == reads_as(text.bytes.word_list(), reading)
+  }
+
+  parse_words(text.words().list())
+}
 
 fn parse_words(words: [Str]) -> Reading fails Unreadable {
   claim if words.size > 0 {
@@ -108,6 +116,9 @@ fn parse_words(words: [Str]) -> Reading fails Unreadable {
 }
 
 fn parse_value(word: Str) -> Reading {
+  claim never panics
+  claim terminates
+
   if word == "missing" { return Reading.missing(:unrecorded) }
   if word.strip_prefix("missing:") is some(name) {
     return Reading.missing(Reason.from_name(name) else fail Unreadable.unknown_reason(name))

@@ -98,6 +98,17 @@ spec fn ten_to(power: Int) -> Int {
   if power <= 0 { 1 } else { 10 * ten_to(power - 1) }
 }
 
+// What `plain_parse` does, for a text that's only known by its words.
+spec fn reads_as(words: [[u8]], reading: Reading) -> Bool {
+  opaque
+  first = words.first() else return reading == blank
+  is_utf8(first)
+    and first.size <= Size.max_items()
+    and parse_value(first) returns value
+    and warnings_named(words[1..]) is some(warnings)
+    and reading == value.with_warnings(warnings)
+}
+
 // Returns none if any word isn't a warning's name.
 spec fn warnings_named(words: [[u8]]) -> Warnings? {
   claim if result is not none {
