@@ -17,18 +17,27 @@ type Layout {
 
 // Returns none unless the reading is exact, and its places aren't negative.
 inline fn Layout.of(reading: Reading) -> Layout? {
+  claim if result is some(layout) { layout.is_for(reading) }
+
   if reading.word & kind_mask != exact_kind { return none }
   (number, places) = (reading.number(), reading.known_places())
   if places < 0 { return none }
   zeros = min(digits_of(number).trailing_zeros() / 8, 6 - places)
-  smallest = if zeros == 6 - places { Int(number < 0) } else { powers_of_ten[6 - zeros] }
+  Layout.new(number < 0, zeros, places, reading.warnings())
+}
+
+// `zeros` is how many of seven digits aren't printed.
+inline fn Layout.new(is_negative: Bool, zeros: Int, places: Places, warnings: Warnings) -> Layout? {
+  require places >= 0, 0 <= zeros <= 6 - places
+
+  smallest = if zeros == 6 - places { Int(is_negative) } else { powers_of_ten[6 - zeros] }
   largest = powers_of_ten[7 - zeros] - 1
-  least = Number.of(if number < 0 { -largest } else { smallest }) else return none
-  skipped = max(zeros - Int(number < 0), 0)
+  least = Number.of(if is_negative { -largest } else { smallest }) else return none
+  skipped = max(zeros - Int(is_negative), 0)
   point = u64(1) << (8 * (7 - places))
-  minus = if number < 0 { u64('0' ^ '-') << (8 * skipped) } else { 0 }
+  minus = if is_negative { u64('0' ^ '-') << (8 * skipped) } else { 0 }
   Layout {
-    least_word: pack(:exact, least, places, reading.warnings()).word,
+    least_word: pack(:exact, least, places, warnings).word,
     span: try u32.of(largest - smallest),
     template: ('0' * each_byte) ^ (u64('0' ^ '.') * point) ^ minus,
     before_point: point - 1,
@@ -42,8 +51,7 @@ inline fn Layout.suits(self, reading: Reading) -> Bool {
   (reading.word -% @least_word).rotate_right(payload_shift) <= @span
 }
 
-inline fn Layout.spell(self, number: Number) -> Spelling {
-  digits = digits_of(number)
+inline fn Layout.spell(self, digits: u64) -> Spelling {
   spread = (digits & @before_point) | ((digits & ~@before_point) <<% 8)
   Spelling { characters: (spread | @template) >> @padding, size: @size }
 }

@@ -49,6 +49,7 @@ fn bounds_of(sizes: [Size]) -> List<Int> {
   claim result.size == sizes.size + 1
   claim every k in 1..result.size { 0 <= result[k - 1] <= result[k] <= result[sizes.size] }
   claim result[sizes.size] >= 0
+  claim result[0] == 0 and every k, size in sizes { result[k + 1] == result[k] + size }
 
   var bounds: List<Int> = [0], end: Size = 0
   for size in sizes {

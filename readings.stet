@@ -13,7 +13,7 @@ part warnings, word, text, storage, policy, arithmetic, rating, rating_proof, ta
 part series, lanes, parse_lines, print_lines, layout
 part fast_arithmetic, fast_scaling, fast_rating, fast_summary, fast_parsing, fast_printing
 part arithmetic_proof, lanes_proof, summary_proof, blocks_proof
-part text_proof, printing_proof, parsing_proof
+part text_proof, printing_proof, parsing_proof, print_lines_proof
 
 // A long series is shared among the cores in chunks of this many readings.
 const chunk_size = 1 << 15
