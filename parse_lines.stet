@@ -11,14 +11,21 @@ pub UnreadableLine is Shown {
 
 // Gives what `Reading.parse` does for each of `text.lines()`, so a blank line is a missing reading.
 pub fn parse_lines(text: Str) -> List<Reading> fails UnreadableLine {
-  tested claim same as plain_parse_lines
+  claim if plain_parse_lines(text) returns readings { succeeds and result == readings }
+  claim if plain_parse_lines(text) fails expected { fails problem and problem == expected }
 
   parse_in_pieces(text, 1 << 18) else plain_parse_lines(text)
 }
 
 fn plain_parse_lines(text: Str) -> List<Reading> fails UnreadableLine {
+  claim every expected: List<Reading> {
+    if are_read(text.lines(), expected) { succeeds and result == expected }
+  }
+
   var readings = List<Reading>()
   for i, line in text.lines() {
+    invariant are_read(text.lines()[..i], readings)
+
     readings.push(plain_parse(line) catch problem {
       fail UnreadableLine { line_number: i + 1, problem }
     })
@@ -29,19 +36,55 @@ fn plain_parse_lines(text: Str) -> List<Reading> fails UnreadableLine {
 
 // Returns none if any line can't be read.
 fn parse_in_pieces(text: Str, piece_size: Size) -> List<Reading>? {
-  var pieces = List<[u8]>(), rest = text.trim_prefix("\u{feff}").bytes
+  claim if result is some(readings) { are_read(text.lines(), readings) }
+
+  spec lines = text.trim_prefix("\u{feff}").bytes.line_list()
+  proof marks_are_dropped(text)
+  pieces = pieces_of(text.trim_prefix("\u{feff}").bytes, piece_size)
+  bounds = bounds_of(parallel.map(pieces, piece => count_lines(piece)))
+  proof parts_are_between(pieces.map(piece => piece.line_list()), bounds)
+  proof flat_map_same(
+    pieces.map(piece => piece.line_list()),
+    part => part,
+    pieces,
+    piece => piece.line_list(),
+  )
+  var readings = List.filled(bounds[pieces.size], blank)
+  were_read =
+    parallel.map_parts(edit readings, bounds, (k, edit part) => parse_piece(pieces[k], edit part))
+  if were_read.has(false) { return none }
+  prove every k in 0..pieces.size {
+    every i in bounds[k]..bounds[k + 1] {
+      if were_read[k] {
+        reads_as(pieces[k].line_list()[i - bounds[k]].word_list(), readings[i])
+      }
+    }
+  }
+
+  prove every k, piece in pieces {
+    are_read(piece.line_list(), readings[bounds[k]..bounds[k + 1]])
+  }
+
+  proof parts_are_read(lines, readings, bounds, pieces.size)
+  readings
+}
+
+// Cuts a text into pieces of whole lines.
+fn pieces_of(text: [u8], piece_size: Size) -> List<[u8]> {
+  claim result.flat_map(piece => piece.line_list()) == text.line_list()
+
+  var pieces = List<[u8]>(), rest = text
   while not rest.is_empty() {
+    invariant pieces.flat_map(piece => piece.line_list()) + rest.line_list() == text.line_list()
+
     start = min(piece_size, rest.size)
     end = min(start + rest[start..].find_or_end('\n') + 1, rest.size)
+    proof lines_join(rest, end)
     pieces.push(rest[..end])
     rest = rest[end..]
   }
 
-  bounds = bounds_of(parallel.map(pieces, piece => count_lines(piece)))
-  var readings = List.filled(bounds[pieces.size], blank)
-  were_read =
-    parallel.map_parts(edit readings, bounds, (k, edit part) => parse_piece(pieces[k], edit part))
-  if were_read.has(false) { none } else { readings }
+  pieces
 }
 
 // Where parts of these sizes start when they're laid end to end, and then where the last ends.
@@ -63,94 +106,44 @@ fn bounds_of(sizes: [Size]) -> List<Int> {
 }
 
 simd fn count_lines(piece: [u8]) -> Size {
+  claim result == piece.line_list().size by { lines_are_counted(piece) }
+
   if piece.is_empty() { return 0 }
   piece[..piece.size - 1].count(byte => byte == '\n') + 1
 }
 
 // Returns whether all the lines could be read.
 simd fn parse_piece(piece: [u8], edit readings: [Reading]) -> Bool {
+  spec lines = piece.line_list()
+  proved require readings.size == lines.size
+  claim if result { are_read(lines, readings) }
+
   var rest = piece, done: Size = 0
   while done < readings.size {
+    invariant done <= readings.size and rest.line_list() == lines[done..]
+    invariant every i in 0..done { reads_as(lines[i].word_list(), readings[i]) }
+
     size = rest.find_or_end('\n')
     line = rest[..size].ascii() else return false
     reading = Reading.parse(line.as_str()) catch _ { return false }
+    proof next_line_is_read(lines, done, rest, size + 1, reading)
     readings[done] = reading
     done += 1
+    spec model = rest
     found = LineForm.of(rest, size + 1, reading)
     rest = rest[min(size + 1, rest.size)..]
     form = found else continue
     while done < readings.size and rest.size >= max_form_size {
+      invariant done <= readings.size and rest.line_list() == lines[done..]
+      invariant every i in 0..done { reads_as(lines[i].word_list(), readings[i]) }
+
       readings[done] = form.read(rest) else break
+      proof forms_are_read(form, model, size + 1, reading, rest, readings[done])
+      proof next_line_is_read(lines, done, rest, form.size, readings[done])
       done += 1
       rest = rest[form.size..]
     }
   }
 
   true
-}
-
-const max_form_size = 24
-
-// Most lines differ from the one before only in their digits, so they needn't be taken apart. A
-// form holds such a line in three u64s, with zeros for its digits, which are all in the first.
-type LineForm {
-  size: Int where 1 <= it <= max_form_size,
-  pattern: [u64; 3],
-  // The bits in which a line has to match the pattern.
-  fixed: [u64; 3],
-  // A 6 for each digit, which takes any value over 9 into the fixed bits.
-  sixes: u64,
-  // The digits that have to move up a byte, to close the gap that the point leaves.
-  before_point: u64,
-  // How many bits follow the last digit.
-  after_number: Int where 0 <= it < 64,
-  sign: Int where -1 <= it <= 1,
-  // The reading's places, kind and warnings.
-  tag: u32 where it < 1 << payload_shift and it & kind_mask != 0,
-}
-
-// The text starts with a line of this size, counting its line feed, that was parsed as `reading`.
-inline fn LineForm.of(text: [u8], size: Int, reading: Reading) -> LineForm? {
-  if not (1 <= size <= max_form_size <= text.size) or reading.kind() != :exact { return none }
-  start = Int(text[0] == '-')
-  numeral = try Numeral.at_start_of(text.load_le64(start))
-  end = start + numeral.size
-  if end == 0 or not text[end].is_space() { return none }
-  whole = first_bytes(start + numeral.whole) & ~first_bytes(start)
-  digits = whole | (first_bytes(end) & ~first_bytes(start + numeral.whole + 1))
-  values = digits & (0x0f * each_byte)
-  LineForm {
-    size,
-    pattern: [text.load_le64(0) & ~values, text.load_le64(8), text.load_le64(16)],
-    fixed: [first_bytes(size) & ~values, first_bytes(size - 8), first_bytes(size - 16)],
-    sixes: digits & (6 * each_byte),
-    before_point: if numeral.whole < numeral.size { whole } else { 0 },
-    after_number: 64 - 8 * end,
-    sign: 1 - 2 * start,
-    tag: reading.word & (shape_mask | warnings_mask),
-  }
-}
-
-// A mask for the first bytes of a u64.
-inline fn first_bytes(count: Int) -> u64 {
-  if count <= 0 { 0 } else if count >= 8 { u64.max_value() } else { (u64(1) << (8 * count)) - 1 }
-}
-
-// Returns none unless the text starts with a line of this form.
-inline fn LineForm.read(self, text: [u8]) -> Reading? {
-  require text.size >= max_form_size
-
-  values = text.load_le64(0) ^ @pattern[0]
-  if (values | (values +% @sixes)) & @fixed[0] != 0 { return none }
-  if @size > 8
-      and ((text.load_le64(8) ^ @pattern[1]) & @fixed[1])
-          | ((text.load_le64(16) ^ @pattern[2]) & @fixed[2])
-        != 0 {
-    return none
-  }
-
-  moved = values & @before_point
-  number = try number_from(((values ^ moved) | (moved <<% 8)) <<% @after_number)
-  signed: Number = @sign * number
-  Reading { word: (u32(signed + number_bias) << payload_shift) | @tag }
 }

@@ -1,0 +1,94 @@
+// Why a text that's read in pieces gives each line's reading. None of this is compiled.
+
+part of readings
+
+spec fn are_read(lines: [[u8]], readings: [Reading]) -> Bool {
+  readings.size == lines.size
+    and every i, reading in readings { reads_as(lines[i].word_list(), reading) }
+}
+
+proof fn next_line_is_read(lines: [[u8]], done: Size, rest: [u8], size: Int, reading: Reading) {
+  require done < lines.size,
+    rest.line_list() == lines[done..],
+    starts_with_line(rest, size, reading)
+
+  claim reads_as(lines[done].word_list(), reading)
+  claim rest[min(size, rest.size)..].line_list() == lines[done + 1..]
+
+  prove lines[done] == rest.line_list()[0]
+  prove lines[done + 1..] == rest.line_list()[1..]
+
+  // The fast path leaves a carriage return on its line, where it makes no difference.
+  if size >= 2 and rest[size - 2] == '\r' { last_space_is_ignored(rest[..size - 1]) }
+}
+
+proof fn last_space_is_ignored(text: [u8]) {
+  require text.size >= 1, text[text.size - 1].is_space()
+  decreases text.size
+
+  spec shorter = text[..text.size - 1]
+  claim text.word_list() == shorter.word_list()
+
+  start = shorter.word_start(0)
+  if start == shorter.size {
+    prove text.word_start(0) == text.size
+  } else {
+    end = shorter.word_end(start + 1)
+    prove text.word_start(0) == start and text.word_end(start + 1) == end
+    last_space_is_ignored(text[end..])
+  }
+}
+
+proof fn lines_are_counted(text: [u8]) {
+  decreases text.size
+
+  claim text.size == 0
+    or text.line_list().size == text[..text.size - 1].count(byte => byte == '\n') + 1
+
+  end = text.find_or_end('\n')
+  prove text[..end].count(byte => byte == '\n') == 0
+  if end < text.size { lines_are_counted(text[end + 1..]) }
+}
+
+proof fn lines_join(text: [u8], at: Int) {
+  require 0 <= at <= text.size, at == 0 or at == text.size or text[at - 1] == '\n'
+  decreases at
+
+  claim text.line_list() == text[..at].line_list() + text[at..].line_list()
+
+  if 0 < at < text.size {
+    end = text.find_or_end('\n')
+    prove end < at and text[..at].find_or_end('\n') == end
+    lines_join(text[end + 1..], at - end - 1)
+  }
+}
+
+proof fn marks_are_dropped(text: Str) {
+  claim text.lines() == text.trim_prefix("\u{feff}").bytes.line_list()
+
+  if text.starts_with("\u{feff}") {
+    prove text.trim_prefix("\u{feff}").bytes == text.bytes[3..]
+    prove text.bytes.find_or_end('\n') == text.bytes[3..].find_or_end('\n') + 3
+  }
+}
+
+proof fn parts_are_read(lines: [[u8]], readings: [Reading], bounds: [Int], count: Int) {
+  require 0 <= count < bounds.size, bounds[0] == 0, readings.size == lines.size
+  require every k in 0..count {
+    0 <= bounds[k] <= bounds[k + 1] <= lines.size
+      and are_read(lines[bounds[k]..bounds[k + 1]], readings[bounds[k]..bounds[k + 1]])
+  }
+
+  decreases count
+
+  claim bounds[count] <= lines.size
+    and every i in 0..bounds[count] { reads_as(lines[i].word_list(), readings[i]) }
+
+  if count > 0 {
+    parts_are_read(lines, readings, bounds, count - 1)
+    (start, end) = (bounds[count - 1], bounds[count])
+    prove every i in start..end {
+      readings[i] == readings[start..end][i - start] and reads_as(lines[i].word_list(), readings[i])
+    }
+  }
+}
