@@ -92,3 +92,40 @@ proof fn parts_are_read(lines: [[u8]], readings: [Reading], bounds: [Int], count
     }
   }
 }
+
+proof fn lines_read_back(text: Str, readings: [Reading]) {
+  require text.bytes == lines_text(readings), readings.size <= Size.max_items()
+
+  claim plain_parse_lines(text) returns found and found == readings
+
+  lines_are_texts(readings)
+  marks_are_dropped(text)
+  lines = text.lines()
+  prove lines == readings.map(reading => text_of(reading))
+  prove every i, reading in readings { reads_as(lines[i].bytes.word_list(), reading) } by {
+    text_reads_back(lines[i], reading)
+  }
+
+  prove are_read(lines, readings)
+}
+
+proof fn lines_are_texts(readings: [Reading]) {
+  decreases readings.size
+
+  spec text = lines_text(readings)
+  claim text.line_list() == readings.map(reading => text_of(reading))
+  claim text.size == 0 or text[0] < 128
+
+  if readings.size == 0 { return }
+  (first, rest) = (text_of(readings[0]), lines_text(readings[1..]))
+  values_are_words(readings[0])
+  names_are_words(listed(readings[0].warnings()))
+  prove every byte in first { ' ' <= byte < 128 }
+  prove readings == readings[..1] + readings[1..]
+  flat_map_join(readings[..1], readings[1..], reading => line_text(reading))
+  prove lines_text(readings[..1]) == line_text(readings[0])
+  prove line_text(readings[0]) == first + ['\n']
+  prove text == first + ['\n'] + rest
+  prove text.find_or_end('\n') == first.size
+  lines_are_texts(readings[1..])
+}

@@ -5,6 +5,7 @@ part of readings
 // Prints each reading on a line of its own, in the form that `parse_lines` reads.
 pub fn to_lines(readings: [Reading]) -> Text {
   claim result == lines_text(readings) and result == plain_to_lines(readings)
+  claim plain_parse_lines(result) == readings by { lines_read_back(result, readings) }
 
   // The chunks are measured first, so that each can be written straight into its place.
   chunks = readings.chunks(chunk_size).list()

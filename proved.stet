@@ -14,6 +14,12 @@ pub fn what_was_printed_comes_back(reading: Reading) -> Reading {
   Reading.parse("{reading}")
 }
 
+pub fn printed_lines_come_back(series: [Reading]) -> List<Reading> {
+  claim succeeds and result == series
+
+  readings.parse_lines(readings.to_lines(series))
+}
+
 // What every operation on two readings owes its user.
 spec fn keeps_doubts(a: Reading, b: Reading, outcome: Reading, policy: Policy) -> Bool {
   keeps_doubts_of(a, outcome, policy) and keeps_doubts_of(b, outcome, policy)
