@@ -1,6 +1,16 @@
 // The rules of NOTES.md, stated from a user's side. Nothing imports this file, which is only here
 // to be proved.
-import ./readings { Kind, Places, Policy, Rating, Reading, decode, encode }
+import ./readings { Kind, Number, Places, Policy, Rating, Reading, decode, encode }
+
+// The other claims go by a reading's `value`, so this ties that to what the reading was made from.
+pub proof fn readings_keep_their_values(number: Number, places: Places) {
+  spec units = number * 10.power(4 - places)
+  claim Reading.exact(number, places).value() is :exact(amount) and amount.units == units
+  claim Reading.at_most(number, places).value() is :at_most(amount) and amount.units == units
+  claim Reading.at_least(number, places).value() is :at_least(amount) and amount.units == units
+
+  cases places
+}
 
 pub fn what_was_stored_comes_back(series: [Reading]) -> List<Reading> {
   claim succeeds and result == series
