@@ -2,13 +2,6 @@
 
 part of readings
 
-proof fn is_its_parts(reading: Reading) {
-  require reading.kind() != :missing
-
-  claim reading
-    == pack(reading.kind(), reading.number(), reading.known_places(), reading.warnings())
-}
-
 // An exact value that isn't a tie has only one nearest reading, however it's found.
 proof fn is_what_finish_gives(found: Reading, value: Fraction, warnings: Warnings, policy: Policy) {
   require found.kind() == :exact, found.warnings() == policy.carry(warnings)
@@ -21,8 +14,6 @@ proof fn is_what_finish_gives(found: Reading, value: Fraction, warnings: Warning
   claim found == policy.finish(:exact, value, found.known_places(), warnings)
 
   prove policy.rounded(:exact, value, found.known_places()) == found.number()
-
-  is_its_parts(found)
 }
 
 spec fn is_nearest(number: Int, dividend: Int, divisor: Int) -> Bool {
@@ -112,7 +103,6 @@ proof fn is_what_rounded_gives(
   spec value = Fraction { numerator: sum * step(places), denominator: count }
   claim policy.rounded(:exact, value, places) == number
 
-  prove policy.rounds_to(number, sum * step(places), count * step(places)) by { cases places }
   ties_follow_the_policy(number, value, places, policy)
 }
 

@@ -33,10 +33,6 @@ proof fn shape_is_noted(shapes: u32, bit: u32, reading: Reading, policy: Policy)
   }
 
   prove is_usable(reading, policy) == (not is_rejected and shape_of(reading) & 3 != 0)
-  prove every shape in 0..32 { has_bit32(shapes_with_values, shape) == (shape & 3 != 0) }
-  prove every shape in 0..32 {
-    has_bit32(bit, shape) == (not is_rejected and shape == shape_of(reading))
-  }
 }
 
 proof fn lowest_bit_is_cleared(shapes: u32) {

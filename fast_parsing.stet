@@ -68,7 +68,6 @@ inline fn Numeral.at_start_of(characters: u64) -> Numeral? {
   if not (1 <= whole <= 6) { return none }
   if u8.wrap(characters >> (8 * whole)) != '.' {
     prove has_numeral(characters, whole, whole) by bits
-    prove values <<% (64 - 8 * whole) == aligned(characters, whole, whole) by bits
     return Numeral {
       number: try number_from(values <<% (64 - 8 * whole)),
       places: 0,
@@ -83,7 +82,6 @@ inline fn Numeral.at_start_of(characters: u64) -> Numeral? {
   before_point = (u64(1) << (8 * whole)) - 1
   digits = ((values & before_point) <<% 8) | (values & (~before_point <<% 8))
   prove has_numeral(characters, whole, size) by bits
-  prove digits <<% (64 - 8 * size) == aligned(characters, whole, size)
   Numeral { number: try number_from(digits <<% (64 - 8 * size)), places, whole, size }
 }
 

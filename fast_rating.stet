@@ -130,11 +130,7 @@ simd fn Rating.convert_chunk(self, edit chunk: [Reading], tables: [FlowTable], p
     )
   } else {
     var remembered = empty_slots(slots, stage => @flow(stage, policy))
-    for done, edit reading in chunk {
-      invariant every slot in remembered { slot.output == @flow(slot.input, policy) }
-      invariant every i in 0..done { chunk[i] == @flow((old chunk)[i], policy) }
-      invariant every i in done..chunk.size { chunk[i] == (old chunk)[i] }
-
+    for edit reading in chunk {
       reading = recall(reading, edit remembered, stage => @flow(stage, policy))
     }
   }

@@ -27,14 +27,12 @@ inline fn Reading.quick_scaled(
   if not policy.is_clean(@word) { return none }
   prove @kind() == :exact and policy.can_use(self)
   prove steps[places - min_places] == step(places)
-  prove steps[(@word >> places_shift) & 7] == step(@known_places())
   payload = ratio.times(@word >> payload_shift, steps[(@word >> places_shift) & 7])
   if not (min_payload <= payload <= max_payload) { return none }
   prove is_nearest(payload - number_bias, @units() * numerator, denominator * step(places))
   tag = (u32(places - min_places) << places_shift) | (@word & (kind_mask | warnings_mask))
   product = Reading { word: policy.carry_in((u32(payload) << payload_shift) | tag) }
   prove product.kind() == :exact and product.known_places() == places
-  prove product.number() == payload - number_bias
   product
 }
 
@@ -88,8 +86,6 @@ inline fn Ratio.times(self, payload: Payload, unit: u32) -> i32 {
   prove if is_sure {
     is_nearest(low, units * @exact.dividend.abs(), @exact.divisor)
   } by {
-    prove units * @magnitude + units <= 1 << 63
-    prove plus_half == units * @magnitude + fixed_one / 2
     rounds_alike(low, units, @magnitude, @exact.dividend.abs(), @exact.divisor)
   }
 

@@ -56,11 +56,6 @@ inline fn quick_summary(block: [Reading], due: Size, policy: Policy) -> Summary?
   if not policy.is_enough(group.count, due) { return none }
   prove shape & 3 == 1 by bits
   prove found.shapes & (found.shapes - 1) == 0
-  prove every reading in block {
-    is_usable(reading, policy) == is_member(reading, shape, policy)
-  } by {
-    prove has_bit32(found.shapes, shape_of(reading)) == (shape_of(reading) == shape)
-  }
 
   proof one_group_is_the_tally(group, shape, block, policy)
   group.summary(found.warnings, due, policy)
@@ -112,7 +107,6 @@ inline fn Policy.quick_finish(
   }
 
   number = if sum < 0 { -nearest } else { nearest }
-  prove @rounds_to(number, sum, count)
   proof is_what_rounded_gives(number, sum, count, places, self)
   pack(:exact, number, places, @carry(warnings))
 }
@@ -125,6 +119,8 @@ simd fn tally_by_blocks(readings: [Reading], policy: Policy) -> Tally {
   var tally = Tally {}, at: Size = 0
   while at < readings.size {
     invariant at <= readings.size and tally.is_within(at)
+
+    // The plain loop has the same invariant.
     invariant tally.describes(readings[..at], policy)
 
     block = readings[at..min(at + block_size, readings.size)]
@@ -147,10 +143,8 @@ inline fn tally_of_block(block: [Reading], policy: Policy) -> Tally {
   var tally = Tally { warnings: found.warnings }, left = found.shapes
   while left != 0 {
     invariant tally.warnings == found.warnings and tally.is_within(block.size)
-    invariant every shape in 0..32 {
-      if has_bit32(left, shape) { has_bit32(found.shapes, shape) }
-    }
 
+    // Each pass moves one shape from those that are left into the tally.
     invariant tally.has_all_but(left, block, policy)
     decreases left
 
@@ -174,7 +168,6 @@ inline fn survey(block: [Reading], policy: Policy) -> Survey {
   var in_any: u32 = 0, shapes: u32 = 0
   for i, reading in block {
     invariant in_any & warnings_mask == all_warnings(block[..i]).bits
-    invariant are_shapes_of(shapes & shapes_with_values, block[..i], policy)
 
     word = reading.word
     bit = if word & rejects == 0 { u32(1) << ((word >> kind_shift) & 31) } else { 0 }

@@ -35,6 +35,8 @@ inline fn edit_in_lanes(
     at += lanes
   }
 
+  // With this loop in a helper, `add_to_chunk` gets no version for AVX-512, and takes twice as
+  // long.
   edit rest = series[at..]
   for done, edit reading in rest {
     invariant every slot in remembered { slot.output == plain(slot.input) }
@@ -142,15 +144,9 @@ inline fn edit_lanes(
   }
 
   // The compiler only keeps these in vectors if they're words, and each step has its own loop.
-  // The invariants carry what the type Reading would have said of them.
   var words = [u32(0); lanes], found = [u32(0); lanes]
   var results = [u32(0); lanes], oddness = [u32(0); lanes]
-  for k in 0..lanes {
-    invariant every word in words { is_valid_word(word) }
-    invariant every j in 0..k { words[j] == block[j].word }
-
-    words[k] = block[k].word
-  }
+  for k in 0..lanes { words[k] = block[k].word }
 
   for k in 0..lanes {
     invariant every word in found { is_valid_word(word) }
@@ -160,11 +156,6 @@ inline fn edit_lanes(
   }
 
   for k in 0..lanes {
-    invariant every word in results { is_valid_word(word) }
-    invariant every j in 0..k {
-      (results[j], oddness[j] != 0) == lane_result(words[j], found[j], places, added, policy)
-    }
-
     (word, is_odd) = lane_result(words[k], found[k], places, added, policy)
     (results[k], oddness[k]) = (word, if is_odd { u32.max_value() } else { 0 })
   }

@@ -25,10 +25,7 @@ proof fn lanes_keep_marks(
     == (input.word & (shape_mask | rejects) == exact_shape(places))
   prove u32(warnings.bits) == (input.word & warnings_mask) | u32(added.bits)
   if input.kind() == :missing {
-    prove Int(input.reason()) == input.word >> payload_shift
     prove wanted.word == input.word | u32(warnings.bits)
-  } else if not policy.can_use(input) {
-    prove wanted.word == rejected.word | u32(warnings.bits)
   } else if is_usual(input, places, policy) and found.kind() != :missing {
     prove wanted.word == policy.carry_in(found.word | u32(warnings.bits))
   }
@@ -46,9 +43,6 @@ proof fn tables_are_shortcuts(rating: Rating, table: FlowTable, stage: Reading, 
 
   if is_usual(stage, table.places, policy) and found.kind() != :missing {
     bare = Reading.exact(stage.number(), table.places)
-    prove 0 <= stage.number() - table.first < table.flows.size - 1
-    prove found.word == table.flows[stage.number() - table.first]
-    prove found == rating.flow(bare, policy)
     warnings_leave_flows_alone(rating, bare, stage, policy)
   }
 
@@ -144,7 +138,6 @@ proof fn products_are_shortcuts(
   if is_usual(input, usual, policy) and found.kind() != :missing {
     prove found.warnings().union(input.warnings()) == input.warnings()
     product = found.with_warnings(policy.carry(input.warnings()))
-    prove product.kind() == :exact and product.known_places() == places
     prove product.number() == payload - number_bias
     is_the_plain_product(product, input, numerator, denominator, places, policy)
   }

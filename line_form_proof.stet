@@ -31,15 +31,12 @@ proof fn forms_are_read(
 
   claim starts_with_line(text, form.size, reading)
 
-  prove 1 <= size <= max_form_size <= model.size <= Size.max_items() and first.kind() == :exact
-
   is_negative = model[0] == '-'
   start = Int(is_negative)
   known = Numeral.at_start_of(model.load_le64(start)) else never
   end = start + known.size
   prove form == LineForm.new(model, size, start, known, first) and model[end].is_space()
   numeral_is_loaded(model, start, known.whole, known.size)
-  prove end < size
 
   // The two lines only differ in their digits.
   only_digits_differ(form, model, size, start, known, first, text, reading)
@@ -56,7 +53,6 @@ proof fn forms_are_read(
   numeral = Numeral { ..known, number: reading.number().abs() }
   numerals_are_read(line, is_negative, text.load_le64(start), numeral, warnings)
   only_gains_warnings(first, known.reading(is_negative), warnings)
-  prove first.known_places() == known.places
   differs_in_warnings(numeral.reading(is_negative), reading)
 }
 
@@ -72,9 +68,6 @@ proof fn numeral_is_loaded(text: [u8], start: Int, whole: Int, size: Int) {
 
   claim every k in 0..8 { text[start + k] == byte_of(text.load_le64(start), k) }
   claim every i in start..start + size { text[i] != '\n' }
-
-  loaded_word_has_bytes(text, start)
-  prove every i in start..start + size { text[i] == byte_of(text.load_le64(start), i - start) }
 }
 
 proof fn only_digits_differ(
@@ -105,8 +98,6 @@ proof fn only_digits_differ(
       == (1 - 2 * start) * value_of_bytes(aligned(characters, known.whole, known.size))
 
   (ours, theirs) = (text.load_le64(0), model.load_le64(0))
-  loads_overlap(text, start)
-  loads_overlap(model, start)
   first_words_match(
     min(size, 8),
     ours,
@@ -124,9 +115,6 @@ proof fn only_digits_differ(
   keeps_its_tag(reading, first, form.sign * number)
   loaded_word_has_bytes(text, 0)
   loaded_word_has_bytes(model, 0)
-  prove every i in start + known.size..min(size, 8) {
-    byte_of(ours, i) == byte_of(theirs, i) and text[i] == model[i]
-  }
 
   prove start == 0 or byte_of(ours, 0) == byte_of(theirs, 0)
   later_words_match(text, model, 8, size)
@@ -146,18 +134,6 @@ proof fn keeps_its_tag(reading: Reading, first: Reading, number: Number) {
 
 spec fn is_moved_on(later: u64, word: u64, start: Int) -> Bool {
   if start == 0 { later == word } else { later & first_bytes(7) == word >> 8 }
-}
-
-proof fn loads_overlap(text: [u8], start: Int) {
-  require max_form_size <= text.size <= Size.max_items(), 0 <= start <= 1
-
-  claim is_moved_on(text.load_le64(start), text.load_le64(0), start)
-
-  loaded_word_has_bytes(text, 0)
-  loaded_word_has_bytes(text, 1)
-  prove every k in 0..7 {
-    byte_of(text.load_le64(1), k) == byte_of(text.load_le64(0), k + 1)
-  }
 }
 
 proof fn first_words_match(
@@ -194,9 +170,6 @@ proof fn first_words_match(
   bytes_move_on(our_numeral, ours, start)
   bytes_move_on(their_numeral, theirs, start)
   sixes_catch_others(values, count, start, whole, size)
-  prove every k in 0..8 {
-    byte_of(values, k) == byte_of(ours, k) ^ (byte_of(theirs, k) & ~(byte_of(digits, k) & 0x0f))
-  } by bits
 
   prove every k in 0..count {
     if is_digit_at(k, start, whole, size) {
@@ -205,7 +178,6 @@ proof fn first_words_match(
       byte_of(ours, k) == byte_of(theirs, k)
     }
   } by {
-    if is_digit_at(k, start, whole, size) { prove '0' <= byte_of(their_numeral, k - start) <= '9' }
     bytes_match(
       byte_of(ours, k),
       byte_of(theirs, k),
@@ -215,9 +187,6 @@ proof fn first_words_match(
   }
 
   prove has_numeral(our_numeral, whole, size)
-  prove every k in 0..size {
-    k == whole or byte_of(values, k + start) == byte_of(our_numeral, k) - '0'
-  }
 
   gap_is_closed(values, start, whole, size)
   digits_are_aligned(our_numeral, whole, size)
@@ -248,8 +217,6 @@ proof fn bytes_move_on(later: u64, word: u64, start: Int) {
   require 0 <= start <= 1, is_moved_on(later, word, start)
 
   claim every k in 0..7 { byte_of(later, k) == byte_of(word, k + start) }
-
-  cases start
 }
 
 proof fn sixes_catch_others(
@@ -297,7 +264,6 @@ proof fn gap_is_closed(values: u64, start: Int, whole: NumeralSize, size: Numera
   joined = (values ^ moved) | (moved <<% 8)
   if whole < size { digits_move_up(values, start, start + whole) }
   bytes_move_up(joined, 8 - start - size)
-  prove closed_up == joined <<% (8 * (8 - start - size))
 }
 
 proof fn digits_move_up(values: u64, start: Int, point: Int) {
@@ -339,19 +305,13 @@ proof fn later_words_match(text: [u8], model: [u8], at: Int, size: Int) {
 
   claim every i in at..min(size, at + 8) { text[i] == model[i] }
 
-  loaded_word_has_bytes(text, at)
   loaded_word_has_bytes(model, at)
   (ours, theirs) = (text.load_le64(at), model.load_le64(at))
   if size > at { first_bytes_match(ours, theirs, min(size - at, 8)) }
-  prove every i in at..at + 8 {
-    text[i] == byte_of(ours, i - at) and model[i] == byte_of(theirs, i - at)
-  }
 }
 
 proof fn first_bytes_match(ours: u64, theirs: u64, count: Int) {
   require 0 <= count <= 8, (ours ^ theirs) & first_bytes(count) == 0
 
   claim every k in 0..8 { k >= count or byte_of(ours, k) == byte_of(theirs, k) }
-
-  cases count
 }

@@ -24,8 +24,6 @@ fn plain_parse_lines(text: Str) -> List<Reading> fails UnreadableLine {
 
   var readings = List<Reading>()
   for i, line in text.lines() {
-    invariant are_read(text.lines()[..i], readings)
-
     readings.push(plain_parse(line) catch problem {
       fail UnreadableLine { line_number: i + 1, problem }
     })
@@ -106,7 +104,7 @@ fn bounds_of(sizes: [Size]) -> List<Int> {
 }
 
 simd fn count_lines(piece: [u8]) -> Size {
-  claim result == piece.line_list().size by { lines_are_counted(piece) }
+  claim result == piece.line_list().size
 
   if piece.is_empty() { return 0 }
   piece[..piece.size - 1].count(byte => byte == '\n') + 1
@@ -120,6 +118,7 @@ simd fn parse_piece(piece: [u8], edit readings: [Reading]) -> Bool {
 
   var rest = piece, done: Size = 0
   while done < readings.size {
+    // The rest always starts at the next line.
     invariant done <= readings.size and rest.line_list() == lines[done..]
     invariant every i in 0..done { reads_as(lines[i].word_list(), readings[i]) }
 
@@ -135,7 +134,6 @@ simd fn parse_piece(piece: [u8], edit readings: [Reading]) -> Bool {
     form = found else continue
     while done < readings.size and rest.size >= max_form_size {
       invariant done <= readings.size and rest.line_list() == lines[done..]
-      invariant every i in 0..done { reads_as(lines[i].word_list(), readings[i]) }
 
       readings[done] = form.read(rest) else break
       proof forms_are_read(form, model, size + 1, reading, rest, readings[done])

@@ -15,9 +15,6 @@ proof fn next_line_is_read(lines: [[u8]], done: Size, rest: [u8], size: Int, rea
   claim reads_as(lines[done].word_list(), reading)
   claim rest[min(size, rest.size)..].line_list() == lines[done + 1..]
 
-  prove lines[done] == rest.line_list()[0]
-  prove lines[done + 1..] == rest.line_list()[1..]
-
   // The fast path leaves a carriage return on its line, where it makes no difference.
   if size >= 2 and rest[size - 2] == '\r' { last_space_is_ignored(rest[..size - 1]) }
 }
@@ -30,24 +27,7 @@ proof fn last_space_is_ignored(text: [u8]) {
   claim text.word_list() == shorter.word_list()
 
   start = shorter.word_start(0)
-  if start == shorter.size {
-    prove text.word_start(0) == text.size
-  } else {
-    end = shorter.word_end(start + 1)
-    prove text.word_start(0) == start and text.word_end(start + 1) == end
-    last_space_is_ignored(text[end..])
-  }
-}
-
-proof fn lines_are_counted(text: [u8]) {
-  decreases text.size
-
-  claim text.size == 0
-    or text.line_list().size == text[..text.size - 1].count(byte => byte == '\n') + 1
-
-  end = text.find_or_end('\n')
-  prove text[..end].count(byte => byte == '\n') == 0
-  if end < text.size { lines_are_counted(text[end + 1..]) }
+  if start < shorter.size { last_space_is_ignored(text[shorter.word_end(start + 1)..]) }
 }
 
 proof fn lines_join(text: [u8], at: Int) {
@@ -58,7 +38,6 @@ proof fn lines_join(text: [u8], at: Int) {
 
   if 0 < at < text.size {
     end = text.find_or_end('\n')
-    prove end < at and text[..at].find_or_end('\n') == end
     lines_join(text[end + 1..], at - end - 1)
   }
 }
@@ -66,10 +45,7 @@ proof fn lines_join(text: [u8], at: Int) {
 proof fn marks_are_dropped(text: Str) {
   claim text.lines() == text.trim_prefix("\u{feff}").bytes.line_list()
 
-  if text.starts_with("\u{feff}") {
-    prove text.trim_prefix("\u{feff}").bytes == text.bytes[3..]
-    prove text.bytes.find_or_end('\n') == text.bytes[3..].find_or_end('\n') + 3
-  }
+  if text.starts_with("\u{feff}") { prove text.trim_prefix("\u{feff}").bytes == text.bytes[3..] }
 }
 
 proof fn parts_are_read(lines: [[u8]], readings: [Reading], bounds: [Int], count: Int) {
@@ -84,13 +60,7 @@ proof fn parts_are_read(lines: [[u8]], readings: [Reading], bounds: [Int], count
   claim bounds[count] <= lines.size
     and every i in 0..bounds[count] { reads_as(lines[i].word_list(), readings[i]) }
 
-  if count > 0 {
-    parts_are_read(lines, readings, bounds, count - 1)
-    (start, end) = (bounds[count - 1], bounds[count])
-    prove every i in start..end {
-      readings[i] == readings[start..end][i - start] and reads_as(lines[i].word_list(), readings[i])
-    }
-  }
+  if count > 0 { parts_are_read(lines, readings, bounds, count - 1) }
 }
 
 proof fn lines_read_back(text: Str, readings: [Reading]) {
@@ -99,14 +69,11 @@ proof fn lines_read_back(text: Str, readings: [Reading]) {
   claim plain_parse_lines(text) returns found and found == readings
 
   lines_are_texts(readings)
-  marks_are_dropped(text)
   lines = text.lines()
   prove lines == readings.map(reading => text_of(reading))
   prove every i, reading in readings { reads_as(lines[i].bytes.word_list(), reading) } by {
     text_reads_back(lines[i], reading)
   }
-
-  prove are_read(lines, readings)
 }
 
 proof fn lines_are_texts(readings: [Reading]) {

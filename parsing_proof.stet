@@ -61,10 +61,6 @@ proof fn bytes_have_value(text: [u8], digits: u64) {
   require text.size == 8, is_digits(text), every k in 0..8 { text[k] == '0' + byte_of(digits, k) }
 
   claim value_of_digits(text, 10) == value_of_bytes(digits)
-
-  prove every k in 0..8 { digit_of(text[k]) == byte_of(digits, k) }
-
-  unfold value_of_digits(text, 10) 9
 }
 
 // Whether a text starts with this sign and numeral, as a word of its own.
@@ -92,7 +88,6 @@ proof fn numerals_are_values(text: [u8], is_negative: Bool, characters: u64, num
   claim text.word_list() == [text[..end]] + text[end..].word_list()
 
   (start, point) = (Int(is_negative), Int(is_negative) + numeral.whole)
-  prove every i in start..end { text[i] == byte_of(characters, i - start) }
   prove every i in start..end {
     if i == point { text[i] == '.' } else { '0' <= text[i] <= '9' }
   }
@@ -110,10 +105,6 @@ proof fn numerals_are_values(text: [u8], is_negative: Bool, characters: u64, num
   bytes_have_value(zeros + digits, aligned(characters, numeral.whole, numeral.size))
   zeros_multiply(zeros, 0)
   digits_join(zeros, digits)
-  prove value_of_digits(digits, 10) == numeral.number
-  prove written.bytes() == text[..end]
-  prove is_word(text[..end])
-  utf8_ascii(text[..end])
   exact_values_are_read(
     text[..end],
     written,
@@ -151,10 +142,7 @@ proof fn numerals_are_read(
 proof fn names_are_parts(names: [u8]) {
   claim if warnings_named(names.parts(' ')) is not none { names.word_list() == names.parts(' ') }
 
-  if warnings_named(names.parts(' ')) is not none {
-    prove every name in names.parts(' ') { is_word(name) }
-    words_are_parts(names)
-  }
+  if warnings_named(names.parts(' ')) is not none { words_are_parts(names) }
 }
 
 proof fn words_are_parts(text: [u8]) {
@@ -164,13 +152,9 @@ proof fn words_are_parts(text: [u8]) {
   claim text.word_list() == text.parts(' ')
 
   end = text.find_or_end(' ')
-  prove text.parts(' ')[0] == text[..end]
-  first_word(text[..end], text[end..])
   if end < text.size {
     rest = text[end + 1..]
-    prove every i, part in rest.parts(' ') { part == text.parts(' ')[i + 1] }
     words_are_parts(rest)
     prove text[end..] == [' '] + rest
-    space_is_skipped(' ', rest)
   }
 }

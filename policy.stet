@@ -79,7 +79,6 @@ fn Policy.finish(self, kind: Kind, value: Fraction, places: Places, warnings: Wa
 
   (number, kept) = @fitted(kind, value, places) else return pack_missing(:too_large, warnings)
   prove if kept < places { @rounded(kind, value, kept + 1) is none }
-  prove if kept < places { not value.fits(kept + 1) }
   pack(kind, number, kept, @carry(warnings))
 }
 

@@ -11,7 +11,6 @@ pub fn to_lines(readings: [Reading]) -> Text {
   chunks = readings.chunks(chunk_size).list()
   spec texts = chunks.map(chunk => lines_text(chunk))
   bounds = bounds_of(parallel.map(chunks, chunk => size_of_lines(chunk)))
-  prove chunks.flat_map(chunk => chunk) == readings
   proof chunks_print_alike(chunks)
   proof parts_are_between(texts, bounds)
   var text = List.filled(bounds[chunks.size], Ascii(0))

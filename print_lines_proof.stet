@@ -63,8 +63,6 @@ proof fn is_laid_out(reading: Reading, layout: Layout, first: Reading) {
   prove first.kind() == :exact and first.known_places() >= 0
   (is_negative, places, warnings) = (first.number() < 0, first.known_places(), first.warnings())
   zeros = unprinted(digits_of(first.number()), places)
-  only_zeros_are_unprinted(digits_of(first.number()), places)
-  prove Layout.new(is_negative, zeros, places, warnings) == layout
   if reading != first {
     suits_its_like(reading, layout, is_negative, zeros, places, warnings)
   }
@@ -113,8 +111,6 @@ proof fn size_gives_zeros(digits: u64, magnitude: Int, zeros: Int, places: Place
   claim unprinted(digits, places) == zeros
 
   only_zeros_are_unprinted(digits, places)
-  prove every k in 0..7 { k >= zeros or byte_of(digits, k) == 0 } by { cases zeros }
-  prove zeros == 6 - places or byte_of(digits, zeros) != 0 by { cases zeros }
 }
 
 proof fn layouts_show_digits(
@@ -140,16 +136,11 @@ proof fn layouts_show_digits(
   prove layout.before_point == before_point and layout.template == unsigned ^ minus
   prove every k in 1..8 {
     byte_of(spread | unsigned, k) & 0x7f == character(digits, places, k)
-  } by {
-    cases places
   }
 
   only_zeros_are_unprinted(digits, places)
-  prove every k in 0..7 { k >= 7 - places or byte_of(spread, k) == byte_of(digits, k) } by {
-    cases places
-  }
+  prove every k in 0..7 { k >= 7 - places or byte_of(spread, k) == byte_of(digits, k) }
 
-  prove every k in 0..7 { k >= 7 - places or byte_of(unsigned, k) == '0' } by { cases places }
   if is_negative { sign_takes_a_zero(spread, unsigned, skipped) }
   bytes_move_down(spread | layout.template, skipped)
   prove layout.spell(digits).characters == (spread | layout.template) >> (8 * skipped)

@@ -47,22 +47,6 @@ proof fn triples_join(high: u32, low: u32, thousands: Int, rest: Int) {
 
   spec digits = (u64(high) << 8) | (u64(low) << 32)
   claim are_digits_of(digits, 1000 * thousands + rest)
-
-  triple_has_digits(high, thousands)
-  triple_has_digits(low, rest)
-  prove is_six_digits(digits) and byte_of(digits, 0) == 0 by bits
-  prove byte_of(digits, 1) == byte_of(high, 0) and byte_of(digits, 4) == byte_of(low, 0) by bits
-  prove byte_of(digits, 2) == byte_of(high, 1) and byte_of(digits, 5) == byte_of(low, 1) by bits
-  prove byte_of(digits, 3) == byte_of(high, 2) and byte_of(digits, 6) == byte_of(low, 2) by bits
-}
-
-proof fn triple_has_digits(triple: u32, number: Int) {
-  require 0 <= number < 1000, triple == digit_triples[number]
-
-  claim triple & ~0x0f_0f0f == 0
-  claim byte_of(triple, 0) == number / 100
-  claim byte_of(triple, 1) == number / 10 % 10
-  claim byte_of(triple, 2) == number % 10
 }
 
 proof fn only_zeros_are_unprinted(digits: u64, places: Places) {
@@ -86,7 +70,6 @@ proof fn is_the_plain_spelling(spelling: Spelling, number: Number, places: Place
   digits_have_value(text, digits, number.abs())
   is_cut_from(text, unprinted(digits, places), number, places)
   unsigned = Written.of(number, places).unsigned()
-  prove unsigned.size == 7 - unprinted(digits, places) + Int(places > 0)
   prove every k, byte in unsigned {
     byte == character(digits, places, k + unprinted(digits, places))
   }
@@ -99,11 +82,7 @@ proof fn digits_have_value(text: [u8], digits: u64, magnitude: Int) {
   claim every k in 0..7 { text[k] == '0' + byte_of(digits, k) }
   claim is_digits(text) and value_of_digits(text, 10) == magnitude
 
-  prove every k in 0..7 { text[k] == '0' + byte_of(digits, k) }
-  prove every k in 0..7 { digit_of(text[k]) == byte_of(digits, k) }
   prove byte_of(digits, 0) == 0
-
-  unfold value_of_digits(text, 10) 8
 }
 
 // A number is written as any digits that have its value, without the zeros at their start.
@@ -119,13 +98,11 @@ proof fn is_cut_from(digits: [u8], zeros: Int, number: Number, places: Places) {
 
   (whole, fraction) = (digits[zeros..point], digits[point..])
   zeros_multiply(digits[..zeros], 0)
-  prove digits == digits[..zeros] + (whole + fraction)
   digits_join(digits[..zeros], whole + fraction)
   digits_join(whole, fraction)
   one_decimal(whole)
   digits_are_bounded(fraction)
-  prove value_of_digits(whole, 10) == number.abs() / ten_to(places) by { cases places }
-  prove value_of_digits(fraction, 10) == number.abs() % ten_to(places) by { cases places }
+  prove value_of_digits(whole, 10) == number.abs() / ten_to(places)
   if places > 0 {
     padding_is_digits(number.abs() % ten_to(places), places)
     digits_are_unique(fraction, written.fraction)

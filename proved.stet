@@ -8,8 +8,6 @@ pub proof fn readings_keep_their_values(number: Number, places: Places) {
   claim Reading.exact(number, places).value() is :exact(amount) and amount.units == units
   claim Reading.at_most(number, places).value() is :at_most(amount) and amount.units == units
   claim Reading.at_least(number, places).value() is :at_least(amount) and amount.units == units
-
-  cases places
 }
 
 pub fn what_was_stored_comes_back(series: [Reading]) -> List<Reading> {

@@ -146,7 +146,6 @@ pub proof fn stages_get_flows(rating: Rating, stage: Reading, line: Int, policy:
   // At a point, two lines give the same flow.
   used = rating.line_for(height)
   never_falls(rating, line, height, used, height)
-  never_falls(rating, used, height, line, height)
   (used_numerator, used_run) = (rating.flow_times_run(used, height), rating.run(used))
   answers_another(flow, stage.kind(), used_numerator, used_run, numerator, run, rating.places)
 }
@@ -168,7 +167,6 @@ proof fn answers_another(
     has_six_digits(a, a_run, other) == has_six_digits(b, b_run, other)
   } by {
     compare_alike(a, a_run, b, b_run, 999_999 * step(other))
-    compare_alike(a, a_run, b, b_run, -999_999 * step(other))
   }
 
   if flow.kind() != :missing {

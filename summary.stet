@@ -123,10 +123,8 @@ simd fn summarize_into(
   var start: Size = first * per_day
   for done, edit day in days {
     invariant start == min((first + done) * per_day, readings.size)
-    invariant every i in 0..done { is_summary_of(days[i], readings, first + i, per_day, policy) }
 
     end = min(start + per_day, readings.size)
-    prove readings[start..end] == day_of(readings, first + done, per_day)
     day = summarize_by_blocks(readings[start..end], per_day, policy)
     start = end
   }

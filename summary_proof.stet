@@ -33,12 +33,15 @@ pub proof fn extremes_are_true(
   }
 
   prove tally.allows(truths[at])
+
+  // The least true value is no more than any reading, unless that's only an "at least".
   if every i, reading in readings { not is_usable(reading, policy) or truths[at] <= truths[i] } {
     prove if tally.exact is some(span) { truths[at] <= span.low }
     prove if tally.at_most is some(span) { truths[at] <= span.low }
     minimum_is_true(tally, truths[at], due, policy)
   }
 
+  // The greatest is no less than any, unless that's only an "at most".
   if every i, reading in readings { not is_usable(reading, policy) or truths[at] >= truths[i] } {
     prove if tally.exact is some(span) { truths[at] >= span.high }
     prove if tally.at_least is some(span) { truths[at] >= span.high }

@@ -151,7 +151,6 @@ proof fn decimal_is_digits(number: Int, width: Int) {
   claim is_digits(decimal(number)) and 1 <= decimal(number).size <= width
   claim value_of_digits(decimal(number), 10) == number
 
-  decimal_back(number)
   if number >= 10 { decimal_is_digits(number / 10, width - 1) }
 }
 
@@ -178,7 +177,6 @@ proof fn numbers_are_spelled(number: Number, places: Places) {
     digits_join(written.whole, written.fraction)
   } else {
     decimal_is_digits(magnitude, 6)
-    decimal_is_digits(magnitude * ten_to(-places), 9)
   }
 }
 
@@ -189,16 +187,11 @@ proof fn numbers_are_read(word: Str, written: Written, kind: Kind, number: Numbe
   claim parse_number(word, kind) returns reading
     and reading == pack(kind, number, places, no_warnings)
 
-  prove every byte in written.mantissa() { byte != 'e' and byte != 'E' }
-  prove word.bytes.find_in_or_end(exponent_marks) == written.mantissa().size
-
   (mantissa, exponent) = word.cut_in(exponent_marks)
   prove mantissa == written.mantissa()
   prove parsed_int(exponent else "0") == written.exponent
   prove '0' <= written.unsigned()[0] <= '9'
   prove mantissa.starts_with("-") == written.is_negative
-  prove (mantissa.strip_prefix("-") else mantissa.trim_prefix("+")) == written.unsigned()
-  prove written.unsigned().find_or_end('.') == written.whole.size
   (whole, fraction) = written.unsigned().cut('.')
   prove whole == written.whole and (fraction else []) == written.fraction
   prove is_digits(written.whole + written.fraction)
@@ -236,9 +229,6 @@ proof fn first_word(word: [u8], rest: [u8]) {
   require is_word(word), rest.size == 0 or rest[0].is_space()
 
   claim (word + rest).word_list() == [word] + rest.word_list()
-
-  prove (word + rest).word_start(0) == 0
-  prove (word + rest).word_end(1) == word.size
 }
 
 proof fn values_are_words(reading: Reading) {
@@ -261,19 +251,12 @@ proof fn names_are_words(warnings: [Warning]) {
   (name, rest) = (warnings[0].name.bytes, names_text(warnings[1..]))
   names_are_words(warnings[1..])
   prove text == [' '] + (name + rest)
-  first_word(name, rest)
-  space_is_skipped(' ', name + rest)
 }
 
 proof fn space_is_skipped(space: u8, rest: [u8]) {
   require space.is_space()
 
   claim ([space] + rest).word_list() == rest.word_list()
-
-  (text, start) = ([space] + rest, rest.word_start(0))
-  prove every i in 0..rest.size { rest[i] == text[i + 1] }
-  prove text.word_start(0) == start + 1
-  prove if start < rest.size { text.word_end(start + 2) == rest.word_end(start + 1) + 1 }
 }
 
 proof fn names_read_back(warnings: [Warning]) {
