@@ -90,27 +90,40 @@ On one core, the first column comes to 0.83 s. Most of its memory is the gauge's
 
 The fast paths are for exact readings with the same places, whatever their gaps and warnings. bench/unusual.stet times input that misses them. Tuning made a call on a tiny series some 20 to 40 ns slower, and adding to, parsing or printing a limit about a fifth slower. On one core, `flows` takes up to 2.5 times as long as it did for a series that's all limits, or whose stages are few and far apart.
 
+Scaling multiplies by a fixed-point ratio, which a loop works out once. So `scaled` takes about 1 ns in a loop, and about 10 ns if its ratio changes at every call. It takes the plain code's time for a tie, for a ratio that's over two million or has a term over four trillion, and increasingly for readings over ten million.
+
 ## What's proved
 For arithmetic (`plus`, `minus`, `times`, `divided_by` and `scaled`) and for `flow`, under every policy:
-- A missing or rejected input gives a missing result, a limit never gives an exact one, and the result has every warning of its inputs.
-- The result is true, whatever values the inputs' limits stand for. A limit holds, and an exact result is right to its last place. For a flow, that's by the rating's straight lines, for a true stage at or above its first point. For `scaled`, it's proved only without the shortcut that most exact readings take.
-- Exact, usable inputs get an exact result or `missing:too_large`, unless the divisor is zero or the stage is outside the rating. For `scaled` that's only tested.
+- A missing or rejected input gives a missing result, and a limit never gives an exact one.
+- The result has every warning of its inputs. It gains `estimated` just when `estimated_when` says so, `extrapolated` just when the rating was extended, and no other.
+- The result is true, whatever values the inputs' limits stand for. A limit holds, and an exact result is right to its last place.
+- For a flow, that's by the rating's straight lines. Below the first point, it's true of any flow from zero up to that point's. Above the last, unless the policy extrapolates, it's true of any flow from that point's up.
+- Exact, usable inputs get an exact result, unless the divisor is zero or the stage is outside the rating. It only gives up places if it needs more than six digits, and is only `too_large` beyond 999,999,000.
+- A usable limit that's scaled, has an exact reading added to it, or is converted within the rating gets a limit in the same way, less than one in its last place from the unrounded value. An exact stage outside the rating gets the nearest point's flow, unless it's extrapolated.
 
-For a summary that takes its readings one at a time:
-- All four results have every warning of every reading, used or not, and `incomplete` if any that was due wasn't usable.
-- There's no mean if too few readings are usable. Otherwise there is one, unless they have limits in both directions.
-- The mean is that of the usable readings alone, and there's no total unless every reading that was due is usable.
-- A usable limit makes the mean and the total limits in the same direction, or missing, and they're rounded so as to stay true.
+For `summarize`, and for each day of `summarize_days`:
+- All four results have every warning of every reading, used or not, and `incomplete` if any that was due wasn't usable. They gain `estimated` as above, and no other.
+- There's no mean, minimum or maximum if too few readings are usable, and no total unless every reading that was due is.
+- All four are true of the usable readings, whatever their limits stand for. A usable limit makes the mean and the total limits in the same direction, or missing.
+- With enough readings there's a minimum and a maximum, and they're exact if all the usable readings are. There's a mean too, and with no gap a total, unless there are limits in both directions or the total is too large. Each has the places of the most precise usable reading, or as many as fit.
 
-Also, `decode` gives back what `encode` was given, at four bytes a reading, and every word that the package makes is a valid reading. No index or sum in it can go out of range, though the fast paths for summaries and lines rely for that on a few checks of their own counts, which run on every call.
+For whole series and text:
+- `add_to_each`, `scale_each`, `flows`, `convert_each`, `parse_lines` and `to_lines` give just what the plain code does one reading at a time, and so do the shortcuts in `plus`, `scaled`, `summarize`, printing and parsing. `parse_lines` also refuses the same line for the same reason.
+- A printed reading or series parses back to the same words, with every gap, limit and warning.
+- `decode` gives back what `encode` was given, at four bytes a reading.
 
-## What's only tested
-- **That the fast path for summaries gives the same answers as one reading at a time.** `summarize` and `summarize_days` use it, so the proofs above reach them only through that test.
-- **That the calls on a whole series give the same answers as one reading at a time:** `flows`, `convert_each`, `add_to_each`, `scale_each`, `parse_lines` and `to_lines`.
-- **That the shortcut in `scaled` is right to the last place.** It uses floats, and leaves any result near a tie to exact arithmetic.
-- The values of minimums and maximums, and cutting a series into days.
-- Which places a result gets, how ties round, that a limit is as tight as its places allow, that `too_large` is only said of what doesn't fit, and `estimated_when`.
-- Flows below a rating's first point, and which tables `Rating.new` accepts.
-- Printing and parsing.
+Also, `Rating.new` accepts just the tables of two or more points in range whose stages rise and whose flows never fall. Every word that the package makes is a valid reading, and no index or sum in it can go out of range.
 
-Each fast path is compared with the plain code on generated series, and summaries also with a model in tests/model.tests. test/decades.stet takes 26 million readings from storage to daily means, and test/every_number.stet prints, parses, corrects and scales every number that a reading can have.
+The claims are on the functions themselves, and in proved.stet, rating_proof.stet and summary_proof.stet.
+
+## Where the proofs stop
+- **Threads.** A proof takes a parallel loop's passes in order. That real threads give the same answers is tested, by test/any_cores.sh, on 1, 2, 3, 4, 7 and 16 cores.
+- **Checks at run time.** `to_lines` and `parse_lines` check their own measurements on every call, and would panic if one were wrong. Their proofs are of the calls that don't, and it's only tested that none does.
+
+These are only tested:
+- Which way a tie rounds, and which reason a missing result of arithmetic or `flow` gives.
+- That other arithmetic on limits, such as their product, gives an answer where it could, and when an extreme is exact on a day with limits.
+- What parsing makes of text that the package doesn't print, such as `<0.05`, which text it refuses, and JSON.
+- That ordinary readings really take the fast paths.
+
+Each fast path is also compared with the plain code on generated series, and summaries with a model in tests/model.tests. test/decades.stet takes 26 million readings from storage to daily means, and test/every_number.stet prints, parses, corrects and scales every number that a reading can have.
