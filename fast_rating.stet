@@ -112,8 +112,9 @@ simd fn Rating.convert_chunk(self, edit chunk: [Reading], tables: [FlowTable], p
   while slots < min(chunk.size, max_remembered) { slots *= 2 }
   usual = usual_places(chunk)
   if tables.first_where(table => table.places == usual) is some(table) {
+    lookup = table.lookup()
     prove every stage: Reading {
-      found = table.look_up(stage.word >> payload_shift)
+      found = lookup.flow(stage.word >> payload_shift)
       is_shortcut(stage, found, @flow(stage, policy), table.places, no_warnings, policy)
     } by {
       tables_are_shortcuts(self, table, stage, policy)
@@ -124,7 +125,7 @@ simd fn Rating.convert_chunk(self, edit chunk: [Reading], tables: [FlowTable], p
       table.places,
       no_warnings,
       policy,
-      payload => table.look_up(payload),
+      payload => lookup.flow(payload),
       stage => @flow(stage, policy),
       slots,
     )
@@ -136,6 +137,13 @@ simd fn Rating.convert_chunk(self, edit chunk: [Reading], tables: [FlowTable], p
   }
 }
 
-inline fn FlowTable.look_up(self, payload: Payload) -> Reading {
-  Reading { word: @flows[Int(min(payload -% u32(@first + number_bias), u32(@flows.size - 1)))] }
+// What a loop needs of a table, in a form that stays in registers.
+type Lookup { flows: [Word], first: u32, last: u32 } where last < flows.size
+
+inline fn FlowTable.lookup(self) -> Lookup {
+  Lookup { flows: @flows[..], first: u32(@first + number_bias), last: u32(@flows.size - 1) }
+}
+
+inline fn Lookup.flow(self, payload: Payload) -> Reading {
+  Reading { word: @flows[Int(min(payload -% @first, @last))] }
 }

@@ -38,7 +38,7 @@ spec fn is_usual(input: Reading, places: Places, policy: Policy) -> Bool {
 proof fn tables_are_shortcuts(rating: Rating, table: FlowTable, stage: Reading, policy: Policy) {
   require rating.agrees_with(table, policy)
 
-  spec found = table.look_up(stage.word >> payload_shift)
+  spec found = table.lookup().flow(stage.word >> payload_shift)
   claim is_shortcut(stage, found, rating.flow(stage, policy), table.places, no_warnings, policy)
 
   if is_usual(stage, table.places, policy) and found.kind() != :missing {
