@@ -93,7 +93,10 @@ test divided_by {
   "1", ">=3"           => "<=0.34"
   "-1", ">=3"          => ">=-0.34"
   "1", "<=-3"          => ">=-0.34"
-  ">=1", ">=3"         => "missing:indeterminate"
+  ">=0", ">=3"         => ">=0.00"
+  ">=1", ">=3"         => ">=0.00"
+  "<=-1 ice", ">=3"    => "<=0.00 ice"
+  ">=1", "<=-3"        => "<=0.00"
   "1", "<=3"           => "missing:indeterminate"
   "1", ">=0"           => "missing:indeterminate"
   "1", ">=-1"          => "missing:indeterminate"
