@@ -178,6 +178,29 @@ pub proof fn limits_get_corrected(limit: Reading, offset: Reading, policy: Polic
   claim limit.plus(offset, policy).answers(limit.kind(), sum, 1, finest)
 }
 
+// Arithmetic on limits only gives up where the true result could be anything at all. A summary
+// leaves out a missing result, so giving up sooner would hide a limit from it.
+pub proof fn limits_get_answers(a: Reading, b: Reading, places: Places, policy: Policy) {
+  require is_usable(a, policy), is_usable(b, policy)
+
+  spec has_exact = a.kind() == :exact or b.kind() == :exact
+  claim if has_exact or a.kind() == b.kind() { is_worked_out(a.plus(b, policy)) }
+  claim if has_exact or a.kind() != b.kind() { is_worked_out(a.minus(b, policy)) }
+  claim if has_exact or has_known_sign(a) and has_known_sign(b) {
+    is_worked_out(a.times(b, places, policy))
+  }
+
+  claim if not b.could_be(0) { is_worked_out(a.divided_by(b, places, policy)) }
+}
+
+spec fn is_worked_out(outcome: Reading) -> Bool {
+  if outcome.value() is :missing(reason) { reason == :too_large }
+}
+
+spec fn has_known_sign(reading: Reading) -> Bool {
+  not (reading.could_be(-1) and reading.could_be(1))
+}
+
 spec fn is_usable(reading: Reading, policy: Policy) -> Bool {
   reading.value() is not :missing(_) and not reading.warnings().has_any(policy.rejects)
 }
