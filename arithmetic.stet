@@ -98,9 +98,8 @@ pub fn Reading.divided_by(self, other: Reading, places: Places, policy: Policy) 
     return pack_missing(:indeterminate, warnings)  // The true divisor may be zero.
   }
 
-  kind = kind_of_quotient(dividend.kind(), dividend.units(), divisor.kind())
-    else return pack_missing(:indeterminate, warnings)
-  quotient = Fraction { numerator: i128(dividend.units()) * step(0), denominator: divisor.units() }
+  (kind, units) = shrunk(dividend.kind(), dividend.units(), divisor.kind())
+  quotient = Fraction { numerator: i128(units) * step(0), denominator: divisor.units() }
   policy.finish(kind, quotient, places, warnings)
 }
 
@@ -131,12 +130,14 @@ fn points_away_from_zero(limit: Kind, units: Int) -> Bool {
 }
 
 // The divisor is exactly or at least some number above zero. The larger it truly is, the nearer to
-// zero the quotient is.
-fn kind_of_quotient(dividend: Kind, dividend_units: Int, divisor: Kind) -> Kind? {
-  if divisor == :exact { return dividend }
-  if dividend != :at_least and dividend_units >= 0 { return :at_most }
-  if dividend != :at_most and dividend_units <= 0 { return :at_least }
-  none
+// zero the quotient is, as if the dividend had shrunk. This gives what's known of it then.
+fn shrunk(dividend: Kind, units: Units, divisor: Kind) -> (Kind, Units) {
+  if divisor == :exact { return (dividend, units) }
+  match dividend {
+    :at_most => (:at_most, max(units, 0))
+    :at_least => (:at_least, min(units, 0))
+    else => (if units >= 0 { :at_most } else { :at_least }, units)
+  }
 }
 
 table opposite(kind: Kind) -> Kind {
