@@ -58,6 +58,17 @@ test "nonsense is refused" {
   expect Reading.parse(text) fails :not_a_number(_)
 }
 
+fn refusal_of(text: Str) -> Text? {
+  _ = Reading.parse(text) catch problem { return "{problem}" }
+  none
+}
+
+test refusal_of {
+  "< 0.05" => `"<" isn't a number`
+  "<<5"    => `"<<5" isn't a number`
+  ">=9,5"  => `">=9,5" isn't a number`
+}
+
 test "a mark that isn't known is refused, and not dropped" {
   expect Reading.parse("1.25 icy") fails :unknown_warning("icy")
   expect Reading.parse("missing:lunch") fails :unknown_reason("lunch")
