@@ -1,4 +1,6 @@
 import json
+import random
+import ./samples
 
 test "each kind has its own spelling" {
   expect "{Reading.exact(125, 2)}" == "1.25"
@@ -67,6 +69,21 @@ test refusal_of {
   "< 0.05" => `"<" isn't a number`
   "<<5"    => `"<<5" isn't a number`
   ">=9,5"  => `">=9,5" isn't a number`
+}
+
+test "a refusal names the word that was at fault, as it was written" (seed: Int) {
+  var rng = random.new(seed)
+  for reading in samples.any_series(edit rng, 50) {
+    text = samples.misspelled(edit rng, "{reading}")
+    words = text.words().list()
+    _ = Reading.parse(text) catch problem {
+      match problem {
+        :not_a_number(word) | :does_not_fit(word) => expect words[0] == word
+        :unknown_reason(name) => expect words[0] == "missing:{name}"
+        :unknown_warning(word) => expect words[1..].has(word) and Warning.from_name(word) is none
+      }
+    }
+  }
 }
 
 test "a mark that isn't known is refused, and not dropped" {
