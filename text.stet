@@ -124,15 +124,22 @@ fn parse_value(word: Str) -> Reading {
     return Reading.missing(Reason.from_name(name) else fail Unreadable.unknown_reason(name))
   }
 
-  if word.strip_prefix("<") is some(rest) { return parse_number(rest.trim_prefix("="), :at_most) }
-  if word.strip_prefix(">") is some(rest) { return parse_number(rest.trim_prefix("="), :at_least) }
-  parse_number(word, :exact)
+  if word.strip_prefix("<") is some(rest) {
+    return parse_number(rest.trim_prefix("="), :at_most, word)
+  }
+
+  if word.strip_prefix(">") is some(rest) {
+    return parse_number(rest.trim_prefix("="), :at_least, word)
+  }
+
+  parse_number(word, :exact, word)
 }
 
-fn parse_number(word: Str, kind: Kind) -> Reading {
+// A refusal names the whole `word`, which may have a `<` or a `>` before its number.
+fn parse_number(text: Str, kind: Kind, word: Str) -> Reading {
   require kind != :missing
 
-  (mantissa, exponent_text) = word.cut_in(exponent_marks)
+  (mantissa, exponent_text) = text.cut_in(exponent_marks)
   exponent = (exponent_text else "0").to_int() else fail Unreadable.not_a_number(word)
   (whole, fraction) = (mantissa.strip_prefix("-") else mantissa.trim_prefix("+")).cut('.')
   digits = "{whole}{fraction else ""}"

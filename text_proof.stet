@@ -180,14 +180,21 @@ proof fn numbers_are_spelled(number: Number, places: Places) {
   }
 }
 
-proof fn numbers_are_read(word: Str, written: Written, kind: Kind, number: Number, places: Places) {
-  require kind != :missing, word.bytes == written.bytes(), written.spells(number, places)
-  require word.size <= 100
+proof fn numbers_are_read(
+  text: Str,
+  word: Str,
+  written: Written,
+  kind: Kind,
+  number: Number,
+  places: Places,
+) {
+  require kind != :missing, text.bytes == written.bytes(), written.spells(number, places)
+  require text.size <= 100
 
-  claim parse_number(word, kind) returns reading
+  claim parse_number(text, kind, word) returns reading
     and reading == pack(kind, number, places, no_warnings)
 
-  (mantissa, exponent) = word.cut_in(exponent_marks)
+  (mantissa, exponent) = text.cut_in(exponent_marks)
   prove mantissa == written.mantissa()
   prove parsed_int(exponent else "0") == written.exponent
   prove '0' <= written.unsigned()[0] <= '9'
@@ -213,6 +220,7 @@ proof fn values_read_back(word: Str, reading: Reading) {
   prove written.bytes()[0] is '-' | '0'..='9'
   numbers_are_read(
     if reading.kind() == :exact { word } else { word[2..] },
+    word,
     written,
     reading.kind(),
     number,

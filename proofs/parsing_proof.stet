@@ -121,7 +121,7 @@ proof fn exact_values_are_read(word: Str, written: Written, number: Number, plac
 
   prove word.size > 0 and word[0] is '-' | '0'..='9'
 
-  numbers_are_read(word, written, :exact, number, places)
+  numbers_are_read(word, word, written, :exact, number, places)
 }
 
 proof fn numerals_are_read(
