@@ -34,6 +34,8 @@ pub Reading is Shown, FromText {
   }
 
   fn read(text: Str) -> Reading? {
+    claim if Reading.parse(text) returns reading { result == reading } else { result is none }
+
     Reading.parse(text) catch _ { return none }
   }
 }
@@ -80,6 +82,9 @@ fn number_text(number: Number, places: Places) -> Text {
 pub inline fn Reading.parse(text: Str) -> Reading fails Unreadable {
   claim same as plain_parse
   claim if succeeds { reads_as(text.bytes.word_list(), result) }
+  claim if succeeds { has_written_doubts(result, text.bytes.word_list()) } by {
+    doubts_are_read(result, text.bytes.word_list())
+  }
 
   quick_parse(text) else plain_parse(text)
 }
@@ -118,6 +123,7 @@ fn parse_words(words: [Str]) -> Reading fails Unreadable {
 fn parse_value(word: Str) -> Reading {
   claim never panics
   claim terminates
+  claim if succeeds { result.kind() == written_kind(word.bytes) }
 
   if word == "missing" { return Reading.missing(:unrecorded) }
   if word.strip_prefix("missing:") is some(name) {

@@ -109,6 +109,27 @@ spec fn reads_as(words: [[u8]], reading: Reading) -> Bool {
     and reading == value.with_warnings(warnings)
 }
 
+// Whether a reading has the kind and the warnings that its words show, however they're spelled.
+spec fn has_written_doubts(reading: Reading, words: [[u8]]) -> Bool {
+  first = words.first() else return reading.kind() == :missing and reading.warnings() == no_warnings
+  reading.kind() == written_kind(first) and reading.warnings() == warnings_named(words[1..])
+}
+
+spec fn written_kind(word: [u8]) -> Kind {
+  match word.first() {
+    some('<') => :at_most
+    some('>') => :at_least
+    some('0'..='9' | '.' | '-' | '+') => :exact
+    else => :missing
+  }
+}
+
+proof fn doubts_are_read(reading: Reading, words: [[u8]]) {
+  require reads_as(words, reading)
+
+  claim has_written_doubts(reading, words)
+}
+
 // Returns none if any word isn't a warning's name.
 spec fn warnings_named(words: [[u8]]) -> Warnings? {
   claim if result is not none {
