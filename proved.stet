@@ -1,6 +1,6 @@
 // The rules of NOTES.md, stated from a user's side. Nothing imports this file, which is only here
 // to be proved.
-import ./readings { Kind, Number, Places, Policy, Rating, Reading, decode, encode }
+import ./readings { Kind, Number, Places, Policy, Rating, Reading, Reason, Warning, decode, encode }
 
 // The other claims go by a reading's `value`, so this ties that to what the reading was made from.
 pub proof fn readings_keep_their_values(number: Number, places: Places) {
@@ -8,6 +8,19 @@ pub proof fn readings_keep_their_values(number: Number, places: Places) {
   claim Reading.exact(number, places).value() is :exact(amount) and amount.units == units
   claim Reading.at_most(number, places).value() is :at_most(amount) and amount.units == units
   claim Reading.at_least(number, places).value() is :at_least(amount) and amount.units == units
+}
+
+// They go by its places and its warnings too.
+pub proof fn readings_start_as_given(number: Number, places: Places, reason: Reason) {
+  claim is_plain(Reading.exact(number, places), places)
+  claim is_plain(Reading.at_most(number, places), places)
+  claim is_plain(Reading.at_least(number, places), places)
+  claim Reading.missing(reason).value() == :missing(reason)
+    and is_plain(Reading.missing(reason), none)
+}
+
+spec fn is_plain(reading: Reading, places: Places?) -> Bool {
+  reading.places() == places and every warning: Warning { not reading.warnings().has(warning) }
 }
 
 pub fn what_was_stored_comes_back(series: [Reading]) -> List<Reading> {

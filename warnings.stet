@@ -20,6 +20,8 @@ pub Warnings is Equal
 pub const no_warnings: Warnings = Warnings { bits: 0 }
 
 pub fn Warnings.of(warnings: [Warning]) -> Warnings {
+  claim every warning: Warning { result.has(warning) == warnings.has(warning) }
+
   var set = no_warnings
   for warning in warnings { set = set.including(warning) }
   set
