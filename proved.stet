@@ -196,18 +196,46 @@ pub proof fn limits_get_corrected(limit: Reading, offset: Reading, policy: Polic
 pub proof fn limits_get_answers(a: Reading, b: Reading, places: Places, policy: Policy) {
   require is_usable(a, policy), is_usable(b, policy)
 
+  spec (x, y) = (face_value(a), face_value(b))
+  spec finest = max(a.places() else never, b.places() else never)
   spec has_exact = a.kind() == :exact or b.kind() == :exact
-  claim if has_exact or a.kind() == b.kind() { is_worked_out(a.plus(b, policy)) }
-  claim if has_exact or a.kind() != b.kind() { is_worked_out(a.minus(b, policy)) }
+  claim if has_exact or a.kind() == b.kind() { is_near(a.plus(b, policy), x + y, 1, finest) }
+  claim if has_exact or a.kind() != b.kind() { is_near(a.minus(b, policy), x - y, 1, finest) }
   claim if has_exact or has_known_sign(a) and has_known_sign(b) {
-    is_worked_out(a.times(b, places, policy))
+    is_near(a.times(b, places, policy), x * y, 10_000, places)
   }
 
-  claim if not b.could_be(0) { is_worked_out(a.divided_by(b, places, policy)) }
+  // Dividing by a negative reading is the same as turning both around.
+  spec quotient = a.divided_by(b, places, policy)
+  claim if not b.could_be(0) and y > 0 { is_near_quotient(quotient, a, b, places) } by {
+    quotients_get_answers(a, b, places, policy)
+  }
+
+  claim if not b.could_be(0) and y < 0 {
+    is_near_quotient(quotient, a.negated(), b.negated(), places)
+  } by {
+    quotients_get_answers(a.negated(), b.negated(), places, policy)
+    prove quotient == a.negated().divided_by(b.negated(), places, policy)
+  }
 }
 
-spec fn is_worked_out(outcome: Reading) -> Bool {
-  if outcome.value() is :missing(reason) { reason == :too_large }
+proof fn quotients_get_answers(a: Reading, b: Reading, places: Places, policy: Policy) {
+  require is_usable(a, policy), is_usable(b, policy), not b.could_be(0), face_value(b) > 0
+
+  claim is_near_quotient(a.divided_by(b, places, policy), a, b, places)
+}
+
+// "At least 1" over "at least 3" could be any number above zero, so its limit is zero.
+spec fn is_near_quotient(outcome: Reading, a: Reading, b: Reading, places: Places) -> Bool {
+  require a.value() is not :missing(_), b.value() is not :missing(_)
+
+  has_only_a_sign = a.kind() != :exact and b.kind() != :exact and has_known_sign(a)
+  is_near(outcome, if has_only_a_sign { 0 } else { 10_000 * face_value(a) }, face_value(b), places)
+}
+
+// A true limit can only be of one kind, so this leaves the kind to the claims that it's true.
+spec fn is_near(outcome: Reading, numerator: Int, denominator: Int, places: Places) -> Bool {
+  outcome.answers(outcome.kind(), numerator, denominator, places)
 }
 
 spec fn has_known_sign(reading: Reading) -> Bool {
