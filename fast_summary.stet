@@ -149,7 +149,6 @@ inline fn tally_of_block(block: [Reading], policy: Policy) -> Tally {
     decreases left
 
     shape = u32(left.trailing_zeros())
-    proof lowest_bit_is_cleared(left)
     group = group_of(block, shape, policy)
     proof groups_add_up(tally, group, shape, left, left & (left - 1), block, policy)
     tally = tally.joined(group.tally())

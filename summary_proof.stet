@@ -32,6 +32,7 @@ pub proof fn extremes_are_true(
       and (reading.kind() is :missing | :at_least or truths[i] <= units_or_zero(reading))
   }
 
+  // Any usable reading's true value is one that the tally allows.
   prove tally.allows(truths[at])
 
   // The least true value is no more than any reading, unless that's only an "at least".

@@ -134,7 +134,6 @@ proof fn products_are_shortcuts(
     (exact_or_blank(payload, places), input.plain_scaled(numerator, denominator, places, policy))
   claim is_shortcut(input, found, wanted, usual, no_warnings, policy)
 
-  prove input.warnings().union(no_warnings) == input.warnings()
   if is_usual(input, usual, policy) and found.kind() != :missing {
     prove found.warnings().union(input.warnings()) == input.warnings()
     product = found.with_warnings(policy.carry(input.warnings()))

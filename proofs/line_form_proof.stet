@@ -43,6 +43,8 @@ proof fn forms_are_read(
   numeral_is_loaded(text, start, known.whole, known.size)
   prove text.find_or_end('\n') == size - 1
   (model_line, line) = (model[..size - 1], text[..size - 1])
+
+  // After their numbers, the two lines are the same.
   prove line[end..] == model_line[end..]
 
   // So they have the same places and warnings.
@@ -305,7 +307,6 @@ proof fn later_words_match(text: [u8], model: [u8], at: Int, size: Int) {
 
   claim every i in at..min(size, at + 8) { text[i] == model[i] }
 
-  loaded_word_has_bytes(model, at)
   (ours, theirs) = (text.load_le64(at), model.load_le64(at))
   if size > at { first_bytes_match(ours, theirs, min(size - at, 8)) }
 }

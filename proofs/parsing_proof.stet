@@ -111,7 +111,6 @@ proof fn numerals_are_values(text: [u8], is_negative: Bool, characters: u64, num
     if is_negative { -numeral.number } else { numeral.number },
     numeral.places,
   )
-  first_word(text[..end], text[end..])
 }
 
 proof fn exact_values_are_read(word: Str, written: Written, number: Number, places: Places) {
@@ -155,6 +154,5 @@ proof fn words_are_parts(text: [u8]) {
   if end < text.size {
     rest = text[end + 1..]
     words_are_parts(rest)
-    prove text[end..] == [' '] + rest
   }
 }
