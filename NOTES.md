@@ -3,9 +3,14 @@
 ## Open questions
 SPEC.md is a brief, so these were decided here. The owner may want them otherwise.
 - **How few usable readings are too few?** The agency says, as a share of those that were due. If it doesn't, they all have to be usable.
-- **Is a reading that's known only as a limit usable?** Yes, and the mean and total are then limits too. No policy can leave limits out or put half the limit in their place, since either would give an exact answer that nobody measured.
+- **Is a reading that's known only as a limit usable?** Yes, and the mean and total are then limits too. No policy can leave a reading out for being a limit, or put half the limit in its place, since either would give an exact answer that nobody measured.
+- **Is a limit that has become missing just a gap?** Yes. That's a limit that was rejected for a warning, or whose result was `indeterminate`, `outside_rating` or `too_large`. So if a policy allows gaps, three days whose mean is `2` and a flood day of `<=1, 50, 90, >=99` have a mean of daily means, and a highest one, of exactly `2 incomplete`. The alternative is to give no mean or extreme for a period with such a gap.
 - **Does a day with a gap have a total?** No, even if it has a mean. Adding up the rest would count the gap as zero.
-- **How are the 32 bits shared?** Six digits, eight choices of decimal places, four kinds and six warnings. No bit is left for a warning of an agency's own.
+- **How are the 32 bits shared?** Six digits, eight choices of decimal places, four kinds and six warnings. No bit is left for a warning of an agency's own. Nothing holds a billion, so a day's volume at 12,000 a second is `missing:too_large` unless it's in larger units.
+- **Should stored readings have a checksum?** They don't, so most flipped bits give another valid reading, and one can make a limit exact. A checksum would have to go outside the four bytes.
+- **Is a logger's code for no data, such as `-9999`, a number?** Yes, so the caller has to make it missing. As a stage below a rating that starts at no flow, it gets a flow of exactly zero. The alternative is for a parser to take a list of such codes.
+- **Does the last line of a series need its line feed?** No, so a text that's cut off in `12.34 ice` can end in `12.3`. Requiring one would catch that, and would refuse some whole files.
+- **Should a mean have more places than its readings?** It doesn't, so the mean of 0, 0, 0 and 1 is exactly 0. A caller can scale the readings to more places first.
 
 ## Rules that must always hold
 1. A missing reading is never treated as zero.
@@ -18,14 +23,14 @@ SPEC.md is a brief, so these were decided here. The owner may want them otherwis
 ## Other rules
 - A limit includes its own value, so `<0.05` is read as `<=0.05`.
 - Blank text is read as `missing:unrecorded`. A number that doesn't fit, or an unknown warning, is refused and never rounded or dropped.
-- In a series of lines, a blank line is a missing reading and is never skipped. One line that can't be read refuses them all.
+- In a series of lines, a blank line is a missing reading and is never skipped. One line that can't be read refuses them all. The `csv` package does skip blank lines, so write a gap in a CSV file of one column as `missing`.
 - A `dry` reading is missing like any other. To record no flow, write an exact zero.
 - A sum or a summary has the places of its most precise input. Products, quotients and flows have the places that the caller asks for.
 - A result that needs more than six digits gives up places, with no warning. If it doesn't fit in thousands either, it's `missing:too_large`.
 - If both inputs are unusable, the result has the first one's reason. A summary says `too_few`, whatever its readings' reasons were.
+- If only the sign of a quotient is known, it's a limit of zero, so `>=1` over `>=3` is `>=0`.
 - A limit times zero is still a limit, and a missing reading times zero is still missing.
 - Below a rating's first point, the flow is at most that point's, or exactly zero if that point's is zero. Above its last point, the flow is at least that point's, unless the policy extends the last line. Flows can't be negative.
 - A mean gives each usable reading the same weight, so readings should be evenly spaced. It doesn't matter whether a day's gaps are together or apart.
 - A minimum and a maximum need the same coverage as a mean. One can be exact on a day with limits, if no limit could be beyond it.
 - `estimated_when` only marks results that have a value. A policy that also rejects `estimated` will refuse those results as inputs to the next step.
-- Stored readings have no checksum, so a flipped bit can give another valid reading.

@@ -99,7 +99,7 @@ For arithmetic (`plus`, `minus`, `times`, `divided_by` and `scaled`) and for `fl
 - The result is true, whatever values the inputs' limits stand for. A limit holds, and an exact result is right to its last place.
 - For a flow, that's by the rating's straight lines. Below the first point, it's true of any flow from zero up to that point's. Above the last, unless the policy extrapolates, it's true of any flow from that point's up.
 - Exact, usable inputs get an exact result, unless the divisor is zero or the stage is outside the rating. It only gives up places if it needs more than six digits, and is only `too_large` beyond 999,999,000.
-- A usable limit that's scaled, has an exact reading added to it, or is converted within the rating gets a limit in the same way, less than one in its last place from the unrounded value. An exact stage outside the rating gets the nearest point's flow, unless it's extrapolated.
+- Arithmetic on usable limits gets a limit in the same way, less than one in its last place from the unrounded value, unless the true result could be anything or the divisor could be zero. So does a usable limit that's converted within the rating. An exact stage outside the rating gets the nearest point's flow, unless it's extrapolated.
 
 For `summarize`, and for each day of `summarize_days`:
 - All four results have every warning of every reading, used or not, and `incomplete` if any that was due wasn't usable. They gain `estimated` as above, and no other.
@@ -110,20 +110,23 @@ For `summarize`, and for each day of `summarize_days`:
 For whole series and text:
 - `add_to_each`, `scale_each`, `flows`, `convert_each`, `parse_lines` and `to_lines` give just what the plain code does one reading at a time, and so do the shortcuts in `plus`, `scaled`, `summarize`, printing and parsing. `parse_lines` also refuses the same line for the same reason.
 - A printed reading or series parses back to the same words, with every gap, limit and warning.
+- Text that parses has just the warnings that were written. It's a limit if it starts with `<` or `>`, and missing if it's blank or says so. The reader that JSON and CSV call gives what `Reading.parse` does.
 - `decode` gives back what `encode` was given, at four bytes a reading.
 
-Also, `Rating.new` accepts just the tables of two or more points in range whose stages rise and whose flows never fall. Every word that the package makes is a valid reading, and no index or sum in it can go out of range.
+Also, a new reading or set of warnings holds just what it was given. `Rating.new` accepts just the tables of two or more points in range whose stages rise and whose flows never fall. Every word that the package makes is a valid reading, and no index or sum in it can go out of range.
 
 The claims are on the functions themselves, and in proved.stet, rating_proof.stet and summary_proof.stet.
 
 ## Where the proofs stop
+- **One step at a time.** The rules are about one call. If a step turns a limit into a missing reading, a later summary only sees a gap, and a policy that allows gaps can give it an exact answer that's marked `incomplete`.
 - **Threads.** A proof takes a parallel loop's passes in order. That real threads give the same answers is tested, by test/any_cores.sh, on 1, 2, 3, 4, 7 and 16 cores.
 - **Checks at run time.** `to_lines` and `parse_lines` check their own measurements on every call, and would panic if one were wrong. Their proofs are of the calls that don't, and it's only tested that none does.
 
 These are only tested:
 - Which way a tie rounds, and which reason a missing result of arithmetic or `flow` gives.
-- That other arithmetic on limits, such as their product, gives an answer where it could, and when an extreme is exact on a day with limits.
-- What parsing makes of text that the package doesn't print, such as `<0.05`, which text it refuses, and JSON.
+- On a day with limits, when a minimum or a maximum is exact, and that it's the closest limit when it isn't.
+- Which flow a limit outside the rating gets, if it isn't extrapolated. It's only proved to be true, as a missing one would be.
+- Which number is read from text that the package doesn't print, such as `.5` or `1.5E-3`, which text is refused, and the word that a refusal names.
 - That ordinary readings really take the fast paths.
 
 Each fast path is also compared with the plain code on generated series, and summaries with a model in tests/model.tests. test/decades.stet takes 26 million readings from storage to daily means, and test/every_number.stet prints, parses, corrects and scales every number that a reading can have.
