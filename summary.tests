@@ -2,10 +2,13 @@ const three_of_four = Policy { coverage: Coverage { usable: 3, out_of: 4 } }
 
 fn series(text: Str) -> List<Reading> { text.split(',').map(cell => Reading.parse(cell)) }
 
+fn results(summary: Summary) -> Text {
+  "{summary.mean}, {summary.minimum}, {summary.maximum}, {summary.total}"
+}
+
 // The mean, minimum, maximum and total of a day in which four readings were due.
 fn day(text: Str, policy: Policy = three_of_four) -> Text {
-  summary = summarize(series(text), 4, policy)
-  "{summary.mean}, {summary.minimum}, {summary.maximum}, {summary.total}"
+  results(summarize(series(text), 4, policy))
 }
 
 fn mean(text: Str, policy: Policy = three_of_four) -> Text {
@@ -61,4 +64,48 @@ test "days are summarized in turn, and the last may be cut short" {
     == ["1", "2 ice incomplete", "missing:too_few incomplete"]
   expect days.map(summary => summary.usable) == [4, 3, 1]
   expect summarize_days([], 4, three_of_four).is_empty()
+}
+
+fn all_four(result: Str) -> Text { [result].repeat(4).join(", ") }
+
+test "a flood day doesn't drop out of the next summary, or the one after" {
+  flood = "<=1, 50, 90, >=99"
+  expect day(flood) == "missing:indeterminate, <=1, >=99, missing:indeterminate"
+  days = "2, 2, 2, {mean(flood)}"
+  for means in [days, "2, 2, 2, {mean(days)}"] {
+    expect day(means) == all_four("missing:indeterminate incomplete")
+    expect summarize(series(means), 4, three_of_four).usable == 3
+  }
+}
+
+test "a volume that's too large leaves no number, and so no estimate" {
+  policy = Policy { ..three_of_four, estimated_when: each(no_warnings, Warnings.of([:ice])) }
+  var volumes = series("2, 2, 2, >=12000 ice")
+  scale_each(edit volumes, 86_400, 1, 0, policy)
+  expected = "172800, 172800, 172800, missing:too_large ice"
+  expect volumes == series(expected)
+  expect day(expected, policy) == all_four("missing:indeterminate ice incomplete")
+}
+
+test "a reading that can't be stated counts even when too few are usable" {
+  sparse = "5, missing:equipment, missing:equipment"
+  expect day("{sparse}, missing:outside_rating") == all_four("missing:indeterminate incomplete")
+  expect summarize(series("{sparse}, missing:outside_rating"), 4, three_of_four).usable == 1
+  expect day("{sparse}, missing:zero_divisor") == all_four("missing:too_few incomplete")
+}
+
+test "a rejected reading is a plain gap, whatever its kind or reason" {
+  strict = Policy { ..three_of_four, rejects: Warnings.of([:suspect]) }
+  expect day("2, 2, 2, {each("missing:too_large", ">=99")} suspect", strict)
+    == "2 suspect incomplete, ".repeat(3) + "missing:too_few suspect incomplete"
+}
+
+test "a reading that can't be stated only affects its own day" {
+  var flows = List.filled(288, Reading.exact(125, 2))
+  flows[99] = Reading.missing(:outside_rating)
+  days = summarize_days(flows, 96, three_of_four)
+  whole = "1.25, 1.25, 1.25, 120.00"
+  expect days.map(summary => results(summary))
+    == [whole, all_four("missing:indeterminate incomplete"), whole]
+  expect days.map(summary => summary.usable) == [96, 95, 96]
 }
