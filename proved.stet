@@ -1,6 +1,9 @@
 // The rules of NOTES.md, stated from a user's side. Nothing imports this file, which is only here
 // to be proved.
-import ./readings { Kind, Number, Places, Policy, Rating, Reading, Reason, Warning, decode, encode }
+import ./readings {
+  Kind, Number, Places, Policy, Rating, Reading, Reason, Summary, Warning, decode, encode,
+  summarize,
+}
 
 // The other claims go by a reading's `value`, so this ties that to what the reading was made from.
 pub proof fn readings_keep_their_values(number: Number, places: Places) {
@@ -39,6 +42,50 @@ pub fn printed_lines_come_back(series: [Reading]) -> List<Reading> {
   claim succeeds and result == series
 
   readings.parse_lines(readings.to_lines(series))
+}
+
+// A reading that was measured but can't be stated leaves its period with no number, however many of
+// the others are usable. No other reading makes all four results indeterminate.
+pub proof fn measurements_stay_in_summaries(period: [Reading], due: Size, policy: Policy) {
+  require period.size <= due, period.size <= Size.max_items()
+
+  claim is_indeterminate(summarize(period, due, policy)) == any reading in period {
+    was_measured_but_not_stated(reading) and not reading.warnings().has_any(policy.rejects)
+  }
+}
+
+// Each result of that summary is such a reading itself, so this goes on to any depth.
+pub proof fn measurements_stay_in_summaries_of_summaries(
+  day: [Reading],
+  per_day: Size,
+  month: [Reading],
+  per_month: Size,
+  at: Size,
+  policy: Policy,
+) {
+  require day.size <= per_day, day.size <= Size.max_items()
+  require at < month.size <= per_month, month.size <= Size.max_items()
+  require any reading in day { was_measured_but_not_stated(reading) }
+
+  spec daily = summarize(day, per_day, policy)
+  claim if [daily.mean, daily.minimum, daily.maximum, daily.total].has(month[at]) {
+    is_indeterminate(summarize(month, per_month, policy))
+      or month[at].warnings().has_any(policy.rejects)
+  }
+
+  measurements_stay_in_summaries(day, per_day, policy)
+  measurements_stay_in_summaries(month, per_month, policy)
+}
+
+spec fn was_measured_but_not_stated(reading: Reading) -> Bool {
+  reading.value() is :missing(:indeterminate | :outside_rating | :too_large)
+}
+
+spec fn is_indeterminate(summary: Summary) -> Bool {
+  summary.mean.value() == :missing(:indeterminate)
+    and summary.minimum.value() == :missing(:indeterminate)
+    and summary.maximum.value() == :missing(:indeterminate)
+    and summary.total.value() == :missing(:indeterminate)
 }
 
 // What every operation on two readings owes its user.

@@ -10,8 +10,12 @@ data Range { low: Int?, high: Int? }
 
 data Expected { value: Value, places: Int?, warnings: List<Warning> }
 
+fn is_rejected(reading: Reading, policy: Policy) -> Bool {
+  reading.warnings().list().any(warning => policy.rejects.has(warning))
+}
+
 fn range_of(reading: Reading, policy: Policy) -> Range? {
-  if reading.warnings().list().any(warning => policy.rejects.has(warning)) { return none }
+  if is_rejected(reading, policy) { return none }
   match reading.value() {
     :missing(_) => none
     :exact(amount) => Range { low: amount.units, high: amount.units }
@@ -68,6 +72,13 @@ fn plain_summary(period: [Reading], due: Int, policy: Policy) -> List<Expected> 
     warning => period.any(reading => reading.warnings().has(warning))
       or (warning == :incomplete and usable.size < due)
   )
+  for reading in period {
+    if reading.value() is :missing(:indeterminate | :outside_rating | :too_large)
+        and not is_rejected(reading, policy) {
+      return List.filled(4, absent(:indeterminate, warnings))
+    }
+  }
+
   too_few = absent(:too_few, warnings)
   if usable.is_empty() or usable.size * policy.coverage.out_of < due * policy.coverage.usable {
     return List.filled(4, too_few)
@@ -169,5 +180,15 @@ test "every short day of a few readings agrees with the plain version" {
     for n in 0..512 {
       expect_agreement([cells[n % 8], cells[n / 8 % 8], cells[n / 64]], 3, policy)
     }
+  }
+}
+
+test "a missing reading of every reason agrees with the plain version, wherever it is" {
+  odd = Reading.missing(each(Reason.all)).marked(each(Warning.ice, Warning.suspect))
+  policy = Policy { rejects: Warnings.of([:suspect]), coverage: Coverage { usable: 1, out_of: 2 } }
+  for (size, at) in [(1, 0), (4, 3), (96, 0), (96, 70), (99, 98), (2100, 5), (2100, 2099)] {
+    var period = List.filled(size, Reading.exact(125, 2))
+    period[at] = odd
+    expect_agreement(period, size, policy)
   }
 }
