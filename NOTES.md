@@ -4,7 +4,6 @@
 SPEC.md is a brief, so these were decided here. The owner may want them otherwise.
 - **How few usable readings are too few?** The agency says, as a share of those that were due. If it doesn't, they all have to be usable.
 - **Is a reading that's known only as a limit usable?** Yes, and the mean and total are then limits too. No policy can leave a reading out for being a limit, or put half the limit in its place, since either would give an exact answer that nobody measured.
-- **Is a limit that has become missing just a gap?** Yes. That's a limit that was rejected for a warning, or whose result was `indeterminate`, `outside_rating` or `too_large`. So if a policy allows gaps, three days whose mean is `2` and a flood day of `<=1, 50, 90, >=99` have a mean of daily means, and a highest one, of exactly `2 incomplete`. The alternative is to give no mean or extreme for a period with such a gap.
 - **Does a day with a gap have a total?** No, even if it has a mean. Adding up the rest would count the gap as zero.
 - **How are the 32 bits shared?** Six digits, eight choices of decimal places, four kinds and six warnings. No bit is left for a warning of an agency's own. Nothing holds a billion, so a day's volume at 12,000 a second is `missing:too_large` unless it's in larger units.
 - **Should stored readings have a checksum?** They don't, so most flipped bits give another valid reading, and one can make a limit exact. A checksum would have to go outside the four bytes.
@@ -19,6 +18,7 @@ SPEC.md is a brief, so these were decided here. The owner may want them otherwis
 4. A day with too few usable readings gets no average.
 5. A reading takes four bytes, and what I stored is what I get back.
 6. A fast path gives the same answers as the plain code does one reading at a time, on any number of cores.
+7. A reading that was measured but can't be stated never drops out of a summary, or a summary of summaries, unless my policy rejects one of the warnings carried with it.
 
 ## Other rules
 - A limit includes its own value, so `<0.05` is read as `<=0.05`.
@@ -27,7 +27,7 @@ SPEC.md is a brief, so these were decided here. The owner may want them otherwis
 - A `dry` reading is missing like any other. To record no flow, write an exact zero.
 - A sum or a summary has the places of its most precise input. Products, quotients and flows have the places that the caller asks for.
 - A result that needs more than six digits gives up places, with no warning. If it doesn't fit in thousands either, it's `missing:too_large`.
-- If both inputs are unusable, the result has the first one's reason. A summary says `too_few`, whatever its readings' reasons were.
+- If both inputs are unusable, the result has the first one's reason. A summary with too many plain gaps says `too_few`, whatever their reasons were.
 - If only the sign of a quotient is known, it's a limit of zero, so `>=1` over `>=3` is `>=0`.
 - A limit times zero is still a limit, and a missing reading times zero is still missing.
 - Below a rating's first point, the flow is at most that point's, or exactly zero if that point's is zero. Above its last point, the flow is at least that point's, unless the policy extends the last line. Flows can't be negative.

@@ -60,6 +60,13 @@ A result that can't be worked out is a missing reading that says why, such as `m
 | `extrapolates` | Whether a stage above the rating gets an `extrapolated` flow, and not a limit | No |
 | `ties` | Whether a half rounds `to_even` or `away_from_zero` | `to_even` |
 
+## Gaps in a summary
+A reading that's `missing:indeterminate`, `missing:outside_rating` or `missing:too_large` was measured but can't be stated, and may be the flood that matters most. If a period has one, its mean, minimum, maximum and total are all `missing:indeterminate`, however many readings are usable. So are those of a summary of such results.
+
+That rule has two limits. Each leaves a plain gap, which only counts against `coverage`:
+- Every other reason is a plain gap, `too_few` included. So a day with too few readings can drop out of a summary of days, however high those readings were.
+- So is a reading with a warning that the policy rejects, whatever its kind or reason. A summary's results carry all of their period's warnings, and `incomplete` if it had a gap, so rejecting any of those makes them plain gaps in the next summary.
+
 ## Speed
 For a long series, use the calls that take all of it. They give the same answers as a loop over its readings, but use vector code and all the cores, or as many as `STET_CORES` allows.
 
@@ -103,9 +110,10 @@ For arithmetic (`plus`, `minus`, `times`, `divided_by` and `scaled`) and for `fl
 
 For `summarize`, and for each day of `summarize_days`:
 - All four results have every warning of every reading, used or not, and `incomplete` if any that was due wasn't usable. They gain `estimated` as above, and no other.
+- All four are `missing:indeterminate` just when a reading that isn't rejected was measured but can't be stated. A summary that takes in one of those results is the same, unless the policy rejects one of that result's warnings.
 - There's no mean, minimum or maximum if too few readings are usable, and no total unless every reading that was due is.
 - All four are true of the usable readings, whatever their limits stand for. A usable limit makes the mean and the total limits in the same direction, or missing.
-- With enough readings there's a minimum and a maximum, and they're exact if all the usable readings are. There's a mean too, and with no gap a total, unless there are limits in both directions or the total is too large. Each has the places of the most precise usable reading, or as many as fit.
+- With enough readings, and only plain gaps, there's a minimum and a maximum, and they're exact if all the usable readings are. There's a mean too, and with no gap a total, unless there are limits in both directions or the total is too large. Each has the places of the most precise usable reading, or as many as fit.
 
 For whole series and text:
 - `add_to_each`, `scale_each`, `flows`, `convert_each`, `parse_lines` and `to_lines` give just what the plain code does one reading at a time, and so do the shortcuts in `plus`, `scaled`, `summarize`, printing and parsing. `parse_lines` also refuses the same line for the same reason.
@@ -118,7 +126,7 @@ Also, a new reading or set of warnings holds just what it was given. `Rating.new
 The claims are on the functions themselves, and in proved.stet, rating_proof.stet and summary_proof.stet.
 
 ## Where the proofs stop
-- **One step at a time.** The rules are about one call. If a step turns a limit into a missing reading, a later summary only sees a gap, and a policy that allows gaps can give it an exact answer that's marked `incomplete`.
+- **One step at a time.** Most of the rules are about one call. If a step turns a limit into a plain gap, as by rejecting it or adding a missing reading to it, a later summary only sees that gap, and a policy that allows gaps can give it an exact answer that's marked `incomplete`.
 - **Threads.** A proof takes a parallel loop's passes in order. That real threads give the same answers is tested, by test/any_cores.sh, on 1, 2, 3, 4, 7 and 16 cores.
 - **Checks at run time.** `to_lines` and `parse_lines` check their own measurements on every call, and would panic if one were wrong. Their proofs are of the calls that don't, and it's only tested that none does.
 

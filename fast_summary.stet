@@ -11,7 +11,7 @@ const block_size = 1 << payload_shift
 type Shape = u32 where it < 32
 
 // `shapes` has a bit for each shape that a usable reading has.
-type Survey { warnings: Warnings, shapes: u32 }
+type Survey { warnings: Warnings, has_unstated: Bool, shapes: u32 }
 
 // The usable readings of one shape in a block.
 type Group {
@@ -42,6 +42,7 @@ inline fn summarize_by_blocks(readings: [Reading], due: Size, policy: Policy) ->
 }
 
 // Returns none unless there are enough usable readings, and they're all exact with the same places.
+// Any others have to be plain gaps.
 inline fn quick_summary(block: [Reading], due: Size, policy: Policy) -> Summary? {
   require block.size <= block_size
   claim if result is some(summary) {
@@ -49,6 +50,7 @@ inline fn quick_summary(block: [Reading], due: Size, policy: Policy) -> Summary?
   }
 
   found = survey(block, policy)
+  if found.has_unstated { return none }
   if found.shapes & exact_shapes == 0 or not found.shapes.is_power_of_two() { return none }
   shape = u32(found.shapes.trailing_zeros())
   proof lowest_bit_is_cleared(found.shapes)
@@ -140,9 +142,11 @@ inline fn tally_of_block(block: [Reading], policy: Policy) -> Tally {
   claim result.describes(block, policy) and result.is_within(block.size)
 
   found = survey(block, policy)
-  var tally = Tally { warnings: found.warnings }, left = found.shapes
+  var tally = Tally { warnings: found.warnings, has_unstated: found.has_unstated }
+  var left = found.shapes
   while left != 0 {
     invariant tally.warnings == found.warnings and tally.is_within(block.size)
+    invariant tally.has_unstated == found.has_unstated
 
     // Each pass moves one shape from those that are left into the tally.
     invariant tally.has_all_but(left, block, policy)
@@ -161,24 +165,45 @@ inline fn tally_of_block(block: [Reading], policy: Policy) -> Tally {
 
 inline fn survey(block: [Reading], policy: Policy) -> Survey {
   claim result.warnings == all_warnings(block)
+  claim result.has_unstated == any_unstated(block, policy)
   claim are_shapes_of(result.shapes, block, policy)
 
   rejects = u32(policy.rejects.bits)
-  var in_any: u32 = 0, shapes: u32 = 0
+  var in_any: u32 = 0, shapes: u32 = 0, least_rank = u32.max_value()
   for i, reading in block {
     invariant in_any & warnings_mask == all_warnings(block[..i]).bits
+    invariant every j in 0..i { least_rank <= rank_of(block[j].word) }
 
     word = reading.word
-    bit = if word & rejects == 0 { u32(1) << ((word >> kind_shift) & 31) } else { 0 }
+
+    // If the reading is rejected, the rotation makes this far more than 31.
+    shape = (word & (shape_mask | rejects)).rotate_right(kind_shift)
+    bit = if shape < 32 { u32(1) << shape } else { 0 }
     proof shape_is_noted(shapes, bit, reading, policy)
     in_any |= word
     shapes |= bit
+    least_rank = min(least_rank, rank_of(word))
   }
 
+  // Few blocks have so low a rank, and only they get a second pass. `any` wouldn't be vectorized.
+  has_unstated =
+    least_rank < unstated_ranks and block.count(reading => policy.quick_is_unstated(reading)) > 0
   Survey {
     warnings: Warnings { bits: u8(in_any & warnings_mask) },
+    has_unstated,
     shapes: shapes & shapes_with_values,
   }
+}
+
+// Reorders the words so that those of `too_large`, `indeterminate` and `outside_rating` come first.
+inline fn rank_of(word: u32) -> u32 { word ^ (u32(Int(Reason.too_large)) << payload_shift) }
+
+const unstated_ranks: u32 = 3 << payload_shift
+
+inline fn Policy.quick_is_unstated(self, reading: Reading) -> Bool {
+  claim result == @is_unstated(reading)
+
+  (rank_of(reading.word) < unstated_ranks) & (reading.word & u32(@rejects.bits) == 0)
 }
 
 inline fn group_of(block: [Reading], shape: Shape, policy: Policy) -> Group {
@@ -261,6 +286,7 @@ inline fn Tally.joined(self, other: Tally) -> Tally {
 
   Tally {
     warnings: @warnings.union(other.warnings),
+    has_unstated: @has_unstated or other.has_unstated,
     usable: @usable + other.usable,
     sum: @sum + other.sum,
     places: max(@places, other.places),

@@ -14,12 +14,23 @@ test "ordinary days take the fast path, even with gaps" {
   expect quick_summary(block, 96, wary) is not none
   expect quick_summary(block.map(reading => reading.marked(:provisional)), 96, wary) is not none
   (block[0], block[50]) = (Reading.missing(:equipment), Reading.parse("<=1 suspect"))
+  (block[1], block[2]) =
+    (Reading.missing(:zero_divisor), Reading.parse("missing:too_large suspect"))
   expect quick_summary(block, 96, wary) is not none
 }
 
 test "one odd reading is noticed, wherever it is in a block" {
   odd = Reading.parse(
-    each("missing", "<=0.05", ">=0.05", "0.5", "0.050", "0.05 ice", "9.05 suspect")
+    each(
+      "missing",
+      "missing:too_large",
+      "<=0.05",
+      ">=0.05",
+      "0.5",
+      "0.050",
+      "0.05 ice",
+      "9.05 suspect",
+    )
   )
   for at in 0..67 {
     var run = clean_run(67)

@@ -32,6 +32,14 @@ pub fn Policy.can_use(self, reading: Reading) -> Bool {
   reading.kind() != :missing and not reading.warnings().has_any(@rejects)
 }
 
+// Whether a reading was measured but can't be stated, so that a summary can't leave it out. One
+// that's rejected is a plain gap.
+fn Policy.is_unstated(self, reading: Reading) -> Bool {
+  reading.kind() == :missing
+    and reading.reason() is :indeterminate | :too_large | :outside_rating
+    and not reading.warnings().has_any(@rejects)
+}
+
 // Why a result can't be worked out from this reading, or none if it can.
 fn Policy.refusal(self, reading: Reading) -> Reason? {
   if @can_use(reading) { return none }

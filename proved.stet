@@ -238,8 +238,8 @@ pub proof fn limits_get_corrected(limit: Reading, offset: Reading, policy: Polic
   claim limit.plus(offset, policy).answers(limit.kind(), sum, 1, finest)
 }
 
-// Arithmetic on limits only gives up where the true result could be anything at all. A summary
-// leaves out a missing result, so giving up sooner would hide a limit from it.
+// Arithmetic on limits only gives up where the true result could be anything at all. Giving up
+// sooner would leave a summary with no number, where it could have had a limit.
 pub proof fn limits_get_answers(a: Reading, b: Reading, places: Places, policy: Policy) {
   require is_usable(a, policy), is_usable(b, policy)
 

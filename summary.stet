@@ -4,6 +4,9 @@ part of readings
 
 // Each reading here has every warning from the period, and `incomplete` too unless all the readings
 // that were due were usable. They have the places of the usable reading that has most.
+//
+// All four are `missing:indeterminate` if a reading was measured but can't be stated. That's one
+// that's `indeterminate`, `too_large` or `outside_rating`, and that the policy doesn't reject.
 pub data Summary {
   // Of the usable readings, if the policy finds that there are enough.
   mean: Reading,
@@ -20,6 +23,8 @@ pub simd fn summarize(readings: [Reading], due: Size, policy: Policy) -> Summary
 
   spec usable = usable_count(readings, policy)
   spec has_enough = usable > 0 and usable * policy.coverage.out_of >= due * policy.coverage.usable
+  spec has_unstated = any_unstated(readings, policy)
+  spec reason = if has_unstated { Reason.indeterminate } else { Reason.too_few }
   spec has_at_most = has_usable(readings, :at_most, policy)
   spec has_at_least = has_usable(readings, :at_least, policy)
 
@@ -29,13 +34,16 @@ pub simd fn summarize(readings: [Reading], due: Size, policy: Policy) -> Summary
   claim result.usable == usable
   claim every reading in readings { result.carries(reading.warnings()) }
   claim if usable < due { result.carries(no_warnings.including(:incomplete)) }
-  claim if usable < due { result.total.value() == :missing(:too_few) }
-  claim if not has_enough { result.mean.value() == :missing(:too_few) }
-  claim if not has_enough {
+  claim if usable < due { result.total.value() == :missing(reason) }
+  claim if has_unstated or not has_enough { result.mean.value() == :missing(reason) }
+  claim if has_unstated or not has_enough {
     result.minimum == result.mean and result.maximum == result.mean
   }
 
-  claim if has_enough and not (has_at_most and has_at_least) { result.mean.kind() != :missing }
+  claim if has_enough and not has_unstated and not (has_at_most and has_at_least) {
+    result.mean.kind() != :missing
+  }
+
   claim if has_at_most {
     result.mean.kind() is :at_most | :missing and result.total.kind() is :at_most | :missing
   }
@@ -135,13 +143,13 @@ fn Tally.summary(self, due: Size, policy: Policy) -> Summary {
 
   is_complete = @usable == due
   warnings = if is_complete { @warnings } else { @warnings.including(:incomplete) }
-  too_few = pack_missing(:too_few, warnings)
-  if not policy.is_enough(@usable, due) {
+  if @has_unstated or not policy.is_enough(@usable, due) {
+    absent = pack_missing(if @has_unstated { :indeterminate } else { :too_few }, warnings)
     return Summary {
-      mean: too_few,
-      minimum: too_few,
-      maximum: too_few,
-      total: too_few,
+      mean: absent,
+      minimum: absent,
+      maximum: absent,
+      total: absent,
       usable: @usable,
     }
   }
@@ -150,7 +158,11 @@ fn Tally.summary(self, due: Size, policy: Policy) -> Summary {
     mean: @sum_over(@usable, warnings, policy),
     minimum: @minimum(warnings, policy),
     maximum: @maximum(warnings, policy),
-    total: if is_complete { @sum_over(1, warnings, policy) } else { too_few },
+    total: if is_complete {
+      @sum_over(1, warnings, policy)
+    } else {
+      pack_missing(:too_few, warnings)
+    },
     usable: @usable,
   }
 }

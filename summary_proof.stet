@@ -116,7 +116,7 @@ pub proof fn enough_readings_get_answers(
 ) {
   spec (usable, sum) = (usable_count(readings, policy), usable_sum(readings, policy))
 
-  require readings.size <= due, usable > 0
+  require readings.size <= due, usable > 0, not any_unstated(readings, policy)
   require usable * policy.coverage.out_of >= due * policy.coverage.usable
   require is_finest(places, readings, reading => is_usable(reading, policy))
 

@@ -4,9 +4,10 @@ part of readings
 
 type Span { low: Units, high: Units }
 
-// The warnings are from all the readings, and everything else is from the usable ones.
+// The first two fields are from all the readings, and the rest are from the usable ones.
 type Tally {
   warnings: Warnings = no_warnings,
+  has_unstated: Bool = false,
   usable: Size = 0,
   sum: i128 = 0,
   places: Places = min_places,
@@ -34,6 +35,7 @@ fn Tally.add(edit self, reading: Reading, policy: Policy) {
   claim never panics
 
   @warnings = @warnings.union(reading.warnings())
+  if policy.is_unstated(reading) { @has_unstated = true }
   if not policy.can_use(reading) { return }
   units = reading.units()
   @usable += 1
@@ -77,6 +79,7 @@ spec fn Tally.has_room_for(self, more: Int) -> Bool { @is_within((1 << 56) - mor
 // Only one tally describes any readings.
 spec fn Tally.describes(self, readings: [Reading], policy: Policy) -> Bool {
   @warnings == all_warnings(readings)
+    and @has_unstated == any_unstated(readings, policy)
     and @usable == usable_count(readings, policy)
     and @sum == usable_sum(readings, policy)
     and @bounds(readings, reading => is_usable(reading, policy))
@@ -145,6 +148,10 @@ spec fn usable_count(readings: [Reading], policy: Policy) -> Int {
 
 spec fn usable_sum(readings: [Reading], policy: Policy) -> Int {
   readings.sum(reading => if is_usable(reading, policy) { reading.units() } else { 0 })
+}
+
+spec fn any_unstated(readings: [Reading], policy: Policy) -> Bool {
+  any reading in readings { policy.is_unstated(reading) }
 }
 
 spec fn has_usable(readings: [Reading], kind: Kind, policy: Policy) -> Bool {

@@ -153,6 +153,7 @@ proof fn members_share_a_step(block: [Reading], shape: Shape, places: Places, po
 
 proof fn nothing_is_left(tally: Tally, block: [Reading], policy: Policy) {
   require tally.has_all_but(0, block, policy), tally.warnings == all_warnings(block)
+  require tally.has_unstated == any_unstated(block, policy)
 
   claim tally.describes(block, policy)
 
@@ -186,7 +187,7 @@ proof fn is_the_plain_tally(tally: Tally, readings: [Reading], policy: Policy) {
 }
 
 proof fn one_group_is_the_tally(group: Group, shape: Shape, block: [Reading], policy: Policy) {
-  require group.describes(block, shape, policy)
+  require group.describes(block, shape, policy), not any_unstated(block, policy)
   require every reading in block {
     is_usable(reading, policy) == is_member(reading, shape, policy)
   }
