@@ -39,3 +39,16 @@ test "every chunk of a long series is changed once" {
   scale_each(edit series, 3, 1, 2, Policy {})
   expect series == List.filled_by(size, i => Reading.exact(3 * (i + 10), 2))
 }
+
+fn series_of(text: Str) -> List<Reading> { text.split(',').map(cell => Reading.parse(cell)) }
+
+test "a logger's code for no data isn't taken for no flow" {
+  policy = Policy { coverage: Coverage { usable: 3, out_of: 4 } }
+  rating = Rating.new([Point { stage: 0.2, flow: 0 }, Point { stage: 2.2, flow: 10 }], 2)
+  parsed = parse_lines("1.20\n-9999\n1.20\n1.20\n")
+  stages = each(parsed, decode(encode(parsed)))
+  day = summarize(rating.flows(stages, policy), 4, policy)
+  expect "{day.mean}, {day.minimum}, {day.maximum}, {day.total}"
+    == "5.00 incomplete, ".repeat(3) + "missing:too_few incomplete"
+  expect stages == series_of("1.20, missing:unrecorded, 1.20, 1.20")
+}
