@@ -1,6 +1,19 @@
-// Arithmetic on a whole series at once. It's done in place, in vector code and on all cores.
+// Changes to a whole series at once. They're made in place, in vector code and on all cores.
 
 part of readings
+
+// Replaces a logger's codes for no data, such as -9999, with `missing:unrecorded`, and keeps their
+// warnings. A code matches an exact reading of that value, whatever its places, and never a limit.
+// Call this before any offset or scaling, which would turn a code into another number.
+pub fn make_codes_missing(edit series: [Reading], codes: [Amount]) {
+  claim every i, before in old series {
+    if before.value() is :exact(amount) and codes.has(amount) {
+      series[i].value() == :missing(:unrecorded) and series[i].warnings() == before.warnings()
+    } else {
+      series[i].bits() == before.bits()
+    }
+  }
+}
 
 // Replaces each reading with its `plus(other, policy)`, as to correct a gauge's datum.
 pub fn add_to_each(edit series: [Reading], other: Reading, policy: Policy) {

@@ -46,9 +46,44 @@ test "a logger's code for no data isn't taken for no flow" {
   policy = Policy { coverage: Coverage { usable: 3, out_of: 4 } }
   rating = Rating.new([Point { stage: 0.2, flow: 0 }, Point { stage: 2.2, flow: 10 }], 2)
   parsed = parse_lines("1.20\n-9999\n1.20\n1.20\n")
-  stages = each(parsed, decode(encode(parsed)))
+  var stages = each(parsed, decode(encode(parsed)))
+  make_codes_missing(edit stages, [-9999])
   day = summarize(rating.flows(stages, policy), 4, policy)
   expect "{day.mean}, {day.minimum}, {day.maximum}, {day.total}"
     == "5.00 incomplete, ".repeat(3) + "missing:too_few incomplete"
   expect stages == series_of("1.20, missing:unrecorded, 1.20, 1.20")
+}
+
+fn with_codes(text: Str, codes: [Amount]) -> List<Reading> {
+  var series = series_of(text)
+  make_codes_missing(edit series, codes)
+  series
+}
+
+test "a code is an exact reading of that value, and keeps its warnings" {
+  others = "9999, -9998.99, <=-9999, missing:frozen"
+  logged = "-9999.00 ice, 999.90, {others}, 0"
+  expect with_codes(logged, [-9999, 999.9])
+    == series_of("missing:unrecorded ice, missing:unrecorded, {others}, 0")
+  expect with_codes(logged, []) == series_of(logged)
+  expect with_codes(logged, [0]) == series_of("-9999.00 ice, 999.90, {others}, missing:unrecorded")
+}
+
+test "a code matches at any places, and its digits alone don't" {
+  expect with_codes("9e3, 90e2, 9000, 9000.00, 9, 0.9000, >=9000", [9000, 9000])
+    == series_of("missing, missing, missing, missing, 9, 0.9000, >=9000")
+}
+
+test "a code that no reading can hold matches nothing, and isn't rounded" {
+  logged = "-9999.99, -10000.0, 999999000, -999999000"
+  expect with_codes(logged, [-9999.999, 999_999_999, Amount.units(Int.min_value())])
+    == series_of(logged)
+  expect parse_lines("-9999.999\n") fails UnreadableLine { problem: :does_not_fit(_), .. }
+}
+
+test "codes are found in every chunk of a long series" {
+  count = chunk_size + 11
+  var series = series_of("-9999, 1.20, 999.9 ice").repeat(count)
+  make_codes_missing(edit series, [999.9, -9999])
+  expect series == series_of("missing, 1.20, missing ice").repeat(count)
 }
