@@ -43,6 +43,7 @@ The bits are laid out at the top of word.stet. A word of zeros is a missing read
 | Look at one | `value()`, `kind()`, `places()`, `warnings()`, or print it. JSON uses the same text |
 | Change its warnings | `marked(:ice)`, `unmarked(:provisional)` |
 | Calculate | `plus`, `minus`, `negated`, `times`, `divided_by`, `scaled` |
+| Make a logger's codes for no data missing | `make_codes_missing` |
 | Correct or scale a series in place | `add_to_each`, `scale_each` |
 | Convert stage to flow | `Rating.new(points, places)`, and then `flow` for one reading, `flows` for a series, or `convert_each` to change one in place |
 | Get a mean, minimum, maximum and total | `summarize` for one period, `summarize_days` for a series |
@@ -50,6 +51,17 @@ The bits are laid out at the top of word.stet. A word of zeros is a missing read
 | Read or print a series, a reading to a line | `parse_lines`, which says which line it couldn't read, and `to_lines` |
 
 A result that can't be worked out is a missing reading that says why, such as `missing:indeterminate` for "at most 1" plus "at least 1". The only calls that panic are a caller's mistakes: more readings than were due, no readings per day, a denominator below 1, or a number outside its type's range.
+
+## A logger's codes
+**Parsing reads a code for no data, such as `-9999`, as a number.** Left in, it's averaged like any other, and a rating can give it a flow of exactly zero. So name your logger's codes as soon as a series is parsed or decoded, before any offset or scaling changes them:
+
+```stet
+var stages = readings.parse_lines("1.20\n-9999 ice\n")
+readings.make_codes_missing(edit stages, [-9999, 999.9])  // 1.20, missing:unrecorded ice
+readings.add_to_each(edit stages, datum_offset, policy)
+```
+
+A code matches an exact reading of that value, whatever its places. A limit is never a code. One that doesn't fit in a reading, such as `-9999.999`, is refused by the parser, so replace it with `missing` in the text.
 
 ## A policy
 | Field | What it decides | Default |
@@ -68,17 +80,18 @@ That rule has two limits. Each leaves a plain gap, which only counts against `co
 - So is a reading with a warning that the policy rejects, whatever its kind or reason. A summary's results carry all of their period's warnings, and `incomplete` if it had a gap, so rejecting any of those makes them plain gaps in the next summary.
 
 ## Speed
-For a long series, use the calls that take all of it. They give the same answers as a loop over its readings, but use vector code and all the cores, or as many as `STET_CORES` allows.
+For a long series, use the calls that take all of it. They give the same answers as a loop over its readings, but use all the cores, or as many as `STET_CORES` allows, and most use vector code.
 
 ```stet
 var series = readings.decode(stored)  // Or readings.parse_lines(text)
+readings.make_codes_missing(edit series, [-9999])
 readings.add_to_each(edit series, datum_offset, policy)
 readings.scale_each(edit series, 3048, 10_000, 3, policy)  // From feet to meters
 rating.convert_each(edit series, policy)
 days = readings.summarize_days(series, 96, policy)
 ```
 
-bench/archive.stet times that on 100 gauges of fifty years each, 175 million readings in all. One gauge in ten arrives as text and is printed. These times are from four cores, and a busy machine took up to 60% longer.
+bench/archive.stet times that, apart from the codes, on 100 gauges of fifty years each, 175 million readings in all. One gauge in ten arrives as text and is printed. These times are from four cores, and a busy machine took up to 60% longer.
 
 | | Whole series | A caller's own loops | Before tuning |
 |-|-:|-:|-:|
@@ -117,6 +130,7 @@ For `summarize`, and for each day of `summarize_days`:
 
 For whole series and text:
 - `add_to_each`, `scale_each`, `flows`, `convert_each`, `parse_lines` and `to_lines` give just what the plain code does one reading at a time, and so do the shortcuts in `plus`, `scaled`, `summarize`, printing and parsing. `parse_lines` also refuses the same line for the same reason.
+- `make_codes_missing` makes each exact reading that equals a code `missing:unrecorded`, with the same warnings, and leaves every other bit for bit in its place.
 - A printed reading or series parses back to the same words, with every gap, limit and warning.
 - Text that parses has just the warnings that were written. It's a limit if it starts with `<` or `>`, and missing if it's blank or says so. The reader that JSON and CSV call gives what `Reading.parse` does.
 - `decode` gives back what `encode` was given, at four bytes a reading.

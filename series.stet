@@ -1,4 +1,4 @@
-// Changes to a whole series at once. They're made in place, in vector code and on all cores.
+// Changes to a whole series at once. They're made in place on all cores, mostly in vector code.
 
 part of readings
 
@@ -13,6 +13,15 @@ pub fn make_codes_missing(edit series: [Reading], codes: [Amount]) {
       series[i].bits() == before.bits()
     }
   }
+
+  series.parallel_chunks(chunk_size, (_, edit chunk) => {
+    for edit reading in chunk { reading = reading.missing_if_code(codes) }
+  })
+}
+
+fn Reading.missing_if_code(self, codes: [Amount]) -> Reading {
+  is_code = @value() is :exact(amount) and codes.has(amount)
+  if is_code { pack_missing(:unrecorded, @warnings()) } else { self }
 }
 
 // Replaces each reading with its `plus(other, policy)`, as to correct a gauge's datum.

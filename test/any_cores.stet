@@ -1,10 +1,12 @@
 // Takes a long series through every call that shares its work among cores, and compares the
 // answers with those of one reading at a time. any_cores.sh runs it on several counts of cores.
 import cores
-import readings { Coverage, Point, Policy, Rating, Reading, Warning, Warnings }
+import readings { Amount, Coverage, Point, Policy, Rating, Reading, Warning, Warnings }
 
 // It's enough for `encode` to be shared, and leaves the last chunk and the last day cut short.
 const size = 600_011
+
+const codes: List<Amount> = [-0.01, 2.5]
 
 // Its places change from one stretch to the next, and it has gaps, limits and warnings throughout.
 fn stage(i: Size) -> Reading {
@@ -40,6 +42,10 @@ fn main() {
   check("parse_lines", readings.parse_lines(text) == stages)
   check("a refusal", first_unreadable("{text}1.2:\n{text}ice\n") == size + 1)
 
+  var cleaned = copy stages
+  readings.make_codes_missing(edit cleaned, codes)
+  check("make_codes_missing", cleaned == stages.map(reading => without_codes(reading)))
+
   offset = Reading.exact(-137, 2).marked(:provisional)
   var sums = copy stages, meters = copy stages
   readings.add_to_each(edit sums, offset, policy)
@@ -60,6 +66,12 @@ fn main() {
   }
 
   Console.print("The answers agree on {cores.count()} cores.")
+}
+
+fn without_codes(reading: Reading) -> Reading {
+  var alone = [reading]
+  readings.make_codes_missing(edit alone, codes)
+  alone[0]
 }
 
 fn first_unreadable(text: Str) -> Size? {
