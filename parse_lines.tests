@@ -8,6 +8,7 @@ test lines_of {
   "\u{feff}"                => ""
   "\n"                      => "missing:unrecorded"
   "1.5\n\n<2 ice"           => "1.5, missing:unrecorded, <=2 ice"
+  "1.5\n12.34 ice\n"        => "1.5, 12.34 ice"
   "\u{feff}1.5\r\n-2.5\r\n" => "1.5, -2.5"
 }
 
@@ -61,4 +62,24 @@ test "a series agrees with the plain version, however it's cut up" (seed: Int) {
   }
 
   expect_same_lines(text[..text.size - rng.below(3)], rng.below(400))
+}
+
+fn refusal_of_lines(text: Str) -> Text? {
+  _ = parse_lines(text) catch problem { return "{problem}" }
+  none
+}
+
+const cut_off = "the line has no line feed, and may be cut off"
+
+test refusal_of_lines {
+  "1.5\n12.3"          => "line 2: {cut_off}"
+  "1.5\n12.34 ic"      => "line 2: {cut_off}"
+  "1.5\r\n12.34 ice\r" => "line 2: {cut_off}"
+  "1.5\n\n "           => "line 3: {cut_off}"
+  "1.5\n\u{feff}"      => "line 2: {cut_off}"
+  "\u{feff}1.5"        => "line 1: {cut_off}"
+  "\u{feff}\u{feff}"   => "line 1: {cut_off}"
+  "\r"                 => "line 1: {cut_off}"
+  "x\n12.3"            => `line 1: "x" isn't a number`
+  "1.5\n12.34 ice\n"   => none
 }
