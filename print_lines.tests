@@ -32,3 +32,18 @@ test "the chunks of a long series stay in order" {
   series = List.filled_by(2 * chunk_size + 1, i => Reading.exact(i - 500, 2))
   expect parse_lines(to_lines(series)) == series
 }
+
+test "a printed series is refused if it's cut inside a line, and not between two" (seed: Int) {
+  var rng = random.new(seed)
+  series = samples.any_series(edit rng, 6)
+  text = to_lines(series)
+  for size in 0..=text.size {
+    cut = text[..size]
+    whole_lines = cut.count("\n")
+    if size == 0 or cut.ends_with("\n") {
+      expect parse_lines(cut) == series[..whole_lines]
+    } else {
+      expect parse_lines(cut) fails refusal and refusal.line_number == whole_lines + 1
+    }
+  }
+}

@@ -312,3 +312,12 @@ proof fn text_reads_back(text: Str, reading: Reading) {
   prove warnings_named(words[1..]) == reading.warnings()
   values_read_back(words[0], reading)
 }
+
+// Wherever a printed series is cut, it's refused, or gives just its first readings.
+pub proof fn cut_lines_are_never_misread(series: [Reading], cut: Str) {
+  require series.size <= Size.max_items(), cut.size <= Size.max_items()
+
+  claim if to_lines(series).starts_with(cut) and parse_lines(cut) returns found {
+    found.size <= series.size and found == series[..found.size]
+  }
+}
