@@ -7,7 +7,6 @@ SPEC.md is a brief, so these were decided here. The owner may want them otherwis
 - **Does a day with a gap have a total?** No, even if it has a mean. Adding up the rest would count the gap as zero.
 - **How are the 32 bits shared?** Six digits, eight choices of decimal places, four kinds and six warnings. No bit is left for a warning of an agency's own. Nothing holds a billion, so a day's volume at 12,000 a second is `missing:too_large` unless it's in larger units.
 - **Should stored readings have a checksum?** They don't, so most flipped bits give another valid reading, and one can make a limit exact. A checksum would have to go outside the four bytes.
-- **Does the last line of a series need its line feed?** No, so a text that's cut off in `12.34 ice` can end in `12.3`. Requiring one would catch that, and would refuse some whole files.
 - **Should a mean have more places than its readings?** It doesn't, so the mean of 0, 0, 0 and 1 is exactly 0. A caller can scale the readings to more places first.
 
 ## Rules that must always hold
@@ -19,6 +18,7 @@ SPEC.md is a brief, so these were decided here. The owner may want them otherwis
 6. A fast path gives the same answers as the plain code does one reading at a time, on any number of cores.
 7. A reading that was measured but can't be stated never drops out of a summary, or a summary of summaries, unless my policy rejects one of the warnings carried with it.
 8. A code that I've named never gets a value, and naming it changes no other reading.
+9. If I cut a printed series anywhere, it's refused, or gives just the first readings of that series, unchanged.
 
 ## Other rules
 - A limit includes its own value, so `<0.05` is read as `<=0.05`.

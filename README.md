@@ -52,6 +52,9 @@ The bits are laid out at the top of word.stet. A word of zeros is a missing read
 
 A result that can't be worked out is a missing reading that says why, such as `missing:indeterminate` for "at most 1" plus "at least 1". The only calls that panic are a caller's mistakes: more readings than were due, no readings per day, a denominator below 1, or a number outside its type's range.
 
+## Damaged files
+Every line of a series needs its line feed. If the last has none, it may be cut off, so `parse_lines` refuses it with the problem `:no_line_feed`, unless an earlier line can't be read. **A cut between two lines can't be seen,** and just gives a shorter series.
+
 ## A logger's codes
 **Parsing reads a code for no data, such as `-9999`, as a number.** Left in, it's averaged like any other, and a rating can give it a flow of exactly zero. So name your logger's codes as soon as a series is parsed or decoded, before any offset or scaling changes them:
 
@@ -132,6 +135,7 @@ For whole series and text:
 - `add_to_each`, `scale_each`, `flows`, `convert_each`, `parse_lines` and `to_lines` give just what the plain code does one reading at a time, and so do the shortcuts in `plus`, `scaled`, `summarize`, printing and parsing. `parse_lines` also refuses the same line for the same reason.
 - `make_codes_missing` makes each exact reading that equals a code `missing:unrecorded`, with the same warnings, and leaves every other bit for bit in its place.
 - A printed reading or series parses back to the same words, with every gap, limit and warning.
+- If a printed series is cut anywhere, it's refused, or gives just its first readings, unchanged. A text whose last line has no line feed is always refused.
 - Text that parses has just the warnings that were written. It's a limit if it starts with `<` or `>`, and missing if it's blank or says so. The reader that JSON and CSV call gives what `Reading.parse` does.
 - `decode` gives back what `encode` was given, at four bytes a reading.
 
@@ -148,7 +152,7 @@ These are only tested:
 - Which way a tie rounds, and which reason a missing result of arithmetic or `flow` gives.
 - On a day with limits, when a minimum or a maximum is exact, and that it's the closest limit when it isn't.
 - Which flow a limit outside the rating gets, if it isn't extrapolated. It's only proved to be true, as a missing one would be.
-- Which number is read from text that the package doesn't print, such as `.5` or `1.5E-3`, which text is refused, and the word that a refusal names.
+- Which number is read from text that the package doesn't print, such as `.5` or `1.5E-3`, which text is refused, and the line, problem and word that a refusal names.
 - That ordinary readings really take the fast paths.
 
 Each fast path is also compared with the plain code on generated series, and summaries with a model in tests/model.tests. test/decades.stet takes 26 million readings from storage to daily means, and test/every_number.stet prints, parses, corrects and scales every number that a reading can have.

@@ -10,20 +10,27 @@ pub UnreadableLine is Shown {
 }
 
 // Gives what `Reading.parse` does for each of `text.lines()`, so a blank line is a missing reading.
+// The last line needs its line feed too, or a cut could turn `12.34 ice` into `12.3`.
 pub fn parse_lines(text: Str) -> List<Reading> fails UnreadableLine {
   claim if plain_parse_lines(text) returns readings { succeeds and result == readings }
   claim if plain_parse_lines(text) fails expected { fails problem and problem == expected }
+  claim if succeeds { text.lines().is_empty() or text.ends_with("\n") }
 
   parse_in_pieces(text, 1 << 18) else plain_parse_lines(text)
 }
 
 fn plain_parse_lines(text: Str) -> List<Reading> fails UnreadableLine {
   claim every expected: List<Reading> {
-    if are_read(text.lines(), expected) { succeeds and result == expected }
+    (succeeds and result == expected) == (not is_cut_off(text) and are_read(text.lines(), expected))
   }
 
   var readings = List<Reading>()
-  for i, line in text.lines() {
+  lines = text.lines()
+  for i, line in lines {
+    if i + 1 == lines.size and is_cut_off(text) {
+      fail UnreadableLine { line_number: i + 1, problem: :no_line_feed }
+    }
+
     readings.push(plain_parse(line) catch problem {
       fail UnreadableLine { line_number: i + 1, problem }
     })
@@ -32,10 +39,15 @@ fn plain_parse_lines(text: Str) -> List<Reading> fails UnreadableLine {
   readings
 }
 
+fn is_cut_off(text: Str) -> Bool {
+  not text.ends_with("\n") and not text.trim_prefix("\u{feff}").is_empty()
+}
+
 // Returns none if any line can't be read.
 fn parse_in_pieces(text: Str, piece_size: Size) -> List<Reading>? {
-  claim if result is some(readings) { are_read(text.lines(), readings) }
+  claim if result is some(readings) { not is_cut_off(text) and are_read(text.lines(), readings) }
 
+  if is_cut_off(text) { return none }
   spec lines = text.trim_prefix("\u{feff}").bytes.line_list()
   proof marks_are_dropped(text)
   pieces = pieces_of(text.trim_prefix("\u{feff}").bytes, piece_size)

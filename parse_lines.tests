@@ -7,7 +7,7 @@ test lines_of {
   ""                        => ""
   "\u{feff}"                => ""
   "\n"                      => "missing:unrecorded"
-  "1.5\n\n<2 ice"           => "1.5, missing:unrecorded, <=2 ice"
+  "1.5\n\n<2 ice\n"         => "1.5, missing:unrecorded, <=2 ice"
   "1.5\n12.34 ice\n"        => "1.5, 12.34 ice"
   "\u{feff}1.5\r\n-2.5\r\n" => "1.5, -2.5"
 }
@@ -61,7 +61,7 @@ test "a series agrees with the plain version, however it's cut up" (seed: Int) {
     text.add(ending)
   }
 
-  expect_same_lines(text[..text.size - rng.below(3)], rng.below(400))
+  for lost in 0..3 { expect_same_lines(text[..text.size - lost], rng.below(400)) }
 }
 
 fn refusal_of_lines(text: Str) -> Text? {

@@ -43,7 +43,8 @@ test "a printed series is refused if it's cut inside a line, and not between two
     if size == 0 or cut.ends_with("\n") {
       expect parse_lines(cut) == series[..whole_lines]
     } else {
-      expect parse_lines(cut) fails refusal and refusal.line_number == whole_lines + 1
+      expect parse_lines(cut) fails refusal
+        and refusal == UnreadableLine { line_number: whole_lines + 1, problem: :no_line_feed }
     }
   }
 }

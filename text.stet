@@ -4,12 +4,14 @@
 
 part of readings
 
-// Each case has the word that couldn't be read.
+// Each case but the last has the word that couldn't be read.
 pub type Unreadable =
   | not_a_number(Text)
   | does_not_fit(Text)
   | unknown_reason(Text)
   | unknown_warning(Text)
+  // Only `parse_lines` gives this.
+  | no_line_feed
 
 pub Unreadable is Shown {
   fn text(self) -> Text {
@@ -18,6 +20,7 @@ pub Unreadable is Shown {
       :does_not_fit(word) => "{word} needs more than 6 digits or 4 places, or is a billion or more"
       :unknown_reason(word) => "\"{word}\" isn't a reason for a reading to be missing"
       :unknown_warning(word) => "\"{word}\" isn't a warning"
+      :no_line_feed => "the line has no line feed, and may be cut off"
     }
   }
 }

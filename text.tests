@@ -81,6 +81,7 @@ test "a refusal names the word that was at fault, as it was written" (seed: Int)
         :not_a_number(word) | :does_not_fit(word) => expect words[0] == word
         :unknown_reason(name) => expect words[0] == "missing:{name}"
         :unknown_warning(word) => expect words[1..].has(word) and Warning.from_name(word) is none
+        :no_line_feed => panic("one reading needs no line feed")
       }
     }
   }

@@ -320,4 +320,8 @@ pub proof fn cut_lines_are_never_misread(series: [Reading], cut: Str) {
   claim if to_lines(series).starts_with(cut) and parse_lines(cut) returns found {
     found.size <= series.size and found == series[..found.size]
   }
+
+  if to_lines(series).starts_with(cut) and plain_parse_lines(cut) returns found {
+    first_lines_read_back(cut, found, series)
+  }
 }

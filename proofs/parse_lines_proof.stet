@@ -76,12 +76,31 @@ proof fn lines_read_back(text: Str, readings: [Reading]) {
   }
 }
 
+proof fn first_lines_read_back(cut: Str, found: [Reading], series: [Reading]) {
+  spec whole = lines_text(series)
+
+  require cut.size <= Size.max_items(), whole.starts_with(cut.bytes)
+  require not is_cut_off(cut), are_read(cut.lines(), found)
+
+  claim found.size <= series.size and found == series[..found.size]
+
+  lines_are_texts(series)
+  lines_join(whole, cut.size)
+  lines = cut.lines()
+  prove lines == whole[..cut.size].line_list()
+  prove lines.size <= series.size
+  prove every i, line in lines { line.bytes == text_of(series[i]) }
+  prove every i, reading in found { reading == series[i] } by {
+    text_reads_back(lines[i], series[i])
+  }
+}
+
 proof fn lines_are_texts(readings: [Reading]) {
   decreases readings.size
 
   spec text = lines_text(readings)
   claim text.line_list() == readings.map(reading => text_of(reading))
-  claim text.size == 0 or text[0] < 128
+  claim text.size == 0 or text[0] < 128 and text[text.size - 1] == '\n'
 
   if readings.size == 0 { return }
   (first, rest) = (text_of(readings[0]), lines_text(readings[1..]))

@@ -41,6 +41,7 @@ fn main() {
   check("to_lines", readings.to_lines(stages) == text)
   check("parse_lines", readings.parse_lines(text) == stages)
   check("a refusal", first_unreadable("{text}1.2:\n{text}ice\n") == size + 1)
+  check("a text that's cut off", first_unreadable(text[..text.size - 1]) == size)
 
   var cleaned = copy stages
   readings.make_codes_missing(edit cleaned, codes)
