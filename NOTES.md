@@ -1,13 +1,7 @@
 # Notes
 
 ## Open questions
-SPEC.md is a brief, so these were decided here. The owner may want them otherwise.
-- **How few usable readings are too few?** The agency says, as a share of those that were due. If it doesn't, they all have to be usable.
-- **Is a reading that's known only as a limit usable?** Yes, and the mean and total are then limits too. No policy can leave a reading out for being a limit, or put half the limit in its place, since either would give an exact answer that nobody measured.
-- **Does a day with a gap have a total?** No, even if it has a mean. Adding up the rest would count the gap as zero.
-- **How are the 32 bits shared?** Six digits, eight choices of decimal places, four kinds and six warnings. No bit is left for a warning of an agency's own. Nothing holds a billion, so a day's volume at 12,000 a second is `missing:too_large` unless it's in larger units.
-- **Should stored readings have a checksum?** They don't, so most flipped bits give another valid reading, and one can make a limit exact. A checksum would have to go outside the four bytes.
-- **Should a mean have more places than its readings?** It doesn't, so the mean of 0, 0, 0 and 1 is exactly 0. A caller can scale the readings to more places first.
+- **Should arithmetic keep the reason of a reading that can't be stated, when its other input is a plain gap?** It keeps the first input's reason. So `missing:too_large` plus `missing:equipment` leaves its period with no number, while the same sum the other way around is a plain gap.
 
 ## Rules that must always hold
 1. A missing reading is never treated as zero.
@@ -21,6 +15,12 @@ SPEC.md is a brief, so these were decided here. The owner may want them otherwis
 9. If I cut a printed series anywhere, it's refused, or gives just the first readings of that series, unchanged.
 
 ## Other rules
+- The agency sets coverage, as a share of the readings that were due. If it doesn't, they all have to be usable.
+- A limit is usable, and makes the mean and the total limits too. No policy can leave a reading out for being a limit, or put half the limit in its place.
+- A day with a gap has no total, even if it has a mean.
+- The 32 bits hold six digits, eight choices of places, four kinds and six warnings, with none left for an agency's own. Nothing holds a billion, so a day's volume at 12,000 a second is `missing:too_large` unless it's in larger units.
+- A mean has its readings' places, so the mean of 0, 0, 0 and 1 is exactly 0. A caller can scale the readings to more places first.
+- There's no checksum, so a user has to keep their own.
 - A limit includes its own value, so `<0.05` is read as `<=0.05`.
 - Blank text is read as `missing:unrecorded`. A number that doesn't fit, or an unknown warning, is refused and never rounded or dropped.
 - In a series of lines, a blank line is a missing reading and is never skipped. One line that can't be read refuses them all. The `csv` package does skip blank lines, so write a gap in a CSV file of one column as `missing`.

@@ -55,6 +55,8 @@ A result that can't be worked out is a missing reading that says why, such as `m
 ## Damaged files
 Every line of a series needs its line feed. If the last has none, it may be cut off, so `parse_lines` refuses it with the problem `:no_line_feed`, unless an earlier line can't be read. **A cut between two lines can't be seen,** and just gives a shorter series.
 
+**There's no checksum, so keep your own** with each file, whether it's text or bytes. Most flipped bits in a stored reading give another valid one, and can make a limit exact.
+
 ## A logger's codes
 **Parsing reads a code for no data, such as `-9999`, as a number.** Left in, it's averaged like any other, and a rating can give it a flow of exactly zero. So name your logger's codes as soon as a series is parsed or decoded, before any offset or scaling changes them:
 
@@ -126,7 +128,7 @@ For arithmetic (`plus`, `minus`, `times`, `divided_by` and `scaled`) and for `fl
 
 For `summarize`, and for each day of `summarize_days`:
 - All four results have every warning of every reading, used or not, and `incomplete` if any that was due wasn't usable. They gain `estimated` as above, and no other.
-- All four are `missing:indeterminate` just when a reading that isn't rejected was measured but can't be stated. A summary that takes in one of those results is the same, unless the policy rejects one of that result's warnings.
+- All four are `missing:indeterminate` together just when a reading that isn't rejected was measured but can't be stated. A summary that takes in one of those results is the same, unless the policy rejects one of that result's warnings.
 - There's no mean, minimum or maximum if too few readings are usable, and no total unless every reading that was due is.
 - All four are true of the usable readings, whatever their limits stand for. A usable limit makes the mean and the total limits in the same direction, or missing.
 - With enough readings, and only plain gaps, there's a minimum and a maximum, and they're exact if all the usable readings are. There's a mean too, and with no gap a total, unless there are limits in both directions or the total is too large. Each has the places of the most precise usable reading, or as many as fit.
@@ -141,7 +143,7 @@ For whole series and text:
 
 Also, a new reading or set of warnings holds just what it was given. `Rating.new` accepts just the tables of two or more points in range whose stages rise and whose flows never fall. Every word that the package makes is a valid reading, and no index or sum in it can go out of range.
 
-The claims are on the functions themselves, and in proved.stet, rating_proof.stet and summary_proof.stet.
+The claims are on the functions themselves, and in proved.stet, rating_proof.stet, summary_proof.stet and text_proof.stet.
 
 ## Where the proofs stop
 - **One step at a time.** Most of the rules are about one call. If a step turns a limit into a plain gap, as by rejecting it or adding a missing reading to it, a later summary only sees that gap, and a policy that allows gaps can give it an exact answer that's marked `incomplete`.
