@@ -22,6 +22,8 @@ fn tally_one_by_one(readings: [Reading], policy: Policy) -> Tally {
   var tally = Tally {}
   for at, reading in readings {
     invariant tally.describes(readings[..at], policy)
+
+    // This is why the count and the sum can't overflow.
     invariant tally.is_within(at)
 
     tally.add(reading, policy)

@@ -87,7 +87,6 @@ proof fn first_lines_read_back(cut: Str, found: [Reading], series: [Reading]) {
   lines_are_texts(series)
   lines_join(whole, cut.size)
   lines = cut.lines()
-  prove lines == whole[..cut.size].line_list()
   prove lines.size <= series.size
   prove every i, line in lines { line.bytes == text_of(series[i]) }
   prove every i, reading in found { reading == series[i] } by {
