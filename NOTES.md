@@ -1,7 +1,7 @@
 # Notes
 
 ## Open questions
-- **Should arithmetic keep the reason of a reading that can't be stated, when its other input is a plain gap?** It keeps the first input's reason. So `missing:too_large` plus `missing:equipment` leaves its period with no number, while the same sum the other way around is a plain gap.
+None.
 
 ## Rules that must always hold
 1. A missing reading is never treated as zero.
@@ -13,6 +13,9 @@
 7. A reading that was measured but can't be stated never drops out of a summary, or a summary of summaries, unless my policy rejects one of the warnings carried with it.
 8. A code that I've named never gets a value, and naming it changes no other reading.
 9. If I cut a printed series anywhere, it's refused, or gives just the first readings of that series, unchanged.
+10. A history never turns a measured stage into a plain gap, unless my policy rejects one of the warnings carried with it.
+11. A flow is true of its period's rating and shift, whatever its limits stand for, and has all of their warnings.
+12. I get the same flows whether I convert a record whole, in pieces or one reading at a time.
 
 ## Other rules
 - The agency sets coverage, as a share of the readings that were due. If it doesn't, they all have to be usable.
@@ -27,10 +30,13 @@
 - A `dry` reading is missing like any other. To record no flow, write an exact zero.
 - A sum or a summary has the places of its most precise input. Products, quotients and flows have the places that the caller asks for.
 - A result that needs more than six digits gives up places, with no warning. If it doesn't fit in thousands either, it's `missing:too_large`.
-- If both inputs are unusable, the result has the first one's reason. A summary with too many plain gaps says `too_few`, whatever their reasons were.
+- If both inputs of arithmetic are unusable, the result has the first one's reason, unless only the second is `indeterminate`, `outside_rating` or `too_large`. Then it has the second's, even if the policy rejects either input.
+- A summary with too many plain gaps says `too_few`, whatever their reasons were.
 - If only the sign of a quotient is known, it's a limit of zero, so `>=1` over `>=3` is `>=0`.
 - A limit times zero is still a limit, and a missing reading times zero is still missing.
 - Below a rating's first point, the flow is at most that point's, or exactly zero if that point's is zero. Above its last point, the flow is at least that point's, unless the policy extends the last line. Flows can't be negative.
 - A mean gives each usable reading the same weight, so readings should be evenly spaced. It doesn't matter whether a day's gaps are together or apart.
 - A minimum and a maximum need the same coverage as a mean. One can be exact on a day with limits, if no limit could be beyond it.
 - `estimated_when` only marks results that have a value. A policy that also rejects `estimated` will refuse those results as inputs to the next step.
+- A position in a gauge's record runs from 0 to 2^56. A refused history names its period by an index from 0, as a refused rating names its point.
+- A shift between two others keeps four places, however many digits that takes. It's rounded by its own kind, so two exact shifts follow the policy's ties even if the stage is a limit.
