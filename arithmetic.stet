@@ -14,9 +14,7 @@ pub inline fn Reading.plus(self, other: Reading, policy: Policy) -> Reading {
 
 fn Reading.plain_plus(self, other: Reading, policy: Policy) -> Reading {
   warnings = @warnings().union(other.warnings())
-  if (policy.refusal(self) else policy.refusal(other)) is some(reason) {
-    return pack_missing(reason, warnings)
-  }
+  if policy.refusal_of_pair(self, other) is some(reason) { return pack_missing(reason, warnings) }
 
   kind = kind_of_sum(@kind(), other.kind()) else return pack_missing(:indeterminate, warnings)
   sum = Fraction { numerator: @units() + other.units() }
@@ -71,9 +69,7 @@ simd fn Reading.plain_scaled(
 
 pub fn Reading.times(self, other: Reading, places: Places, policy: Policy) -> Reading {
   warnings = @warnings().union(other.warnings())
-  if (policy.refusal(self) else policy.refusal(other)) is some(reason) {
-    return pack_missing(reason, warnings)
-  }
+  if policy.refusal_of_pair(self, other) is some(reason) { return pack_missing(reason, warnings) }
 
   kind = kind_of_product(@kind(), @units(), other.kind(), other.units())
     else return pack_missing(:indeterminate, warnings)
@@ -83,9 +79,7 @@ pub fn Reading.times(self, other: Reading, places: Places, policy: Policy) -> Re
 
 pub fn Reading.divided_by(self, other: Reading, places: Places, policy: Policy) -> Reading {
   warnings = @warnings().union(other.warnings())
-  if (policy.refusal(self) else policy.refusal(other)) is some(reason) {
-    return pack_missing(reason, warnings)
-  }
+  if policy.refusal_of_pair(self, other) is some(reason) { return pack_missing(reason, warnings) }
 
   if other.kind() == :exact and other.units() == 0 { return pack_missing(:zero_divisor, warnings) }
   (dividend, divisor) = if other.units() < 0 {

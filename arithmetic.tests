@@ -103,3 +103,26 @@ test divided_by {
   "1 ice", "0.00"      => "missing:zero_divisor ice"
   "1", "missing:dry"   => "missing:dry"
 }
+
+// What the sum, difference, product and quotient all are, if neither input is usable.
+fn refused(first: Str, second: Str) -> Text {
+  (a, b) = (Reading.parse(first), Reading.parse(second))
+  policy = Policy { rejects: Warnings.of([:suspect]) }
+  sum = a.plus(b, policy)
+  expect a.minus(b, policy) == sum
+  expect a.times(b, 2, policy) == sum and a.divided_by(b, 2, policy) == sum
+  var series = List.filled(lanes + 1, a)
+  add_to_each(edit series, b, policy)
+  expect series.all(reading => reading == sum)
+  "{sum}"
+}
+
+test refused {
+  "missing:equipment ice", "missing:too_large"    => "missing:too_large ice"
+  "missing:too_large", "missing:equipment ice"    => "missing:too_large ice"
+  "missing:outside_rating", "missing:too_large"   => "missing:outside_rating"
+  "missing:dry", "missing:frozen"                 => "missing:dry"
+  "1 suspect", "missing:frozen"                   => "missing:rejected suspect"
+  "1 suspect", "missing:indeterminate"            => "missing:indeterminate suspect"
+  "missing:dry", "missing:outside_rating suspect" => "missing:outside_rating suspect"
+}

@@ -35,15 +35,28 @@ pub fn Policy.can_use(self, reading: Reading) -> Bool {
 // Whether a reading was measured but can't be stated, so that a summary can't leave it out. One
 // that's rejected is a plain gap.
 fn Policy.is_unstated(self, reading: Reading) -> Bool {
-  reading.kind() == :missing
-    and reading.reason() is :indeterminate | :too_large | :outside_rating
-    and not reading.warnings().has_any(@rejects)
+  reading.has_unstated_reason() and not reading.warnings().has_any(@rejects)
+}
+
+fn Reading.has_unstated_reason(self) -> Bool {
+  @kind() == :missing and @reason() is :indeterminate | :too_large | :outside_rating
 }
 
 // Why a result can't be worked out from this reading, or none if it can.
 fn Policy.refusal(self, reading: Reading) -> Reason? {
   if @can_use(reading) { return none }
   if reading.kind() == :missing { reading.reason() } else { :rejected }
+}
+
+// The same for two inputs. The first one's reason wins, unless that would pass off a reading that
+// was measured as a plain gap.
+fn Policy.refusal_of_pair(self, first: Reading, second: Reading) -> Reason? {
+  reason = @refusal(first) else return @refusal(second)
+  if second.has_unstated_reason() and not first.has_unstated_reason() {
+    second.reason()
+  } else {
+    reason
+  }
 }
 
 // The warnings of a result whose inputs had these.

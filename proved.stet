@@ -77,6 +77,21 @@ pub proof fn measurements_stay_in_summaries_of_summaries(
   measurements_stay_in_summaries(month, per_month, policy)
 }
 
+// Arithmetic keeps such a reading's reason, whichever side it's on, and the first's if both are.
+pub proof fn measurements_stay_in_arithmetic(
+  a: Reading,
+  b: Reading,
+  places: Places,
+  policy: Policy,
+) {
+  require was_measured_but_not_stated(a) or was_measured_but_not_stated(b)
+
+  spec kept = if was_measured_but_not_stated(a) { a.value() } else { b.value() }
+  claim a.plus(b, policy).value() == kept and a.minus(b, policy).value() == kept
+  claim a.times(b, places, policy).value() == kept
+  claim a.divided_by(b, places, policy).value() == kept
+}
+
 spec fn was_measured_but_not_stated(reading: Reading) -> Bool {
   reading.value() is :missing(:indeterminate | :outside_rating | :too_large)
 }
