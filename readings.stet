@@ -9,7 +9,7 @@ must only panic explicitly
 import masks
 import parallel
 
-part warnings, word, text, storage, policy, arithmetic, rating, tally, summary
+part warnings, word, text, storage, policy, arithmetic, rating, history, tally, summary
 part series, lanes, parse_lines, line_form, print_lines, layout
 part fast_arithmetic, fast_scaling, fast_rating, fast_summary, fast_parsing, fast_printing
 part rating_proof, summary_proof, text_proof
