@@ -61,3 +61,70 @@ fn Period.has_rising_shifts(self) -> Bool {
 
   true
 }
+
+// The flow for the stage plus its shift, by the rating of the period that has this position.
+pub fn History.flow(self, stage: Reading, position: Size, policy: Policy) -> Reading {
+  index = @periods_ended_by(position)
+  if index == @periods.size or position < @periods[index].start { return unrated(stage, policy) }
+  period = @periods[index]
+  period.flow(stage, period.ramp_at(position), position, policy)
+}
+
+fn History.periods_ended_by(self, position: Size) -> Size {
+  @periods.partition_point(period => not period.ends_after(position))
+}
+
+// The flow at a position that no period has.
+fn unrated(stage: Reading, policy: Policy) -> Reading {
+  pack_missing(policy.refusal(stage) else :outside_rating, stage.warnings())
+}
+
+fn Period.flow(self, stage: Reading, ramp: Ramp, position: Size, policy: Policy) -> Reading {
+  proved require ramp.start <= position < ramp.end
+
+  warnings = stage.warnings().union(@warnings.union(ramp.warnings()))
+  if policy.refusal(stage.with_warnings(warnings)) is some(reason) {
+    return pack_missing(reason, warnings)
+  }
+
+  kind = kind_of_sum(stage.kind(), ramp.kind()) else return pack_missing(:indeterminate, warnings)
+  @rating.flow_at(kind, stage.units() + ramp.units_at(position, policy), warnings, policy)
+}
+
+// The straight line between the two shifts that count at a position. It's level if only one counts,
+// and level at zero if none does. From its end on, others count.
+type Ramp { start: Size, from: Reading, end: Int, to: Reading } where start < end <= endless
+
+// The end of what goes on for ever, which is past every position.
+const endless = Size.largest() + 1
+
+fn Ramp.level(start: Size, end: Int, shift: Reading) -> Ramp {
+  proved require start < end <= endless
+
+  Ramp { start, from: shift, end, to: shift }
+}
+
+fn Period.ramp_at(self, position: Size) -> Ramp {
+  claim result.start <= position < result.end
+
+  reached = @shifts.partition_point(shift => shift.position <= position)
+  end = if reached < @shifts.size { @shifts[reached].position } else { endless }
+  if reached == 0 { return Ramp.level(0, end, Reading.exact(0, 0)) }
+  (start, from) = (@shifts[reached - 1].position, @shifts[reached - 1].reading)
+  if reached == @shifts.size { return Ramp.level(start, end, from) }
+  if position == start { return Ramp.level(start, start + 1, from) }
+  Ramp { start, from, end, to: @shifts[reached].reading }
+}
+
+fn Ramp.warnings(self) -> Warnings { @from.warnings().union(@to.warnings()) }
+
+// It's missing if either shift is, or if they're limits in both directions.
+fn Ramp.kind(self) -> Kind { kind_of_sum(@from.kind(), @to.kind()) else :missing }
+
+// The shift at a position, which isn't a Reading since it may need more than six digits.
+fn Ramp.units_at(self, position: Size, policy: Policy) -> Units {
+  proved require @kind() != :missing, @start <= position < @end
+
+  weighted = i128(@from.units()) * (@end - position) + i128(@to.units()) * (position - @start)
+  Int(weighted.div_round(@end - @start, policy.rounding(@kind())) else never)
+}

@@ -4,6 +4,8 @@ fn rating_through(pairs: [(Amount, Amount)], places: Places) -> Rating {
 
 fn rating_a() -> Rating { rating_through([(0.2, 0), (1, 2), (2, 12), (3, 30)], 2) }
 
+fn rating_b() -> Rating { rating_through([(0.5, 1), (2.5, 21)], 1) }
+
 fn on_a(start: Size, end: Size?, shifts: [(Size, Str)] = []) -> Period {
   Period {
     start,
@@ -40,4 +42,104 @@ test "a refusal names the first period at fault, and its first fault" {
     == "period 1 starts before the previous one has ended"
   expect complaint([on_a(0, 5, twice), on_a(4, 3)])
     == "period 0 has shifts whose positions don't rise"
+}
+
+// One period, from 0 with no end.
+fn shifted(shifts: [(Size, Str)], rating: Rating = rating_a()) -> History {
+  History.new([Period { ..on_a(0, none, shifts), rating }])
+}
+
+fn flows_by(history: History, stages: Str, first: Size, policy: Policy) -> List<Reading> {
+  series = stages.split(',').map(cell => Reading.parse(cell))
+  List.filled_by(series.size, i => history.flow(series[i], first + i, policy))
+}
+
+fn converted(history: History, stages: Str, first: Size = 0, policy: Policy = Policy {}) -> Text {
+  flows_by(history, stages, first, policy).map(reading => "{reading}").join(", ")
+}
+
+fn steady(stage: Str, count: Size) -> Text { [stage].repeat(count).join(", ") }
+
+test "each period has its own rating and warnings, and a gap between them has neither" {
+  provisional = Warnings.of([:provisional])
+  history =
+    History.new([on_a(0, 2), Period { start: 3, rating: rating_b(), warnings: provisional }])
+  expect converted(history, "1.50, 1.50, 1.50, 1.50, missing:frozen ice")
+    == "7.00, 7.00, missing:outside_rating, 11.0 provisional, missing:frozen ice provisional"
+  expect converted(history, "missing:equipment", 2) == "missing:equipment"
+
+  lenient = Policy { coverage: Coverage { usable: 3, out_of: 4 } }
+  day = summarize(flows_by(history, steady("1.50", 4), 0, lenient), 4, lenient)
+  expect "{day.mean}" == "missing:indeterminate provisional incomplete"
+
+  strict = Policy { rejects: provisional }
+  expect converted(history, "1.50", 3, strict) == "missing:rejected provisional"
+  expect converted(history, "1.50 provisional", 2, strict) == "missing:rejected provisional"
+}
+
+test "a period has its start, and not its end" {
+  history = History.new([on_a(0, 5), Period { start: 5, end: 9, rating: rating_b() }])
+  expect converted(history, "1.50, 1.50", 4) == "7.00, 11.0"
+  expect converted(history, "1.50, 1.50", 8) == "11.0, missing:outside_rating"
+  expect converted(History.new([]), "1.50 ice") == "missing:outside_rating ice"
+}
+
+test "there's no shift before the first, a straight line between two, and the last holds" {
+  shifts: List<(Size, Str)> = [(2, "0.10"), (6, "-0.10 estimated")]
+  expect converted(shifted(shifts), steady("1.50", 8))
+    == "7.00, 7.00, 8.00, 7.50 estimated, 7.00 estimated, 6.50 estimated, "
+      + "6.00 estimated, 6.00 estimated"
+  for history in [shifted(shifts), History.new([on_a(3, 5, shifts)])] {
+    expect converted(history, "1.50, 1.50", 3) == "7.50 estimated, 7.00 estimated"
+  }
+}
+
+fn steep(last_shift: Str, ties: Ties) -> Text {
+  history = shifted([(0, "0"), (4, last_shift)], rating_through([(1234, 0), (1235, 10_000)], 0))
+  converted(history, steady("1234.56", 5), 0, Policy { ties })
+}
+
+test steep {
+  "0.0010", :to_even         => "5600, 5602, 5605, 5608, 5610"
+  "0.0010", :away_from_zero  => "5600, 5603, 5605, 5608, 5610"
+  "<=0.0010", :to_even       => "5600, <=5603, <=5605, <=5608, <=5610"
+  ">=0.0010", :to_even       => "5600, >=5602, >=5605, >=5607, >=5610"
+  "-0.0010", :to_even        => "5600, 5598, 5595, 5592, 5590"
+  "-0.0010", :away_from_zero => "5600, 5597, 5595, 5592, 5590"
+  "<=-0.0010", :to_even      => "5600, <=5598, <=5595, <=5593, <=5590"
+}
+
+test "limits in both directions leave no flow" {
+  history = shifted([(0, "0"), (2, "<=-0.20 ice"), (4, ">=0.10")])
+  winter = Policy { estimated_when: Warnings.of([:ice]) }
+  expect converted(history, ">=1.50, >=1.50, 1.50, 1.50, 1.50", 0, winter)
+    == ">=7.00, missing:indeterminate ice, <=5.00 estimated ice, missing:indeterminate ice, >=8.00"
+}
+
+test "a missing shift leaves no flow between its neighbors" {
+  history = shifted([(0, "0"), (2, "missing:equipment suspect"), (4, "0.10")])
+  stages = "1.50, 1.50, missing:dry, 1.50, 1.50"
+  expect converted(history, stages)
+    == "7.00, missing:indeterminate suspect, missing:dry suspect, "
+      + "missing:indeterminate suspect, 8.00"
+  expect converted(history, stages, 0, Policy { rejects: Warnings.of([:suspect]) })
+    == "7.00, missing:rejected suspect, missing:dry suspect, missing:rejected suspect, 8.00"
+}
+
+test "a shift can take a stage past either end of the rating" {
+  raised = shifted([(0, "0.10")])
+  expect converted(raised, "2.90, 2.95, <=2.95") == "30.00, >=30.00, missing:outside_rating"
+  expect converted(raised, "2.95", 0, Policy { extrapolates: true }) == "30.90 extrapolated"
+  expect converted(shifted([(0, "-0.10")]), "0.25") == "0.00"
+  expect converted(shifted([(0, "-0.10")], rating_b()), "0.55") == "<=1.0"
+}
+
+test "the largest shifts and stages can be used at the farthest positions" {
+  last = each(1_000_000_000_000, Size.largest())
+  history = shifted([(0, "-999999000"), (last, "999999000")])
+  expect converted(history, "-999999000") == "0.00"
+  expect converted(history, "1.50", last / 2) == "7.00"
+  expect converted(history, "999999000", last) == ">=30.00"
+  expect converted(history, "999999000", last, Policy { extrapolates: true })
+    == "missing:too_large extrapolated"
 }

@@ -124,14 +124,16 @@ inline fn Policy.fitted(self, kind: Kind, value: Fraction, places: Places) -> (N
 fn Policy.rounded(self, kind: Kind, value: Fraction, places: Places) -> Number? {
   claim if value.fits(places) { result is not none }
 
-  rounding: Round = match kind {
+  divisor = i128(value.denominator) * step(places)
+  Number.of(value.numerator.div_round(divisor, @rounding(kind)) else never)
+}
+
+inline fn Policy.rounding(self, kind: Kind) -> Round {
+  match kind {
     :at_most => :ceiling
     :at_least => :floor
     else => if @ties == :to_even { :half_even } else { :half_up }
   }
-
-  divisor = i128(value.denominator) * step(places)
-  Number.of(value.numerator.div_round(divisor, rounding) else never)
 }
 
 // Whether a reading tells the truth about `numerator / denominator` ten-thousandths: a limit holds,

@@ -61,7 +61,19 @@ fn Point.is_in_range(self) -> Bool {
 // the flow is at least the last point's, unless the policy extrapolates.
 pub fn Rating.flow(self, stage: Reading, policy: Policy) -> Reading {
   if policy.refusal(stage) is some(reason) { return pack_missing(reason, stage.warnings()) }
-  height = stage.units()
+  @flow_at(stage.kind(), stage.units(), stage.warnings(), policy)
+}
+
+// A stage in ten-thousandths. With a shift added, it may be more than a reading can hold.
+type Height = Int where -2 * max_units <= it <= 2 * max_units
+
+inline fn Rating.flow_at(
+  self,
+  height_kind: Kind,
+  height: Height,
+  carried: Warnings,
+  policy: Policy,
+) -> Reading {
   (bottom, top) = (@points[0], @points[@points.size - 1])
   (table_kind, flow): (Kind, Fraction) = if height < bottom.stage.units {
     (if bottom.flow == 0 { :exact } else { :at_most }, Fraction { numerator: bottom.flow.units })
@@ -73,19 +85,15 @@ pub fn Rating.flow(self, stage: Reading, policy: Policy) -> Reading {
   }
 
   is_extrapolated = height > top.stage.units and policy.extrapolates
-  warnings = if is_extrapolated {
-    stage.warnings().including(:extrapolated)
-  } else {
-    stage.warnings()
-  }
+  warnings = if is_extrapolated { carried.including(:extrapolated) } else { carried }
 
   // The two doubts add up as they do in a sum, so if they point opposite ways nothing is known.
-  kind = kind_of_sum(stage.kind(), table_kind) else return pack_missing(:outside_rating, warnings)
+  kind = kind_of_sum(height_kind, table_kind) else return pack_missing(:outside_rating, warnings)
   policy.finish(kind, flow, @places, warnings)
 }
 
 // Line n joins points n and n + 1. A height above the table gets the last line.
-fn Rating.line_for(self, height: Units) -> Size {
+fn Rating.line_for(self, height: Height) -> Size {
   claim result + 1 < @points.size
   claim result == 0 or @points[result].stage.units < height
   claim result + 2 == @points.size or height <= @points[result + 1].stage.units
@@ -93,7 +101,7 @@ fn Rating.line_for(self, height: Units) -> Size {
   @points[1..@points.size - 1].partition_point(point => point.stage.units < height)
 }
 
-fn along_line(low: Point, high: Point, height: Units) -> Fraction {
+fn along_line(low: Point, high: Point, height: Height) -> Fraction {
   proved require low.is_in_range(), high.is_in_range(), low.stage < high.stage
 
   run = high.stage.units - low.stage.units
