@@ -29,24 +29,10 @@ test "a series with more stages than are remembered" {
   expect rating.flows(stages, wary) == List.filled_by(stages.size, i => Reading.exact(2 * i, 3))
 }
 
-// Its points are around those of the stages, so that some stages are outside it.
-fn any_rating(edit rng: random.Rng, stages: [Reading]) -> Rating {
-  heights = stages.filter_map(stage => if stage.kind() == :exact { stage.units() } else { none })
-  var chosen = (heights.first_items(2 + rng.below(20)) + [0, 1]).sorted(), flow = rng.below(2)
-  chosen.dedup()
-  max_rise = 10.pow(rng.below(12))
-  points = chosen.map(height => {
-    flow += rng.below(max_rise) * rng.below(4)
-    Point { stage: Amount.units(height), flow: Amount.units(flow) }
-  })
-
-  Rating.new(points, samples.any_places(edit rng))
-}
-
 test "a series that's long enough for tables agrees with the plain version" (seed: Int) {
   var rng = random.new(seed)
   stages = samples.any_series(edit rng, sample_size * readings_per_item + rng.below(40))
-  (rating, policy) = (any_rating(edit rng, stages), samples.any_policy(edit rng))
+  (rating, policy) = (samples.any_rating(edit rng, stages), samples.any_policy(edit rng))
   expected = stages.map(stage => rating.flow(stage, policy))
   expect rating.flows(stages, policy) == expected
   var series = copy stages

@@ -1,6 +1,9 @@
-// Readings and policies for the tests that compare the fast paths with the plain versions.
+// Inputs for the tests that compare the package with its plain versions.
 import random
-import ./readings { Coverage, Places, Policy, Reading, Reason, Ties, Warning, Warnings }
+import ./readings {
+  Amount, Coverage, History, Period, Places, Point, Policy, Rating, Reading, Reason, Shift, Ties,
+  Warning, Warnings,
+}
 
 pub fn any_policy(edit rng: random.Rng) -> Policy {
   Policy {
@@ -55,4 +58,48 @@ pub fn misspelled(edit rng: random.Rng, text: Str) -> Text {
   pieces = ["", "0", "7", "9", ".", "-", "+", "e", " ", "\t", "\r", "/", ":", "<", "\0", "é", "°"]
   at = rng.below(text.size + 1)
   "{text[..at]}{pieces[rng.below(pieces.size)]}{text[min(at + rng.below(2), text.size)..]}"
+}
+
+// Its points are around those of the stages, so that some stages are outside it.
+pub fn any_rating(edit rng: random.Rng, stages: [Reading]) -> Rating {
+  heights =
+    stages.filter_map(stage => if stage.value() is :exact(amount) { amount.units } else { none })
+  var chosen = (heights.first_items(2 + rng.below(20)) + [0, 1]).sorted(), flow = rng.below(2)
+  chosen.dedup()
+  max_rise = 10.pow(rng.below(12))
+  points = chosen.map(height => {
+    flow += rng.below(max_rise) * rng.below(4)
+    Point { stage: Amount.units(height), flow: Amount.units(flow) }
+  })
+
+  Rating.new(points, any_places(edit rng))
+}
+
+// Its periods and shifts are around the positions of these stages, which start at `first`.
+pub fn any_history(edit rng: random.Rng, stages: [Reading], first: Size) -> History {
+  count = rng.below(5)
+  var next = max(first - rng.below(4), 0)
+  History.new(List.filled_by(count, i => {
+    start = next + rng.below(2) * rng.below(4)
+    next = start + 1 + rng.below(1 + 2 * stages.size / count)
+    Period {
+      start,
+      end: if i == count - 1 and rng.below(2) == 0 { none } else { next },
+      rating: any_rating(edit rng, stages),
+      warnings: Warnings.of(Warning.all.filter(_ => rng.below(12) == 0)),
+      shifts: any_shifts(edit rng, start, next),
+    }
+  }))
+}
+
+// Some are outside the period, and now and then one is very far off. Half of the time they're tiny,
+// which gives ties and keeps the stages within their rating.
+fn any_shifts(edit rng: random.Rng, start: Size, end: Size) -> List<Shift> {
+  var position = max(start + rng.below(9) - 5, 0) - 1
+  are_tiny = rng.below(2) == 0
+  any_series(edit rng, rng.below(6)).map(reading => {
+    position += 1 + rng.below([2, 8, end - start, end - start, 1 << rng.below(50)][rng.below(5)])
+    tiny = reading.scaled(1, 10.pow(4 - (reading.places() else 4) + rng.below(5)), 4, Policy {})
+    Shift { position, reading: if are_tiny { tiny } else { reading } }
+  })
 }

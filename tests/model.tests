@@ -1,9 +1,11 @@
-// A plain version of summaries, written from the rules. It treats each reading as the range of
-// values that it allows, and shares none of the package's arithmetic.
+// Plain versions of summaries and of a history's flows, written from the rules. They treat each
+// reading as the range of values that it allows, and share none of the package's arithmetic.
 import random
 import readings {
-  Amount, Coverage, Kind, Places, Policy, Reading, Reason, Ties, Value, Warning, Warnings,
+  Amount, Coverage, History, Kind, Places, Policy, Rating, Reading, Reason, Shift, Ties, Value,
+  Warning, Warnings,
 }
+import ../samples
 
 // In ten-thousandths. An end that's none is unbounded.
 data Range { low: Int?, high: Int? }
@@ -24,8 +26,9 @@ fn range_of(reading: Reading, policy: Policy) -> Range? {
   }
 }
 
-fn divide(numerator: Int, divisor: Int, kind: Kind, ties: Ties) -> Int {
-  (down, rest) = (numerator.floor_div(divisor), numerator.floor_mod(divisor))
+fn divide(numerator: i128, divisor: i128, kind: Kind, ties: Ties) -> i128 {
+  rest = (numerator % divisor + divisor) % divisor
+  down = (numerator - rest) / divisor
   if rest == 0 or kind == :at_least { return down }
   if kind == :at_most or 2 * rest > divisor { return down + 1 }
   if 2 * rest < divisor { return down }
@@ -39,8 +42,8 @@ fn absent(reason: Reason, warnings: [Warning]) -> Expected {
 
 fn present(
   kind: Kind,
-  sum: Int,
-  count: Int,
+  sum: i128,
+  count: i128,
   most_places: Int,
   warnings: [Warning],
   policy: Policy,
@@ -52,7 +55,7 @@ fn present(
     step = 10.pow(4 - places)
     number = divide(sum, count * step, kind, policy.ties)
     if number.abs() >= 1_000_000 { continue }
-    amount = Amount.units(number * step)
+    amount = Amount.units(Int(number) * step)
     value: Value = match kind {
       :at_most => :at_most(amount)
       :at_least => :at_least(amount)
@@ -116,14 +119,13 @@ fn plain_summary(period: [Reading], due: Int, policy: Policy) -> List<Expected> 
   expected
 }
 
+fn described(reading: Reading) -> Expected {
+  Expected { value: reading.value(), places: reading.places(), warnings: reading.warnings().list() }
+}
+
 fn expect_agreement(period: [Reading], due: Size, policy: Policy) {
   summary = readings.summarize(period, due, policy)
-  found = [summary.mean, summary.minimum, summary.maximum, summary.total].map(reading => Expected {
-    value: reading.value(),
-    places: reading.places(),
-    warnings: reading.warnings().list(),
-  })
-
+  found = [summary.mean, summary.minimum, summary.maximum, summary.total].map(described)
   expect found == plain_summary(period, due, policy)
   expect summary.usable == period.count(reading => range_of(reading, policy) is not none)
 }
@@ -190,5 +192,98 @@ test "a missing reading of every reason agrees with the plain version, wherever 
     var period = List.filled(size, Reading.exact(125, 2))
     period[at] = odd
     expect_agreement(period, size, policy)
+  }
+}
+
+fn shifts_that_count(shifts: [Shift], position: Int) -> List<Shift> {
+  before = shifts.last_where(shift => shift.position <= position) else return []
+  after = shifts.first_where(shift => shift.position > position) else return [before]
+  if before.position == position { [before] } else { [before, after] }
+}
+
+fn units_of(reading: Reading) -> i128 {
+  match reading.value() {
+    :exact(amount) | :at_most(amount) | :at_least(amount) => amount.units
+    :missing(_) => panic("it has a value")
+  }
+}
+
+fn limit_among(parts: [Reading]) -> Kind {
+  parts.map(reading => reading.kind()).first_where(kind => kind != :exact) else :exact
+}
+
+fn plain_shift(shifts: [Shift], position: Int, ties: Ties) -> i128 {
+  match shifts {
+    [only] => units_of(only.reading)
+    [a, b] => {
+      (span, change) = (b.position - a.position, units_of(b.reading) - units_of(a.reading))
+      times_span = units_of(a.reading) * span + change * (position - a.position)
+      divide(times_span, span, limit_among([a.reading, b.reading]), ties)
+    }
+    else => 0
+  }
+}
+
+fn plain_rated(
+  rating: Rating,
+  kind: Kind,
+  height: i128,
+  warnings: [Warning],
+  policy: Policy,
+) -> Expected {
+  (points, places) = (rating.points, rating.places)
+  (bottom, top) = (points[0], points[points.size - 1])
+  if height < bottom.stage.units {
+    if bottom.flow == 0 { return present(kind, 0, 1, places, warnings, policy) }
+    if kind == :at_least { return absent(:outside_rating, warnings) }
+    return present(:at_most, bottom.flow.units, 1, places, warnings, policy)
+  }
+
+  is_above = height > top.stage.units
+  if is_above and not policy.extrapolates {
+    if kind == :at_most { return absent(:outside_rating, warnings) }
+    return present(:at_least, top.flow.units, 1, places, warnings, policy)
+  }
+
+  upper = points.find_where(point => point.stage.units > height) else (points.size - 1)
+  (low, high) = (points[upper - 1], points[upper])
+  times_run =
+    low.flow.units * (high.stage.units - height) + high.flow.units * (height - low.stage.units)
+  marks =
+    Warning.all.filter(warning => warnings.has(warning) or (warning == :extrapolated and is_above))
+  present(kind, times_run, high.stage.units - low.stage.units, places, marks, policy)
+}
+
+fn plain_flow(history: History, stage: Reading, position: Int, policy: Policy) -> Expected {
+  found = history.periods.first_where(
+    period => period.start <= position < (period.end else Int.max_value())
+  )
+  shifts = if found is some(period) { shifts_that_count(period.shifts, position) } else { [] }
+  parts = [stage] + shifts.map(shift => shift.reading)
+  warnings = Warning.all.filter(
+    warning => parts.any(reading => reading.warnings().has(warning))
+      or (found is some(period) and period.warnings.has(warning))
+  )
+  if stage.value() is :missing(reason) { return absent(reason, warnings) }
+  if warnings.any(warning => policy.rejects.has(warning)) { return absent(:rejected, warnings) }
+  period = found else return absent(:outside_rating, warnings)
+  kinds = parts.map(reading => reading.kind())
+  if kinds.has(:missing) or (kinds.has(:at_most) and kinds.has(:at_least)) {
+    return absent(:indeterminate, warnings)
+  }
+
+  height = units_of(stage) + plain_shift(shifts, position, policy.ties)
+  plain_rated(period.rating, limit_among(parts), height, warnings, policy)
+}
+
+test "a history's flows agree with the plain version" (seed: Int) {
+  var rng = random.new(seed)
+  for first in [0, 7, 1_000_000_000_000] {
+    (stages, policy) = (samples.any_series(edit rng, 40), samples.any_policy(edit rng))
+    history = samples.any_history(edit rng, stages, first)
+    for i, stage in stages {
+      expect described(history.flow(stage, first + i, policy))
+        == plain_flow(history, stage, first + i, policy)
+    }
   }
 }
