@@ -70,6 +70,15 @@ pub fn History.flow(self, stage: Reading, position: Size, policy: Policy) -> Rea
   period.flow(stage, period.ramp_at(position), position, policy)
 }
 
+// Replaces each stage with its `flow`. The series starts at the position `first`.
+pub fn History.convert_each(self, edit series: [Reading], first: Size, policy: Policy) {
+  require first + series.size - 1 <= Size.largest()
+
+  series.parallel_chunks(chunk_size, (start, edit chunk) => {
+    for i, edit reading in chunk { reading = @flow(reading, first + start + i, policy) }
+  })
+}
+
 fn History.periods_ended_by(self, position: Size) -> Size {
   @periods.partition_point(period => not period.ends_after(position))
 }

@@ -50,8 +50,11 @@ fn shifted(shifts: [(Size, Str)], rating: Rating = rating_a()) -> History {
 }
 
 fn flows_by(history: History, stages: Str, first: Size, policy: Policy) -> List<Reading> {
-  series = stages.split(',').map(cell => Reading.parse(cell))
-  List.filled_by(series.size, i => history.flow(series[i], first + i, policy))
+  var series = stages.split(',').map(cell => Reading.parse(cell))
+  one_by_one = List.filled_by(series.size, i => history.flow(series[i], first + i, policy))
+  history.convert_each(edit series, first, policy)
+  expect series == one_by_one
+  series
 }
 
 fn converted(history: History, stages: Str, first: Size = 0, policy: Policy = Policy {}) -> Text {

@@ -1,7 +1,9 @@
 // Takes a long series through every call that shares its work among cores, and compares the
 // answers with those of one reading at a time. any_cores.sh runs it on several counts of cores.
 import cores
-import readings { Amount, Coverage, Point, Policy, Rating, Reading, Warning, Warnings }
+import readings {
+  Amount, Coverage, History, Period, Point, Policy, Rating, Reading, Shift, Warning, Warnings,
+}
 
 // It's enough for `encode` to be shared, and leaves the last chunk and the last day cut short.
 const size = 600_011
@@ -60,6 +62,15 @@ fn main() {
   var converted = copy stages
   rating.convert_each(edit converted, policy)
   check("convert_each", converted == flows)
+
+  shifts = List.filled_by(200, i => Shift { position: 3001 * i, reading: stage(i) })
+  history = History.new([
+    Period { start: 10, end: 250_000, rating, shifts },
+    Period { start: 290_000, rating, warnings: Warnings.of([:provisional]), shifts },
+  ])
+  var shifted = copy stages
+  history.convert_each(edit shifted, 7, policy)
+  check("a history", shifted == List.filled_by(size, i => history.flow(stages[i], 7 + i, policy)))
 
   for per_day in [96, 40_000] {
     days = stages.chunks(per_day).map(day => readings.summarize(day, per_day, policy))
