@@ -70,15 +70,6 @@ pub fn History.flow(self, stage: Reading, position: Size, policy: Policy) -> Rea
   period.flow(stage, period.ramp_at(position), position, policy)
 }
 
-// Replaces each stage with its `flow`. The series starts at the position `first`.
-pub fn History.convert_each(self, edit series: [Reading], first: Size, policy: Policy) {
-  require first + series.size - 1 <= Size.largest()
-
-  series.parallel_chunks(chunk_size, (start, edit chunk) => {
-    for i, edit reading in chunk { reading = @flow(reading, first + start + i, policy) }
-  })
-}
-
 fn History.periods_ended_by(self, position: Size) -> Size {
   @periods.partition_point(period => not period.ends_after(position))
 }
@@ -134,6 +125,13 @@ fn Ramp.kind(self) -> Kind { kind_of_sum(@from.kind(), @to.kind()) else :missing
 fn Ramp.units_at(self, position: Size, policy: Policy) -> Units {
   proved require @kind() != :missing, @start <= position < @end
 
-  weighted = i128(@from.units()) * (@end - position) + i128(@to.units()) * (position - @start)
-  Int(weighted.div_round(@end - @start, policy.rounding(@kind())) else never)
+  Int(@units_times_run(position).div_round(@run(), policy.rounding(@kind())) else never)
+}
+
+fn Ramp.run(self) -> Int { @end - @start }
+
+fn Ramp.units_times_run(self, position: Size) -> i128 {
+  proved require @kind() != :missing
+
+  i128(@from.units()) * (@end - position) + i128(@to.units()) * (position - @start)
 }

@@ -65,7 +65,8 @@ pub fn Rating.flow(self, stage: Reading, policy: Policy) -> Reading {
 }
 
 // A stage in ten-thousandths. With a shift added, it may be more than a reading can hold.
-type Height = Int where -2 * max_units <= it <= 2 * max_units
+type Height = Int where -max_height <= it <= max_height
+const max_height = 2 * max_units
 
 inline fn Rating.flow_at(
   self,
@@ -74,8 +75,18 @@ inline fn Rating.flow_at(
   carried: Warnings,
   policy: Policy,
 ) -> Reading {
+  (table_kind, flow) = @table_at(height, policy)
+  warnings = @warnings_at(height, carried, policy)
+
+  // The two doubts add up as they do in a sum, so if they point opposite ways nothing is known.
+  kind = kind_of_sum(height_kind, table_kind) else return pack_missing(:outside_rating, warnings)
+  policy.finish(kind, flow, @places, warnings)
+}
+
+// What the table says of the flow at an exact height.
+inline fn Rating.table_at(self, height: Height, policy: Policy) -> (Kind, Fraction) {
   (bottom, top) = (@points[0], @points[@points.size - 1])
-  (table_kind, flow): (Kind, Fraction) = if height < bottom.stage.units {
+  if height < bottom.stage.units {
     (if bottom.flow == 0 { :exact } else { :at_most }, Fraction { numerator: bottom.flow.units })
   } else if height > top.stage.units and not policy.extrapolates {
     (:at_least, Fraction { numerator: top.flow.units })
@@ -83,13 +94,11 @@ inline fn Rating.flow_at(
     line = @line_for(height)
     (:exact, along_line(@points[line], @points[line + 1], height))
   }
+}
 
-  is_extrapolated = height > top.stage.units and policy.extrapolates
-  warnings = if is_extrapolated { carried.including(:extrapolated) } else { carried }
-
-  // The two doubts add up as they do in a sum, so if they point opposite ways nothing is known.
-  kind = kind_of_sum(height_kind, table_kind) else return pack_missing(:outside_rating, warnings)
-  policy.finish(kind, flow, @places, warnings)
+inline fn Rating.warnings_at(self, height: Height, carried: Warnings, policy: Policy) -> Warnings {
+  is_extrapolated = height > @points[@points.size - 1].stage.units and policy.extrapolates
+  if is_extrapolated { carried.including(:extrapolated) } else { carried }
 }
 
 // Line n joins points n and n + 1. A height above the table gets the last line.
