@@ -19,7 +19,7 @@ pub data Period {
 
 pub type History { pub readonly periods: List<Period> }
   claim every period in @periods {
-    period.ends_after(period.start) and period.has_rising_shifts()
+    period.ends_after(period.start) and are_rising(period.shifts)
   }
   claim every j in 0..@periods.size {
     every i in 0..j { not @periods[i].ends_after(@periods[j].start) }
@@ -40,7 +40,16 @@ pub BadHistory is Shown {
 
 // The periods go from earliest to latest, and there may be gaps between them.
 pub fn History.new(periods: [Period]) -> History fails BadHistory {
+  claim succeeds == every i in 0..periods.size { fault_at(periods, i) is none }
+  claim if succeeds { result.periods == periods }
+  claim if fails BadHistory(fault) { is_first_fault(fault, periods) }
+
   for i, period in periods {
+    invariant every j in 0..i { fault_at(periods, j) is none }
+    invariant every k in 0..i {
+      every j in 0..k { not periods[j].ends_after(periods[k].start) }
+    }
+
     if not period.ends_after(period.start) { fail :ends_too_soon(i) }
     if i > 0 and periods[i - 1].ends_after(period.start) { fail :starts_too_soon(i) }
     if not period.has_rising_shifts() { fail :shifts_not_rising(i) }
@@ -55,7 +64,13 @@ fn Period.ends_after(self, position: Size) -> Bool {
 }
 
 fn Period.has_rising_shifts(self) -> Bool {
+  claim result == are_rising(@shifts)
+
   for i in 1..@shifts.size {
+    invariant every k in 0..min(i, @shifts.size) {
+      every j in 0..k { @shifts[j].position < @shifts[k].position }
+    }
+
     if @shifts[i].position <= @shifts[i - 1].position { return false }
   }
 
@@ -71,6 +86,9 @@ pub fn History.flow(self, stage: Reading, position: Size, policy: Policy) -> Rea
 }
 
 fn History.periods_ended_by(self, position: Size) -> Size {
+  claim result <= @periods.size
+  claim every i, period in @periods { period.ends_after(position) == (i >= result) }
+
   @periods.partition_point(period => not period.ends_after(position))
 }
 
@@ -83,10 +101,8 @@ fn Period.flow(self, stage: Reading, ramp: Ramp, position: Size, policy: Policy)
   proved require ramp.start <= position < ramp.end
 
   warnings = stage.warnings().union(@warnings.union(ramp.warnings()))
-  if policy.refusal(stage.with_warnings(warnings)) is some(reason) {
-    return pack_missing(reason, warnings)
-  }
-
+  if stage.kind() == :missing { return pack_missing(stage.reason(), warnings) }
+  if warnings.has_any(policy.rejects) { return pack_missing(:rejected, warnings) }
   kind = kind_of_sum(stage.kind(), ramp.kind()) else return pack_missing(:indeterminate, warnings)
   @rating.flow_at(kind, stage.units() + ramp.units_at(position, policy), warnings, policy)
 }
@@ -124,6 +140,8 @@ fn Ramp.kind(self) -> Kind { kind_of_sum(@from.kind(), @to.kind()) else :missing
 // The shift at a position, which isn't a Reading since it may need more than six digits.
 fn Ramp.units_at(self, position: Size, policy: Policy) -> Units {
   proved require @kind() != :missing, @start <= position < @end
+  claim policy.is_rounded(result, @kind(), @units_times_run(position), @run())
+  claim if @from == @to { result == @from.units() }
 
   Int(@units_times_run(position).div_round(@run(), policy.rounding(@kind())) else never)
 }
@@ -131,7 +149,8 @@ fn Ramp.units_at(self, position: Size, policy: Policy) -> Units {
 fn Ramp.run(self) -> Int { @end - @start }
 
 fn Ramp.units_times_run(self, position: Size) -> i128 {
-  proved require @kind() != :missing
+  proved require @kind() != :missing, @start <= position < @end
+  claim -max_units * @run() <= result <= max_units * @run()
 
   i128(@from.units()) * (@end - position) + i128(@to.units()) * (position - @start)
 }

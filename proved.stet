@@ -1,7 +1,7 @@
 // The rules of NOTES.md, stated from a user's side. Nothing imports this file, which is only here
 // to be proved.
 import ./readings {
-  Kind, Number, Places, Policy, Rating, Reading, Reason, Summary, Warning, decode, encode,
+  History, Kind, Number, Places, Policy, Rating, Reading, Reason, Summary, Warning, decode, encode,
   summarize,
 }
 
@@ -90,6 +90,21 @@ pub proof fn measurements_stay_in_arithmetic(
   claim a.plus(b, policy).value() == kept and a.minus(b, policy).value() == kept
   claim a.times(b, places, policy).value() == kept
   claim a.divided_by(b, places, policy).value() == kept
+}
+
+// A history gives a measured stage a flow that's measured too, so it stays in the summaries.
+pub proof fn measurements_stay_in_flows(
+  history: History,
+  stage: Reading,
+  position: Size,
+  policy: Policy,
+) {
+  require stage.value() is not :missing(_) or was_measured_but_not_stated(stage)
+
+  spec flow = history.flow(stage, position, policy)
+  claim flow.value() is not :missing(_)
+    or was_measured_but_not_stated(flow)
+    or flow.warnings().has_any(policy.rejects)
 }
 
 spec fn was_measured_but_not_stated(reading: Reading) -> Bool {

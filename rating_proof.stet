@@ -37,22 +37,8 @@ pub proof fn flows_are_true(
   spec (numerator, run) = (rating.flow_times_run(line, true_stage), rating.run(line))
   claim flow.is_true_of(numerator, run)
 
-  if flow.kind() == :missing { return }
-  height = stage.units()
-  (bottom, top) = (rating.points[0], rating.points[rating.points.size - 1])
-  if height < bottom.stage.units {
-    // No flow in the table is less than its first.
-    stays_between_its_points(rating, line, true_stage)
-    holds_for_another(flow, bottom.flow.units, 1, numerator, run)
-  } else if height > top.stage.units and not policy.extrapolates {
-    holds_for_another(flow, top.flow.units, 1, numerator, run)
-  } else {
-    used = rating.line_for(height)
-
-    // The true flow is on the same side of the reading's as the true stage is.
-    if true_stage <= height { never_falls(rating, line, true_stage, used, height) }
-    if height <= true_stage { never_falls(rating, used, height, line, true_stage) }
-    holds_for_another(flow, rating.flow_times_run(used, height), rating.run(used), numerator, run)
+  if policy.can_use(stage) {
+    holds_on_a_line(rating, stage.kind(), stage.units(), stage.warnings(), true_stage, line, policy)
   }
 }
 
@@ -73,14 +59,15 @@ pub proof fn low_flows_are_true(
   spec flow = rating.flow(stage, policy)
   claim flow.is_true_of(true_flow, 1)
 
-  if flow.kind() != :missing and stage.units() >= bottom.stage.units {
-    flows_are_true(rating, stage, bottom.stage.units, 0, policy)
-    holds_for_another(
-      flow,
-      rating.flow_times_run(0, bottom.stage.units),
-      rating.run(0),
+  if policy.can_use(stage) {
+    holds_below_the_table(
+      rating,
+      stage.kind(),
+      stage.units(),
+      stage.warnings(),
+      true_stage,
       true_flow,
-      1,
+      policy,
     )
   }
 }
@@ -101,14 +88,15 @@ pub proof fn high_flows_are_true(
   spec flow = rating.flow(stage, policy)
   claim flow.is_true_of(true_flow, 1)
 
-  if flow.kind() != :missing and stage.units() <= top.stage.units {
-    flows_are_true(rating, stage, top.stage.units, line, policy)
-    holds_for_another(
-      flow,
-      rating.flow_times_run(line, top.stage.units),
-      rating.run(line),
+  if policy.can_use(stage) {
+    holds_above_the_table(
+      rating,
+      stage.kind(),
+      stage.units(),
+      stage.warnings(),
+      true_stage,
       true_flow,
-      1,
+      policy,
     )
   }
 }
@@ -143,11 +131,125 @@ pub proof fn stages_get_flows(rating: Rating, stage: Reading, line: Int, policy:
   spec (numerator, run) = (rating.flow_times_run(line, height), rating.run(line))
   claim flow.answers(stage.kind(), numerator, run, rating.places)
 
+  heights_get_flows(rating, stage.kind(), height, stage.warnings(), line, policy)
+}
+
+spec fn could_stand_for(kind: Kind, units: Int, truth: Int) -> Bool {
+  (kind == :at_least or truth <= units) and (kind == :at_most or truth >= units)
+}
+
+// These four are about a height and not a reading, so that they serve for a shifted stage too.
+proof fn holds_on_a_line(
+  rating: Rating,
+  kind: Kind,
+  height: Height,
+  warnings: Warnings,
+  true_height: Int,
+  line: Int,
+  policy: Policy,
+) {
+  require could_stand_for(kind, height, true_height), rating.covers(line, true_height)
+
+  spec flow = rating.flow_at(kind, height, warnings, policy)
+  spec (numerator, run) = (rating.flow_times_run(line, true_height), rating.run(line))
+  claim flow.is_true_of(numerator, run)
+
+  if flow.kind() == :missing { return }
+  (bottom, top) = (rating.points[0], rating.points[rating.points.size - 1])
+  if height < bottom.stage.units {
+    // No flow in the table is less than its first.
+    stays_between_its_points(rating, line, true_height)
+    holds_for_another(flow, bottom.flow.units, 1, numerator, run)
+  } else if height > top.stage.units and not policy.extrapolates {
+    holds_for_another(flow, top.flow.units, 1, numerator, run)
+  } else {
+    used = rating.line_for(height)
+
+    // The true flow is on the same side of the reading's as the true stage is.
+    if true_height <= height { never_falls(rating, line, true_height, used, height) }
+    if height <= true_height { never_falls(rating, used, height, line, true_height) }
+    holds_for_another(flow, rating.flow_times_run(used, height), rating.run(used), numerator, run)
+  }
+}
+
+proof fn holds_below_the_table(
+  rating: Rating,
+  kind: Kind,
+  height: Height,
+  warnings: Warnings,
+  true_height: Int,
+  true_flow: Int,
+  policy: Policy,
+) {
+  spec bottom = rating.points[0]
+
+  require could_stand_for(kind, height, true_height), true_height < bottom.stage.units
+  require 0 <= true_flow <= bottom.flow.units
+
+  spec flow = rating.flow_at(kind, height, warnings, policy)
+  claim flow.is_true_of(true_flow, 1)
+
+  if flow.kind() != :missing and height >= bottom.stage.units {
+    holds_on_a_line(rating, kind, height, warnings, bottom.stage.units, 0, policy)
+    holds_for_another(
+      flow,
+      rating.flow_times_run(0, bottom.stage.units),
+      rating.run(0),
+      true_flow,
+      1,
+    )
+  }
+}
+
+proof fn holds_above_the_table(
+  rating: Rating,
+  kind: Kind,
+  height: Height,
+  warnings: Warnings,
+  true_height: Int,
+  true_flow: Int,
+  policy: Policy,
+) {
+  spec (line, top) = (rating.points.size - 2, rating.points[rating.points.size - 1])
+
+  require could_stand_for(kind, height, true_height), true_height > top.stage.units
+  require true_flow >= top.flow.units, not policy.extrapolates
+
+  spec flow = rating.flow_at(kind, height, warnings, policy)
+  claim flow.is_true_of(true_flow, 1)
+
+  if flow.kind() != :missing and height <= top.stage.units {
+    holds_on_a_line(rating, kind, height, warnings, top.stage.units, line, policy)
+    holds_for_another(
+      flow,
+      rating.flow_times_run(line, top.stage.units),
+      rating.run(line),
+      true_flow,
+      1,
+    )
+  }
+}
+
+proof fn heights_get_flows(
+  rating: Rating,
+  kind: Kind,
+  height: Height,
+  warnings: Warnings,
+  line: Int,
+  policy: Policy,
+) {
+  require kind != :missing, rating.covers(line, height)
+  require policy.extrapolates or height <= rating.points[line + 1].stage.units
+
+  spec flow = rating.flow_at(kind, height, warnings, policy)
+  spec (numerator, run) = (rating.flow_times_run(line, height), rating.run(line))
+  claim flow.answers(kind, numerator, run, rating.places)
+
   // At a point, two lines give the same flow.
   used = rating.line_for(height)
   never_falls(rating, line, height, used, height)
   (used_numerator, used_run) = (rating.flow_times_run(used, height), rating.run(used))
-  answers_another(flow, stage.kind(), used_numerator, used_run, numerator, run, rating.places)
+  answers_another(flow, kind, used_numerator, used_run, numerator, run, rating.places)
 }
 
 proof fn answers_another(

@@ -13,7 +13,7 @@ part warnings, word, text, storage, policy, arithmetic, rating, history, tally, 
 part series, lanes, bands, quarters, parse_lines, line_form, print_lines, layout
 part fast_arithmetic, fast_scaling, fast_rating, fast_history, fast_summary
 part fast_parsing, fast_printing
-part rating_proof, summary_proof, text_proof
+part rating_proof, history_proof, summary_proof, text_proof
 
 // These only show that the fast paths give the plain code's answers.
 part proofs/arithmetic_proof, proofs/lanes_proof, proofs/blocks_proof

@@ -1,0 +1,289 @@
+// What a history's flows are, in terms of its periods and shifts. None of this is compiled.
+
+part of readings
+
+pub spec fn are_rising(shifts: [Shift]) -> Bool {
+  every j in 0..shifts.size {
+    every i in 0..j { shifts[i].position < shifts[j].position }
+  }
+}
+
+pub spec fn fault_at(periods: [Period], i: Size) -> BadHistory? {
+  require i < periods.size
+
+  start = periods[i].start
+  if periods[i].end is some(end) and end <= start { return :ends_too_soon(i) }
+  if i > 0 and not (periods[i - 1].end is some(end) and end <= start) { return :starts_too_soon(i) }
+  if are_rising(periods[i].shifts) { none } else { :shifts_not_rising(i) }
+}
+
+pub spec fn is_first_fault(fault: BadHistory, periods: [Period]) -> Bool {
+  match fault {
+    :ends_too_soon(i) | :starts_too_soon(i) | :shifts_not_rising(i) => i < periods.size
+      and fault_at(periods, i) == fault
+      and every j in 0..i { fault_at(periods, j) is none }
+  }
+}
+
+pub spec fn Period.has(self, position: Int) -> Bool {
+  @start <= position and if @end is some(end) { position < end }
+}
+
+// Whether a period is the history's at this position.
+pub spec fn History.applies(self, period: Period, position: Int) -> Bool {
+  period.has(position) and any other in @periods { identical(other, period) }
+}
+
+// The shifts that count at a position: none, one, or the two on either side of it.
+pub spec fn Period.shifts_at(self, position: Int) -> (Shift?, Shift?) {
+  last = @shifts.find_last_where(shift => shift.position <= position) else return (none, none)
+  (@shifts[last], if @shifts[last].position == position { none } else { @shifts.get(last + 1) })
+}
+
+// What a stage and its shift truly are, in ten-thousandths, and so the shifts on either side of it.
+pub spec data Truth { stage: Int, shift: Int, first_shift: Int, second_shift: Int }
+
+pub spec fn Period.could_shift_by(self, truth: Truth, position: Int, policy: Policy) -> Bool {
+  match @shifts_at(position) {
+    (none, _) => truth.shift == 0
+    (some(only), none) => only.reading.could_be(truth.shift)
+    (some(a), some(b)) => {
+      weighted =
+        truth.first_shift * (b.position - position) + truth.second_shift * (position - a.position)
+      a.reading.could_be(truth.first_shift)
+        and b.reading.could_be(truth.second_shift)
+        and policy.rounds_to(truth.shift, weighted, b.position - a.position)
+    }
+  }
+}
+
+// Whatever the limits stand for, a flow is true of its period's rating at the true stage plus the
+// true shift. On a line, below the table and above it, that means what it does in
+// rating_proof.stet.
+pub proof fn shifted_flows_are_true(
+  history: History,
+  period: Period,
+  stage: Reading,
+  position: Size,
+  truth: Truth,
+  line: Int,
+  true_flow: Int,
+  policy: Policy,
+) {
+  require history.applies(period, position), stage.could_be(truth.stage)
+  require period.could_shift_by(truth, position, policy)
+
+  spec (rating, true_height) = (period.rating, truth.stage + truth.shift)
+  spec (bottom, top) = (rating.points[0], rating.points[rating.points.size - 1])
+  spec flow = history.flow(stage, position, policy)
+  claim if rating.covers(line, true_height) {
+    flow.is_true_of(rating.flow_times_run(line, true_height), rating.run(line))
+  }
+
+  claim if true_height < bottom.stage.units and 0 <= true_flow <= bottom.flow.units {
+    flow.is_true_of(true_flow, 1)
+  }
+
+  claim if true_height > top.stage.units and true_flow >= top.flow.units {
+    policy.extrapolates or flow.is_true_of(true_flow, 1)
+  }
+
+  periods_are_found(history, period, stage, position, policy)
+  if flow.kind() == :missing { return }
+  ramp = period.ramp_at(position)
+  kind = kind_of_sum(stage.kind(), ramp.kind()) else never
+  shifts_are_true(period, position, truth, policy)
+  height = stage.units() + ramp.units_at(position, policy)
+  warnings = stage.warnings().union(period.warnings.union(ramp.warnings()))
+  prove flow == rating.flow_at(kind, height, warnings, policy)
+  prove could_stand_for(kind, height, true_height)
+  if rating.covers(line, true_height) {
+    holds_on_a_line(rating, kind, height, warnings, true_height, line, policy)
+  }
+
+  if true_height < bottom.stage.units and 0 <= true_flow <= bottom.flow.units {
+    holds_below_the_table(rating, kind, height, warnings, true_height, true_flow, policy)
+  }
+
+  if true_height > top.stage.units and true_flow >= top.flow.units and not policy.extrapolates {
+    holds_above_the_table(rating, kind, height, warnings, true_height, true_flow, policy)
+  }
+}
+
+// Where fewer than two shifts count, a plain zero adds no doubts.
+pub spec fn or_zero(shift: Shift?) -> Reading { shift?.reading else Reading.exact(0, 0) }
+
+// A flow has its inputs' warnings and limits, and is missing for the first reason that applies.
+pub proof fn shifted_flows_keep_doubts(
+  history: History,
+  period: Period,
+  stage: Reading,
+  position: Size,
+  policy: Policy,
+) {
+  require history.applies(period, position)
+
+  spec shifts = period.shifts_at(position)
+  spec (a, b) = (or_zero(shifts.0), or_zero(shifts.1))
+  spec warnings = stage.warnings().union(period.warnings.union(a.warnings().union(b.warnings())))
+  spec kinds = [stage.kind(), a.kind(), b.kind()]
+  spec flow = history.flow(stage, position, policy)
+  claim flow.is_marked_for(warnings, policy)
+    or policy.extrapolates and flow.is_marked_for(warnings.including(:extrapolated), policy)
+  claim if flow.kind() == :exact { kinds.all(kind => kind == :exact) }
+  claim if stage.kind() == :missing {
+    flow.value() == stage.value()
+  } else if warnings.has_any(policy.rejects) {
+    flow.value() == :missing(:rejected)
+  } else if kinds.has(:missing) or kinds.has(:at_most) and kinds.has(:at_least) {
+    flow.value() == :missing(:indeterminate)
+  }
+
+  periods_are_found(history, period, stage, position, policy)
+  ramps_join_the_shifts(period, position)
+  prove period.ramp_at(position).warnings() == a.warnings().union(b.warnings())
+}
+
+// Calling every flow missing would keep the rules above. Exact, usable inputs get the rating's own
+// flow, even if their sum doesn't fit in a reading.
+pub proof fn shifted_stages_get_flows(
+  history: History,
+  period: Period,
+  stage: Reading,
+  position: Size,
+  truth: Truth,
+  line: Int,
+  policy: Policy,
+) {
+  require history.applies(period, position), stage.could_be(truth.stage)
+  require period.could_shift_by(truth, position, policy)
+
+  spec shifts = period.shifts_at(position)
+  spec (a, b) = (or_zero(shifts.0), or_zero(shifts.1))
+  spec warnings = stage.warnings().union(period.warnings.union(a.warnings().union(b.warnings())))
+  spec (rating, height) = (period.rating, truth.stage + truth.shift)
+
+  require stage.kind() == :exact, a.kind() == :exact, b.kind() == :exact
+  require not warnings.has_any(policy.rejects), rating.covers(line, height)
+  require policy.extrapolates or height <= rating.points[line + 1].stage.units
+
+  spec flow = history.flow(stage, position, policy)
+  claim flow.answers(:exact, rating.flow_times_run(line, height), rating.run(line), rating.places)
+
+  periods_are_found(history, period, stage, position, policy)
+  ramps_join_the_shifts(period, position)
+  shifts_are_true(period, position, truth, policy)
+  ramp = period.ramp_at(position)
+  prove ramp.kind() == :exact and ramp.warnings() == a.warnings().union(b.warnings())
+  prove height == stage.units() + ramp.units_at(position, policy)
+  prove flow == rating.flow_at(:exact, height, warnings, policy)
+  heights_get_flows(rating, :exact, height, warnings, line, policy)
+}
+
+pub proof fn gaps_have_no_flows(history: History, stage: Reading, position: Size, policy: Policy) {
+  require every period in history.periods { not period.has(position) }
+
+  spec flow = history.flow(stage, position, policy)
+  claim flow.warnings() == stage.warnings()
+  claim flow.value()
+    == if stage.kind() == :missing {
+      stage.value()
+    } else {
+      :missing(if stage.warnings().has_any(policy.rejects) { :rejected } else { :outside_rating })
+    }
+}
+
+proof fn periods_are_found(
+  history: History,
+  period: Period,
+  stage: Reading,
+  position: Size,
+  policy: Policy,
+) {
+  require history.applies(period, position)
+
+  claim are_rising(period.shifts)
+  claim history.flow(stage, position, policy)
+    == period.flow(stage, period.ramp_at(position), position, policy)
+
+  index = history.periods_ended_by(position)
+  prove index < history.periods.size and identical(history.periods[index], period)
+}
+
+proof fn ramps_join_the_shifts(period: Period, position: Size) {
+  require are_rising(period.shifts)
+
+  spec ramp = period.ramp_at(position)
+  claim match period.shifts_at(position) {
+    (none, second) => second is none and ramp.from == Reading.exact(0, 0) and ramp.to == ramp.from
+    (some(only), none) => ramp.from == only.reading and ramp.to == only.reading
+    (some(a), some(b)) =>
+      (ramp.start, ramp.from, ramp.end, ramp.to) == (a.position, a.reading, b.position, b.reading)
+  }
+
+  reached = period.shifts.partition_point(shift => shift.position <= position)
+  prove every i, shift in period.shifts { (shift.position <= position) == (i < reached) }
+}
+
+proof fn shifts_are_true(period: Period, position: Size, truth: Truth, policy: Policy) {
+  spec ramp = period.ramp_at(position)
+
+  require are_rising(period.shifts), ramp.kind() != :missing
+  require period.could_shift_by(truth, position, policy)
+
+  claim could_stand_for(ramp.kind(), ramp.units_at(position, policy), truth.shift)
+
+  ramps_join_the_shifts(period, position)
+  if period.shifts_at(position) is (some(_), some(_)) {
+    ramps_are_true(ramp, position, truth, policy)
+  }
+}
+
+proof fn ramps_are_true(ramp: Ramp, position: Size, truth: Truth, policy: Policy) {
+  spec weighted =
+    truth.first_shift * (ramp.end - position) + truth.second_shift * (position - ramp.start)
+
+  require ramp.kind() != :missing, ramp.start <= position < ramp.end
+  require ramp.from.could_be(truth.first_shift), ramp.to.could_be(truth.second_shift)
+  require policy.rounds_to(truth.shift, weighted, ramp.end - ramp.start)
+
+  claim could_stand_for(ramp.kind(), ramp.units_at(position, policy), truth.shift)
+
+  prove could_stand_for(ramp.kind(), ramp.from.units(), truth.first_shift)
+  prove could_stand_for(ramp.kind(), ramp.to.units(), truth.second_shift)
+  prove could_stand_for(ramp.kind(), ramp.units_times_run(position), weighted)
+  rounding_keeps_truth(
+    ramp.kind(),
+    ramp.units_at(position, policy),
+    ramp.units_times_run(position),
+    truth.shift,
+    weighted,
+    ramp.run(),
+    policy,
+  )
+}
+
+// Whether a number is a quotient, rounded as a result of this kind should be.
+spec fn Policy.is_rounded(self, number: Int, kind: Kind, dividend: Int, divisor: Int) -> Bool {
+  match kind {
+    :at_most => is_floor(-number, -dividend, divisor)
+    :at_least => is_floor(number, dividend, divisor)
+    else => @rounds_to(number, dividend, divisor)
+  }
+}
+
+proof fn rounding_keeps_truth(
+  kind: Kind,
+  number: Int,
+  dividend: Int,
+  true_number: Int,
+  true_dividend: Int,
+  divisor: Int,
+  policy: Policy,
+) {
+  require divisor >= 1, could_stand_for(kind, dividend, true_dividend)
+  require policy.is_rounded(number, kind, dividend, divisor)
+  require policy.rounds_to(true_number, true_dividend, divisor)
+
+  claim could_stand_for(kind, number, true_number)
+}
