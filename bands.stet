@@ -13,9 +13,12 @@ type Band {
   // A flow of zero, with the kind, places and warnings that the rating gives these flows.
   zero: Reading,
 }
+  claim @base + (@high - @low) * @rise <= 1 << 60
 
 // Returns none if the flows from here on are too large for a reading, or for 64 bits.
 fn Rating.band_from(self, low: Height, policy: Policy) -> Band? {
+  claim if result is some(band) { @has_band(band, policy) and band.high >= low }
+
   (kind, flow) = @table_at(low, policy)
   (last, rise) = @straight_from(low, policy)
   base = try Dividend.of(flow.numerator)
@@ -25,6 +28,12 @@ fn Rating.band_from(self, low: Height, policy: Policy) -> Band? {
     if base > most { continue }
     high = if rise == 0 { last } else { min(last, low + (most - base) / rise) }
     zero = pack(kind, 0, places, @warnings_at(low, no_warnings, policy))
+    prove every height in low..=high {
+      @gives(height, zero.word, base + (height - low) * rise, divisor, policy)
+    } by {
+      lines_are_straight(self, low, height, policy)
+    }
+
     return Band { low, high, base, rise, divisor, zero }
   }
 
@@ -33,6 +42,8 @@ fn Rating.band_from(self, low: Height, policy: Policy) -> Band? {
 
 // The last height that's on the same straight line as this one, and that line's rise in flow.
 fn Rating.straight_from(self, height: Height, policy: Policy) -> (Height, Dividend) {
+  claim result.0 >= height
+
   (bottom, top) = (@points[0].stage.units, @points[@points.size - 1].stage.units)
   if height < bottom { return (bottom - 1, 0) }
   if height > top and not policy.extrapolates { return (max_height, 0) }
@@ -59,6 +70,8 @@ const least_cells = 1024
 
 // Makes an index that's no larger than this many stages are worth.
 fn Rating.band_index(self, stages: Size, policy: Policy) -> BandIndex {
+  claim every band in result.bands { @has_band(band, policy) }
+
   if stages < @points.size {
     return BandIndex { bands: [], first: 0, bits: 0, guesses: [0] }
   }
@@ -71,6 +84,9 @@ fn Rating.band_index(self, stages: Size, policy: Policy) -> BandIndex {
   (first, last) = (bottom - (1 << bits), top + (1 << bits))
   var bands = List<Band>(), guesses: List<Size> = [0], low = -max_height
   while low <= max_height and @band_from(low, policy) is some(band) {
+    invariant every made in bands { @has_band(made, policy) }
+    decreases max_height - low
+
     guesses.grow_to(max(min(band.high, last) - first, 0) / (1 << bits) + 1, bands.size)
     bands.push(band)
     low = band.high + 1
@@ -86,6 +102,8 @@ inline fn BandIndex.cell_of(self, height: LaneHeight) -> Size {
 // Returns the `zero` of the height's band, and the dividend and divisor of its flow's number. The
 // first is blank if there's no band.
 inline fn BandIndex.look_up(self, height: LaneHeight, cell: Size) -> (u32, Dividend, Divisor) {
+  proved require cell < @guesses.size
+
   var at = @guesses[cell]
   if at + 1 < @bands.size and @bands[at].high < height {
     at = if height <= @bands[at + 1].high {

@@ -146,7 +146,9 @@ fn Ramp.units_at(self, position: Size, policy: Policy) -> Units {
   Int(@units_times_run(position).div_round(@run(), policy.rounding(@kind())) else never)
 }
 
-fn Ramp.run(self) -> Int { @end - @start }
+type Run = Int where 1 <= it <= endless
+
+fn Ramp.run(self) -> Run { @end - @start }
 
 fn Ramp.units_times_run(self, position: Size) -> i128 {
   proved require @kind() != :missing, @start <= position < @end

@@ -44,6 +44,24 @@ pub fn printed_lines_come_back(series: [Reading]) -> List<Reading> {
   readings.parse_lines(readings.to_lines(series))
 }
 
+// Wherever a record is cut, its pieces get the flows that it gets whole.
+pub fn pieces_get_the_same_flows(
+  history: History,
+  stages: [Reading],
+  first: Size,
+  cut: Size,
+  policy: Policy,
+) -> Bool {
+  require cut <= stages.size, first + stages.size <= Size.largest()
+  claim result
+
+  var whole = copy stages, pieces = copy stages
+  history.convert_each(edit whole, first, policy)
+  history.convert_each(edit pieces[..cut], first, policy)
+  history.convert_each(edit pieces[cut..], first + cut, policy)
+  pieces == whole
+}
+
 // A reading that was measured but can't be stated leaves its period with no number, however many of
 // the others are usable. No other reading makes all four results indeterminate.
 pub proof fn measurements_stay_in_summaries(period: [Reading], due: Size, policy: Policy) {

@@ -14,6 +14,8 @@ const too_many_quarters = 4 * (max_number + 1)
 // Only floats can be divided in vectors. That gives a guess, and if it's wrong, as it may be for a
 // dividend of over 52 bits, this returns `too_many_quarters`.
 inline fn quarters_of(dividend: Dividend, divisor: Divisor) -> u32 {
+  claim result == too_many_quarters or are_quarters(result, dividend, divisor)
+
   halves = (F64(2 * dividend) / F64(divisor)).to_int_clamped(0, too_many_quarters / 2)
   rest = 2 * dividend - halves * divisor
   if (0 <= rest) & (rest < divisor) { u32(2 * halves + Int(rest != 0)) } else { too_many_quarters }

@@ -80,7 +80,7 @@ pub proof fn high_flows_are_true(
   true_flow: Int,
   policy: Policy,
 ) {
-  spec (line, top) = (rating.points.size - 2, rating.points[rating.points.size - 1])
+  spec top = rating.points[rating.points.size - 1]
 
   require stage.could_be(true_stage), true_stage > top.stage.units
   require true_flow >= top.flow.units, not policy.extrapolates

@@ -16,7 +16,7 @@ part fast_parsing, fast_printing
 part rating_proof, history_proof, summary_proof, text_proof
 
 // These only show that the fast paths give the plain code's answers.
-part proofs/arithmetic_proof, proofs/lanes_proof, proofs/blocks_proof
+part proofs/arithmetic_proof, proofs/lanes_proof, proofs/blocks_proof, proofs/bands_proof
 part proofs/printing_proof, proofs/print_lines_proof
 part proofs/parsing_proof, proofs/line_form_proof, proofs/parse_lines_proof
 

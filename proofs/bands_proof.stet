@@ -1,0 +1,360 @@
+// Why a history's fast path gives the plain version's flows. None of this is compiled.
+
+part of readings
+
+proof fn periods_go_on(history: History, position: Size, later: Size) {
+  spec ended = history.periods_ended_by(position)
+
+  require position <= later,
+    ended == history.periods.size or history.periods[ended].ends_after(later)
+
+  claim history.periods_ended_by(later) == ended
+
+  prove if ended > 0 { not history.periods[ended - 1].ends_after(later) }
+}
+
+proof fn ramps_go_on(period: Period, position: Size, later: Size) {
+  require are_rising(period.shifts), position <= later < period.ramp_at(position).end
+
+  claim period.ramp_at(later) == period.ramp_at(position)
+
+  prove period.shifts.partition_point(shift => shift.position <= later)
+    == period.shifts.partition_point(shift => shift.position <= position)
+}
+
+spec fn are_quarters(quarters: Int, dividend: Int, divisor: Int) -> Bool {
+  error = 4 * dividend - quarters * divisor
+  if quarters % 2 == 0 { error == 0 } else { -divisor < error < divisor }
+}
+
+spec fn Halves.are_of(self, dividend: Int, divisor: Int) -> Bool {
+  @count * divisor + @rest == 2 * dividend and @rest < divisor
+}
+
+proof fn quotients_are_bounded(quotient: Int, dividend: Int, divisor: Int, bound: Int) {
+  require divisor >= 1, is_floor(quotient, dividend, divisor)
+  require -bound * divisor <= dividend <= bound * divisor
+
+  claim -bound <= quotient <= bound
+}
+
+proof fn halves_add_up(a: Halves, b: Halves, a_dividend: Int, b_dividend: Int, divisor: Run) {
+  require a.are_of(a_dividend, divisor), b.are_of(b_dividend, divisor)
+
+  claim are_quarters(quarters_of_sum(a, b, divisor), a_dividend + b_dividend, divisor)
+}
+
+proof fn quarters_are_enough(
+  quarters: Quarters,
+  kind: Kind,
+  dividend: Int,
+  divisor: Int,
+  policy: Policy,
+) {
+  require kind != :missing, divisor >= 1, are_quarters(quarters, dividend, divisor)
+
+  spec number = round_quarters(quarters, kind_bits(kind), policy.ties)
+  claim policy.is_rounded(number, kind, dividend, divisor)
+
+  prove policy.is_rounded(number, kind, quarters, 4)
+  rounds_as_its_quarters(number, quarters, kind, dividend, divisor, policy)
+}
+
+proof fn rounds_as_its_quarters(
+  number: Int,
+  quarters: Int,
+  kind: Kind,
+  dividend: Int,
+  divisor: Int,
+  policy: Policy,
+) {
+  require divisor >= 1, are_quarters(quarters, dividend, divisor)
+  require policy.is_rounded(number, kind, quarters, 4)
+
+  claim policy.is_rounded(number, kind, dividend, divisor)
+
+  extra = quarters - 4 * number
+  prove -3 <= extra <= 3
+  prove (quarters > 0) == (dividend > 0)
+  prove policy.is_rounded(number, kind, dividend, divisor) by { cases extra }
+}
+
+proof fn rounds_one_way(a: Int, b: Int, kind: Kind, dividend: Int, divisor: Int, policy: Policy) {
+  require divisor >= 1
+  require policy.is_rounded(a, kind, dividend, divisor),
+    policy.is_rounded(b, kind, dividend, divisor)
+
+  claim a == b
+}
+
+// Whether this is what a band should say of a height. It only gives up places if it has to.
+spec fn Rating.gives(
+  self,
+  height: Height,
+  zero: u32,
+  dividend: Int,
+  divisor: Int,
+  policy: Policy,
+) -> Bool {
+  (kind, flow) = @table_at(height, policy)
+  places = Int((zero >> places_shift) & 7) + min_places
+  zero == pack(kind, 0, places, @warnings_at(height, no_warnings, policy)).word
+    and dividend == flow.numerator
+    and divisor == flow.denominator * step(places)
+    and (places == @places or places < @places and dividend >= 100_000 * divisor)
+}
+
+spec fn Rating.has_band(self, band: Band, policy: Policy) -> Bool {
+  every height in band.low..=band.high {
+    @gives(
+      height,
+      band.zero.word,
+      band.base + (height - band.low) * band.rise,
+      band.divisor,
+      policy,
+    )
+  }
+}
+
+proof fn lines_are_straight(rating: Rating, low: Height, height: Height, policy: Policy) {
+  spec line = rating.straight_from(low, policy)
+
+  require low <= height <= line.0
+
+  spec (from, to) = (rating.table_at(low, policy), rating.table_at(height, policy))
+  claim to.0 == from.0 and to.1.denominator == from.1.denominator
+  claim to.1.numerator == from.1.numerator + (height - low) * line.1
+  claim rating.warnings_at(height, no_warnings, policy)
+    == rating.warnings_at(low, no_warnings, policy)
+
+  prove rating.line_for(height) == rating.line_for(low)
+}
+
+spec fn Drift.follows(self, ramp: Ramp) -> Bool {
+  require ramp.kind() != :missing
+
+  @kind == ramp.kind() and @run == ramp.run() and every k in 0..@counts.size {
+    @after(k).are_of(k * (ramp.to.units() - ramp.from.units()), @run)
+  }
+}
+
+proof fn drifts_give_shifts(
+  ramp: Ramp,
+  first: Size,
+  start: Halves,
+  drift: Drift,
+  k: Size,
+  policy: Policy,
+) {
+  require ramp.kind() != :missing, ramp.start <= first, first + k < ramp.end, k < drift.counts.size
+  require start.are_of(ramp.units_times_run(first), ramp.run()), drift.follows(ramp)
+
+  spec (quick, plain) = (drift.shift_at(start, k, policy.ties), ramp.units_at(first + k, policy))
+  claim quick == plain
+
+  (change, dividend) = (k * (ramp.to.units() - ramp.from.units()), ramp.units_times_run(first + k))
+  prove dividend == ramp.units_times_run(first) + change
+  halves_add_up(start, drift.after(k), ramp.units_times_run(first), change, drift.run)
+  quarters_are_enough(
+    quarters_of_sum(start, drift.after(k), drift.run),
+    drift.kind,
+    dividend,
+    drift.run,
+    policy,
+  )
+  rounds_one_way(quick, plain, drift.kind, dividend, drift.run, policy)
+}
+
+// What `quick_flows` does for one stage, once it has the shift.
+spec fn quick_flow(
+  stage: Reading,
+  shift_kind: Kind,
+  shift: Quarters,
+  added: Warnings,
+  index: BandIndex,
+  policy: Policy,
+) -> u32 {
+  height = lane_units(stage.word) + shift
+  (zero, dividend, divisor) = index.look_up(height, index.cell_of(height))
+  flow_word(stage.word, shift_kind, zero, quarters_of(dividend, divisor), added, policy)
+}
+
+proof fn quick_flows_are_plain(
+  period: Period,
+  stage: Reading,
+  ramp: Ramp,
+  position: Size,
+  index: BandIndex,
+  policy: Policy,
+) {
+  spec added = period.warnings.union(ramp.warnings())
+
+  require ramp.kind() != :missing,
+    ramp.start <= position < ramp.end,
+    not added.has_any(policy.rejects)
+  require every band in index.bands { period.rating.has_band(band, policy) }
+
+  spec shift = ramp.units_at(position, policy)
+  spec word = quick_flow(stage, ramp.kind(), shift, added, index, policy)
+
+  require word != blank.word
+
+  claim word == period.flow(stage, ramp, position, policy).word
+
+  prove policy.can_use(stage)
+  prove lane_units(stage.word) == stage.units()
+  height = stage.units() + shift
+  found = index.look_up(height, index.cell_of(height))
+  (rating, kind, quarters) = (period.rating, ramp.kind(), quarters_of(found.1, found.2))
+  prove word == flow_word(stage.word, kind, found.0, quarters, added, policy)
+  prove found.0 != blank.word
+  bands_are_found(rating, index, height, policy)
+  bands_give_flows(period, stage, ramp, position, found.0, found.1, found.2, quarters, policy)
+}
+
+spec fn lane_units(word: u32) -> Int { number_in(word) * steps[Int((word >> places_shift) & 7)] }
+
+proof fn bands_are_found(rating: Rating, index: BandIndex, height: Height, policy: Policy) {
+  require every band in index.bands { rating.has_band(band, policy) }
+
+  spec found = index.look_up(height, index.cell_of(height))
+  claim found.0 == blank.word or rating.gives(height, found.0, found.1, found.2, policy)
+}
+
+proof fn bands_give_flows(
+  period: Period,
+  stage: Reading,
+  ramp: Ramp,
+  position: Size,
+  zero: u32,
+  dividend: Dividend,
+  divisor: Divisor,
+  quarters: u32,
+  policy: Policy,
+) {
+  require policy.can_use(stage), ramp.kind() != :missing, ramp.start <= position < ramp.end
+
+  spec (rating, shift) = (period.rating, ramp.kind())
+  spec added = period.warnings.union(ramp.warnings())
+  spec height = stage.units() + ramp.units_at(position, policy)
+  spec word = flow_word(stage.word, shift, zero, quarters, added, policy)
+
+  require not added.has_any(policy.rejects), word != blank.word
+  require rating.gives(height, zero, dividend, divisor, policy)
+  require quarters == too_many_quarters or are_quarters(quarters, dividend, divisor)
+
+  claim word == period.flow(stage, ramp, position, policy).word
+
+  carried = stage.warnings().union(added)
+  prove not carried.has_any(policy.rejects)
+  height_kind = kind_of_sum(stage.kind(), shift) else :missing
+  (table_kind, flow) = rating.table_at(height, policy)
+  places: Places = Int((zero >> places_shift) & 7) + min_places
+  own = rating.warnings_at(height, no_warnings, policy)
+  words_are_packed(stage, shift, table_kind, places, own, quarters, added, policy)
+  kind = kind_of_sum(height_kind, table_kind) else never
+  number = round_quarters(quarters, kind_bits(kind), policy.ties)
+  prove quarters != too_many_quarters
+  quarters_are_enough(quarters, kind, dividend, divisor, policy)
+  prove carried.union(own) == rating.warnings_at(height, carried, policy)
+  finishes_at(number, places, kind, flow, rating.places, carried.union(own), policy)
+  prove word == rating.flow_at(height_kind, height, carried, policy).word
+}
+
+// What `flow_word` does, in terms of readings and not of bits.
+proof fn words_are_packed(
+  stage: Reading,
+  shift: Kind,
+  table_kind: Kind,
+  places: Places,
+  own: Warnings,
+  quarters: u32,
+  added: Warnings,
+  policy: Policy,
+) {
+  require table_kind != :missing
+
+  spec zero = pack(table_kind, 0, places, own).word
+  spec word = flow_word(stage.word, shift, zero, quarters, added, policy)
+
+  require word != blank.word
+
+  spec height_kind = kind_of_sum(stage.kind(), shift) else :missing
+  spec kind = kind_of_sum(height_kind, table_kind) else :missing
+  spec number = round_quarters(quarters, kind_bits(kind), policy.ties)
+  spec warnings = stage.warnings().union(added).union(own)
+  claim kind != :missing
+    and 0 <= number <= max_number
+    and word == pack(kind, number, places, policy.carry(warnings)).word
+
+  prove stage.word & kind_mask == kind_bits(stage.kind())
+  prove zero & kind_mask == kind_bits(table_kind)
+  kind_bits_add_up(stage.kind(), shift)
+  kind_bits_add_up(height_kind, table_kind)
+  prove kind != :missing and 0 <= number <= max_number
+  parts_are_packed(stage, table_kind, kind, number, places, own, added, policy)
+}
+
+proof fn kind_bits_add_up(a: Kind, b: Kind) {
+  claim kind_bits_of_sum(kind_bits(a), kind_bits(b)) == kind_bits(kind_of_sum(a, b) else :missing)
+}
+
+proof fn parts_are_packed(
+  stage: Reading,
+  table_kind: Kind,
+  kind: Kind,
+  number: Number,
+  places: Places,
+  own: Warnings,
+  added: Warnings,
+  policy: Policy,
+) {
+  require table_kind != :missing, kind != :missing, number >= 0
+
+  spec bare = (pack(table_kind, 0, places, own).word & ~kind_mask) | (u32(number) <<% payload_shift)
+  spec word = bare | kind_bits(kind) | ((stage.word & warnings_mask) | u32(added.bits))
+  claim policy.carry_in(word)
+    == pack(kind, number, places, policy.carry(stage.warnings().union(added).union(own))).word
+}
+
+proof fn finishes_at(
+  number: Number,
+  kept: Places,
+  kind: Kind,
+  value: Fraction,
+  places: Places,
+  warnings: Warnings,
+  policy: Policy,
+) {
+  spec divisor = value.denominator * step(kept)
+
+  require kind != :missing, policy.is_rounded(number, kind, value.numerator, divisor)
+  require kept == places or kept < places and value.numerator >= 100_000 * divisor
+
+  claim policy.finish(kind, value, places, warnings)
+    == pack(kind, number, kept, policy.carry(warnings))
+
+  plain = value.numerator.div_round(divisor, policy.rounding(kind)) else never
+  rounds_one_way(number, plain, kind, value.numerator, divisor, policy)
+  prove policy.rounded(kind, value, kept) == number
+  prove every finer in kept + 1..=places { policy.rounded(kind, value, finer) is none } by {
+    needs_seven_digits(kind, value, kept, finer, policy)
+  }
+
+  prove policy.fitted(kind, value, places) == (number, kept)
+}
+
+proof fn needs_seven_digits(
+  kind: Kind,
+  value: Fraction,
+  kept: Places,
+  finer: Places,
+  policy: Policy,
+) {
+  require kept < finer, value.numerator >= 100_000 * (value.denominator * step(kept))
+
+  claim policy.rounded(kind, value, finer) is none
+
+  prove step(kept) >= 10 * step(finer)
+  prove value.numerator >= 1_000_000 * (value.denominator * step(finer))
+}
