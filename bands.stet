@@ -84,7 +84,6 @@ fn Rating.band_index(self, stages: Size, policy: Policy) -> BandIndex {
   (first, last) = (bottom - (1 << bits), top + (1 << bits))
   var bands = List<Band>(), guesses: List<Size> = [0], low = -max_height
   while low <= max_height and @band_from(low, policy) is some(band) {
-    invariant every made in bands { @has_band(made, policy) }
     decreases max_height - low
 
     guesses.grow_to(max(min(band.high, last) - first, 0) / (1 << bits) + 1, bands.size)

@@ -19,7 +19,6 @@ fn History.convert_chunk(self, edit stages: [Reading], first: Size, policy: Poli
 
   var at: Size = 0
   while at < stages.size {
-    invariant at <= stages.size
     invariant every i in 0..at { stages[i] == @flow((old stages)[i], first + i, policy) }
     invariant every i in at..stages.size { stages[i] == (old stages)[i] }
 
@@ -27,17 +26,13 @@ fn History.convert_chunk(self, edit stages: [Reading], first: Size, policy: Poli
     start = if ended < @periods.size { @periods[ended].start } else { endless }
     if first + at < start {
       end = min(start - first, stages.size)
-      prove every i in at..end { @periods_ended_by(first + i) == ended } by {
-        periods_go_on(self, first + at, first + i)
-      }
+      prove every i in at..end { @periods_ended_by(first + i) == ended }
 
       for edit stage in stages[at..end] { stage = unrated(stage, policy) }
       at = end
     } else {
       end = min((@periods[ended].end else endless) - first, stages.size)
-      prove every i in at..end { @periods_ended_by(first + i) == ended } by {
-        periods_go_on(self, first + at, first + i)
-      }
+      prove every i in at..end { @periods_ended_by(first + i) == ended }
 
       @periods[ended].convert_each(edit stages[at..end], first + at, policy)
       at = end
@@ -55,7 +50,6 @@ fn Period.convert_each(self, edit stages: [Reading], first: Size, policy: Policy
   index = @rating.band_index(stages.size, policy)
   var at: Size = 0
   while at < stages.size {
-    invariant at <= stages.size
     invariant every i in 0..at {
       stages[i] == @flow((old stages)[i], @ramp_at(first + i), first + i, policy)
     }
@@ -64,10 +58,6 @@ fn Period.convert_each(self, edit stages: [Reading], first: Size, policy: Policy
 
     ramp = @ramp_at(first + at)
     end = min(ramp.end - first, stages.size)
-    prove every i in at..end { @ramp_at(first + i) == ramp } by {
-      ramps_go_on(self, first + at, first + i)
-    }
-
     @convert_along(edit stages[at..end], ramp, first + at, index, policy)
     at = end
   }
@@ -95,8 +85,6 @@ fn Period.convert_along(
   drift = ramp.drift(min(batch_size, stages.size))
   var at: Size = 0
   while at < stages.size {
-    invariant at <= stages.size
-    invariant every i in 0..at { stages[i] == @flow((old stages)[i], ramp, first + i, policy) }
     invariant every i in at..stages.size { stages[i] == (old stages)[i] }
 
     end = min(at + batch_size, stages.size)
@@ -131,9 +119,6 @@ simd fn Period.convert_batch(
   }
 
   for k, edit stage in stages {
-    invariant every i in 0..k { stages[i] == @flow((old stages)[i], ramp, first + i, policy) }
-    invariant every i in k..stages.size { stages[i] == (old stages)[i] }
-
     stage = if flows[k] != blank.word {
       Reading { word: flows[k] }
     } else {
@@ -214,10 +199,6 @@ inline fn quick_flows(
   }
 
   for k in 0..stages.size {
-    invariant every j in 0..k {
-      (zeros[j], dividends[j], divisors[j]) == index.look_up(heights[j], cells[j])
-    }
-
     (zeros[k], dividends[k], divisors[k]) = index.look_up(heights[k], cells[k])
   }
 

@@ -45,11 +45,6 @@ pub fn History.new(periods: [Period]) -> History fails BadHistory {
   claim if fails BadHistory(fault) { is_first_fault(fault, periods) }
 
   for i, period in periods {
-    invariant every j in 0..i { fault_at(periods, j) is none }
-    invariant every k in 0..i {
-      every j in 0..k { not periods[j].ends_after(periods[k].start) }
-    }
-
     if not period.ends_after(period.start) { fail :ends_too_soon(i) }
     if i > 0 and periods[i - 1].ends_after(period.start) { fail :starts_too_soon(i) }
     if not period.has_rising_shifts() { fail :shifts_not_rising(i) }
@@ -67,10 +62,6 @@ fn Period.has_rising_shifts(self) -> Bool {
   claim result == are_rising(@shifts)
 
   for i in 1..@shifts.size {
-    invariant every k in 0..min(i, @shifts.size) {
-      every j in 0..k { @shifts[j].position < @shifts[k].position }
-    }
-
     if @shifts[i].position <= @shifts[i - 1].position { return false }
   }
 

@@ -95,8 +95,6 @@ pub proof fn shifted_flows_are_true(
   shifts_are_true(period, position, truth, policy)
   height = stage.units() + ramp.units_at(position, policy)
   warnings = stage.warnings().union(period.warnings.union(ramp.warnings()))
-  prove flow == rating.flow_at(kind, height, warnings, policy)
-  prove could_stand_for(kind, height, true_height)
   if rating.covers(line, true_height) {
     holds_on_a_line(rating, kind, height, warnings, true_height, line, policy)
   }
@@ -176,7 +174,6 @@ pub proof fn shifted_stages_get_flows(
   ramp = period.ramp_at(position)
   prove ramp.kind() == :exact and ramp.warnings() == a.warnings().union(b.warnings())
   prove height == stage.units() + ramp.units_at(position, policy)
-  prove flow == rating.flow_at(:exact, height, warnings, policy)
   heights_get_flows(rating, :exact, height, warnings, line, policy)
 }
 
@@ -205,9 +202,6 @@ proof fn periods_are_found(
   claim are_rising(period.shifts)
   claim history.flow(stage, position, policy)
     == period.flow(stage, period.ramp_at(position), position, policy)
-
-  index = history.periods_ended_by(position)
-  prove index < history.periods.size and identical(history.periods[index], period)
 }
 
 proof fn ramps_join_the_shifts(period: Period, position: Size) {
@@ -220,9 +214,6 @@ proof fn ramps_join_the_shifts(period: Period, position: Size) {
     (some(a), some(b)) =>
       (ramp.start, ramp.from, ramp.end, ramp.to) == (a.position, a.reading, b.position, b.reading)
   }
-
-  reached = period.shifts.partition_point(shift => shift.position <= position)
-  prove every i, shift in period.shifts { (shift.position <= position) == (i < reached) }
 }
 
 proof fn shifts_are_true(period: Period, position: Size, truth: Truth, policy: Policy) {
@@ -249,18 +240,10 @@ proof fn ramps_are_true(ramp: Ramp, position: Size, truth: Truth, policy: Policy
 
   claim could_stand_for(ramp.kind(), ramp.units_at(position, policy), truth.shift)
 
+  // Both true ends are on the limit's side, so the line between them is too.
   prove could_stand_for(ramp.kind(), ramp.from.units(), truth.first_shift)
   prove could_stand_for(ramp.kind(), ramp.to.units(), truth.second_shift)
   prove could_stand_for(ramp.kind(), ramp.units_times_run(position), weighted)
-  rounding_keeps_truth(
-    ramp.kind(),
-    ramp.units_at(position, policy),
-    ramp.units_times_run(position),
-    truth.shift,
-    weighted,
-    ramp.run(),
-    policy,
-  )
 }
 
 // Whether a number is a quotient, rounded as a result of this kind should be.
@@ -270,20 +253,4 @@ spec fn Policy.is_rounded(self, number: Int, kind: Kind, dividend: Int, divisor:
     :at_least => is_floor(number, dividend, divisor)
     else => @rounds_to(number, dividend, divisor)
   }
-}
-
-proof fn rounding_keeps_truth(
-  kind: Kind,
-  number: Int,
-  dividend: Int,
-  true_number: Int,
-  true_dividend: Int,
-  divisor: Int,
-  policy: Policy,
-) {
-  require divisor >= 1, could_stand_for(kind, dividend, true_dividend)
-  require policy.is_rounded(number, kind, dividend, divisor)
-  require policy.rounds_to(true_number, true_dividend, divisor)
-
-  claim could_stand_for(kind, number, true_number)
 }

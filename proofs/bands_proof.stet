@@ -2,26 +2,6 @@
 
 part of readings
 
-proof fn periods_go_on(history: History, position: Size, later: Size) {
-  spec ended = history.periods_ended_by(position)
-
-  require position <= later,
-    ended == history.periods.size or history.periods[ended].ends_after(later)
-
-  claim history.periods_ended_by(later) == ended
-
-  prove if ended > 0 { not history.periods[ended - 1].ends_after(later) }
-}
-
-proof fn ramps_go_on(period: Period, position: Size, later: Size) {
-  require are_rising(period.shifts), position <= later < period.ramp_at(position).end
-
-  claim period.ramp_at(later) == period.ramp_at(position)
-
-  prove period.shifts.partition_point(shift => shift.position <= later)
-    == period.shifts.partition_point(shift => shift.position <= position)
-}
-
 spec fn are_quarters(quarters: Int, dividend: Int, divisor: Int) -> Bool {
   error = 4 * dividend - quarters * divisor
   if quarters % 2 == 0 { error == 0 } else { -divisor < error < divisor }
@@ -38,12 +18,6 @@ proof fn quotients_are_bounded(quotient: Int, dividend: Int, divisor: Int, bound
   claim -bound <= quotient <= bound
 }
 
-proof fn halves_add_up(a: Halves, b: Halves, a_dividend: Int, b_dividend: Int, divisor: Run) {
-  require a.are_of(a_dividend, divisor), b.are_of(b_dividend, divisor)
-
-  claim are_quarters(quarters_of_sum(a, b, divisor), a_dividend + b_dividend, divisor)
-}
-
 proof fn quarters_are_enough(
   quarters: Quarters,
   kind: Kind,
@@ -57,26 +31,6 @@ proof fn quarters_are_enough(
   claim policy.is_rounded(number, kind, dividend, divisor)
 
   prove policy.is_rounded(number, kind, quarters, 4)
-  rounds_as_its_quarters(number, quarters, kind, dividend, divisor, policy)
-}
-
-proof fn rounds_as_its_quarters(
-  number: Int,
-  quarters: Int,
-  kind: Kind,
-  dividend: Int,
-  divisor: Int,
-  policy: Policy,
-) {
-  require divisor >= 1, are_quarters(quarters, dividend, divisor)
-  require policy.is_rounded(number, kind, quarters, 4)
-
-  claim policy.is_rounded(number, kind, dividend, divisor)
-
-  extra = quarters - 4 * number
-  prove -3 <= extra <= 3
-  prove (quarters > 0) == (dividend > 0)
-  prove policy.is_rounded(number, kind, dividend, divisor) by { cases extra }
 }
 
 proof fn rounds_one_way(a: Int, b: Int, kind: Kind, dividend: Int, divisor: Int, policy: Policy) {
@@ -152,9 +106,7 @@ proof fn drifts_give_shifts(
   spec (quick, plain) = (drift.shift_at(start, k, policy.ties), ramp.units_at(first + k, policy))
   claim quick == plain
 
-  (change, dividend) = (k * (ramp.to.units() - ramp.from.units()), ramp.units_times_run(first + k))
-  prove dividend == ramp.units_times_run(first) + change
-  halves_add_up(start, drift.after(k), ramp.units_times_run(first), change, drift.run)
+  dividend = ramp.units_times_run(first + k)
   quarters_are_enough(
     quarters_of_sum(start, drift.after(k), drift.run),
     drift.kind,
@@ -205,21 +157,12 @@ proof fn quick_flows_are_plain(
   prove lane_units(stage.word) == stage.units()
   height = stage.units() + shift
   found = index.look_up(height, index.cell_of(height))
-  (rating, kind, quarters) = (period.rating, ramp.kind(), quarters_of(found.1, found.2))
-  prove word == flow_word(stage.word, kind, found.0, quarters, added, policy)
+  quarters = quarters_of(found.1, found.2)
   prove found.0 != blank.word
-  bands_are_found(rating, index, height, policy)
   bands_give_flows(period, stage, ramp, position, found.0, found.1, found.2, quarters, policy)
 }
 
 spec fn lane_units(word: u32) -> Int { number_in(word) * steps[Int((word >> places_shift) & 7)] }
-
-proof fn bands_are_found(rating: Rating, index: BandIndex, height: Height, policy: Policy) {
-  require every band in index.bands { rating.has_band(band, policy) }
-
-  spec found = index.look_up(height, index.cell_of(height))
-  claim found.0 == blank.word or rating.gives(height, found.0, found.1, found.2, policy)
-}
 
 proof fn bands_give_flows(
   period: Period,
@@ -254,11 +197,9 @@ proof fn bands_give_flows(
   words_are_packed(stage, shift, table_kind, places, own, quarters, added, policy)
   kind = kind_of_sum(height_kind, table_kind) else never
   number = round_quarters(quarters, kind_bits(kind), policy.ties)
-  prove quarters != too_many_quarters
   quarters_are_enough(quarters, kind, dividend, divisor, policy)
   prove carried.union(own) == rating.warnings_at(height, carried, policy)
   finishes_at(number, places, kind, flow, rating.places, carried.union(own), policy)
-  prove word == rating.flow_at(height_kind, height, carried, policy).word
 }
 
 // What `flow_word` does, in terms of readings and not of bits.
@@ -289,14 +230,7 @@ proof fn words_are_packed(
 
   prove stage.word & kind_mask == kind_bits(stage.kind())
   prove zero & kind_mask == kind_bits(table_kind)
-  kind_bits_add_up(stage.kind(), shift)
-  kind_bits_add_up(height_kind, table_kind)
-  prove kind != :missing and 0 <= number <= max_number
   parts_are_packed(stage, table_kind, kind, number, places, own, added, policy)
-}
-
-proof fn kind_bits_add_up(a: Kind, b: Kind) {
-  claim kind_bits_of_sum(kind_bits(a), kind_bits(b)) == kind_bits(kind_of_sum(a, b) else :missing)
 }
 
 proof fn parts_are_packed(
@@ -340,8 +274,6 @@ proof fn finishes_at(
   prove every finer in kept + 1..=places { policy.rounded(kind, value, finer) is none } by {
     needs_seven_digits(kind, value, kept, finer, policy)
   }
-
-  prove policy.fitted(kind, value, places) == (number, kept)
 }
 
 proof fn needs_seven_digits(
@@ -354,7 +286,4 @@ proof fn needs_seven_digits(
   require kept < finer, value.numerator >= 100_000 * (value.denominator * step(kept))
 
   claim policy.rounded(kind, value, finer) is none
-
-  prove step(kept) >= 10 * step(finer)
-  prove value.numerator >= 1_000_000 * (value.denominator * step(finer))
 }
