@@ -46,11 +46,49 @@ The bits are laid out at the top of word.stet. A word of zeros is a missing read
 | Make a logger's codes for no data missing | `make_codes_missing` |
 | Correct or scale a series in place | `add_to_each`, `scale_each` |
 | Convert stage to flow | `Rating.new(points, places)`, and then `flow` for one reading, `flows` for a series, or `convert_each` to change one in place |
+| Convert by the ratings and shifts of the time | `History.new(periods)`, and then `flow` for one reading, or `convert_each` for a series in place |
 | Get a mean, minimum, maximum and total | `summarize` for one period, `summarize_days` for a series |
 | Store | `encode` and `decode`, or `bits()` and `Reading.from_bits` |
 | Read or print a series, a reading to a line | `parse_lines`, which says which line it couldn't read, and `to_lines` |
 
-A result that can't be worked out is a missing reading that says why, such as `missing:indeterminate` for "at most 1" plus "at least 1". The only calls that panic are a caller's mistakes: more readings than were due, no readings per day, a denominator below 1, or a number outside its type's range.
+A result that can't be worked out is a missing reading that says why, such as `missing:indeterminate` for "at most 1" plus "at least 1". Arithmetic keeps the reason of an input that's `indeterminate`, `outside_rating` or `too_large`, whichever side it's on. The only calls that panic are a caller's mistakes: more readings than were due, no readings per day, a denominator below 1, a series that runs past position 2^56, or a number outside its type's range.
+
+## A gauge's history
+A riverbed moves, so a gauge gets a new rating every few years, and a shift at each visit in between. Describe those once, and convert the record by them. A position counts readings from the start of the record, from 0 to 2^56.
+
+```stet
+history = History.new([
+  Period { start: 0, end: 2, rating },  // The rating of the first example.
+  Period {
+    start: 3,  // The last period needn't end.
+    rating,
+    warnings: Warnings.of([:provisional]),
+    shifts: [
+      Shift { position: 3, reading: Reading.parse("0.10") },
+      Shift { position: 7, reading: Reading.parse("-0.10 estimated") },
+    ],
+  },
+])
+
+var series = readings.parse_lines("1.20\n1.20\n1.20\n1.20\n")
+history.convert_each(edit series, 1, policy)  // Its first reading is at position 1.
+// 5.00, missing:outside_rating, 5.50 provisional, 5.25 estimated provisional
+
+later = history.flow(Reading.parse("1.20"), 9, policy)  // 4.50 estimated provisional
+```
+
+A period has its start and not its end. `History.new` refuses the first period that `ends_too_soon`, `starts_too_soon` or has `shifts_not_rising`, and gives its index from 0.
+
+Only the shifts of a position's own period matter, though they may lie outside it. **There's no shift before the first, and the last holds from then on.** At a shift's own position it alone counts. Between two, both count, and the straight line between them is rounded to four places. Its sum with the stage is never rounded, and is a limit if the stage or a shift that counts is.
+
+A flow has every warning of its stage, its period and the shifts that count. The first of these that applies makes it missing:
+
+| If | The reason is |
+|-|-|
+| The stage is missing | The stage's |
+| The policy rejects one of those warnings | `rejected` |
+| No period has the position | `outside_rating` |
+| A shift that counts is missing, or the stage and those shifts have limits in both directions | `indeterminate` |
 
 ## Damaged files
 Every line of a series needs its line feed. If the last has none, it may be cut off, so `parse_lines` refuses it with the problem `:no_line_feed`, unless an earlier line can't be read. **A cut between two lines can't be seen,** and just gives a shorter series.
@@ -117,6 +155,8 @@ The fast paths are for exact readings with the same places, whatever their gaps 
 
 Scaling multiplies by a fixed-point ratio, which a loop works out once. So `scaled` takes about 1 ns in a loop, and about 10 ns if its ratio changes at every call. It takes the plain code's time for a tie, for a ratio that's over two million or has a term over four trillion, and increasingly for readings over ten million.
 
+bench/history.stet converts fifty years at 96 a day by twenty periods, with a shift each month. **That takes 3.5 ms on four cores, against 0.7 ms by one rating,** or 13 ms against 2.2 ms on one core. Its other records take up to about seven times as long as by one rating, with or without AVX-512. A history's `flow` takes about 100 ns, so a loop of your own is some fifty times slower. `convert_each` is no faster than that loop on a piece with fewer readings than its rating has points.
+
 ## What's proved
 For arithmetic (`plus`, `minus`, `times`, `divided_by` and `scaled`) and for `flow`, under every policy:
 - A missing or rejected input gives a missing result, and a limit never gives an exact one.
@@ -125,6 +165,16 @@ For arithmetic (`plus`, `minus`, `times`, `divided_by` and `scaled`) and for `fl
 - For a flow, that's by the rating's straight lines. Below the first point, it's true of any flow from zero up to that point's. Above the last, unless the policy extrapolates, it's true of any flow from that point's up.
 - Exact, usable inputs get an exact result, unless the divisor is zero or the stage is outside the rating. It only gives up places if it needs more than six digits, and is only `too_large` beyond 999,999,000.
 - Arithmetic on usable limits gets a limit in the same way, less than one in its last place from the unrounded value, unless the true result could be anything or the divisor could be zero. So does a usable limit that's converted within the rating. An exact stage outside the rating gets the nearest point's flow, unless it's extrapolated.
+
+Arithmetic also keeps the reason of an input that was measured but can't be stated, and the first one's if both were.
+
+For a history, under every policy:
+- It's accepted just when no period has one of the three faults, and a refusal names the first period's first fault.
+- A stage that was measured gets a flow with a value, or one that's `indeterminate`, `outside_rating` or `too_large`, unless the policy rejects one of that flow's warnings.
+- A flow is true of its period's rating, in the sense above, at the true stage plus the true shift, whatever their limits stand for. Between two shifts, the true shift is the line between their true values, rounded to four places by the policy's ties.
+- A flow has every warning of its stage, its period and the shifts that count, and is only exact if the stage and those shifts are. It gains `estimated` as above, `extrapolated` only if the policy extrapolates, and no other. Where the table of reasons applies, it's missing for the first of them.
+- An exact, usable stage and shifts whose sum is within the rating get an exact flow, with as many of its places as fit.
+- `convert_each` gives each reading just what `flow` does at its position, so a record gets the same flows whole or in pieces.
 
 For `summarize`, and for each day of `summarize_days`:
 - All four results have every warning of every reading, used or not, and `incomplete` if any that was due wasn't usable. They gain `estimated` as above, and no other.
@@ -151,10 +201,11 @@ The claims are on the functions themselves, and in proved.stet, rating_proof.ste
 - **Checks at run time.** `to_lines` and `parse_lines` check their own measurements on every call, and would panic if one were wrong. Their proofs are of the calls that don't, and it's only tested that none does.
 
 These are only tested:
-- Which way a tie rounds, and which reason a missing result of arithmetic or `flow` gives.
+- Which way a tie rounds, and which reason a missing result of arithmetic or `flow` gives, other than as above.
 - On a day with limits, when a minimum or a maximum is exact, and that it's the closest limit when it isn't.
 - Which flow a limit outside the rating gets, if it isn't extrapolated. It's only proved to be true, as a missing one would be.
+- That a history's flow is the closest limit, and not a looser one or missing, if the stage or a shift is a limit or their sum is outside the rating. So is just when it's marked `extrapolated`.
 - Which number is read from text that the package doesn't print, such as `.5` or `1.5E-3`, which text is refused, and the line, problem and word that a refusal names.
 - That ordinary readings really take the fast paths.
 
-Each fast path is also compared with the plain code on generated series, and summaries with a model in tests/model.tests. test/decades.stet takes 26 million readings from storage to daily means, and test/every_number.stet prints, parses, corrects and scales every number that a reading can have.
+Each fast path is also compared with the plain code on generated series, and summaries and a history's flows with models in tests/model.tests. test/decades.stet takes 26 million readings from storage to daily means and through a history, and test/every_number.stet prints, parses, corrects and scales every number that a reading can have.
