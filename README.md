@@ -155,7 +155,7 @@ The fast paths are for exact readings with the same places, whatever their gaps 
 
 Scaling multiplies by a fixed-point ratio, which a loop works out once. So `scaled` takes about 1 ns in a loop, and about 10 ns if its ratio changes at every call. It takes the plain code's time for a tie, for a ratio that's over two million or has a term over four trillion, and increasingly for readings over ten million.
 
-bench/history.stet converts fifty years at 96 a day by twenty periods, with a shift each month. **That takes 3.5 ms on four cores, against 0.7 ms by one rating,** or 13 ms against 2.2 ms on one core. Its other records take up to about seven times as long as by one rating, with or without AVX-512. A history's `flow` takes about 100 ns, so a loop of your own is some fifty times slower. `convert_each` is no faster than that loop on a piece with fewer readings than its rating has points.
+bench/history.stet converts fifty years at 96 a day by twenty periods, with a shift each month. **That takes 3.5 ms on four cores, against 0.7 ms by one rating,** or 13 ms against 2.2 ms on one core. Its other records take up to about seven times as long as by one rating, with or without AVX-512. A history's `flow` takes about 100 ns, so a loop of your own is some fifty times slower than `convert_each`, except on a piece with fewer readings than its rating has points.
 
 ## What's proved
 For arithmetic (`plus`, `minus`, `times`, `divided_by` and `scaled`) and for `flow`, under every policy:
@@ -173,7 +173,7 @@ For a history, under every policy:
 - A stage that was measured gets a flow with a value, or one that's `indeterminate`, `outside_rating` or `too_large`, unless the policy rejects one of that flow's warnings.
 - A flow is true of its period's rating, in the sense above, at the true stage plus the true shift, whatever their limits stand for. Between two shifts, the true shift is the line between their true values, rounded to four places by the policy's ties.
 - A flow has every warning of its stage, its period and the shifts that count, and is only exact if the stage and those shifts are. It gains `estimated` as above, `extrapolated` only if the policy extrapolates, and no other. Where the table of reasons applies, it's missing for the first of them.
-- An exact, usable stage and shifts whose sum is within the rating get an exact flow, with as many of its places as fit.
+- An exact stage and shifts whose sum is within the rating get an exact flow, with as many of its places as fit, unless the policy rejects one of their warnings or the period's.
 - `convert_each` gives each reading just what `flow` does at its position, so a record gets the same flows whole or in pieces.
 
 For `summarize`, and for each day of `summarize_days`:
@@ -204,7 +204,8 @@ These are only tested:
 - Which way a tie rounds, and which reason a missing result of arithmetic or `flow` gives, other than as above.
 - On a day with limits, when a minimum or a maximum is exact, and that it's the closest limit when it isn't.
 - Which flow a limit outside the rating gets, if it isn't extrapolated. It's only proved to be true, as a missing one would be.
-- That a history's flow is the closest limit, and not a looser one or missing, if the stage or a shift is a limit or their sum is outside the rating. So is just when it's marked `extrapolated`.
+- That a history's flow is the closest limit, and not a looser one or missing, if the stage or a shift is a limit or their sum is outside the rating.
+- Just when a history's flow is marked `extrapolated`.
 - Which number is read from text that the package doesn't print, such as `.5` or `1.5E-3`, which text is refused, and the line, problem and word that a refusal names.
 - That ordinary readings really take the fast paths.
 
