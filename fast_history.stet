@@ -77,7 +77,9 @@ fn Period.convert_along(
   proved require every band in index.bands { @rating.has_band(band, policy) }
   claim every i, stage in old stages { stages[i] == @flow(stage, ramp, first + i, policy) }
 
-  if ramp.kind() == :missing or @warnings.union(ramp.warnings()).has_any(policy.rejects) {
+  if @cutoff is not none
+      or ramp.kind() == :missing
+      or @warnings.union(ramp.warnings()).has_any(policy.rejects) {
     for i, edit stage in stages { stage = @flow(stage, ramp, first + i, policy) }
     return
   }

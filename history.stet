@@ -15,6 +15,8 @@ pub data Period {
   warnings: Warnings = no_warnings,
   // They may lie outside the period, and still only apply within it.
   shifts: List<Shift> = [],
+  // The highest stage at which the shifts apply. With none, they apply at every stage.
+  cutoff: Amount? = none,
 }
 
 pub type History { pub readonly periods: List<Period> }
@@ -68,7 +70,8 @@ fn Period.has_rising_shifts(self) -> Bool {
   true
 }
 
-// The flow for the stage plus its shift, by the rating of the period that has this position.
+// The flow for the stage plus its shift, by the rating of the period that has this position. A
+// stage above that period's cutoff has no shift.
 pub fn History.flow(self, stage: Reading, position: Size, policy: Policy) -> Reading {
   index = @periods_ended_by(position)
   if index == @periods.size or position < @periods[index].start { return unrated(stage, policy) }
@@ -91,6 +94,25 @@ fn unrated(stage: Reading, policy: Policy) -> Reading {
 fn Period.flow(self, stage: Reading, ramp: Ramp, position: Size, policy: Policy) -> Reading {
   proved require ramp.start <= position < ramp.end
 
+  @shifted_flow(stage, if @is_above_cutoff(stage) { no_shift } else { ramp }, position, policy)
+}
+
+// A limit is compared by its number.
+fn Period.is_above_cutoff(self, stage: Reading) -> Bool {
+  stage.kind() != :missing and stage.units() > @cutoff_units()
+}
+
+fn Period.cutoff_units(self) -> Int { @cutoff?.units else Int.max_value() }
+
+fn Period.shifted_flow(
+  self,
+  stage: Reading,
+  ramp: Ramp,
+  position: Size,
+  policy: Policy,
+) -> Reading {
+  proved require ramp.start <= position < ramp.end
+
   warnings = stage.warnings().union(@warnings.union(ramp.warnings()))
   if stage.kind() == :missing { return pack_missing(stage.reason(), warnings) }
   if warnings.has_any(policy.rejects) { return pack_missing(:rejected, warnings) }
@@ -110,6 +132,8 @@ fn Ramp.level(start: Size, end: Int, shift: Reading) -> Ramp {
 
   Ramp { start, from: shift, end, to: shift }
 }
+
+const no_shift = Ramp.level(0, endless, Reading.exact(0, 0))
 
 fn Period.ramp_at(self, position: Size) -> Ramp {
   claim result.start <= position < result.end

@@ -146,3 +146,60 @@ test "the largest shifts and stages can be used at the farthest positions" {
   expect converted(history, "999999000", last, Policy { extrapolates: true })
     == "missing:too_large extrapolated"
 }
+
+// One period, from 0 with no end.
+fn cut_off(shifts: [(Size, Str)], cutoff: Amount = 2, rating: Rating = rating_a()) -> History {
+  History.new([Period { ..on_a(0, none, shifts), rating, cutoff }])
+}
+
+test "a shift applies up to the cutoff, whatever the stage's places" {
+  stages = "1.50, 2.00, 2.0001, 2.05, 2.90"
+  expect converted(cut_off([(0, "-0.10")]), stages) == "6.00, 11.00, 12.00, 12.90, 28.20"
+  expect converted(shifted([(0, "-0.10")]), stages) == "6.00, 11.00, 11.00, 11.50, 26.40"
+}
+
+test "a stage is compared with the cutoff before its shift is added" {
+  expect converted(cut_off([(0, "0.10")]), "1.95, 2, 2.20, 2.95") == "12.90, 13.80, 15.60, 29.10"
+}
+
+test "a flood has its period's warnings, and doesn't interrupt the line between two shifts" {
+  period = on_a(0, none, [(0, "0.10"), (4, "-0.10 estimated")])
+  history = History.new([Period { ..period, warnings: Warnings.of([:provisional]), cutoff: 2 }])
+  expect converted(history, "1.50, 2.50, 2.50 ice, 1.50, 1.50")
+    == "8.00 provisional, 21.00 provisional, 21.00 ice provisional, "
+      + "6.50 estimated provisional, 6.00 estimated provisional"
+  expect converted(history, "2.50 ice, 1.50", 2)
+    == "21.00 ice provisional, 6.50 estimated provisional"
+}
+
+test "a shift that's missing, rejected or a limit makes no difference to a flood" {
+  history = cut_off([(0, "missing:equipment suspect")])
+  stages = "1.50, 2.50, missing:dry, 2.50 suspect"
+  expect converted(history, stages)
+    == "missing:indeterminate suspect, 21.00, missing:dry suspect, 21.00 suspect"
+  expect converted(history, stages, 0, Policy { rejects: Warnings.of([:suspect]) })
+    == "missing:rejected suspect, 21.00, missing:dry suspect, missing:rejected suspect"
+  expect converted(cut_off([(0, each("<=0.10", ">=0.10"))]), "2.50, >=2.50") == "21.00, >=21.00"
+}
+
+test "limits and stages above the rating get their flows on each side of a cutoff" {
+  history = cut_off([(0, "0.10")])
+  expect converted(history, "<=0.50, >=2.50, 3.05") == "<=1.00, >=21.00, >=30.00"
+  expect converted(history, "3.05", 0, Policy { extrapolates: true }) == "30.90 extrapolated"
+}
+
+fn with_first_cutoff(cutoff: Amount) -> Text {
+  history = History.new([
+    Period { ..on_a(0, 2, [(0, "0.10")]), cutoff },
+    Period { ..on_a(2, none, [(0, "0.10")]), rating: rating_b() },
+  ])
+  converted(history, "0.50, 1.50, 0.50, 1.50")
+}
+
+test "each period has its own cutoff, which needn't lie within its rating" {
+  expect with_first_cutoff(1) == "1.00, 7.00, 2.0, 12.0"
+  expect with_first_cutoff(-1) == "0.75, 7.00, 2.0, 12.0"
+  expect with_first_cutoff(50) == "1.00, 8.00, 2.0, 12.0"
+  expect with_first_cutoff(Amount.units(Int.min_value())) == with_first_cutoff(-1)
+  expect with_first_cutoff(Amount.units(Int.max_value())) == with_first_cutoff(50)
+}

@@ -88,8 +88,19 @@ pub fn any_history(edit rng: random.Rng, stages: [Reading], first: Size) -> Hist
       rating: any_rating(edit rng, stages),
       warnings: Warnings.of(Warning.all.filter(_ => rng.below(12) == 0)),
       shifts: any_shifts(edit rng, start, next),
+      cutoff: any_cutoff(edit rng, stages),
     }
   }))
+}
+
+// Most are at one of the stages or just beside it, and a few are far beyond any reading.
+fn any_cutoff(edit rng: random.Rng, stages: [Reading]) -> Amount? {
+  if rng.below(3) == 0 { return none }
+  match (try rng.choice(stages)).value() {
+    :exact(amount) | :at_most(amount) | :at_least(amount) =>
+      Amount.units(amount.units + rng.below(3) - 1)
+    :missing(_) => Amount.units([Int.min_value(), Int.max_value()][rng.below(2)])
+  }
 }
 
 // Some are outside the period, and now and then one is very far off. Half of the time they're tiny,

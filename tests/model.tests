@@ -208,6 +208,10 @@ fn units_of(reading: Reading) -> i128 {
   }
 }
 
+fn is_past(stage: Reading, cutoff: Amount?) -> Bool {
+  stage.kind() != :missing and cutoff is some(highest) and units_of(stage) > highest.units
+}
+
 fn limit_among(parts: [Reading]) -> Kind {
   parts.map(reading => reading.kind()).first_where(kind => kind != :exact) else :exact
 }
@@ -258,7 +262,12 @@ fn plain_flow(history: History, stage: Reading, position: Int, policy: Policy) -
   found = history.periods.first_where(
     period => period.start <= position < (period.end else Int.max_value())
   )
-  shifts = if found is some(period) { shifts_that_count(period.shifts, position) } else { [] }
+  shifts = if found is some(period) and not is_past(stage, period.cutoff) {
+    shifts_that_count(period.shifts, position)
+  } else {
+    []
+  }
+
   parts = [stage] + shifts.map(shift => shift.reading)
   warnings = Warning.all.filter(
     warning => parts.any(reading => reading.warnings().has(warning))
