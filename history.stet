@@ -94,7 +94,8 @@ fn unrated(stage: Reading, policy: Policy) -> Reading {
 fn Period.flow(self, stage: Reading, ramp: Ramp, position: Size, policy: Policy) -> Reading {
   proved require ramp.start <= position < ramp.end
 
-  @shifted_flow(stage, if @is_above_cutoff(stage) { no_shift } else { ramp }, position, policy)
+  own_ramp = if @is_above_cutoff(stage) { no_shift } else { ramp }
+  @loosened(@shifted_flow(stage, own_ramp, position, policy), stage, ramp, position, policy)
 }
 
 // A limit is compared by its number.
@@ -113,11 +114,72 @@ fn Period.shifted_flow(
 ) -> Reading {
   proved require ramp.start <= position < ramp.end
 
-  warnings = stage.warnings().union(@warnings.union(ramp.warnings()))
+  warnings = @warnings_with(stage, ramp)
   if stage.kind() == :missing { return pack_missing(stage.reason(), warnings) }
   if warnings.has_any(policy.rejects) { return pack_missing(:rejected, warnings) }
   kind = kind_of_sum(stage.kind(), ramp.kind()) else return pack_missing(:indeterminate, warnings)
   @rating.flow_at(kind, stage.units() + ramp.units_at(position, policy), warnings, policy)
+}
+
+fn Period.warnings_with(self, stage: Reading, ramp: Ramp) -> Warnings {
+  stage.warnings().union(@warnings.union(ramp.warnings()))
+}
+
+// The flow can fall as the stage rises past the cutoff. So if the stage is a limit that reaches
+// across it, the flow of its number may be false, and then gives way to the one from the other
+// side.
+fn Period.loosened(
+  self,
+  flow: Reading,
+  stage: Reading,
+  ramp: Ramp,
+  position: Size,
+  policy: Policy,
+) -> Reading {
+  proved require ramp.start <= position < ramp.end
+
+  other = @flow_across_cutoff(stage, ramp, position, policy) else return flow
+  if flow.allows(other) { return flow }
+  warnings = @warnings_with(stage, ramp)
+  if warnings.has_any(policy.rejects) { pack_missing(:rejected, warnings) } else { other }
+}
+
+// The limit on the flows across the cutoff from a stage's number. Returns none if the stage can't
+// be there, or no height there is beyond its own.
+fn Period.flow_across_cutoff(
+  self,
+  stage: Reading,
+  ramp: Ramp,
+  position: Size,
+  policy: Policy,
+) -> Reading? {
+  proved require ramp.start <= position < ramp.end
+
+  (cutoff, warnings) = ((try @cutoff).units, @warnings_with(stage, ramp))
+  is_beyond = match stage.kind() {
+    :at_most if stage.units() > cutoff => {
+      if ramp.kind() is :missing | :at_least { return pack_missing(:indeterminate, warnings) }
+      cutoff > stage.units() - ramp.units_at(position, policy)
+    }
+    :at_least if stage.units() <= cutoff =>
+      ramp.kind() != :missing and cutoff < stage.units() + ramp.units_at(position, policy)
+    else => false
+  }
+
+  if not is_beyond { return none }
+  shift = if stage.kind() == :at_most { ramp.units_at(position, policy) } else { 0 }
+  @rating.flow_at(stage.kind(), cutoff + shift, warnings, policy)
+}
+
+// Whether a flow that's a limit is true of all that another in the same direction could be.
+fn Reading.allows(self, other: Reading) -> Bool {
+  match (@value(), other.value()) {
+    (:missing(_), _) => true
+    (:at_most(limit), :at_most(amount)) => amount <= limit
+    (:at_least(limit), :at_least(amount)) => amount >= limit
+    (:at_least(limit), _) => limit == 0
+    else => false
+  }
 }
 
 // The straight line between the two shifts that count at a position. It's level if only one counts,

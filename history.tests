@@ -203,3 +203,49 @@ test "each period has its own cutoff, which needn't lie within its rating" {
   expect with_first_cutoff(Amount.units(Int.min_value())) == with_first_cutoff(-1)
   expect with_first_cutoff(Amount.units(Int.max_value())) == with_first_cutoff(50)
 }
+
+fn near_cutoff(stage: Str, shift: Str) -> Text { converted(cut_off([(0, shift)]), stage) }
+
+test near_cutoff {
+  "<=2.05", "0.10 ice"    => "<=13.80 ice"
+  "<=2.05", "<=0.10"      => "<=13.80"
+  "<=2.05", "1.10"        => "missing:outside_rating"
+  "<=2.50", ">=-0.10"     => "missing:indeterminate"
+  "<=2.50", "missing ice" => "missing:indeterminate ice"
+  ">=1.95", "0.10 ice"    => ">=12.00 ice"
+  ">=2", ">=0.10"         => ">=12.00"
+  // The flows of these stages' numbers are true on both sides.
+  "<=2.10", "0.10 ice"    => "<=13.80"
+  "<=2.05", "-0.10 ice"   => "<=12.90"
+  "<=2.0999", "0.10 ice"  => "<=13.80"
+  "<=3.05", "missing ice" => "missing:outside_rating"
+  "<=2", "-0.10"          => "<=11.00"
+  ">=1.85", "0.10"        => ">=11.50"
+  ">=1.95", "-0.10"       => ">=10.50"
+  ">=1.95", "<=0.10"      => "missing:indeterminate"
+}
+
+test "a rejected shift only refuses a limit above the cutoff if it would loosen its flow" {
+  strict = Policy { rejects: Warnings.of([:suspect]) }
+  expect converted(cut_off([(0, "0.10 suspect")]), "<=2.05, <=2.50", 0, strict)
+    == "missing:rejected suspect, <=21.00"
+}
+
+test "a limit that reaches across a cutoff below the rating gets no flow above zero" {
+  expect converted(cut_off([(0, "0.30")], 0.4, rating_b()), ">=0.30") == "missing:outside_rating"
+  coarse = rating_through([(0.5, 0.1), (2.5, 1)], 0)
+  expect converted(cut_off([(0, "0.30")], 0.4, coarse), ">=0.30") == ">=0"
+}
+
+test "a limit's flow is the farthest that any stage within it gets" {
+  whole_slopes = rating_through([(0.2, 0), (1, 4), (2, 14), (3, 30)], 2)
+  history = cut_off([(0, each("-0.30", "0", "0.01", "0.30"))], 1.5, whole_slopes)
+  numbers = List.filled_by(201, i => 5000 + 100 * i) + [15_001]
+  flow_of = numbers.map(n => (n, history.flow(Reading.exact(n, 4), 0, Policy {}).units()))
+  for limit in numbers[..201] {
+    expect history.flow(Reading.at_most(limit, 4), 0, Policy {}).units()
+      == flow_of.filter_map(((n, flow)) => if n <= limit { flow } else { none }).max()
+    expect history.flow(Reading.at_least(limit, 4), 0, Policy {}).units()
+      == flow_of.filter_map(((n, flow)) => if n >= limit { flow } else { none }).min()
+  }
+}

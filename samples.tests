@@ -39,6 +39,14 @@ pub fn any_series(edit rng: random.Rng, size: Size) -> List<Reading> {
   })
 }
 
+// Turns each exact reading into a limit with the same number.
+pub fn as_limits(edit rng: random.Rng, series: [Reading]) -> List<Reading> {
+  series.map(reading => {
+    sign = if reading.kind() == :exact { ["<=", ">="][rng.below(2)] } else { "" }
+    Reading.parse("{sign}{reading}")
+  })
+}
+
 // A numerator and a denominator, which often give ties or come very near them.
 pub fn any_ratio(edit rng: random.Rng) -> (Int, Int) {
   large = 1 + rng.below(1 << rng.below(61))

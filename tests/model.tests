@@ -2,8 +2,8 @@
 // reading as the range of values that it allows, and share none of the package's arithmetic.
 import random
 import readings {
-  Amount, Coverage, History, Kind, Places, Policy, Rating, Reading, Reason, Shift, Ties, Value,
-  Warning, Warnings,
+  Amount, Coverage, History, Kind, Period, Places, Policy, Rating, Reading, Reason, Shift, Ties,
+  Value, Warning, Warnings,
 }
 import ../samples
 
@@ -208,10 +208,6 @@ fn units_of(reading: Reading) -> i128 {
   }
 }
 
-fn is_past(stage: Reading, cutoff: Amount?) -> Bool {
-  stage.kind() != :missing and cutoff is some(highest) and units_of(stage) > highest.units
-}
-
 fn limit_among(parts: [Reading]) -> Kind {
   parts.map(reading => reading.kind()).first_where(kind => kind != :exact) else :exact
 }
@@ -258,31 +254,79 @@ fn plain_rated(
   present(kind, times_run, high.stage.units - low.stage.units, places, marks, policy)
 }
 
-fn plain_flow(history: History, stage: Reading, position: Int, policy: Policy) -> Expected {
-  found = history.periods.first_where(
-    period => period.start <= position < (period.end else Int.max_value())
-  )
-  shifts = if found is some(period) and not is_past(stage, period.cutoff) {
-    shifts_that_count(period.shifts, position)
-  } else {
-    []
-  }
-
+// The flow if the period had no cutoff.
+fn plain_shifted(
+  period: Period,
+  stage: Reading,
+  units: i128,
+  position: Int,
+  policy: Policy,
+) -> Expected {
+  shifts = shifts_that_count(period.shifts, position)
   parts = [stage] + shifts.map(shift => shift.reading)
-  warnings = Warning.all.filter(
-    warning => parts.any(reading => reading.warnings().has(warning))
-      or (found is some(period) and period.warnings.has(warning))
-  )
-  if stage.value() is :missing(reason) { return absent(reason, warnings) }
+  warnings = plain_warnings(period, stage, position)
   if warnings.any(warning => policy.rejects.has(warning)) { return absent(:rejected, warnings) }
-  period = found else return absent(:outside_rating, warnings)
   kinds = parts.map(reading => reading.kind())
   if kinds.has(:missing) or (kinds.has(:at_most) and kinds.has(:at_least)) {
     return absent(:indeterminate, warnings)
   }
 
-  height = units_of(stage) + plain_shift(shifts, position, policy.ties)
+  height = units + plain_shift(shifts, position, policy.ties)
   plain_rated(period.rating, limit_among(parts), height, warnings, policy)
+}
+
+fn plain_warnings(period: Period, stage: Reading, position: Int) -> List<Warning> {
+  parts = [stage] + shifts_that_count(period.shifts, position).map(shift => shift.reading)
+  Warning.all.filter(
+    warning => period.warnings.has(warning) or parts.any(reading => reading.warnings().has(warning))
+  )
+}
+
+// The least and the most that a flow could be.
+fn ends_of(flow: Expected) -> (Int, Int) {
+  match flow.value {
+    :missing(:too_large) => (Int.max_value(), Int.max_value())
+    :missing(_) => (0, Int.max_value())
+    :exact(amount) => (amount.units, amount.units)
+    :at_most(amount) => (0, amount.units)
+    :at_least(amount) => (amount.units, Int.max_value())
+  }
+}
+
+fn plain_in_period(period: Period, stage: Reading, position: Int, policy: Policy) -> Expected {
+  warnings = plain_warnings(period, stage, position)
+  if stage.value() is :missing(reason) { return absent(reason, warnings) }
+  units = units_of(stage)
+  shifted = plain_shifted(period, stage, units, position, policy)
+  cutoff = period.cutoff?.units else return shifted
+  unshifted = plain_shifted(Period { ..period, shifts: [] }, stage, units, position, policy)
+  own = if units > cutoff { unshifted } else { shifted }
+  if own.value is :missing(_) { return own }
+  other = match stage.kind() {
+    :at_most if units > cutoff => plain_shifted(period, stage, cutoff, position, Policy {
+      ..policy,
+      rejects: readings.no_warnings,
+    })
+    :at_least if units <= cutoff => plain_rated(period.rating, :at_least, cutoff, warnings, policy)
+    else => own
+  }
+
+  if ends_of(own).0 <= ends_of(other).0 and ends_of(other).1 <= ends_of(own).1 { return own }
+  if warnings.any(warning => policy.rejects.has(warning)) {
+    absent(:rejected, warnings)
+  } else {
+    other
+  }
+}
+
+fn plain_flow(history: History, stage: Reading, position: Int, policy: Policy) -> Expected {
+  found = history.periods.first_where(
+    period => period.start <= position < (period.end else Int.max_value())
+  )
+  if found is some(period) { return plain_in_period(period, stage, position, policy) }
+  warnings = stage.warnings().list()
+  if stage.value() is :missing(reason) { return absent(reason, warnings) }
+  absent(if is_rejected(stage, policy) { :rejected } else { :outside_rating }, warnings)
 }
 
 test "a history's flows agree with the plain version" (seed: Int) {
@@ -294,5 +338,14 @@ test "a history's flows agree with the plain version" (seed: Int) {
       expect described(history.flow(stage, first + i, policy))
         == plain_flow(history, stage, first + i, policy)
     }
+  }
+}
+
+test "the flows of limits around a cutoff agree with the plain version" (seed: Int) {
+  var rng = random.new(seed)
+  exact = samples.any_series(edit rng, 200)
+  (history, policy) = (samples.any_history(edit rng, exact, 0), samples.any_policy(edit rng))
+  for i, stage in samples.as_limits(edit rng, exact) {
+    expect described(history.flow(stage, i, policy)) == plain_flow(history, stage, i, policy)
   }
 }
