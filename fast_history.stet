@@ -77,14 +77,12 @@ fn Period.convert_along(
   proved require every band in index.bands { @rating.has_band(band, policy) }
   claim every i, stage in old stages { stages[i] == @flow(stage, ramp, first + i, policy) }
 
-  if @cutoff is not none
-      or ramp.kind() == :missing
-      or @warnings.union(ramp.warnings()).has_any(policy.rejects) {
-    for i, edit stage in stages { stage = @flow(stage, ramp, first + i, policy) }
+  if @cutoff is none and not @sides(ramp).below.are_usable(policy) {
+    for i, edit stage in stages { stage = @shifted_flow(stage, ramp, first + i, policy) }
     return
   }
 
-  drift = ramp.drift(min(batch_size, stages.size))
+  drift = ramp.line().drift(min(batch_size, stages.size))
   var at: Size = 0
   while at < stages.size {
     invariant every i in at..stages.size { stages[i] == (old stages)[i] }
@@ -106,18 +104,14 @@ simd fn Period.convert_batch(
 ) {
   require stages.size <= batch_size, stages.size <= drift.counts.size
   proved require ramp.start <= first < ramp.end, first + stages.size <= ramp.end
-  proved require ramp.kind() != :missing and drift.follows(ramp)
-  proved require not @warnings.union(ramp.warnings()).has_any(policy.rejects)
+  proved require drift.follows(ramp.line())
   proved require every band in index.bands { @rating.has_band(band, policy) }
   claim every i, stage in old stages { stages[i] == @flow(stage, ramp, first + i, policy) }
 
-  (start, added) = (ramp.halves_at(first), @warnings.union(ramp.warnings()))
-  flows = quick_flows(stages, start, drift, added, index, policy)
-  prove every k in 0..stages.size {
-    if flows[k] != blank.word { flows[k] == @flow(stages[k], ramp, first + k, policy).word }
-  } by {
-    drifts_give_shifts(ramp, first, start, drift, k, policy)
-    quick_flows_are_plain(self, stages[k], ramp, first + k, index, policy)
+  start = ramp.line().halves_at(first)
+  var flows = quick_flows(stages, start, drift, @sides(ramp), index, policy)
+  if @cutoff is not none {
+    @loosen_each(edit flows, stages, ramp, start, drift, index, policy)
   }
 
   for k, edit stage in stages {
@@ -127,6 +121,52 @@ simd fn Period.convert_batch(
       @flow(stage, ramp, first + k, policy)
     }
   }
+}
+
+// Loosens the flows of the limits that reach across the cutoff. Most batches have no limit at all.
+inline fn Period.loosen_each(
+  self,
+  edit flows: [u32; batch_size],
+  stages: [Reading],
+  ramp: Ramp,
+  start: Halves,
+  drift: Drift,
+  index: BandIndex,
+  policy: Policy,
+) {
+  require stages.size <= batch_size, stages.size <= drift.counts.size
+
+  if not stages.any(stage => stage.kind() is :at_most | :at_least) { return }
+  for k, stage in stages {
+    if flows[k] == blank.word or not @reaches_across_cutoff(stage) { continue }
+    (flow, shift) = (Reading { word: flows[k] }, drift.shift_at(start, k, policy.ties))
+    flows[k] = @quick_loosened(flow, stage, ramp, shift, index, policy).word
+  }
+}
+
+// Does what `loosened` does, or returns blank to leave that to the plain code.
+inline fn Period.quick_loosened(
+  self,
+  flow: Reading,
+  stage: Reading,
+  ramp: Ramp,
+  shift: Units,
+  index: BandIndex,
+  policy: Policy,
+) -> Reading {
+  warnings = @warnings_with(stage, ramp)
+  if kind_of_sum(stage.kind(), ramp.kind()) is none {
+    return policy.looser(flow, pack_missing(:indeterminate, warnings), warnings)
+  }
+
+  height = @height_across_cutoff(stage, shift) else return flow
+  other = quick_flow(stage.word, @sides(ramp).below, height, index, policy)
+  if other == blank.word { blank } else { policy.looser(flow, Reading { word: other }, warnings) }
+}
+
+// Vector code needs a line even where a shift is missing. No flow is ever taken from that one.
+fn Ramp.line(self) -> Ramp {
+  if @kind() == :missing { no_shift } else { self }
 }
 
 fn Ramp.halves_at(self, position: Size) -> Halves {
@@ -166,37 +206,59 @@ inline fn Drift.shift_at(self, start: Halves, positions: Size, ties: Ties) -> In
   round_quarters(quarters_of_sum(start, @after(positions), @run), kind_bits(@kind), ties)
 }
 
-// Gives the word of each stage's flow, or blank for one that's left to the plain code. `start` is
-// the first stage's shift. Each step has its own loop, so that all but `look_up` are vector code.
+// The kind of a shift, and the warnings that it and its period add, as their bits in a word.
+type Marks { kind: u32, warnings: u32 }
+
+inline fn Marks.new(kind: Kind, warnings: Warnings) -> Marks {
+  Marks { kind: kind_bits(kind), warnings: warnings.bits }
+}
+
+inline fn Marks.are_usable(self, policy: Policy) -> Bool {
+  (@kind != 0) & (@warnings & u32(policy.rejects.bits) == 0)
+}
+
+// What's added to a stage's marks at or below a period's cutoff, and above it.
+type Sides { cutoff: Int, below: Marks, above: Marks }
+
+inline fn Period.sides(self, ramp: Ramp) -> Sides {
+  Sides {
+    cutoff: @cutoff_units(),
+    below: Marks.new(ramp.kind(), @warnings.union(ramp.warnings())),
+    above: Marks.new(:exact, @warnings),
+  }
+}
+
+inline fn Sides.marks(self, is_above: Bool) -> Marks {
+  if is_above { @above } else { @below }
+}
+
+// Gives the word of each stage's flow, before it's loosened, or blank for one that's left to the
+// plain code. `start` is the first stage's shift. Each step has its own loop, so that all but
+// `look_up` are vector code.
 inline fn quick_flows(
   stages: [Reading],
   start: Halves,
   drift: Drift,
-  added: Warnings,
+  sides: Sides,
   index: BandIndex,
   policy: Policy,
 ) -> [u32; batch_size] {
   require stages.size <= batch_size, stages.size <= drift.counts.size
-  claim every k, stage in stages {
-    result[k]
-      == quick_flow(stage, drift.kind, drift.shift_at(start, k, policy.ties), added, index, policy)
-  }
 
   var scales = [u32(0); batch_size], zeros = [u32(0); batch_size]
   var quarters = [u32(0); batch_size], words = [u32(0); batch_size]
   var heights: [LaneHeight; batch_size] = [0; batch_size]
+  var floods = [u32(0); batch_size]  // 1 for a stage above the cutoff.
   var cells: [Size; batch_size] = [0; batch_size]
   var dividends: [Dividend; batch_size] = [0; batch_size]
   var divisors: [Divisor; batch_size] = [1; batch_size]
   for k, stage in stages { scales[k] = steps[Int((stage.word >> places_shift) & 7)] }
   for k, stage in stages {
-    invariant every j in 0..k {
-      heights[j] == number_in(stages[j].word) * scales[j] + drift.shift_at(start, j, policy.ties)
-    }
-
     invariant every j in 0..k { cells[j] == index.cell_of(heights[j]) }
 
-    heights[k] = number_in(stage.word) * scales[k] + drift.shift_at(start, k, policy.ties)
+    (units, shift) = (number_in(stage.word) * scales[k], drift.shift_at(start, k, policy.ties))
+    floods[k] = u32(Int(units > sides.cutoff))
+    heights[k] = units + if units > sides.cutoff { 0 } else { shift }
     cells[k] = index.cell_of(heights[k])
   }
 
@@ -211,28 +273,46 @@ inline fn quick_flows(
   }
 
   for k, stage in stages {
-    invariant every j in 0..k {
-      words[j] == flow_word(stages[j].word, drift.kind, zeros[j], quarters[j], added, policy)
-    }
+    words[k] = flow_word(stage.word, sides.marks(floods[k] != 0), zeros[k], quarters[k], policy)
+  }
 
-    words[k] = flow_word(stage.word, drift.kind, zeros[k], quarters[k], added, policy)
+  // `flow_word` doesn't test the added warnings, and would leave every refusal to the plain code.
+  if not sides.below.are_usable(policy) {
+    for k, stage in stages {
+      marks = sides.marks((floods[k] != 0) & (stage.word & kind_mask != 0))
+      if not marks.are_usable(policy) { words[k] = refused_word(stage.word, marks, policy) }
+    }
   }
 
   words
 }
 
-// Puts a flow together from its band's `zero`, its number's quarters and its inputs' marks.
-inline fn flow_word(
+// Does the same for one stage, once it has its height.
+inline fn quick_flow(
   stage: u32,
-  shift: Kind,
-  zero: u32,
-  quarters: u32,
-  added: Warnings,
+  marks: Marks,
+  height: LaneHeight,
+  index: BandIndex,
   policy: Policy,
 ) -> u32 {
-  kind = kind_bits_of_sum(kind_bits_of_sum(stage & kind_mask, kind_bits(shift)), zero & kind_mask)
+  (zero, dividend, divisor) = index.look_up(height, index.cell_of(height))
+  flow_word(stage, marks, zero, quarters_of(dividend, divisor), policy)
+}
+
+// The flow of a stage whose shift or period isn't usable.
+inline fn refused_word(stage: u32, added: Marks, policy: Policy) -> u32 {
+  warnings = (stage & warnings_mask) | added.warnings
+  reason = if warnings & u32(policy.rejects.bits) != 0 { rejected.word } else { indeterminate.word }
+  (if stage & kind_mask == 0 { stage } else { reason }) | warnings
+}
+
+const indeterminate = Reading.missing(:indeterminate)
+
+// Puts a flow together from its band's `zero`, its number's quarters and its inputs' marks.
+inline fn flow_word(stage: u32, added: Marks, zero: u32, quarters: u32, policy: Policy) -> u32 {
+  kind = kind_bits_of_sum(kind_bits_of_sum(stage & kind_mask, added.kind), zero & kind_mask)
   number = u32(round_quarters(quarters, kind, policy.ties))
-  warnings = (stage & warnings_mask) | u32(added.bits)
+  warnings = (stage & warnings_mask) | added.warnings
   word = (zero & ~kind_mask) | (number <<% payload_shift) | kind | warnings
   is_found = (kind != 0) & (number <= max_number) & (stage & u32(policy.rejects.bits) == 0)
   if is_found { policy.carry_in(word) } else { blank.word }

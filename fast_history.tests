@@ -22,6 +22,16 @@ test "a record gets the same flows whole, in pieces and one reading at a time" (
   expect pieces == whole
 }
 
+test "limits around a cutoff get the same flows whole and one at a time" (seed: Int) {
+  var rng = random.new(seed)
+  exact = samples.any_series(edit rng, rng.below(4 * batch_size))
+  (history, policy) = (samples.any_history(edit rng, exact, 0), samples.any_policy(edit rng))
+  stages = samples.as_limits(edit rng, exact)
+  var whole = copy stages
+  history.convert_each(edit whole, 0, policy)
+  expect whole == one_by_one(history, stages, 0, policy)
+}
+
 fn expect_plain_flows(
   points: [Point],
   places: Places,
@@ -76,6 +86,16 @@ test "usable stages take the fast path, in the rating and on both sides of it" {
   })
 
   (drift, index) = (ramp.drift(batch_size), rating.band_index(batch_size, policy))
-  expect not quick_flows(stages, ramp.halves_at(0), drift, no_warnings, index, policy)
-    .has(blank.word)
+  sides = Period { start: 0, rating, cutoff: each(none, 1.5) }.sides(ramp)
+  expect not quick_flows(stages, ramp.halves_at(0), drift, sides, index, policy).has(blank.word)
+}
+
+test "stages on both sides of a cutoff take the fast path, even if the shift isn't usable" {
+  rating = Rating.new([Point { stage: 1, flow: 0 }, Point { stage: 2, flow: 20 }], 2)
+  policy = Policy { rejects: Warnings.of([:suspect]) }
+  ramp = Ramp.level(0, endless, Reading.parse(each("missing", "0.10 suspect")))
+  stages = List.filled_by(batch_size, i => Reading.exact(3 * i, 2))
+  (line, sides) = (ramp.line(), Period { start: 0, rating, cutoff: 1.5 }.sides(ramp))
+  (drift, index) = (line.drift(batch_size), rating.band_index(batch_size, policy))
+  expect not quick_flows(stages, line.halves_at(0), drift, sides, index, policy).has(blank.word)
 }

@@ -95,7 +95,8 @@ fn Period.flow(self, stage: Reading, ramp: Ramp, position: Size, policy: Policy)
   proved require ramp.start <= position < ramp.end
 
   own_ramp = if @is_above_cutoff(stage) { no_shift } else { ramp }
-  @loosened(@shifted_flow(stage, own_ramp, position, policy), stage, ramp, position, policy)
+  flow = @shifted_flow(stage, own_ramp, position, policy)
+  if @reaches_across_cutoff(stage) { @loosened(flow, stage, ramp, position, policy) } else { flow }
 }
 
 // A limit is compared by its number.
@@ -103,6 +104,14 @@ fn Period.is_above_cutoff(self, stage: Reading) -> Bool {
   stage.kind() != :missing and stage.units() > @cutoff_units()
 }
 
+// Whether a stage is a limit whose true value could be on either side of the cutoff.
+inline fn Period.reaches_across_cutoff(self, stage: Reading) -> Bool {
+  stage.kind() != :exact
+    and @cutoff is not none
+    and stage.kind() == if @is_above_cutoff(stage) { :at_most } else { :at_least }
+}
+
+// With no cutoff, no stage is above this.
 fn Period.cutoff_units(self) -> Int { @cutoff?.units else Int.max_value() }
 
 fn Period.shifted_flow(
@@ -138,48 +147,37 @@ fn Period.loosened(
 ) -> Reading {
   proved require ramp.start <= position < ramp.end
 
-  other = @flow_across_cutoff(stage, ramp, position, policy) else return flow
-  if flow.allows(other) { return flow }
   warnings = @warnings_with(stage, ramp)
-  if warnings.has_any(policy.rejects) { pack_missing(:rejected, warnings) } else { other }
-}
-
-// The limit on the flows across the cutoff from a stage's number. Returns none if the stage can't
-// be there, or no height there is beyond its own.
-fn Period.flow_across_cutoff(
-  self,
-  stage: Reading,
-  ramp: Ramp,
-  position: Size,
-  policy: Policy,
-) -> Reading? {
-  proved require ramp.start <= position < ramp.end
-
-  (cutoff, warnings) = ((try @cutoff).units, @warnings_with(stage, ramp))
-  is_beyond = match stage.kind() {
-    :at_most if stage.units() > cutoff => {
-      if ramp.kind() is :missing | :at_least { return pack_missing(:indeterminate, warnings) }
-      cutoff > stage.units() - ramp.units_at(position, policy)
-    }
-    :at_least if stage.units() <= cutoff =>
-      ramp.kind() != :missing and cutoff < stage.units() + ramp.units_at(position, policy)
-    else => false
+  other = if kind_of_sum(stage.kind(), ramp.kind()) is none {
+    pack_missing(:indeterminate, warnings)
+  } else {
+    height = @height_across_cutoff(stage, ramp.units_at(position, policy)) else return flow
+    @rating.flow_at(stage.kind(), height, warnings, policy)
   }
 
-  if not is_beyond { return none }
-  shift = if stage.kind() == :at_most { ramp.units_at(position, policy) } else { 0 }
-  @rating.flow_at(stage.kind(), cutoff + shift, warnings, policy)
+  policy.looser(flow, other, warnings)
+}
+
+// The farthest height that a limit reaches across the cutoff, if that's beyond its own.
+inline fn Period.height_across_cutoff(self, stage: Reading, shift: Units) -> Height? {
+  proved require stage.kind() != :missing
+
+  cutoff = @cutoff_units()
+  if not (stage.units() - shift < cutoff < stage.units() + shift) { return none }
+  if stage.kind() == :at_most { cutoff + shift } else { cutoff }
+}
+
+// The other flow's inputs have these warnings, which only matter if it's needed.
+inline fn Policy.looser(self, flow: Reading, other: Reading, warnings: Warnings) -> Reading {
+  if flow.allows(other) { return flow }
+  if warnings.has_any(@rejects) { pack_missing(:rejected, warnings) } else { other }
 }
 
 // Whether a flow that's a limit is true of all that another in the same direction could be.
-fn Reading.allows(self, other: Reading) -> Bool {
-  match (@value(), other.value()) {
-    (:missing(_), _) => true
-    (:at_most(limit), :at_most(amount)) => amount <= limit
-    (:at_least(limit), :at_least(amount)) => amount >= limit
-    (:at_least(limit), _) => limit == 0
-    else => false
-  }
+inline fn Reading.allows(self, other: Reading) -> Bool {
+  if @kind() == :missing { return true }
+  if other.kind() == :missing { return @kind() == :at_least and @units() == 0 }
+  if @kind() == :at_most { other.units() <= @units() } else { other.units() >= @units() }
 }
 
 // The straight line between the two shifts that count at a position. It's level if only one counts,

@@ -1,4 +1,5 @@
-// Times fifty years at 96 a day, by one rating and by twenty periods with a shift each month.
+// Times fifty years at 96 a day, by one rating and by twenty periods with a shift each month,
+// with and without a cutoff.
 import random
 import readings { Amount, History, Period, Point, Policy, Rating, Reading, Shift, Warnings }
 import extra/timing
@@ -8,7 +9,7 @@ const size = 50 * 365 * network.per_day
 const per_period = size / 20
 const per_month = size / 600
 
-fn history_on(rating: Rating) -> History {
+fn history_on(rating: Rating, cutoff: Amount?, are_missing: Bool = false) -> History {
   var rng = random.new(1)
   History.new(List.filled_by(20, i => Period {
     start: i * per_period,
@@ -16,8 +17,13 @@ fn history_on(rating: Rating) -> History {
     rating,
     shifts: List.filled_by(30, month => Shift {
       position: i * per_period + month * per_month,
-      reading: Reading.exact(rng.below(25) - 12, 2),
+      reading: if are_missing {
+        Reading.missing(:equipment)
+      } else {
+        Reading.exact(rng.below(25) - 12, 2)
+      },
     }),
+    cutoff,
   }))
 }
 
@@ -30,8 +36,13 @@ fn river() -> (List<Reading>, Rating) {
   (stages, Rating.new(gauge.points, 2))
 }
 
-fn compare(name: Str, stages: List<Reading>, rating: Rating) {
-  (history, policy) = (history_on(rating), Policy { estimated_when: Warnings.of([:ice]) })
+fn compare(name: Str, stages: List<Reading>, rating: Rating, cutoff: Amount = 1.5) {
+  policy = Policy { estimated_when: Warnings.of([:ice]) }
+  histories = [
+    ("a history", history_on(rating, none)),
+    ("with cutoffs", history_on(rating, cutoff)),
+    ("and missing shifts", history_on(rating, cutoff, are_missing: true)),
+  ]
   inputs = timing.inputs_with_size([stages], "reading", series => series.size)
   report = timing.run(timing.Options { rounds: 20 }, (edit bench) => {
     bench.time_with_setup(
@@ -43,15 +54,17 @@ fn compare(name: Str, stages: List<Reading>, rating: Rating) {
         series.last()
       },
     )
-    bench.time_with_setup(
-      "a history",
-      inputs,
-      series => copy series,
-      (take series) => {
-        history.convert_each(edit series, 0, policy)
-        series.last()
-      },
-    )
+    for (label, history) in histories {
+      bench.time_with_setup(
+        label,
+        inputs,
+        series => copy series,
+        (take series) => {
+          history.convert_each(edit series, 0, policy)
+          series.last()
+        },
+      )
+    }
   })
 
   Console.print("{name}, on {rating.points.size} points\n{report.text()}")
@@ -67,6 +80,15 @@ fn main() {
     rating,
   )
   compare("nothing but limits", List.filled_by(size, i => Reading.at_most(i / 96 % 800, 2)), rating)
+  compare(
+    "limits that reach across the cutoff",
+    List.filled_by(size, i => if i / 96 % 2 == 0 {
+      Reading.at_least(150, 2)
+    } else {
+      Reading.at_most(151, 2)
+    }),
+    rating,
+  )
   compare("flows that give up places", stages, Rating.new(rating.points, 4))
 
   pairs: List<(Amount, Amount)> = [(0.2, 0), (1, 2), (2, 12), (3, 30)]
@@ -76,5 +98,6 @@ fn main() {
     "a creek that's often dry",
     List.filled_by(size, i => Reading.exact(i / 96 % 40, 2)),
     creek,
+    cutoff: 0.3,
   )
 }

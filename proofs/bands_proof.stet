@@ -117,51 +117,6 @@ proof fn drifts_give_shifts(
   rounds_one_way(quick, plain, drift.kind, dividend, drift.run, policy)
 }
 
-// What `quick_flows` does for one stage, once it has the shift.
-spec fn quick_flow(
-  stage: Reading,
-  shift_kind: Kind,
-  shift: Quarters,
-  added: Warnings,
-  index: BandIndex,
-  policy: Policy,
-) -> u32 {
-  height = lane_units(stage.word) + shift
-  (zero, dividend, divisor) = index.look_up(height, index.cell_of(height))
-  flow_word(stage.word, shift_kind, zero, quarters_of(dividend, divisor), added, policy)
-}
-
-proof fn quick_flows_are_plain(
-  period: Period,
-  stage: Reading,
-  ramp: Ramp,
-  position: Size,
-  index: BandIndex,
-  policy: Policy,
-) {
-  spec added = period.warnings.union(ramp.warnings())
-
-  require ramp.kind() != :missing,
-    ramp.start <= position < ramp.end,
-    not added.has_any(policy.rejects)
-  require every band in index.bands { period.rating.has_band(band, policy) }
-
-  spec shift = ramp.units_at(position, policy)
-  spec word = quick_flow(stage, ramp.kind(), shift, added, index, policy)
-
-  require word != blank.word
-
-  claim word == period.flow(stage, ramp, position, policy).word
-
-  prove policy.can_use(stage)
-  prove lane_units(stage.word) == stage.units()
-  height = stage.units() + shift
-  found = index.look_up(height, index.cell_of(height))
-  quarters = quarters_of(found.1, found.2)
-  prove found.0 != blank.word
-  bands_give_flows(period, stage, ramp, position, found.0, found.1, found.2, quarters, policy)
-}
-
 spec fn lane_units(word: u32) -> Int { number_in(word) * steps[Int((word >> places_shift) & 7)] }
 
 proof fn bands_give_flows(
@@ -180,7 +135,7 @@ proof fn bands_give_flows(
   spec (rating, shift) = (period.rating, ramp.kind())
   spec added = period.warnings.union(ramp.warnings())
   spec height = stage.units() + ramp.units_at(position, policy)
-  spec word = flow_word(stage.word, shift, zero, quarters, added, policy)
+  spec word = flow_word(stage.word, Marks.new(shift, added), zero, quarters, policy)
 
   require not added.has_any(policy.rejects), word != blank.word
   require rating.gives(height, zero, dividend, divisor, policy)
@@ -216,7 +171,7 @@ proof fn words_are_packed(
   require table_kind != :missing
 
   spec zero = pack(table_kind, 0, places, own).word
-  spec word = flow_word(stage.word, shift, zero, quarters, added, policy)
+  spec word = flow_word(stage.word, Marks.new(shift, added), zero, quarters, policy)
 
   require word != blank.word
 
