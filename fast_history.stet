@@ -110,9 +110,43 @@ simd fn Period.convert_batch(
 
   start = ramp.line().halves_at(first)
   var flows = quick_flows(stages, start, drift, @sides(ramp), index, policy)
-  if @cutoff is not none {
-    @loosen_each(edit flows, stages, ramp, start, drift, index, policy)
+  prove every k in 0..stages.size {
+    drift.shift_at(start, k, policy.ties) == ramp.line().units_at(first + k, policy)
+  } by {
+    drifts_give_shifts(ramp.line(), first, start, drift, k, policy)
   }
+
+  prove every k, stage in stages {
+    if flows[k] != blank.word {
+      flows[k] == @shifted_flow(stage, @ramp_for(stage, ramp), first + k, policy).word
+    }
+  } by {
+    lane_flows_are_plain(self, stage, ramp, first + k, index, policy)
+  }
+
+  if @cutoff is not none {
+    @loosen_each(edit flows, stages, ramp, first, start, drift, index, policy)
+  }
+
+  @put_flows(edit stages, flows, ramp, first, policy)
+}
+
+// Replaces each stage with its flow, which the plain code works out if it's blank.
+inline fn Period.put_flows(
+  self,
+  edit stages: [Reading],
+  flows: [u32; batch_size],
+  ramp: Ramp,
+  first: Size,
+  policy: Policy,
+) {
+  require stages.size <= batch_size
+  proved require ramp.start <= first, first + stages.size <= ramp.end
+  proved require every k, stage in stages {
+    is_blank_or(flows[k], @flow(stage, ramp, first + k, policy))
+  }
+
+  claim every k, stage in old stages { stages[k] == @flow(stage, ramp, first + k, policy) }
 
   for k, edit stage in stages {
     stage = if flows[k] != blank.word {
@@ -129,18 +163,36 @@ inline fn Period.loosen_each(
   edit flows: [u32; batch_size],
   stages: [Reading],
   ramp: Ramp,
+  first: Size,
   start: Halves,
   drift: Drift,
   index: BandIndex,
   policy: Policy,
 ) {
   require stages.size <= batch_size, stages.size <= drift.counts.size
+  proved require ramp.start <= first, first + stages.size <= ramp.end
+  proved require every band in index.bands { @rating.has_band(band, policy) }
+  proved require every k in 0..stages.size {
+    drift.shift_at(start, k, policy.ties) == ramp.line().units_at(first + k, policy)
+  }
+
+  proved require every k, stage in stages {
+    is_blank_or(flows[k], @shifted_flow(stage, @ramp_for(stage, ramp), first + k, policy))
+  }
+
+  claim every k, stage in stages { is_blank_or(flows[k], @flow(stage, ramp, first + k, policy)) }
 
   if not stages.any(stage => stage.kind() is :at_most | :at_least) { return }
   for k, stage in stages {
+    invariant every j in 0..k {
+      is_blank_or(flows[j], @flow(stages[j], ramp, first + j, policy))
+    }
+
+    invariant every j in k..stages.size { flows[j] == (old flows)[j] }
+
     if flows[k] == blank.word or not @reaches_across_cutoff(stage) { continue }
     (flow, shift) = (Reading { word: flows[k] }, drift.shift_at(start, k, policy.ties))
-    flows[k] = @quick_loosened(flow, stage, ramp, shift, index, policy).word
+    flows[k] = @quick_loosened(flow, stage, ramp, first + k, shift, index, policy).word
   }
 }
 
@@ -150,10 +202,16 @@ inline fn Period.quick_loosened(
   flow: Reading,
   stage: Reading,
   ramp: Ramp,
+  position: Size,
   shift: Units,
   index: BandIndex,
   policy: Policy,
 ) -> Reading {
+  proved require ramp.start <= position < ramp.end, shift == ramp.line().units_at(position, policy)
+  proved require every band in index.bands { @rating.has_band(band, policy) }
+  proved require @reaches_across_cutoff(stage)
+  claim is_blank_or(result.word, @loosened(flow, stage, ramp, position, policy))
+
   warnings = @warnings_with(stage, ramp)
   if kind_of_sum(stage.kind(), ramp.kind()) is none {
     return policy.looser(flow, pack_missing(:indeterminate, warnings), warnings)
@@ -161,7 +219,21 @@ inline fn Period.quick_loosened(
 
   height = @height_across_cutoff(stage, shift) else return flow
   other = quick_flow(stage.word, @sides(ramp).below, height, index, policy)
-  if other == blank.word { blank } else { policy.looser(flow, Reading { word: other }, warnings) }
+  if other == blank.word { return blank }
+  prove other == @rating.flow_at(stage.kind(), height, warnings, policy).word by {
+    prove kind_of_sum(stage.kind(), ramp.kind()) == stage.kind()
+    quick_flows_are_plain(
+      @rating,
+      stage,
+      ramp.kind(),
+      @warnings.union(ramp.warnings()),
+      height,
+      index,
+      policy,
+    )
+  }
+
+  policy.looser(flow, Reading { word: other }, warnings)
 }
 
 // Vector code needs a line even where a shift is missing. No flow is ever taken from that one.
@@ -244,6 +316,9 @@ inline fn quick_flows(
   policy: Policy,
 ) -> [u32; batch_size] {
   require stages.size <= batch_size, stages.size <= drift.counts.size
+  claim every k, stage in stages {
+    result[k] == lane_flow(stage.word, drift.shift_at(start, k, policy.ties), sides, index, policy)
+  }
 
   var scales = [u32(0); batch_size], zeros = [u32(0); batch_size]
   var quarters = [u32(0); batch_size], words = [u32(0); batch_size]
@@ -254,6 +329,16 @@ inline fn quick_flows(
   var divisors: [Divisor; batch_size] = [1; batch_size]
   for k, stage in stages { scales[k] = steps[Int((stage.word >> places_shift) & 7)] }
   for k, stage in stages {
+    invariant every j in 0..k {
+      (floods[j] != 0) == (number_in(stages[j].word) * scales[j] > sides.cutoff)
+    }
+
+    invariant every j in 0..k {
+      heights[j]
+        == number_in(stages[j].word) * scales[j]
+          + if floods[j] != 0 { 0 } else { drift.shift_at(start, j, policy.ties) }
+    }
+
     invariant every j in 0..k { cells[j] == index.cell_of(heights[j]) }
 
     (units, shift) = (number_in(stage.word) * scales[k], drift.shift_at(start, k, policy.ties))
@@ -273,12 +358,24 @@ inline fn quick_flows(
   }
 
   for k, stage in stages {
+    invariant every j in 0..k {
+      words[j]
+        == flow_word(stages[j].word, sides.marks(floods[j] != 0), zeros[j], quarters[j], policy)
+    }
+
     words[k] = flow_word(stage.word, sides.marks(floods[k] != 0), zeros[k], quarters[k], policy)
   }
 
   // `flow_word` doesn't test the added warnings, and would leave every refusal to the plain code.
   if not sides.below.are_usable(policy) {
+    spec found = words
     for k, stage in stages {
+      invariant every j in k..stages.size { words[j] == found[j] }
+      invariant every j in 0..k {
+        words[j]
+          == lane_flow(stages[j].word, drift.shift_at(start, j, policy.ties), sides, index, policy)
+      }
+
       marks = sides.marks((floods[k] != 0) & (stage.word & kind_mask != 0))
       if not marks.are_usable(policy) { words[k] = refused_word(stage.word, marks, policy) }
     }

@@ -94,9 +94,12 @@ fn unrated(stage: Reading, policy: Policy) -> Reading {
 fn Period.flow(self, stage: Reading, ramp: Ramp, position: Size, policy: Policy) -> Reading {
   proved require ramp.start <= position < ramp.end
 
-  own_ramp = if @is_above_cutoff(stage) { no_shift } else { ramp }
-  flow = @shifted_flow(stage, own_ramp, position, policy)
+  flow = @shifted_flow(stage, @ramp_for(stage, ramp), position, policy)
   if @reaches_across_cutoff(stage) { @loosened(flow, stage, ramp, position, policy) } else { flow }
+}
+
+fn Period.ramp_for(self, stage: Reading, ramp: Ramp) -> Ramp {
+  if @is_above_cutoff(stage) { no_shift } else { ramp }
 }
 
 // A limit is compared by its number.
@@ -145,7 +148,7 @@ fn Period.loosened(
   position: Size,
   policy: Policy,
 ) -> Reading {
-  proved require ramp.start <= position < ramp.end
+  proved require ramp.start <= position < ramp.end, @reaches_across_cutoff(stage)
 
   warnings = @warnings_with(stage, ramp)
   other = if kind_of_sum(stage.kind(), ramp.kind()) is none {
@@ -160,7 +163,7 @@ fn Period.loosened(
 
 // The farthest height that a limit reaches across the cutoff, if that's beyond its own.
 inline fn Period.height_across_cutoff(self, stage: Reading, shift: Units) -> Height? {
-  proved require stage.kind() != :missing
+  proved require @reaches_across_cutoff(stage)
 
   cutoff = @cutoff_units()
   if not (stage.units() - shift < cutoff < stage.units() + shift) { return none }

@@ -40,6 +40,19 @@ pub spec fn Period.shifts_at(self, position: Int) -> (Shift?, Shift?) {
   (@shifts[last], if @shifts[last].position == position { none } else { @shifts.get(last + 1) })
 }
 
+pub spec fn Period.is_flood(self, units: Int) -> Bool {
+  @cutoff is some(cutoff) and units > cutoff.units
+}
+
+// None count for a stage whose number is above the cutoff.
+pub spec fn Period.shifts_for(self, stage: Reading, position: Int) -> (Shift?, Shift?) {
+  if stage.kind() != :missing and @is_flood(stage.units()) {
+    (none, none)
+  } else {
+    @shifts_at(position)
+  }
+}
+
 // What a stage and its shift truly are, in ten-thousandths, and so the shifts on either side of it.
 pub spec data Truth { stage: Int, shift: Int, first_shift: Int, second_shift: Int }
 
@@ -57,9 +70,29 @@ pub spec fn Period.could_shift_by(self, truth: Truth, position: Int, policy: Pol
   }
 }
 
-// Whatever the limits stand for, a flow is true of its period's rating at the true stage plus the
-// true shift. On a line, below the table and above it, that means what it does in
-// rating_proof.stet.
+pub spec fn Period.true_height(self, truth: Truth) -> Int {
+  if @is_flood(truth.stage) { truth.stage } else { truth.stage + truth.shift }
+}
+
+// On a line, below the table and above it, this means what it does in rating_proof.stet.
+pub spec fn Rating.is_true_at(
+  self,
+  flow: Reading,
+  true_height: Int,
+  line: Int,
+  true_flow: Int,
+  policy: Policy,
+) -> Bool {
+  (bottom, top) = (@points[0], @points[@points.size - 1])
+  is_below = true_height < bottom.stage.units and 0 <= true_flow <= bottom.flow.units
+  is_above = true_height > top.stage.units and true_flow >= top.flow.units
+  (if @covers(line, true_height) {
+    flow.is_true_of(@flow_times_run(line, true_height), @run(line))
+  }) and if is_below or is_above and not policy.extrapolates { flow.is_true_of(true_flow, 1) }
+}
+
+// Whatever the limits stand for, a flow is true of its period's rating at the true stage, plus the
+// true shift unless the true stage is above the cutoff.
 pub proof fn shifted_flows_are_true(
   history: History,
   period: Period,
@@ -73,28 +106,82 @@ pub proof fn shifted_flows_are_true(
   require history.applies(period, position), stage.could_be(truth.stage)
   require period.could_shift_by(truth, position, policy)
 
-  spec (rating, true_height) = (period.rating, truth.stage + truth.shift)
-  spec (bottom, top) = (rating.points[0], rating.points[rating.points.size - 1])
   spec flow = history.flow(stage, position, policy)
-  claim if rating.covers(line, true_height) {
-    flow.is_true_of(rating.flow_times_run(line, true_height), rating.run(line))
-  }
-
-  claim if true_height < bottom.stage.units and 0 <= true_flow <= bottom.flow.units {
-    flow.is_true_of(true_flow, 1)
-  }
-
-  claim if true_height > top.stage.units and true_flow >= top.flow.units {
-    policy.extrapolates or flow.is_true_of(true_flow, 1)
-  }
+  claim period.rating.is_true_at(flow, period.true_height(truth), line, true_flow, policy)
 
   periods_are_found(history, period, stage, position, policy)
-  if flow.kind() == :missing { return }
   ramp = period.ramp_at(position)
-  kind = kind_of_sum(stage.kind(), ramp.kind()) else never
-  shifts_are_true(period, position, truth, policy)
-  height = stage.units() + ramp.units_at(position, policy)
-  warnings = stage.warnings().union(period.warnings.union(ramp.warnings()))
+  if ramp.kind() != :missing { shifts_are_true(period, position, truth, policy) }
+  holds_on_both_sides(period, stage, ramp, position, truth, line, true_flow, policy)
+}
+
+proof fn holds_on_both_sides(
+  period: Period,
+  stage: Reading,
+  ramp: Ramp,
+  position: Size,
+  truth: Truth,
+  line: Int,
+  true_flow: Int,
+  policy: Policy,
+) {
+  require ramp.start <= position < ramp.end, stage.could_be(truth.stage)
+  require if ramp.kind() != :missing {
+    could_stand_for(ramp.kind(), ramp.units_at(position, policy), truth.shift)
+  }
+
+  spec (rating, true_height) = (period.rating, period.true_height(truth))
+  spec flow = period.flow(stage, ramp, position, policy)
+  claim rating.is_true_at(flow, true_height, line, true_flow, policy)
+
+  if flow.kind() == :missing { return }
+  own_ramp = period.ramp_for(stage, ramp)
+  own = period.shifted_flow(stage, own_ramp, position, policy)
+  prove own.kind() != :missing
+  kind = kind_of_sum(stage.kind(), own_ramp.kind()) else never
+  height = stage.units() + own_ramp.units_at(position, policy)
+
+  // One of the two heights is a true limit, and the flow is no tighter than that one's.
+  if could_stand_for(kind, height, true_height) {
+    holds_at(
+      rating,
+      kind,
+      height,
+      period.warnings_with(stage, own_ramp),
+      true_height,
+      line,
+      true_flow,
+      policy,
+    )
+    if flow != own {
+      holds_if_looser(rating, flow, own, true_height, line, true_flow, policy)
+    }
+  } else {
+    prove period.reaches_across_cutoff(stage) and kind_of_sum(stage.kind(), ramp.kind()) == kind
+    across = period.height_across_cutoff(stage, ramp.units_at(position, policy)) else never
+    warnings = period.warnings_with(stage, ramp)
+    holds_at(rating, kind, across, warnings, true_height, line, true_flow, policy)
+    other = rating.flow_at(kind, across, warnings, policy)
+    holds_if_looser(rating, flow, other, true_height, line, true_flow, policy)
+  }
+}
+
+proof fn holds_at(
+  rating: Rating,
+  kind: Kind,
+  height: Height,
+  warnings: Warnings,
+  true_height: Int,
+  line: Int,
+  true_flow: Int,
+  policy: Policy,
+) {
+  require kind != :missing, could_stand_for(kind, height, true_height)
+
+  spec flow = rating.flow_at(kind, height, warnings, policy)
+  claim rating.is_true_at(flow, true_height, line, true_flow, policy)
+
+  (bottom, top) = (rating.points[0], rating.points[rating.points.size - 1])
   if rating.covers(line, true_height) {
     holds_on_a_line(rating, kind, height, warnings, true_height, line, policy)
   }
@@ -108,10 +195,59 @@ pub proof fn shifted_flows_are_true(
   }
 }
 
+proof fn holds_if_looser(
+  rating: Rating,
+  loose: Reading,
+  tight: Reading,
+  true_height: Int,
+  line: Int,
+  true_flow: Int,
+  policy: Policy,
+) {
+  require loose.kind() is :at_most | :at_least,
+    tight.kind() == loose.kind() or tight.kind() == :missing
+  require loose.allows(tight), rating.is_true_at(tight, true_height, line, true_flow, policy)
+
+  claim rating.is_true_at(loose, true_height, line, true_flow, policy)
+
+  if rating.covers(line, true_height) { stays_between_its_points(rating, line, true_height) }
+}
+
 // Where fewer than two shifts count, a plain zero adds no doubts.
 pub spec fn or_zero(shift: Shift?) -> Reading { shift?.reading else Reading.exact(0, 0) }
 
-// A flow has its inputs' warnings and limits, and is missing for the first reason that applies.
+// Whether a flow has its inputs' warnings and limits, and is missing for the first reason that
+// applies.
+pub spec fn Period.keeps_doubts(
+  self,
+  flow: Reading,
+  stage: Reading,
+  shifts: (Shift?, Shift?),
+  policy: Policy,
+) -> Bool {
+  (a, b) = (or_zero(shifts.0), or_zero(shifts.1))
+  warnings = stage.warnings().union(@warnings.union(a.warnings().union(b.warnings())))
+  kinds = [stage.kind(), a.kind(), b.kind()]
+  has_warnings = flow.is_marked_for(warnings, policy)
+    or policy.extrapolates and flow.is_marked_for(warnings.including(:extrapolated), policy)
+  has_limits = flow.kind() != :exact or kinds.all(kind => kind == :exact)
+  has_warnings
+    and has_limits
+    and if stage.kind() == :missing {
+      flow.value() == stage.value()
+    } else if warnings.has_any(policy.rejects) {
+      flow.value() == :missing(:rejected)
+    } else if kinds.has(:missing) or kinds.has(:at_most) and kinds.has(:at_least) {
+      flow.value() == :missing(:indeterminate)
+    }
+}
+
+// The rating's flow for the stage alone, with its period's warnings.
+pub spec fn Period.unshifted_flow(self, stage: Reading, policy: Policy) -> Reading {
+  @rating.flow(stage.with_warnings(stage.warnings().union(@warnings)), policy)
+}
+
+// The shifts can also count for an "at most" above the cutoff, since it could be below it.
 pub proof fn shifted_flows_keep_doubts(
   history: History,
   period: Period,
@@ -121,25 +257,84 @@ pub proof fn shifted_flows_keep_doubts(
 ) {
   require history.applies(period, position)
 
-  spec shifts = period.shifts_at(position)
-  spec (a, b) = (or_zero(shifts.0), or_zero(shifts.1))
-  spec warnings = stage.warnings().union(period.warnings.union(a.warnings().union(b.warnings())))
-  spec kinds = [stage.kind(), a.kind(), b.kind()]
   spec flow = history.flow(stage, position, policy)
-  claim flow.is_marked_for(warnings, policy)
-    or policy.extrapolates and flow.is_marked_for(warnings.including(:extrapolated), policy)
-  claim if flow.kind() == :exact { kinds.all(kind => kind == :exact) }
-  claim if stage.kind() == :missing {
-    flow.value() == stage.value()
-  } else if warnings.has_any(policy.rejects) {
-    flow.value() == :missing(:rejected)
-  } else if kinds.has(:missing) or kinds.has(:at_most) and kinds.has(:at_least) {
-    flow.value() == :missing(:indeterminate)
+  spec shifts = if stage.kind() == :at_most and flow != period.unshifted_flow(stage, policy) {
+    period.shifts_at(position)
+  } else {
+    period.shifts_for(stage, position)
   }
+
+  claim period.keeps_doubts(flow, stage, shifts, policy)
 
   periods_are_found(history, period, stage, position, policy)
   ramps_join_the_shifts(period, position)
-  prove period.ramp_at(position).warnings() == a.warnings().union(b.warnings())
+  (ramp, (a, b)) = (period.ramp_at(position), period.shifts_at(position))
+  prove ramp.warnings() == or_zero(a).warnings().union(or_zero(b).warnings())
+  if period.is_above_cutoff(stage) {
+    no_shift_adds_nothing(period, stage, position, policy)
+    own = period.shifted_flow(stage, no_shift, position, policy)
+    prove period.keeps_doubts(own, stage, (none, none), policy)
+    prove flow == own or period.keeps_doubts(flow, stage, (a, b), policy)
+  } else {
+    prove period.keeps_doubts(
+      period.shifted_flow(stage, ramp, position, policy),
+      stage,
+      (a, b),
+      policy,
+    )
+    prove period.keeps_doubts(flow, stage, (a, b), policy)
+  }
+}
+
+// A stage that's known to be above the cutoff gets the rating's own flow.
+pub proof fn floods_are_not_shifted(
+  history: History,
+  period: Period,
+  stage: Reading,
+  position: Size,
+  policy: Policy,
+) {
+  require history.applies(period, position)
+  require stage.value() is :exact(amount) | :at_least(amount) and period.is_flood(amount.units)
+
+  claim history.flow(stage, position, policy) == period.unshifted_flow(stage, policy)
+
+  periods_are_found(history, period, stage, position, policy)
+  no_shift_adds_nothing(period, stage, position, policy)
+}
+
+// A cutoff changes nothing for a stage that's missing, or is known not to be above it.
+pub proof fn cutoffs_leave_low_water_alone(
+  history: History,
+  uncut: History,
+  period: Period,
+  stage: Reading,
+  position: Size,
+  policy: Policy,
+) {
+  spec uncut_period = Period { ..period, cutoff: none }
+
+  require history.applies(period, position), uncut.applies(uncut_period, position)
+  require stage.kind() == :missing
+    or stage.kind() != :at_least and not period.is_flood(stage.units())
+
+  claim history.flow(stage, position, policy) == uncut.flow(stage, position, policy)
+
+  periods_are_found(history, period, stage, position, policy)
+  periods_are_found(uncut, uncut_period, stage, position, policy)
+  prove period.ramp_at(position) == uncut_period.ramp_at(position)
+}
+
+proof fn no_shift_adds_nothing(period: Period, stage: Reading, position: Size, policy: Policy) {
+  require stage.kind() != :missing
+
+  claim period.shifted_flow(stage, no_shift, position, policy)
+    == period.unshifted_flow(stage, policy)
+
+  marked = stage.with_warnings(stage.warnings().union(period.warnings))
+  prove marked.warnings() == period.warnings_with(stage, no_shift)
+  prove marked.kind() == stage.kind()
+  prove marked.number() == stage.number() and marked.known_places() == stage.known_places()
 }
 
 // Calling every flow missing would keep the rules above. Exact, usable inputs get the rating's own
@@ -156,10 +351,10 @@ pub proof fn shifted_stages_get_flows(
   require history.applies(period, position), stage.could_be(truth.stage)
   require period.could_shift_by(truth, position, policy)
 
-  spec shifts = period.shifts_at(position)
+  spec shifts = period.shifts_for(stage, position)
   spec (a, b) = (or_zero(shifts.0), or_zero(shifts.1))
   spec warnings = stage.warnings().union(period.warnings.union(a.warnings().union(b.warnings())))
-  spec (rating, height) = (period.rating, truth.stage + truth.shift)
+  spec (rating, height) = (period.rating, period.true_height(truth))
 
   require stage.kind() == :exact, a.kind() == :exact, b.kind() == :exact
   require not warnings.has_any(policy.rejects), rating.covers(line, height)
@@ -170,8 +365,8 @@ pub proof fn shifted_stages_get_flows(
 
   periods_are_found(history, period, stage, position, policy)
   ramps_join_the_shifts(period, position)
-  shifts_are_true(period, position, truth, policy)
-  ramp = period.ramp_at(position)
+  if not period.is_above_cutoff(stage) { shifts_are_true(period, position, truth, policy) }
+  ramp = period.ramp_for(stage, period.ramp_at(position))
   prove ramp.kind() == :exact and ramp.warnings() == a.warnings().union(b.warnings())
   prove height == stage.units() + ramp.units_at(position, policy)
   heights_get_flows(rating, :exact, height, warnings, line, policy)

@@ -1,8 +1,8 @@
 // The rules of NOTES.md, stated from a user's side. Nothing imports this file, which is only here
 // to be proved.
 import ./readings {
-  History, Kind, Number, Places, Policy, Rating, Reading, Reason, Summary, Warning, decode, encode,
-  summarize,
+  History, Kind, Number, Period, Places, Policy, Rating, Reading, Reason, Shift, Summary, Warning,
+  decode, encode, summarize,
 }
 
 // The other claims go by a reading's `value`, so this ties that to what the reading was made from.
@@ -123,6 +123,29 @@ pub proof fn measurements_stay_in_flows(
   claim flow.value() is not :missing(_)
     or was_measured_but_not_stated(flow)
     or flow.warnings().has_any(policy.rejects)
+}
+
+// A flood that's known to be above the cutoff gets the same flow, whatever its period's shifts are.
+pub proof fn floods_ignore_shifts(
+  history: History,
+  other: History,
+  period: Period,
+  other_shifts: List<Shift>,
+  stage: Reading,
+  position: Size,
+  policy: Policy,
+) {
+  spec other_period = Period { ..period, shifts: other_shifts }
+
+  require history.applies(period, position), other.applies(other_period, position)
+  require period.cutoff is some(cutoff)
+    and stage.value() is :exact(amount) | :at_least(amount)
+    and amount > cutoff
+
+  claim history.flow(stage, position, policy) == other.flow(stage, position, policy)
+
+  readings.floods_are_not_shifted(history, period, stage, position, policy)
+  readings.floods_are_not_shifted(other, other_period, stage, position, policy)
 }
 
 spec fn was_measured_but_not_stated(reading: Reading) -> Bool {

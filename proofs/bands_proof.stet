@@ -117,34 +117,148 @@ proof fn drifts_give_shifts(
   rounds_one_way(quick, plain, drift.kind, dividend, drift.run, policy)
 }
 
+// What `quick_flows` does for one stage, once it has the shift.
+spec fn lane_flow(
+  stage: u32,
+  shift: Quarters,
+  sides: Sides,
+  index: BandIndex,
+  policy: Policy,
+) -> u32 {
+  is_above = lane_units(stage) > sides.cutoff
+  marks = sides.marks(is_above and stage & kind_mask != 0)
+  if not sides.below.are_usable(policy) and not marks.are_usable(policy) {
+    return refused_word(stage, marks, policy)
+  }
+
+  height = lane_units(stage) + if is_above { 0 } else { shift }
+  quick_flow(stage, sides.marks(is_above), height, index, policy)
+}
+
 spec fn lane_units(word: u32) -> Int { number_in(word) * steps[Int((word >> places_shift) & 7)] }
 
-proof fn bands_give_flows(
+spec fn is_blank_or(word: u32, flow: Reading) -> Bool { word == blank.word or word == flow.word }
+
+proof fn lane_flows_are_plain(
   period: Period,
   stage: Reading,
   ramp: Ramp,
   position: Size,
+  index: BandIndex,
+  policy: Policy,
+) {
+  require ramp.start <= position < ramp.end
+  require every band in index.bands { period.rating.has_band(band, policy) }
+
+  spec sides = period.sides(ramp)
+  spec word = lane_flow(stage.word, ramp.line().units_at(position, policy), sides, index, policy)
+
+  require word != blank.word
+
+  spec own_ramp = period.ramp_for(stage, ramp)
+  claim word == period.shifted_flow(stage, own_ramp, position, policy).word
+
+  prove (stage.word & kind_mask != 0) == (stage.kind() != :missing)
+  prove if stage.kind() != :missing { lane_units(stage.word) == stage.units() }
+  added = period.warnings.union(own_ramp.warnings())
+  marks = Marks.new(own_ramp.kind(), added)
+  prove marks == sides.marks(period.is_above_cutoff(stage))
+  prove marks.are_usable(policy)
+    == (own_ramp.kind() != :missing and not added.has_any(policy.rejects))
+  prove if sides.below.are_usable(policy) { sides.above.are_usable(policy) }
+  if marks.are_usable(policy) {
+    prove stage.word & kind_mask != 0 and stage.word & u32(policy.rejects.bits) == 0
+    prove not stage.warnings().union(added).has_any(policy.rejects)
+    height = stage.units() + own_ramp.units_at(position, policy)
+    prove word == quick_flow(stage.word, marks, height, index, policy)
+    quick_flows_are_plain(period.rating, stage, own_ramp.kind(), added, height, index, policy)
+  } else {
+    prove word == refused_word(stage.word, marks, policy)
+    refusals_are_plain(period, stage, own_ramp, position, policy)
+  }
+}
+
+proof fn refusals_are_plain(
+  period: Period,
+  stage: Reading,
+  ramp: Ramp,
+  position: Size,
+  policy: Policy,
+) {
+  spec marks = Marks.new(ramp.kind(), period.warnings.union(ramp.warnings()))
+
+  require ramp.start <= position < ramp.end, not marks.are_usable(policy)
+
+  claim refused_word(stage.word, marks, policy)
+    == period.shifted_flow(stage, ramp, position, policy).word
+
+  warnings = period.warnings_with(stage, ramp)
+  prove u32(warnings.bits) == (stage.word & warnings_mask) | marks.warnings
+  prove ramp.kind() == :missing or warnings.has_any(policy.rejects)
+  reason: Reason = if stage.kind() == :missing {
+    stage.reason()
+  } else if warnings.has_any(policy.rejects) {
+    :rejected
+  } else {
+    :indeterminate
+  }
+
+  prove period.shifted_flow(stage, ramp, position, policy) == pack_missing(reason, warnings)
+  prove pack_missing(reason, warnings).word == Reading.missing(reason).word | u32(warnings.bits)
+  if stage.kind() == :missing { gaps_gain_warnings(stage, warnings) }
+}
+
+proof fn gaps_gain_warnings(gap: Reading, warnings: Warnings) {
+  require gap.kind() == :missing, warnings.has_all(gap.warnings())
+
+  claim pack_missing(gap.reason(), warnings).word == gap.word | u32(warnings.bits)
+}
+
+proof fn quick_flows_are_plain(
+  rating: Rating,
+  stage: Reading,
+  shift: Kind,
+  added: Warnings,
+  height: Height,
+  index: BandIndex,
+  policy: Policy,
+) {
+  spec word = quick_flow(stage.word, Marks.new(shift, added), height, index, policy)
+
+  require every band in index.bands { rating.has_band(band, policy) }
+  require word != blank.word
+
+  claim kind_of_sum(stage.kind(), shift) is some(kind)
+    and word == rating.flow_at(kind, height, stage.warnings().union(added), policy).word
+
+  found = index.look_up(height, index.cell_of(height))
+  quarters = quarters_of(found.1, found.2)
+  prove found.0 != blank.word
+  bands_give_flows(rating, stage, shift, added, height, found.0, found.1, found.2, quarters, policy)
+}
+
+proof fn bands_give_flows(
+  rating: Rating,
+  stage: Reading,
+  shift: Kind,
+  added: Warnings,
+  height: Height,
   zero: u32,
   dividend: Dividend,
   divisor: Divisor,
   quarters: u32,
   policy: Policy,
 ) {
-  require policy.can_use(stage), ramp.kind() != :missing, ramp.start <= position < ramp.end
-
-  spec (rating, shift) = (period.rating, ramp.kind())
-  spec added = period.warnings.union(ramp.warnings())
-  spec height = stage.units() + ramp.units_at(position, policy)
   spec word = flow_word(stage.word, Marks.new(shift, added), zero, quarters, policy)
 
-  require not added.has_any(policy.rejects), word != blank.word
+  require word != blank.word
   require rating.gives(height, zero, dividend, divisor, policy)
   require quarters == too_many_quarters or are_quarters(quarters, dividend, divisor)
 
-  claim word == period.flow(stage, ramp, position, policy).word
+  spec carried = stage.warnings().union(added)
+  claim kind_of_sum(stage.kind(), shift) is some(sum)
+    and word == rating.flow_at(sum, height, carried, policy).word
 
-  carried = stage.warnings().union(added)
-  prove not carried.has_any(policy.rejects)
   height_kind = kind_of_sum(stage.kind(), shift) else :missing
   (table_kind, flow) = rating.table_at(height, policy)
   places: Places = Int((zero >> places_shift) & 7) + min_places
