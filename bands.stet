@@ -12,8 +12,7 @@ type Band {
   divisor: Divisor,
   // A flow of zero, with the kind, places and warnings that the rating gives these flows.
   zero: Reading,
-}
-  claim @base + (@high - @low) * @rise <= 1 << 60
+} where base + (high - low) * rise <= 1 << 60
 
 // Returns none if the flows from here on are too large for a reading, or for 64 bits.
 fn Rating.band_from(self, low: Height, policy: Policy) -> Band? {
