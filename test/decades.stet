@@ -26,7 +26,7 @@ const per_visit = 40_000
 fn shift_units(i: Int) -> Int { per_visit - (i % (2 * per_visit) - per_visit).abs() }
 
 // Period n's flow is 100 times the height, plus n.
-fn check_history(stages: [Reading], policy: Policy) {
+fn check_history(stages: [Reading], cutoff: Amount?, policy: Policy) {
   shifts = List.filled_by(stages.size / per_visit + 2, visit => Shift {
     position: first_position + visit * per_visit,
     reading: Reading.exact(shift_units(visit * per_visit), 4),
@@ -43,12 +43,15 @@ fn check_history(stages: [Reading], policy: Policy) {
       2,
     ),
     shifts,
+    cutoff,
   }))
 
   var flows = copy stages
   history.convert_each(edit flows, first_position, policy)
   for i, flow in flows {
     expected: Value = match stages[i].value() {
+      :exact(height) if cutoff is some(highest) and height > highest =>
+        :exact(Amount.units(100 * height.units + 10_000 * (i / per_period)))
       :exact(height) =>
         :exact(Amount.units(100 * (height.units + shift_units(i)) + 10_000 * (i / per_period)))
       else => :missing(:equipment)
@@ -78,7 +81,8 @@ fn main() {
     if "{summary.mean}" != expected_mean(day) { panic("day {day} has the mean {summary.mean}") }
   }
 
-  check_history(loaded, policy)
+  check_history(loaded, none, policy)
+  check_history(loaded, 4.5, policy)
   whole = readings.summarize(flows, flows.size, policy)
   if whole.usable != days * per_day * 19 / 20 { panic("{whole.usable} readings were usable") }
   Console.print("{flows.size} readings have the mean {whole.mean}")
