@@ -221,7 +221,6 @@ inline fn Period.quick_loosened(
   other = quick_flow(stage.word, @sides(ramp).below, height, index, policy)
   if other == blank.word { return blank }
   prove other == @rating.flow_at(stage.kind(), height, warnings, policy).word by {
-    prove kind_of_sum(stage.kind(), ramp.kind()) == stage.kind()
     quick_flows_are_plain(
       @rating,
       stage,
@@ -368,9 +367,7 @@ inline fn quick_flows(
 
   // `flow_word` doesn't test the added warnings, and would leave every refusal to the plain code.
   if not sides.below.are_usable(policy) {
-    spec found = words
     for k, stage in stages {
-      invariant every j in k..stages.size { words[j] == found[j] }
       invariant every j in 0..k {
         words[j]
           == lane_flow(stages[j].word, drift.shift_at(start, j, policy.ties), sides, index, policy)

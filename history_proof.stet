@@ -210,6 +210,7 @@ proof fn holds_if_looser(
 
   claim rating.is_true_at(loose, true_height, line, true_flow, policy)
 
+  // No flow is negative, which is why "at least zero" allows even a missing one.
   if rating.covers(line, true_height) { stays_between_its_points(rating, line, true_height) }
 }
 
@@ -322,7 +323,6 @@ pub proof fn cutoffs_leave_low_water_alone(
 
   periods_are_found(history, period, stage, position, policy)
   periods_are_found(uncut, uncut_period, stage, position, policy)
-  prove period.ramp_at(position) == uncut_period.ramp_at(position)
 }
 
 proof fn no_shift_adds_nothing(period: Period, stage: Reading, position: Size, policy: Policy) {

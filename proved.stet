@@ -144,6 +144,7 @@ pub proof fn floods_ignore_shifts(
 
   claim history.flow(stage, position, policy) == other.flow(stage, position, policy)
 
+  // Both are the rating's own flow.
   readings.floods_are_not_shifted(history, period, stage, position, policy)
   readings.floods_are_not_shifted(other, other_period, stage, position, policy)
 }

@@ -158,22 +158,17 @@ proof fn lane_flows_are_plain(
   spec own_ramp = period.ramp_for(stage, ramp)
   claim word == period.shifted_flow(stage, own_ramp, position, policy).word
 
-  prove (stage.word & kind_mask != 0) == (stage.kind() != :missing)
   prove if stage.kind() != :missing { lane_units(stage.word) == stage.units() }
   added = period.warnings.union(own_ramp.warnings())
   marks = Marks.new(own_ramp.kind(), added)
   prove marks == sides.marks(period.is_above_cutoff(stage))
-  prove marks.are_usable(policy)
-    == (own_ramp.kind() != :missing and not added.has_any(policy.rejects))
   prove if sides.below.are_usable(policy) { sides.above.are_usable(policy) }
   if marks.are_usable(policy) {
     prove stage.word & kind_mask != 0 and stage.word & u32(policy.rejects.bits) == 0
     prove not stage.warnings().union(added).has_any(policy.rejects)
     height = stage.units() + own_ramp.units_at(position, policy)
-    prove word == quick_flow(stage.word, marks, height, index, policy)
     quick_flows_are_plain(period.rating, stage, own_ramp.kind(), added, height, index, policy)
   } else {
-    prove word == refused_word(stage.word, marks, policy)
     refusals_are_plain(period, stage, own_ramp, position, policy)
   }
 }
@@ -204,7 +199,6 @@ proof fn refusals_are_plain(
   }
 
   prove period.shifted_flow(stage, ramp, position, policy) == pack_missing(reason, warnings)
-  prove pack_missing(reason, warnings).word == Reading.missing(reason).word | u32(warnings.bits)
   if stage.kind() == :missing { gaps_gain_warnings(stage, warnings) }
 }
 
@@ -233,7 +227,6 @@ proof fn quick_flows_are_plain(
 
   found = index.look_up(height, index.cell_of(height))
   quarters = quarters_of(found.1, found.2)
-  prove found.0 != blank.word
   bands_give_flows(rating, stage, shift, added, height, found.0, found.1, found.2, quarters, policy)
 }
 
