@@ -67,8 +67,14 @@ fn main() {
   cutoffs: List<Amount?> = [none, 2.5]
   for cutoff in cutoffs {
     history = History.new([
-      Period { start: 10, end: 250_000, rating, shifts, cutoff },
-      Period { start: 290_000, rating, warnings: Warnings.of([:provisional]), shifts, cutoff },
+      Period { start: 10, end: 250_000, rating, shifts: copy shifts, cutoff },
+      Period {
+        start: 290_000,
+        rating,
+        warnings: Warnings.of([:provisional]),
+        shifts: copy shifts,
+        cutoff,
+      },
     ])
     var shifted = copy stages
     history.convert_each(edit shifted, 7, policy)
