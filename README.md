@@ -90,6 +90,22 @@ A flow has every warning of its stage, its period and the shifts that count. The
 | No period has the position | `outside_rating` |
 | A shift that counts is missing, or the stage and those shifts have limits in both directions | `indeterminate` |
 
+### A cutoff
+Weed or gravel changes the flow at low water, but a flood drowns it out. So a period can have a `cutoff`, the highest stage at which its shifts apply. It needn't lie within the rating.
+
+```stet
+shifts: List<Shift> = [Shift { position: 0, reading: Reading.parse("0.10 estimated") }]
+history = History.new([Period { start: 0, rating, shifts, cutoff: 1.5 }])
+
+var series = readings.parse_lines("1.50\n2.00\n<=2.00\n<=1.55\n>=1.45\n")
+history.convert_each(edit series, 0, policy)
+// 7.00 estimated, 9.00, <=9.00, <=7.00 estimated, >=6.50 estimated
+```
+
+If a stage's number is above the cutoff before any shift is added, no shift counts, even one that's missing, a limit or rejected. The flow is the rating's for the stage alone, with the warnings of the stage and the period. There's no blending, and a flood doesn't interrupt the line between two shifts.
+
+**A limit that reaches across the cutoff gets a flow that's true on both sides.** Above, `<=1.55` could be 1.50, whose flow is 7.00, so it doesn't get its number's `<=6.75`. And `>=1.45` could be just over 1.50, whose flow is just over 6.50. Where its number's flow could be false like that, the shifts count, and it gets the limit from the other side, or is missing if there's none. So an "at most" above the cutoff gets no flow if a shift is missing or is an "at least".
+
 ## Damaged files
 Every line of a series needs its line feed. If the last has none, it may be cut off, so `parse_lines` refuses it with the problem `:no_line_feed`, unless an earlier line can't be read. **A cut between two lines can't be seen,** and just gives a shorter series.
 
@@ -155,7 +171,7 @@ The fast paths are for exact readings with the same places, whatever their gaps 
 
 Scaling multiplies by a fixed-point ratio, which a loop works out once. So `scaled` takes about 1 ns in a loop, and about 10 ns if its ratio changes at every call. It takes the plain code's time for a tie, for a ratio that's over two million or has a term over four trillion, and increasingly for readings over ten million.
 
-bench/history.stet converts fifty years at 96 a day by twenty periods, with a shift each month. **That takes 3.5 ms on four cores, against 0.7 ms by one rating,** or 13 ms against 2.2 ms on one core. Its other records take up to about seven times as long as by one rating, with or without AVX-512. A history's `flow` takes about 100 ns, so a loop of your own is some fifty times slower than `convert_each`, except on a piece with fewer readings than its rating has points.
+bench/history.stet converts fifty years at 96 a day by twenty periods, with a shift each month. **That takes 3.5 ms on four cores, against 0.7 ms by one rating,** or 13 ms against 2.2 ms on one core. It's the same with a cutoff in each period, even if the shifts are missing. Its other records take up to about seven times as long as by one rating, or nine without AVX-512. The exception is one in which every stage is a limit that reaches just across the cutoff, which takes 11 to 13 times. A history's `flow` takes about 100 ns, so a loop of your own is some fifty times slower than `convert_each`, except on a piece with fewer readings than its rating has points.
 
 ## What's proved
 For arithmetic (`plus`, `minus`, `times`, `divided_by` and `scaled`) and for `flow`, under every policy:
@@ -171,9 +187,11 @@ Arithmetic also keeps the reason of an input that was measured but can't be stat
 For a history, under every policy:
 - It's accepted just when no period has one of the three faults, and a refusal names the first period's first fault.
 - A stage that was measured gets a flow with a value, or one that's `indeterminate`, `outside_rating` or `too_large`, unless the policy rejects one of that flow's warnings.
-- A flow is true of its period's rating, in the sense above, at the true stage plus the true shift, whatever their limits stand for. Between two shifts, the true shift is the line between their true values, rounded to four places by the policy's ties.
-- A flow has every warning of its stage, its period and the shifts that count, and is only exact if the stage and those shifts are. It gains `estimated` as above, `extrapolated` only if the policy extrapolates, and no other. Where the table of reasons applies, it's missing for the first of them.
-- An exact stage and shifts whose sum is within the rating get an exact flow, with as many of its places as fit, unless the policy rejects one of their warnings or the period's.
+- A flow is true of its period's rating, in the sense above, at the true stage plus the true shift, or at the true stage alone if that's above the cutoff, whatever their limits stand for. Between two shifts, the true shift is the line between their true values, rounded to four places by the policy's ties.
+- A flow has every warning of its stage, its period and the shifts that count, and is only exact if the stage and those shifts are. It gains `estimated` as above, `extrapolated` only if the policy extrapolates, and no other. Where the table of reasons applies, it's missing for the first of them. For an "at most" above the cutoff, the shifts count unless it gets the rating's own flow.
+- An exact stage or an "at least" above the cutoff gets the rating's own flow, with the period's warnings, whatever the shifts are.
+- A missing stage gets just the flow that it would with no cutoff. So does an exact stage or an "at most" that's at or below the cutoff.
+- If the stage and the shifts that count are exact, and their sum is within the rating, they get an exact flow, with as many of its places as fit, unless the policy rejects one of their warnings or the period's.
 - `convert_each` gives each reading just what `flow` does at its position, so a record gets the same flows whole or in pieces.
 
 For `summarize`, and for each day of `summarize_days`:
@@ -205,8 +223,9 @@ These are only tested:
 - On a day with limits, when a minimum or a maximum is exact, and that it's the closest limit when it isn't.
 - Which flow a limit outside the rating gets, if it isn't extrapolated. It's only proved to be true, as a missing one would be.
 - That a history's flow is the closest limit, and not a looser one or missing, if the stage or a shift is a limit or their sum is outside the rating.
+- That a limit which reaches across a cutoff keeps its number's flow, unless the other side's is beyond it or missing.
 - Just when a history's flow is marked `extrapolated`.
 - Which number is read from text that the package doesn't print, such as `.5` or `1.5E-3`, which text is refused, and the line, problem and word that a refusal names.
 - That ordinary readings really take the fast paths.
 
-Each fast path is also compared with the plain code on generated series, and summaries and a history's flows with models in tests/model.tests. test/decades.stet takes 26 million readings from storage to daily means and through a history, and test/every_number.stet prints, parses, corrects and scales every number that a reading can have.
+Each fast path is also compared with the plain code on generated series, and summaries and a history's flows with models in tests/model.tests. test/decades.stet takes 26 million readings from storage to daily means and through a history with and without cutoffs, and test/every_number.stet prints, parses, corrects and scales every number that a reading can have.
