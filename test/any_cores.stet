@@ -64,22 +64,8 @@ fn main() {
   check("convert_each", converted == flows)
 
   shifts = List.filled_by(200, i => Shift { position: 3001 * i, reading: stage(i) })
-  cutoffs: List<Amount?> = [none, 2.5]
-  for cutoff in cutoffs {
-    history = History.new([
-      Period { start: 10, end: 250_000, rating, shifts: copy shifts, cutoff },
-      Period {
-        start: 290_000,
-        rating,
-        warnings: Warnings.of([:provisional]),
-        shifts: copy shifts,
-        cutoff,
-      },
-    ])
-    var shifted = copy stages
-    history.convert_each(edit shifted, 7, policy)
-    check("a history", shifted == List.filled_by(size, i => history.flow(stages[i], 7 + i, policy)))
-  }
+  check_history(stages, rating, none, policy)
+  check_history(stages, rating, 2.5, policy)
 
   for per_day in [96, 40_000] {
     days = stages.chunks(per_day).map(day => readings.summarize(day, per_day, policy))
@@ -87,6 +73,17 @@ fn main() {
   }
 
   Console.print("The answers agree on {cores.count()} cores.")
+}
+
+fn check_history(stages: [Reading], rating: Rating, cutoff: Amount?, policy: Policy) {
+  shifts = List.filled_by(200, i => Shift { position: 3001 * i, reading: stage(i) })
+  history = History.new([
+    Period { start: 10, end: 250_000, rating, shifts, cutoff },
+    Period { start: 290_000, rating, warnings: Warnings.of([:provisional]), shifts, cutoff },
+  ])
+  var shifted = copy stages
+  history.convert_each(edit shifted, 7, policy)
+  check("a history", shifted == List.filled_by(size, i => history.flow(stages[i], 7 + i, policy)))
 }
 
 fn without_codes(reading: Reading) -> Reading {
