@@ -63,7 +63,6 @@ fn main() {
   rating.convert_each(edit converted, policy)
   check("convert_each", converted == flows)
 
-  shifts = List.filled_by(200, i => Shift { position: 3001 * i, reading: stage(i) })
   check_history(stages, rating, none, policy)
   check_history(stages, rating, 2.5, policy)
 
