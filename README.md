@@ -174,25 +174,27 @@ Scaling multiplies by a fixed-point ratio, which a loop works out once. So `scal
 bench/history.stet converts fifty years at 96 a day by twenty periods, with a shift each month. **That takes 3.5 ms on four cores, against 0.7 ms by one rating,** or 13 ms against 2.2 ms on one core. It's the same with a cutoff in each period, even if the shifts are missing. Its other records take up to about seven times as long as by one rating, or nine without AVX-512. The exception is one in which every stage is a limit that reaches just across the cutoff, which takes 11 to 13 times. A history's `flow` takes about 100 ns, so a loop of your own is some fifty times slower than `convert_each`, except on a piece with fewer readings than its rating has points.
 
 ## What's proved
-For arithmetic (`plus`, `minus`, `times`, `divided_by` and `scaled`) and for `flow`, under every policy:
+For arithmetic (`plus`, `minus`, `times`, `divided_by` and `scaled`) and for a rating's `flow`, under every policy:
 - A missing or rejected input gives a missing result, and a limit never gives an exact one.
 - The result has every warning of its inputs. It gains `estimated` just when `estimated_when` says so, `extrapolated` just when the rating was extended, and no other.
 - The result is true, whatever values the inputs' limits stand for. A limit holds, and an exact result is right to its last place.
 - For a flow, that's by the rating's straight lines. Below the first point, it's true of any flow from zero up to that point's. Above the last, unless the policy extrapolates, it's true of any flow from that point's up.
 - Exact, usable inputs get an exact result, unless the divisor is zero or the stage is outside the rating. It only gives up places if it needs more than six digits, and is only `too_large` beyond 999,999,000.
-- Arithmetic on usable limits gets a limit in the same way, less than one in its last place from the unrounded value, unless the true result could be anything or the divisor could be zero. So does a usable limit that's converted within the rating. An exact stage outside the rating gets the nearest point's flow, unless it's extrapolated.
+- Arithmetic on usable limits gets a limit in the same way, unless the true result could be anything or the divisor could be zero. So does a usable limit that's converted within the rating. Rounding loosens it by less than one in its last place.
+- An exact, usable stage outside the rating gets the nearest point's flow as a limit, unless it's extrapolated. Below a point of no flow, it gets exactly zero.
 
 Arithmetic also keeps the reason of an input that was measured but can't be stated, and the first one's if both were.
 
 For a history, under every policy:
-- It's accepted just when no period has one of the three faults, and a refusal names the first period's first fault.
+- It's refused just when a period `ends_too_soon`, `starts_too_soon` or has `shifts_not_rising`, and the refusal names the first such fault.
 - A stage that was measured gets a flow with a value, or one that's `indeterminate`, `outside_rating` or `too_large`, unless the policy rejects one of that flow's warnings.
-- A flow is true of its period's rating, in the sense above, at the true stage plus the true shift, or at the true stage alone if that's above the cutoff, whatever their limits stand for. Between two shifts, the true shift is the line between their true values, rounded to four places by the policy's ties.
-- A flow has every warning of its stage, its period and the shifts that count, and is only exact if the stage and those shifts are. It gains `estimated` as above, `extrapolated` only if the policy extrapolates, and no other. Where the table of reasons applies, it's missing for the first of them. For an "at most" above the cutoff, the shifts count unless it gets the rating's own flow.
-- An exact stage or an "at least" above the cutoff gets the rating's own flow, with the period's warnings, whatever the shifts are.
+- A flow is true, whatever values the limits stand for. The true flow is the rating's for the stage plus its shift, or for the stage alone if that's really above the cutoff. Between two shifts, the shift follows a straight line, rounded to four places by the policy's ties.
+- A flow has every warning of its stage, its period and the shifts that count, and is only exact if the stage and those shifts are. It gains `estimated` as above, `extrapolated` only if the policy extrapolates, and no other.
+- If a row of the table in "A gauge's history" applies, the flow is missing, for the first such reason.
+- An exact stage or an "at least" above the cutoff gets the rating's own flow, with the period's warnings, whatever the shifts are. An "at most" there could really be below the cutoff, so either it gets that flow too, or the shifts count.
 - A missing stage gets just the flow that it would with no cutoff. So does an exact stage or an "at most" that's at or below the cutoff.
 - If the stage and the shifts that count are exact, and their sum is within the rating, they get an exact flow, with as many of its places as fit, unless the policy rejects one of their warnings or the period's.
-- `convert_each` gives each reading just what `flow` does at its position, so a record gets the same flows whole or in pieces.
+- Its `convert_each` gives each reading just what its `flow` does at its position, so a record gets the same flows whole or in pieces.
 
 For `summarize`, and for each day of `summarize_days`:
 - All four results have every warning of every reading, used or not, and `incomplete` if any that was due wasn't usable. They gain `estimated` as above, and no other.
@@ -205,26 +207,29 @@ For whole series and text:
 - `add_to_each`, `scale_each`, `flows`, `convert_each`, `parse_lines` and `to_lines` give just what the plain code does one reading at a time, and so do the shortcuts in `plus`, `scaled`, `summarize`, printing and parsing. `parse_lines` also refuses the same line for the same reason.
 - `make_codes_missing` makes each exact reading that equals a code `missing:unrecorded`, with the same warnings, and leaves every other bit for bit in its place.
 - A printed reading or series parses back to the same words, with every gap, limit and warning.
-- If a printed series is cut anywhere, it's refused, or gives just its first readings, unchanged. A text whose last line has no line feed is always refused.
+- If a printed series loses its end, `parse_lines` refuses it, or gives just its first readings, unchanged. It always refuses a last line that has no line feed.
 - Text that parses has just the warnings that were written. It's a limit if it starts with `<` or `>`, and missing if it's blank or says so. The reader that JSON and CSV call gives what `Reading.parse` does.
 - `decode` gives back what `encode` was given, at four bytes a reading.
 
-Also, a new reading or set of warnings holds just what it was given. `Rating.new` accepts just the tables of two or more points in range whose stages rise and whose flows never fall. Every word that the package makes is a valid reading, and no index or sum in it can go out of range.
+Also, a new reading or set of warnings holds just what it was given. `Rating.new` accepts a table just when it has two or more points, none is `out_of_range`, its stages rise and its flows never fall. Every word that the package makes is a valid reading, and no index or sum in it can go out of range.
 
-The claims are on the functions themselves, and in proved.stet, rating_proof.stet, summary_proof.stet and text_proof.stet.
+The claims are on the functions themselves, and in proved.stet, rating_proof.stet, history_proof.stet, summary_proof.stet and text_proof.stet.
 
 ## Where the proofs stop
 - **One step at a time.** Most of the rules are about one call. If a step turns a limit into a plain gap, as by rejecting it or adding a missing reading to it, a later summary only sees that gap, and a policy that allows gaps can give it an exact answer that's marked `incomplete`.
+- **Inputs are taken at their word.** That includes one that an earlier step rounded, so a flow of 0.0025 that became `0.00` scales to a day's volume of exactly zero. It also includes a rejected shift, when a history decides whether an "at most" above the cutoff can keep the rating's own flow.
+- **Other damage.** Text that has lost its start can be misread, as when `<=0.05` becomes `0.05`. So can a CSV file that's cut off in its last cell.
 - **Threads.** A proof takes a parallel loop's passes in order. That real threads give the same answers is tested, by test/any_cores.sh, on 1, 2, 3, 4, 7 and 16 cores.
 - **Checks at run time.** `to_lines` and `parse_lines` check their own measurements on every call, and would panic if one were wrong. Their proofs are of the calls that don't, and it's only tested that none does.
 
 These are only tested:
-- Which way a tie rounds, and which reason a missing result of arithmetic or `flow` gives, other than as above.
+- Which way a tie rounds, and which reason a missing result of arithmetic or a rating's `flow` gives, other than as above.
 - On a day with limits, when a minimum or a maximum is exact, and that it's the closest limit when it isn't.
 - Which flow a limit outside the rating gets, if it isn't extrapolated. It's only proved to be true, as a missing one would be.
 - That a history's flow is the closest limit, and not a looser one or missing, if the stage or a shift is a limit or their sum is outside the rating.
 - That a limit which reaches across a cutoff keeps its number's flow, unless the other side's is beyond it or missing.
-- Just when a history's flow is marked `extrapolated`.
+- That a history marks a flow `extrapolated` whenever it extends the rating, and only then.
+- Which points of a rating are `out_of_range`: those with a negative flow, or a value too large for a reading.
 - Which number is read from text that the package doesn't print, such as `.5` or `1.5E-3`, which text is refused, and the line, problem and word that a refusal names.
 - That ordinary readings really take the fast paths.
 
