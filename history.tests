@@ -231,6 +231,36 @@ test "a rejected shift only refuses a limit above the cutoff if it would loosen 
     == "missing:rejected suspect, <=21.00"
 }
 
+test "an upper limit above the cutoff has its shift's warnings, and is rejected for them" {
+  (history, stages) = (cut_off([(0, "-0.10 suspect")]), "<=2.05, <=2.90, 2.05, >=2.05")
+  expect converted(history, stages, 0, Policy { rejects: Warnings.of([:suspect]) })
+    == "missing:rejected suspect, missing:rejected suspect, 12.90, >=12.90"
+  expect converted(history, stages) == "<=12.90 suspect, <=28.20 suspect, 12.90, >=12.90"
+}
+
+test "an upper limit above the cutoff is an estimate if its shift makes it one" {
+  (history, winter) = (cut_off([(0, "0.10 ice")]), Policy { estimated_when: Warnings.of([:ice]) })
+  expect converted(history, "<=2.05, <=2.10, <=2.50, >=1.95, <=3.05", 0, winter)
+    == "<=13.80 estimated ice, <=13.80 estimated ice, <=21.00 estimated ice, "
+      + ">=12.00 estimated ice, missing:outside_rating ice"
+  expect converted(history, "<=3.05", 0, Policy { ..winter, extrapolates: true })
+    == "<=30.90 estimated ice extrapolated"
+}
+
+test "an upper limit above the cutoff is missing for the same reasons as at low water" {
+  history = cut_off([(0, each("missing:equipment ice", ">=0.10 ice"))])
+  stages = "<=2.90, <=3.05, 3.05"
+  expect converted(history, stages)
+    == "missing:indeterminate ice, missing:indeterminate ice, >=30.00"
+  expect converted(history, stages, 0, Policy { rejects: Warnings.of([:ice]) })
+    == "missing:rejected ice, missing:rejected ice, >=30.00"
+}
+
+test "an upper limit above the cutoff has the warnings of just the shifts at its position" {
+  expect converted(cut_off([(1, "0.10 ice"), (3, "-0.10 suspect")]), steady("<=2.50", 4))
+    == "<=21.00, <=21.00 ice, <=21.00 ice suspect, <=21.00 suspect"
+}
+
 test "a limit that reaches across a cutoff below the rating gets no flow above zero" {
   expect converted(cut_off([(0, "0.30")], 0.4, rating_b()), ">=0.30") == "missing:outside_rating"
   coarse = rating_through([(0.5, 0.1), (2.5, 1)], 0)
