@@ -287,6 +287,43 @@ pub proof fn shifted_flows_keep_doubts(
   }
 }
 
+// Whether two periods are the same, but for the value of one shift.
+pub spec fn Period.differs_in_shift(self, other: Period, index: Size) -> Bool {
+  identical(other, Period { ..self, shifts: other.shifts })
+    and index < @shifts.size
+    and other.shifts.size == @shifts.size
+    and every i, shift in @shifts {
+      other.shifts[i].position == shift.position
+        and other.shifts[i].reading.warnings() == shift.reading.warnings()
+        and (i == index or other.shifts[i].reading == shift.reading)
+    }
+}
+
+// A flow never depends on the value of a shift that's rejected, and has all the warnings of any
+// shift whose value could change it.
+pub proof fn flows_never_hide_a_shift(
+  history: History,
+  revised: History,
+  period: Period,
+  revised_period: Period,
+  index: Size,
+  stage: Reading,
+  position: Size,
+  policy: Policy,
+) {
+  require history.applies(period, position), revised.applies(revised_period, position)
+  require period.differs_in_shift(revised_period, index)
+
+  spec flow = history.flow(stage, position, policy)
+  spec revised_flow = revised.flow(stage, position, policy)
+  spec warnings = period.shifts[index].reading.warnings()
+  claim if warnings.has_any(policy.rejects) { revised_flow == flow }
+  claim if revised_flow != flow { flow.warnings().has_all(warnings) }
+
+  periods_are_found(history, period, stage, position, policy)
+  periods_are_found(revised, revised_period, stage, position, policy)
+}
+
 // A stage that's known to be above the cutoff gets the rating's own flow.
 pub proof fn floods_are_not_shifted(
   history: History,

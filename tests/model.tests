@@ -293,29 +293,28 @@ fn ends_of(flow: Expected) -> (Int, Int) {
   }
 }
 
+fn looser(own: Expected, other: Expected) -> Expected {
+  covers = ends_of(own).0 <= ends_of(other).0 and ends_of(other).1 <= ends_of(own).1
+  if own.value is :missing(_) or covers { own } else { other }
+}
+
 fn plain_in_period(period: Period, stage: Reading, position: Int, policy: Policy) -> Expected {
   warnings = plain_warnings(period, stage, position)
   if stage.value() is :missing(reason) { return absent(reason, warnings) }
   units = units_of(stage)
   shifted = plain_shifted(period, stage, units, position, policy)
   cutoff = period.cutoff?.units else return shifted
-  unshifted = plain_shifted(Period { ..period, shifts: [] }, stage, units, position, policy)
-  own = if units > cutoff { unshifted } else { shifted }
-  if own.value is :missing(_) { return own }
-  other = match stage.kind() {
-    :at_most if units > cutoff => plain_shifted(period, stage, cutoff, position, Policy {
-      ..policy,
-      rejects: readings.no_warnings,
-    })
-    :at_least if units <= cutoff => plain_rated(period.rating, :at_least, cutoff, warnings, policy)
-    else => own
-  }
-
-  if ends_of(own).0 <= ends_of(other).0 and ends_of(other).1 <= ends_of(own).1 { return own }
-  if warnings.any(warning => policy.rejects.has(warning)) {
-    absent(:rejected, warnings)
-  } else {
-    other
+  match stage.kind() {
+    :at_most if units > cutoff => {
+      low_water = plain_shifted(period, stage, cutoff, position, policy)
+      if low_water.value is :missing(:rejected | :indeterminate) { return low_water }
+      looser(plain_rated(period.rating, :at_most, units, warnings, policy), low_water)
+    }
+    :at_least if units <= cutoff =>
+      looser(shifted, plain_rated(period.rating, :at_least, cutoff, warnings, policy))
+    _ if units > cutoff =>
+      plain_shifted(Period { ..period, shifts: [] }, stage, units, position, policy)
+    else => shifted
   }
 }
 
@@ -347,5 +346,30 @@ test "the flows of limits around a cutoff agree with the plain version" (seed: I
   (history, policy) = (samples.any_history(edit rng, exact, 0), samples.any_policy(edit rng))
   for i, stage in samples.as_limits(edit rng, exact) {
     expect described(history.flow(stage, i, policy)) == plain_flow(history, stage, i, policy)
+  }
+}
+
+// This knows nothing of which shifts count. It changes each one's number, and sees what follows.
+test "a shift whose number changes a flow isn't rejected, and gives it its warnings" (seed: Int) {
+  var rng = random.new(seed)
+  exact = samples.any_series(edit rng, 40)
+  (history, policy) = (samples.any_history(edit rng, exact, 0), samples.any_policy(edit rng))
+  stages = if rng.below(2) == 0 { exact } else { samples.as_limits(edit rng, exact) }
+  for i, period in history.periods {
+    for j, shift in period.shifts {
+      warnings = shift.reading.warnings()
+      var other = Reading.exact(rng.below(2001) - 1000, samples.any_places(edit rng))
+      for warning in warnings.list() { other = other.marked(warning) }
+      var periods = copy history.periods
+      periods[i].shifts[j].reading = other
+      revised = History.new(periods)
+      for position, stage in stages {
+        flow = history.flow(stage, position, policy)
+        if revised.flow(stage, position, policy) != flow {
+          expect not warnings.has_any(policy.rejects)
+          expect flow.warnings().has_all(warnings)
+        }
+      }
+    }
   }
 }
