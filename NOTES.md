@@ -1,7 +1,7 @@
 # Notes
 
 ## Open questions
-- Is a looser limit the right flow for a stage that could be on either side of a cutoff? Going by its number alone, as the ticket asks, can break rules 2 and 11. On the ticket's rating A, with a cutoff of 2 and a shift of `0.10`, `<=2.05` would give `<=12.90`, though a stage of 2 gives 13.80. So it gives `<=13.80`, and `>=1.95` gives `>=12.00` and not `>=12.90`. If the shift is missing or is `>=0.10`, `<=2.05` gives `missing:indeterminate`.
+None.
 
 ## Rules that must always hold
 1. A missing reading is never treated as zero.
@@ -18,6 +18,8 @@
 12. I get the same flows whether I convert a record whole, in pieces or one reading at a time.
 13. In a period with no cutoff, the shifts count at every stage.
 14. A flood that I know was above the cutoff gets the same flow, whatever its period's shifts are.
+15. A flow never depends on the number of a shift that my policy rejects.
+16. If a shift's number could change a flow, that flow has all of the shift's warnings.
 
 ## Other rules
 - The agency sets coverage, as a share of the readings that were due. If it doesn't, they all have to be usable.
@@ -42,4 +44,4 @@
 - `estimated_when` only marks results that have a value. A policy that also rejects `estimated` will refuse those results as inputs to the next step.
 - A position in a gauge's record runs from 0 to 2^56. A refused history names its period by an index from 0, as a refused rating names its point.
 - A shift between two others keeps four places, however many digits that takes. It's rounded by its own kind, so two exact shifts follow the policy's ties even if the stage is a limit.
-- A limit that reaches across a cutoff keeps the flow of its number, unless the flow from the cutoff's other side is beyond that, or can't be stated. Then it gets that one, and the shifts count. A shift with a rejected warning is taken at its word in deciding this, and makes the flow `missing:rejected` only if it then counts.
+- A limit that reaches across a cutoff keeps the flow of its number, unless the flow from the cutoff's other side is beyond that, or can't be stated. Then it gets that one.

@@ -99,12 +99,14 @@ history = History.new([Period { start: 0, rating, shifts, cutoff: 1.5 }])
 
 var series = readings.parse_lines("1.50\n2.00\n<=2.00\n<=1.55\n>=1.45\n")
 history.convert_each(edit series, 0, policy)
-// 7.00 estimated, 9.00, <=9.00, <=7.00 estimated, >=6.50 estimated
+// 7.00 estimated, 9.00, <=9.00 estimated, <=7.00 estimated, >=6.50 estimated
 ```
 
-If a stage's number is above the cutoff before any shift is added, no shift counts, even one that's missing, a limit or rejected. The flow is the rating's for the stage alone, with the warnings of the stage and the period. There's no blending, and a flood doesn't interrupt the line between two shifts.
+If an exact stage or an "at least" is above the cutoff before any shift is added, no shift counts, even one that's missing, a limit or rejected. The flow is the rating's for the stage alone, with the warnings of the stage and the period. There's no blending, and a flood doesn't interrupt the line between two shifts.
 
-**A limit that reaches across the cutoff gets a flow that's true on both sides.** Above, `<=1.55` could be 1.50, whose flow is 7.00, so it doesn't get its number's `<=6.75`. And `>=1.45` could be just over 1.50, whose flow is just over 6.50. Where its number's flow could be false like that, the shifts count, and it gets the limit from the other side, or is missing if there's none. So an "at most" above the cutoff gets no flow if a shift is missing or is an "at least".
+**An "at most" above the cutoff may have been low water, so the shifts at its position always count.** They aren't added to its number, but its flow has their warnings, and is missing for the same reasons as at low water. So it gets no flow if a shift is rejected, is missing or is an "at least".
+
+**A limit that reaches across the cutoff gets a flow that's true on both sides.** Above, `<=1.55` could be 1.50, whose flow is 7.00, so it doesn't get its number's `<=6.75`. And `>=1.45` could be just over 1.50, whose flow is just over 6.50. Where its number's flow could be false like that, it gets the limit from the other side, or is missing if there's none.
 
 ## Damaged files
 Every line of a series needs its line feed. If the last has none, it may be cut off, so `parse_lines` refuses it with the problem `:no_line_feed`, unless an earlier line can't be read. **A cut between two lines can't be seen,** and just gives a shorter series.
@@ -191,7 +193,8 @@ For a history, under every policy:
 - A flow is true, whatever values the limits stand for. The true flow is the rating's for the stage plus its shift, or for the stage alone if that's really above the cutoff. Between two shifts, the shift follows a straight line, rounded to four places by the policy's ties.
 - A flow has every warning of its stage, its period and the shifts that count, and is only exact if the stage and those shifts are. It gains `estimated` as above, `extrapolated` only if the policy extrapolates, and no other.
 - If a row of the table in "A gauge's history" applies, the flow is missing, for the first such reason.
-- An exact stage or an "at least" above the cutoff gets the rating's own flow, with the period's warnings, whatever the shifts are. An "at most" there could really be below the cutoff, so either it gets that flow too, or the shifts count.
+- An exact stage or an "at least" above the cutoff gets the rating's own flow, with the period's warnings, whatever the shifts are. For every other stage, including an "at most" there, the shifts at its position count.
+- A flow never depends on the value of a shift that the policy rejects. If a shift's value could change a flow, that flow has all of the shift's warnings.
 - A missing stage gets just the flow that it would with no cutoff. So does an exact stage or an "at most" that's at or below the cutoff.
 - If the stage and the shifts that count are exact, and their sum is within the rating, they get an exact flow, with as many of its places as fit, unless the policy rejects one of their warnings or the period's.
 - Its `convert_each` gives each reading just what its `flow` does at its position, so a record gets the same flows whole or in pieces.
@@ -217,7 +220,7 @@ The claims are on the functions themselves, and in proved.stet, rating_proof.ste
 
 ## Where the proofs stop
 - **One step at a time.** Most of the rules are about one call. If a step turns a limit into a plain gap, as by rejecting it or adding a missing reading to it, a later summary only sees that gap, and a policy that allows gaps can give it an exact answer that's marked `incomplete`.
-- **Inputs are taken at their word.** That includes one that an earlier step rounded, so a flow of 0.0025 that became `0.00` scales to a day's volume of exactly zero. It also includes a rejected shift, when a history decides whether an "at most" above the cutoff can keep the rating's own flow.
+- **Inputs are taken at their word.** That includes one that an earlier step rounded, so a flow of 0.0025 that became `0.00` scales to a day's volume of exactly zero.
 - **Other damage.** Text that has lost its start can be misread, as when `<=0.05` becomes `0.05`. So can a CSV file that's cut off in its last cell.
 - **Threads.** A proof takes a parallel loop's passes in order. That real threads give the same answers is tested, by test/any_cores.sh, on 1, 2, 3, 4, 7 and 16 cores.
 - **Checks at run time.** `to_lines` and `parse_lines` check their own measurements on every call, and would panic if one were wrong. Their proofs are of the calls that don't, and it's only tested that none does.

@@ -190,7 +190,7 @@ inline fn Period.loosen_each(
 
     invariant every j in k..stages.size { flows[j] == (old flows)[j] }
 
-    if flows[k] == blank.word or not @reaches_across_cutoff(stage) { continue }
+    if flows[k] & kind_mask == 0 or not @reaches_across_cutoff(stage) { continue }
     (flow, shift) = (Reading { word: flows[k] }, drift.shift_at(start, k, policy.ties))
     flows[k] = @quick_loosened(flow, stage, ramp, first + k, shift, index, policy).word
   }
@@ -209,17 +209,13 @@ inline fn Period.quick_loosened(
 ) -> Reading {
   proved require ramp.start <= position < ramp.end, shift == ramp.line().units_at(position, policy)
   proved require every band in index.bands { @rating.has_band(band, policy) }
-  proved require @reaches_across_cutoff(stage)
+  proved require @reaches_across_cutoff(stage), flow.kind() != :missing, ramp.kind() != :missing
   claim is_blank_or(result.word, @loosened(flow, stage, ramp, position, policy))
-
-  warnings = @warnings_with(stage, ramp)
-  if kind_of_sum(stage.kind(), ramp.kind()) is none {
-    return policy.looser(flow, pack_missing(:indeterminate, warnings), warnings)
-  }
 
   height = @height_across_cutoff(stage, shift) else return flow
   other = quick_flow(stage.word, @sides(ramp).below, height, index, policy)
   if other == blank.word { return blank }
+  spec warnings = @warnings_with(stage, ramp)
   prove other == @rating.flow_at(stage.kind(), height, warnings, policy).word by {
     quick_flows_are_plain(
       @rating,
@@ -232,7 +228,7 @@ inline fn Period.quick_loosened(
     )
   }
 
-  policy.looser(flow, Reading { word: other }, warnings)
+  looser(flow, Reading { word: other })
 }
 
 // Vector code needs a line even where a shift is missing. No flow is ever taken from that one.
@@ -288,7 +284,7 @@ inline fn Marks.are_usable(self, policy: Policy) -> Bool {
   (@kind != 0) & (@warnings & u32(policy.rejects.bits) == 0)
 }
 
-// What's added to a stage's marks at or below a period's cutoff, and above it.
+// What's added to a stage's marks if it could be at or below a period's cutoff, and if it can't.
 type Sides { cutoff: Int, below: Marks, above: Marks }
 
 inline fn Period.sides(self, ramp: Ramp) -> Sides {
@@ -302,6 +298,9 @@ inline fn Period.sides(self, ramp: Ramp) -> Sides {
 inline fn Sides.marks(self, is_above: Bool) -> Marks {
   if is_above { @above } else { @below }
 }
+
+// Whether a stage is exact or an "at least", which are the two kinds with this bit.
+inline fn has_floor(stage: u32) -> Bool { stage & exact_kind != 0 }
 
 // Gives the word of each stage's flow, before it's loosened, or blank for one that's left to the
 // plain code. `start` is the first stage's shift. Each step has its own loop, so that all but
@@ -322,26 +321,28 @@ inline fn quick_flows(
   var scales = [u32(0); batch_size], zeros = [u32(0); batch_size]
   var quarters = [u32(0); batch_size], words = [u32(0); batch_size]
   var heights: [LaneHeight; batch_size] = [0; batch_size]
-  var floods = [u32(0); batch_size]  // 1 for a stage above the cutoff.
+  var floods = [u32(0); batch_size]  // 1 for a stage that's surely above the cutoff.
   var cells: [Size; batch_size] = [0; batch_size]
   var dividends: [Dividend; batch_size] = [0; batch_size]
   var divisors: [Divisor; batch_size] = [1; batch_size]
   for k, stage in stages { scales[k] = steps[Int((stage.word >> places_shift) & 7)] }
   for k, stage in stages {
     invariant every j in 0..k {
-      (floods[j] != 0) == (number_in(stages[j].word) * scales[j] > sides.cutoff)
+      (floods[j] != 0)
+        == (number_in(stages[j].word) * scales[j] > sides.cutoff and has_floor(stages[j].word))
     }
 
     invariant every j in 0..k {
-      heights[j]
-        == number_in(stages[j].word) * scales[j]
-          + if floods[j] != 0 { 0 } else { drift.shift_at(start, j, policy.ties) }
+      heights[j] == sides.height(
+        number_in(stages[j].word) * scales[j],
+        drift.shift_at(start, j, policy.ties),
+      )
     }
 
     invariant every j in 0..k { cells[j] == index.cell_of(heights[j]) }
 
     (units, shift) = (number_in(stage.word) * scales[k], drift.shift_at(start, k, policy.ties))
-    floods[k] = u32(Int(units > sides.cutoff))
+    floods[k] = u32(Int((units > sides.cutoff) & has_floor(stage.word)))
     heights[k] = units + if units > sides.cutoff { 0 } else { shift }
     cells[k] = index.cell_of(heights[k])
   }
@@ -373,7 +374,7 @@ inline fn quick_flows(
           == lane_flow(stages[j].word, drift.shift_at(start, j, policy.ties), sides, index, policy)
       }
 
-      marks = sides.marks((floods[k] != 0) & (stage.word & kind_mask != 0))
+      marks = sides.marks(floods[k] != 0)
       if not marks.are_usable(policy) { words[k] = refused_word(stage.word, marks, policy) }
     }
   }

@@ -71,7 +71,7 @@ fn Period.has_rising_shifts(self) -> Bool {
 }
 
 // The flow for the stage plus its shift, by the rating of the period that has this position. A
-// stage above that period's cutoff has no shift.
+// stage that's known to be above that period's cutoff has no shift.
 pub fn History.flow(self, stage: Reading, position: Size, policy: Policy) -> Reading {
   index = @periods_ended_by(position)
   if index == @periods.size or position < @periods[index].start { return unrated(stage, policy) }
@@ -95,11 +95,17 @@ fn Period.flow(self, stage: Reading, ramp: Ramp, position: Size, policy: Policy)
   proved require ramp.start <= position < ramp.end
 
   flow = @shifted_flow(stage, @ramp_for(stage, ramp), position, policy)
-  if @reaches_across_cutoff(stage) { @loosened(flow, stage, ramp, position, policy) } else { flow }
+  if flow.kind() == :missing or not @reaches_across_cutoff(stage) { return flow }
+  @loosened(flow, stage, ramp, position, policy)
 }
 
 fn Period.ramp_for(self, stage: Reading, ramp: Ramp) -> Ramp {
-  if @is_above_cutoff(stage) { no_shift } else { ramp }
+  if @is_surely_above_cutoff(stage) { no_shift } else { ramp }
+}
+
+// An "at most" may have been low water, so the shifts count for it whatever its number.
+fn Period.is_surely_above_cutoff(self, stage: Reading) -> Bool {
+  stage.kind() != :at_most and @is_above_cutoff(stage)
 }
 
 // A limit is compared by its number.
@@ -130,7 +136,8 @@ fn Period.shifted_flow(
   if stage.kind() == :missing { return pack_missing(stage.reason(), warnings) }
   if warnings.has_any(policy.rejects) { return pack_missing(:rejected, warnings) }
   kind = kind_of_sum(stage.kind(), ramp.kind()) else return pack_missing(:indeterminate, warnings)
-  @rating.flow_at(kind, stage.units() + ramp.units_at(position, policy), warnings, policy)
+  shift = if @is_above_cutoff(stage) { 0 } else { ramp.units_at(position, policy) }
+  @rating.flow_at(kind, stage.units() + shift, warnings, policy)
 }
 
 fn Period.warnings_with(self, stage: Reading, ramp: Ramp) -> Warnings {
@@ -149,16 +156,10 @@ fn Period.loosened(
   policy: Policy,
 ) -> Reading {
   proved require ramp.start <= position < ramp.end, @reaches_across_cutoff(stage)
+  proved require flow.kind() != :missing, ramp.kind() != :missing
 
-  warnings = @warnings_with(stage, ramp)
-  other = if kind_of_sum(stage.kind(), ramp.kind()) is none {
-    pack_missing(:indeterminate, warnings)
-  } else {
-    height = @height_across_cutoff(stage, ramp.units_at(position, policy)) else return flow
-    @rating.flow_at(stage.kind(), height, warnings, policy)
-  }
-
-  policy.looser(flow, other, warnings)
+  height = @height_across_cutoff(stage, ramp.units_at(position, policy)) else return flow
+  looser(flow, @rating.flow_at(stage.kind(), height, @warnings_with(stage, ramp), policy))
 }
 
 // The farthest height that a limit reaches across the cutoff, if that's beyond its own.
@@ -170,15 +171,16 @@ inline fn Period.height_across_cutoff(self, stage: Reading, shift: Units) -> Hei
   if stage.kind() == :at_most { cutoff + shift } else { cutoff }
 }
 
-// The other flow's inputs have these warnings, which only matter if it's needed.
-inline fn Policy.looser(self, flow: Reading, other: Reading, warnings: Warnings) -> Reading {
-  if flow.allows(other) { return flow }
-  if warnings.has_any(@rejects) { pack_missing(:rejected, warnings) } else { other }
+inline fn looser(flow: Reading, other: Reading) -> Reading {
+  proved require flow.kind() != :missing
+
+  if flow.allows(other) { flow } else { other }
 }
 
 // Whether a flow that's a limit is true of all that another in the same direction could be.
 inline fn Reading.allows(self, other: Reading) -> Bool {
-  if @kind() == :missing { return true }
+  proved require @kind() != :missing
+
   if other.kind() == :missing { return @kind() == :at_least and @units() == 0 }
   if @kind() == :at_most { other.units() <= @units() } else { other.units() >= @units() }
 }

@@ -212,23 +212,23 @@ test near_cutoff {
   "<=2.05", "1.10"        => "missing:outside_rating"
   "<=2.50", ">=-0.10"     => "missing:indeterminate"
   "<=2.50", "missing ice" => "missing:indeterminate ice"
+  "<=3.05", "missing ice" => "missing:indeterminate ice"
   ">=1.95", "0.10 ice"    => ">=12.00 ice"
   ">=2", ">=0.10"         => ">=12.00"
   // The flows of these stages' numbers are true on both sides.
-  "<=2.10", "0.10 ice"    => "<=13.80"
-  "<=2.05", "-0.10 ice"   => "<=12.90"
-  "<=2.0999", "0.10 ice"  => "<=13.80"
-  "<=3.05", "missing ice" => "missing:outside_rating"
+  "<=2.10", "0.10 ice"    => "<=13.80 ice"
+  "<=2.05", "-0.10 ice"   => "<=12.90 ice"
+  "<=2.0999", "0.10 ice"  => "<=13.80 ice"
   "<=2", "-0.10"          => "<=11.00"
   ">=1.85", "0.10"        => ">=11.50"
   ">=1.95", "-0.10"       => ">=10.50"
   ">=1.95", "<=0.10"      => "missing:indeterminate"
 }
 
-test "a rejected shift only refuses a limit above the cutoff if it would loosen its flow" {
+test "a rejected shift refuses an upper limit, whether or not it would loosen its flow" {
   strict = Policy { rejects: Warnings.of([:suspect]) }
   expect converted(cut_off([(0, "0.10 suspect")]), "<=2.05, <=2.50", 0, strict)
-    == "missing:rejected suspect, <=21.00"
+    == "missing:rejected suspect, missing:rejected suspect"
 }
 
 test "an upper limit above the cutoff has its shift's warnings, and is rejected for them" {

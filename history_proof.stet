@@ -44,9 +44,9 @@ pub spec fn Period.is_flood(self, units: Int) -> Bool {
   @cutoff is some(cutoff) and units > cutoff.units
 }
 
-// None count for a stage whose number is above the cutoff.
+// None count for a stage that's known to be above the cutoff.
 pub spec fn Period.shifts_for(self, stage: Reading, position: Int) -> (Shift?, Shift?) {
-  if stage.kind() != :missing and @is_flood(stage.units()) {
+  if stage.kind() is :exact | :at_least and @is_flood(stage.units()) {
     (none, none)
   } else {
     @shifts_at(position)
@@ -139,7 +139,8 @@ proof fn holds_on_both_sides(
   own = period.shifted_flow(stage, own_ramp, position, policy)
   prove own.kind() != :missing
   kind = kind_of_sum(stage.kind(), own_ramp.kind()) else never
-  height = stage.units() + own_ramp.units_at(position, policy)
+  height = stage.units()
+    + if period.is_above_cutoff(stage) { 0 } else { ramp.units_at(position, policy) }
 
   // One of the two heights is a true limit, and the flow is no tighter than that one's.
   if could_stand_for(kind, height, true_height) {
@@ -248,7 +249,6 @@ pub spec fn Period.unshifted_flow(self, stage: Reading, policy: Policy) -> Readi
   @rating.flow(stage.with_warnings(stage.warnings().union(@warnings)), policy)
 }
 
-// The shifts can also count for an "at most" above the cutoff, since it could be below it.
 pub proof fn shifted_flows_keep_doubts(
   history: History,
   period: Period,
@@ -259,23 +259,16 @@ pub proof fn shifted_flows_keep_doubts(
   require history.applies(period, position)
 
   spec flow = history.flow(stage, position, policy)
-  spec shifts = if stage.kind() == :at_most and flow != period.unshifted_flow(stage, policy) {
-    period.shifts_at(position)
-  } else {
-    period.shifts_for(stage, position)
-  }
-
-  claim period.keeps_doubts(flow, stage, shifts, policy)
+  claim period.keeps_doubts(flow, stage, period.shifts_for(stage, position), policy)
 
   periods_are_found(history, period, stage, position, policy)
   ramps_join_the_shifts(period, position)
   (ramp, (a, b)) = (period.ramp_at(position), period.shifts_at(position))
   prove ramp.warnings() == or_zero(a).warnings().union(or_zero(b).warnings())
-  if period.is_above_cutoff(stage) {
+  if period.is_surely_above_cutoff(stage) {
     no_shift_adds_nothing(period, stage, position, policy)
     own = period.shifted_flow(stage, no_shift, position, policy)
     prove period.keeps_doubts(own, stage, (none, none), policy)
-    prove flow == own or period.keeps_doubts(flow, stage, (a, b), policy)
   } else {
     prove period.keeps_doubts(
       period.shifted_flow(stage, ramp, position, policy),
@@ -322,6 +315,39 @@ pub proof fn flows_never_hide_a_shift(
 
   periods_are_found(history, period, stage, position, policy)
   periods_are_found(revised, revised_period, stage, position, policy)
+  revisions_show_in_ramps(period, revised_period, index, position)
+  (ramp, revised_ramp) = (period.ramp_at(position), revised_period.ramp_at(position))
+  flows_never_hide_a_ramp(period, revised_period, ramp, revised_ramp, stage, position, policy)
+}
+
+proof fn revisions_show_in_ramps(period: Period, revised: Period, index: Size, position: Size) {
+  require are_rising(period.shifts), are_rising(revised.shifts)
+  require period.differs_in_shift(revised, index)
+
+  spec (ramp, revised_ramp) = (period.ramp_at(position), revised.ramp_at(position))
+  claim revised_ramp.warnings() == ramp.warnings()
+  claim revised_ramp == ramp or ramp.warnings().has_all(period.shifts[index].reading.warnings())
+}
+
+proof fn flows_never_hide_a_ramp(
+  period: Period,
+  revised: Period,
+  ramp: Ramp,
+  revised_ramp: Ramp,
+  stage: Reading,
+  position: Size,
+  policy: Policy,
+) {
+  require ramp.start <= position < ramp.end, revised_ramp.start <= position < revised_ramp.end
+  require identical(revised, Period { ..period, shifts: revised.shifts })
+  require revised_ramp.warnings() == ramp.warnings()
+
+  spec flow = period.flow(stage, ramp, position, policy)
+  claim if revised.flow(stage, revised_ramp, position, policy) != flow {
+    revised_ramp != ramp
+      and not ramp.warnings().has_any(policy.rejects)
+      and flow.warnings().has_all(ramp.warnings())
+  }
 }
 
 // A stage that's known to be above the cutoff gets the rating's own flow.

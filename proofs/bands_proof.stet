@@ -125,14 +125,16 @@ spec fn lane_flow(
   index: BandIndex,
   policy: Policy,
 ) -> u32 {
-  is_above = lane_units(stage) > sides.cutoff
-  marks = sides.marks(is_above and stage & kind_mask != 0)
+  marks = sides.marks(lane_units(stage) > sides.cutoff and has_floor(stage))
   if not sides.below.are_usable(policy) and not marks.are_usable(policy) {
     return refused_word(stage, marks, policy)
   }
 
-  height = lane_units(stage) + if is_above { 0 } else { shift }
-  quick_flow(stage, sides.marks(is_above), height, index, policy)
+  quick_flow(stage, marks, sides.height(lane_units(stage), shift), index, policy)
+}
+
+spec fn Sides.height(self, units: Int, shift: Int) -> Int {
+  units + if units > @cutoff { 0 } else { shift }
 }
 
 spec fn lane_units(word: u32) -> Int { number_in(word) * steps[Int((word >> places_shift) & 7)] }
@@ -161,12 +163,12 @@ proof fn lane_flows_are_plain(
   prove if stage.kind() != :missing { lane_units(stage.word) == stage.units() }
   added = period.warnings.union(own_ramp.warnings())
   marks = Marks.new(own_ramp.kind(), added)
-  prove marks == sides.marks(period.is_above_cutoff(stage))
+  prove marks == sides.marks(period.is_surely_above_cutoff(stage))
   prove if sides.below.are_usable(policy) { sides.above.are_usable(policy) }
   if marks.are_usable(policy) {
     prove stage.word & kind_mask != 0 and stage.word & u32(policy.rejects.bits) == 0
     prove not stage.warnings().union(added).has_any(policy.rejects)
-    height = stage.units() + own_ramp.units_at(position, policy)
+    height = sides.height(stage.units(), own_ramp.units_at(position, policy))
     quick_flows_are_plain(period.rating, stage, own_ramp.kind(), added, height, index, policy)
   } else {
     refusals_are_plain(period, stage, own_ramp, position, policy)
