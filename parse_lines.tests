@@ -83,3 +83,11 @@ test refusal_of_lines {
   "x\n12.3"            => `line 1: "x" isn't a number`
   "1.5\n12.34 ice\n"   => none
 }
+
+test "a refusal shows 40 characters of a long line, and still holds all of it" {
+  forty = "1.20,".repeat(8)
+  expect refusal_of_lines("{forty}\n") == "line 1: \"{forty}\" isn't a number"
+  line = "1.20,".repeat(each(9, 1_752_000))
+  expect refusal_of_lines("{line}\n") == "line 1: \"{forty}...\" isn't a number"
+  expect parse_lines("{line}\n") fails refusal and refusal.problem == :not_a_number(line)
+}

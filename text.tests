@@ -71,6 +71,14 @@ test refusal_of {
   ">=9,5"  => `">=9,5" isn't a number`
 }
 
+test "a refusal shows 40 characters of a long warning, reason or number" {
+  expect refusal_of("1.5 {"é".repeat(41)}") == "\"{"é".repeat(40)}...\" isn't a warning"
+  expect refusal_of("missing:{"x".repeat(41)}")
+    == "\"{"x".repeat(40)}...\" isn't a reason for a reading to be missing"
+  expect refusal_of("9".repeat(41))
+    == "{"9".repeat(40)}... needs more than 6 digits or 4 places, or is a billion or more"
+}
+
 test "a refusal names the word that was at fault, as it was written" (seed: Int) {
   var rng = random.new(seed)
   for reading in samples.any_series(edit rng, 50) {
