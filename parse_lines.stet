@@ -6,7 +6,11 @@ part of readings
 pub data UnreadableLine { line_number: Size, problem: Unreadable }
 
 pub UnreadableLine is Shown {
-  fn text(self) -> Text { "line {@line_number}: {@problem}" }
+  fn text(self) -> Text {
+    claim result.size <= 260
+
+    "line {@line_number}: {@problem}"
+  }
 }
 
 // Gives what `Reading.parse` does for each of `text.lines()`, so a blank line is a missing reading.

@@ -15,6 +15,8 @@ pub type Unreadable =
 
 pub Unreadable is Shown {
   fn text(self) -> Text {
+    claim result.size <= 230
+
     match self {
       :not_a_number(word) => "\"{word}\" isn't a number"
       :does_not_fit(word) => "{word} needs more than 6 digits or 4 places, or is a billion or more"

@@ -79,6 +79,27 @@ test "a refusal shows 40 characters of a long warning, reason or number" {
     == "{"9".repeat(40)}... needs more than 6 digits or 4 places, or is a billion or more"
 }
 
+test "every message shows the first 40 code points of its word" (seed: Int) {
+  var rng = random.new(seed)
+  alphabet = ["7", ".", "é", "\u{301}", "水", "🌊"]
+  for size in [rng.below(40), 40, 41, 42 + rng.below(200)] {
+    characters = List.filled_by(size, _ => alphabet[rng.below(alphabet.size)])
+    shown = characters.first_items(40).join("") + if size > 40 { "..." } else { "" }
+    expect messages_about(characters.join(""))
+      == messages_about("WORD").map(message => message.replace("WORD", shown))
+  }
+}
+
+fn messages_about(word: Str) -> List<Text> {
+  problems: List<Unreadable> = [
+    :not_a_number(word),
+    :does_not_fit(word),
+    :unknown_reason(word),
+    :unknown_warning(word),
+  ]
+  problems.map(problem => "{problem}")
+}
+
 test "a refusal names the word that was at fault, as it was written" (seed: Int) {
   var rng = random.new(seed)
   for reading in samples.any_series(edit rng, 50) {
