@@ -20,6 +20,7 @@ None.
 14. A flood that I know was above the cutoff gets the same flow, whatever its period's shifts are.
 15. A flow never depends on the number of a shift that my policy rejects.
 16. If a shift's number could change a flow, that flow has all of the shift's warnings.
+17. A refusal's message stays short, however long the text is.
 
 ## Other rules
 - The agency sets coverage, as a share of the readings that were due. If it doesn't, they all have to be usable.

@@ -111,6 +111,8 @@ If an exact stage or an "at least" is above the cutoff before any shift is added
 ## Damaged files
 Every line of a series needs its line feed. If the last has none, it may be cut off, so `parse_lines` refuses it with the problem `:no_line_feed`, unless an earlier line can't be read. **A cut between two lines can't be seen,** and just gives a shorter series.
 
+A refusal's message shows at most the first 40 characters (Unicode code points) of the word that it names, and then `...` if there were more. The `Unreadable` itself still has the whole word.
+
 **There's no checksum, so keep your own** with each file, whether it's text or bytes. Most flipped bits in a stored reading give another valid one, and can make a limit exact.
 
 ## A logger's codes
@@ -212,6 +214,7 @@ For whole series and text:
 - A printed reading or series parses back to the same words, with every gap, limit and warning.
 - If a printed series loses its end, `parse_lines` refuses it, or gives just its first readings, unchanged. It always refuses a last line that has no line feed.
 - Text that parses has just the warnings that were written. It's a limit if it starts with `<` or `>`, and missing if it's blank or says so. The reader that JSON and CSV call gives what `Reading.parse` does.
+- The message of a refusal by `Reading.parse` or `parse_lines` is at most 260 bytes, however long the text is.
 - `decode` gives back what `encode` was given, at four bytes a reading.
 
 Also, a new reading or set of warnings holds just what it was given. `Rating.new` accepts a table just when it has two or more points, none is `out_of_range`, its stages rise and its flows never fall. Every word that the package makes is a valid reading, and no index or sum in it can go out of range.
@@ -233,7 +236,7 @@ These are only tested:
 - That a limit which reaches across a cutoff keeps its number's flow, unless the other side's is beyond it or missing.
 - That a history marks a flow `extrapolated` whenever it extends the rating, and only then.
 - Which points of a rating are `out_of_range`: those with a negative flow, or a value too large for a reading.
-- Which number is read from text that the package doesn't print, such as `.5` or `1.5E-3`, which text is refused, and the line, problem and word that a refusal names.
+- Which number is read from text that the package doesn't print, such as `.5` or `1.5E-3`, which text is refused, the line, problem and word that a refusal names, and how much of that word its message shows.
 - That ordinary readings really take the fast paths.
 
 Each fast path is also compared with the plain code on generated series, and summaries and a history's flows with models in tests/model.tests. test/decades.stet takes 26 million readings from storage to daily means and through a history with and without cutoffs, and test/every_number.stet prints, parses, corrects and scales every number that a reading can have.

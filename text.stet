@@ -18,13 +18,22 @@ pub Unreadable is Shown {
     claim result.size <= 230
 
     match self {
-      :not_a_number(word) => "\"{word}\" isn't a number"
-      :does_not_fit(word) => "{word} needs more than 6 digits or 4 places, or is a billion or more"
-      :unknown_reason(word) => "\"{word}\" isn't a reason for a reading to be missing"
-      :unknown_warning(word) => "\"{word}\" isn't a warning"
+      :not_a_number(word) => "\"{excerpt(word)}\" isn't a number"
+      :does_not_fit(word) =>
+        "{excerpt(word)} needs more than 6 digits or 4 places, or is a billion or more"
+      :unknown_reason(word) => "\"{excerpt(word)}\" isn't a reason for a reading to be missing"
+      :unknown_warning(word) => "\"{excerpt(word)}\" isn't a warning"
       :no_line_feed => "the line has no line feed, and may be cut off"
     }
   }
+}
+
+const excerpt_chars = 40
+
+// A file with the wrong separators can be all one word.
+fn excerpt(word: Str) -> Text {
+  start = word.first_chars(excerpt_chars)
+  if start.size < word.size { "{start}..." } else { start }
 }
 
 pub Reading is Shown, FromText {
