@@ -142,6 +142,20 @@ That rule has two limits. Each leaves a plain gap, which only counts against `co
 - Every other reason is a plain gap, `too_few` included. So a day with too few readings can drop out of a summary of days, however high those readings were.
 - So is a reading with a warning that the policy rejects, whatever its kind or reason. A summary's results carry all of their period's warnings, and `incomplete` if it had a gap, so rejecting any of those makes them plain gaps in the next summary.
 
+### Summaries of summaries
+**Summarize results by a policy that rejects nothing.** The first summary has already left out the readings that you reject, but its results still carry their warnings, and a daily mean can't be told from any other reading. Here the ice breaks up, and the day's mean uses no icy reading:
+
+```stet
+strict = Policy { rejects: Warnings.of([:ice]), coverage: Coverage { usable: 3, out_of: 4 } }
+flood = readings.summarize(readings.parse_lines("2 ice\n900\n900\n900\n"), 4, strict)
+low = Reading.parse("2")
+means = [flood.mean, low, low, low]  // 900 ice incomplete, 2, 2, 2
+
+lenient = Policy { ..strict, rejects: readings.no_warnings }
+highest = readings.summarize(means, 4, lenient).maximum  // 900 ice incomplete
+without_flood = readings.summarize(means, 4, strict).maximum  // 2 ice incomplete
+```
+
 ## Speed
 For a long series, use the calls that take all of it. They give the same answers as a loop over its readings, but use all the cores, or as many as `STET_CORES` allows, and most use vector code.
 

@@ -100,6 +100,15 @@ test "a rejected reading is a plain gap, whatever its kind or reason" {
     == "2 suspect incomplete, ".repeat(3) + "missing:too_few suspect incomplete"
 }
 
+test "a flood's mean drops out of a summary that rejects a warning that it only passed on" {
+  strict = Policy { ..three_of_four, rejects: Warnings.of([:ice]) }
+  flood = mean("2 ice, 900, 900, 900", strict)
+  expect flood == "900 ice incomplete"
+  means = series("{flood}, 2, 2, 2")
+  expect "{summarize(means, 4, strict).maximum}" == "2 ice incomplete"
+  expect "{summarize(means, 4, three_of_four).maximum}" == "900 ice incomplete"
+}
+
 test "a reading that can't be stated only affects its own day" {
   var flows = List.filled(288, Reading.exact(125, 2))
   flows[99] = Reading.missing(:outside_rating)
