@@ -124,6 +124,14 @@ readings.make_codes_missing(edit stages, [-9999, 999.9])  // 1.20, missing:unrec
 readings.add_to_each(edit stages, datum_offset, policy)
 ```
 
+**Shifts and offsets need their codes named too, before they're used.** An offset of `-9999` is added to every stage. With shifts of `0` at position 0 and `-9999` at 4, a stage of `1.50` gets a clean `0.00` from position 1 on. So pass their readings through `make_codes_missing` first. Then the sums are `missing:unrecorded`, and those flows are `missing:indeterminate`.
+
+```stet
+var visits = readings.parse_lines("0\n-9999\n")
+readings.make_codes_missing(edit visits, [-9999])
+shifts = List.filled_by(visits.size, i => Shift { position: 4 * i, reading: visits[i] })
+```
+
 A code matches an exact reading of that value, whatever its places. A limit is never a code. One that doesn't fit in a reading, such as `-9999.999`, is refused by the parser, so replace it with `missing` in the text.
 
 ## A policy

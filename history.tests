@@ -129,6 +129,15 @@ test "a missing shift leaves no flow between its neighbors" {
     == "7.00, missing:rejected suspect, missing:dry suspect, missing:rejected suspect, 8.00"
 }
 
+test "a logger's code among the shifts dries up the river, unless it's named first" {
+  expect converted(shifted([(0, "0"), (4, "-9999")]), "1.50, 1.50") == "7.00, 0.00"
+
+  var visits = parse_lines("0\n-9999\n")
+  make_codes_missing(edit visits, [-9999])
+  expect converted(shifted([(0, "{visits[0]}"), (4, "{visits[1]}")]), "1.50, 1.50")
+    == "7.00, missing:indeterminate"
+}
+
 test "a shift can take a stage past either end of the rating" {
   raised = shifted([(0, "0.10")])
   expect converted(raised, "2.90, 2.95, <=2.95") == "30.00, >=30.00, missing:outside_rating"
