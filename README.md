@@ -146,9 +146,10 @@ A code matches an exact reading of that value, whatever its places. A limit is n
 ## Gaps in a summary
 A reading that's `missing:indeterminate`, `missing:outside_rating` or `missing:too_large` was measured but can't be stated, and may be the flood that matters most. If a period has one, its mean, minimum, maximum and total are all `missing:indeterminate`, however many readings are usable. So are those of a summary of such results.
 
-That rule has two limits. Each leaves a plain gap, which only counts against `coverage`:
+That rule has three limits. Each leaves a plain gap, which only counts against `coverage`:
 - Every other reason is a plain gap, `too_few` included. So a day with too few readings can drop out of a summary of days, however high those readings were.
 - So is a reading with a warning that the policy rejects, whatever its kind or reason. A summary's results carry all of their period's warnings, and `incomplete` if it had a gap, so rejecting any of those makes them plain gaps in the next summary.
+- Arithmetic can't tell which input was the flood, so `900` plus `missing:equipment` is `missing:equipment`, and `900` divided by `0` is `missing:zero_divisor`. If 3 readings out of 4 are enough, the maximum of either and `2, 2, 2` is `2 incomplete`. **Only full coverage rules these out.** That's the default, and gives `missing:too_few incomplete`.
 
 ### Summaries of summaries
 **Summarize results by a policy that rejects nothing.** The first summary has already left out the readings that you reject, but its results still carry their warnings, and a daily mean can't be told from any other reading. Here the ice breaks up, and the day's mean uses no icy reading:

@@ -109,6 +109,16 @@ test "a flood's mean drops out of a summary that rejects a warning that it only 
   expect "{summarize(means, 4, three_of_four).maximum}" == "900 ice incomplete"
 }
 
+test "arithmetic can make a flood a plain gap, which only full coverage rules out" {
+  flood = Reading.parse("900")
+  sum = flood.plus(Reading.missing(:equipment), Policy {})
+  quotient = flood.divided_by(Reading.parse("0"), 0, Policy {})
+  expect "{sum}, {quotient}" == "missing:equipment, missing:zero_divisor"
+  flows = series("{each(sum, quotient)}, 2, 2, 2")
+  expect "{summarize(flows, 4, three_of_four).maximum}" == "2 incomplete"
+  expect "{summarize(flows, 4, Policy {}).maximum}" == "missing:too_few incomplete"
+}
+
 test "a reading that can't be stated only affects its own day" {
   var flows = List.filled(288, Reading.exact(125, 2))
   flows[99] = Reading.missing(:outside_rating)
