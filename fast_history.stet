@@ -26,12 +26,16 @@ fn History.convert_chunk(self, edit stages: [Reading], first: Size, policy: Poli
     start = if ended < @periods.size { @periods[ended].start } else { endless }
     if first + at < start {
       end = min(start - first, stages.size)
+
+      // These positions are all in one gap.
       prove every i in at..end { @periods_ended_by(first + i) == ended }
 
       for edit stage in stages[at..end] { stage = unrated(stage, policy) }
       at = end
     } else {
       end = min((@periods[ended].end else endless) - first, stages.size)
+
+      // These positions are all in one period.
       prove every i in at..end { @periods_ended_by(first + i) == ended }
 
       @periods[ended].convert_each(edit stages[at..end], first + at, policy)
@@ -369,11 +373,6 @@ inline fn quick_flows(
   // `flow_word` doesn't test the added warnings, and would leave every refusal to the plain code.
   if not sides.below.are_usable(policy) {
     for k, stage in stages {
-      invariant every j in 0..k {
-        words[j]
-          == lane_flow(stages[j].word, drift.shift_at(start, j, policy.ties), sides, index, policy)
-      }
-
       marks = sides.marks(floods[k] != 0)
       if not marks.are_usable(policy) { words[k] = refused_word(stage.word, marks, policy) }
     }

@@ -426,12 +426,10 @@ pub proof fn shifted_stages_get_flows(
   spec flow = history.flow(stage, position, policy)
   claim flow.answers(:exact, rating.flow_times_run(line, height), rating.run(line), rating.places)
 
-  periods_are_found(history, period, stage, position, policy)
   ramps_join_the_shifts(period, position)
   if not period.is_above_cutoff(stage) { shifts_are_true(period, position, truth, policy) }
   ramp = period.ramp_for(stage, period.ramp_at(position))
   prove ramp.kind() == :exact and ramp.warnings() == a.warnings().union(b.warnings())
-  prove height == stage.units() + ramp.units_at(position, policy)
   heights_get_flows(rating, :exact, height, warnings, line, policy)
 }
 
@@ -500,7 +498,7 @@ proof fn ramps_are_true(ramp: Ramp, position: Size, truth: Truth, policy: Policy
 
   // Both true ends are on the limit's side, so the line between them is too.
   prove could_stand_for(ramp.kind(), ramp.from.units(), truth.first_shift)
-  prove could_stand_for(ramp.kind(), ramp.to.units(), truth.second_shift)
+    and could_stand_for(ramp.kind(), ramp.to.units(), truth.second_shift)
   prove could_stand_for(ramp.kind(), ramp.units_times_run(position), weighted)
 }
 

@@ -326,9 +326,7 @@ pub proof fn limits_get_answers(a: Reading, b: Reading, places: Places, policy: 
 
   // Dividing by a negative reading is the same as turning both around.
   spec quotient = a.divided_by(b, places, policy)
-  claim if not b.could_be(0) and y > 0 { is_near_quotient(quotient, a, b, places) } by {
-    quotients_get_answers(a, b, places, policy)
-  }
+  claim if not b.could_be(0) and y > 0 { is_near_quotient(quotient, a, b, places) }
 
   claim if not b.could_be(0) and y < 0 {
     is_near_quotient(quotient, a.negated(), b.negated(), places)

@@ -159,6 +159,8 @@ proof fn holds_on_a_line(
   if height < bottom.stage.units {
     // No flow in the table is less than its first.
     stays_between_its_points(rating, line, true_height)
+
+    // So what's true of the first flow is true of this one.
     holds_for_another(flow, bottom.flow.units, 1, numerator, run)
   } else if height > top.stage.units and not policy.extrapolates {
     holds_for_another(flow, top.flow.units, 1, numerator, run)
@@ -191,6 +193,8 @@ proof fn holds_below_the_table(
 
   if flow.kind() != :missing and height >= bottom.stage.units {
     holds_on_a_line(rating, kind, height, warnings, bottom.stage.units, 0, policy)
+
+    // A limit that holds for the first point's flow holds for any less.
     holds_for_another(
       flow,
       rating.flow_times_run(0, bottom.stage.units),
@@ -245,8 +249,9 @@ proof fn heights_get_flows(
   spec (numerator, run) = (rating.flow_times_run(line, height), rating.run(line))
   claim flow.answers(kind, numerator, run, rating.places)
 
-  // At a point, two lines give the same flow.
   used = rating.line_for(height)
+
+  // At a point, two lines give the same flow.
   never_falls(rating, line, height, used, height)
   (used_numerator, used_run) = (rating.flow_times_run(used, height), rating.run(used))
   answers_another(flow, kind, used_numerator, used_run, numerator, run, rating.places)
