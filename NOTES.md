@@ -6,29 +6,23 @@ None.
 ## Rules that must always hold
 1. A missing reading is never treated as zero.
 2. A value known only as a limit never becomes exact, and a limit that's worked out from others is still true.
-3. A summary, a sum or a flow carries every warning from its inputs, even from those that it couldn't use.
+3. A summary, a sum or a flow carries every warning from its inputs, even from those that it couldn't use. A flow's inputs include its period and the shifts that count.
 4. A day with too few usable readings gets no average.
 5. A reading takes four bytes, and what I stored is what I get back.
-6. A fast path gives the same answers as the plain code does one reading at a time, on any number of cores.
+6. I get the plain code's answers whether I pass a series whole, in pieces or one reading at a time, on any number of cores.
 7. A reading that was measured but can't be stated never drops out of a summary, or a summary of summaries, unless my policy rejects one of the warnings carried with it.
 8. A code that I've named never gets a value, and naming it changes no other reading.
 9. If I cut a printed series anywhere, it's refused, or gives just the first readings of that series, unchanged.
 10. A history never turns a measured stage into a plain gap, unless my policy rejects one of the warnings carried with it.
-11. A flow is true of its period's rating, cutoff and shift, whatever its limits stand for, and has all the warnings of its period and of the shifts that count.
-12. I get the same flows whether I convert a record whole, in pieces or one reading at a time.
-13. In a period with no cutoff, the shifts count at every stage.
-14. A flood that I know was above the cutoff gets the same flow, whatever its period's shifts are.
-15. A flow never depends on the number of a shift that my policy rejects.
-16. If a shift's number could change a flow, that flow has all of the shift's warnings.
-17. A refusal's message stays short, however long the text is.
+11. A flow is true of its period's rating, cutoff and shift, whatever its limits stand for.
+12. A flood that I know was above the cutoff gets the same flow, whatever its period's shifts are.
+13. A shift's number can only change a flow if my policy doesn't reject that shift, and the flow then has all of its warnings.
+14. A refusal's message stays short, however long the text is.
 
 ## Other rules
-- The agency sets coverage, as a share of the readings that were due. If it doesn't, they all have to be usable.
-- A limit is usable, and makes the mean and the total limits too. No policy can leave a reading out for being a limit, or put half the limit in its place.
-- A day with a gap has no total, even if it has a mean.
-- The 32 bits hold six digits, eight choices of places, four kinds and six warnings, with none left for an agency's own. Nothing holds a billion, so a day's volume at 12,000 a second is `missing:too_large` unless it's in larger units.
+- No policy can leave a reading out for being a limit, or put half the limit in its place.
+- There's no bit left for an agency's own warning. Nothing holds a billion, so a day's volume at 12,000 a second is `missing:too_large` unless it's in larger units.
 - A mean has its readings' places, so the mean of 0, 0, 0 and 1 is exactly 0. A caller can scale the readings to more places first.
-- There's no checksum, so a user has to keep their own.
 - A limit includes its own value, so `<0.05` is read as `<=0.05`.
 - Blank text is read as `missing:unrecorded`. A number that doesn't fit, or an unknown warning, is refused and never rounded or dropped.
 - In a series of lines, a blank line is a missing reading and is never skipped. One line that can't be read refuses them all. The `csv` package does skip blank lines, so write a gap in a CSV file of one column as `missing`.
@@ -39,10 +33,9 @@ None.
 - A summary with too many plain gaps says `too_few`, whatever their reasons were.
 - If only the sign of a quotient is known, it's a limit of zero, so `>=1` over `>=3` is `>=0`.
 - A limit times zero is still a limit, and a missing reading times zero is still missing.
-- Below a rating's first point, the flow is at most that point's, or exactly zero if that point's is zero. Above its last point, the flow is at least that point's, unless the policy extends the last line. Flows can't be negative.
+- A refused rating names its point by an index from 0.
 - A mean gives each usable reading the same weight, so readings should be evenly spaced. It doesn't matter whether a day's gaps are together or apart.
-- A minimum and a maximum need the same coverage as a mean. One can be exact on a day with limits, if no limit could be beyond it.
+- A minimum or a maximum can be exact on a day with limits, if no limit could be beyond it.
 - `estimated_when` only marks results that have a value. A policy that also rejects `estimated` will refuse those results as inputs to the next step.
-- A position in a gauge's record runs from 0 to 2^56. A refused history names its period by an index from 0, as a refused rating names its point.
 - A shift between two others keeps four places, however many digits that takes. It's rounded by its own kind, so two exact shifts follow the policy's ties even if the stage is a limit.
 - A limit that reaches across a cutoff keeps the flow of its number, unless the flow from the cutoff's other side is beyond that, or can't be stated. Then it gets that one.
