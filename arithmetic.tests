@@ -24,6 +24,15 @@ test minus {
   "2.5", "2.5"                 => "0.0"
 }
 
+fn negated(a: Str) -> Text { "{Reading.parse(a).negated()}" }
+
+test negated {
+  "<=2.50 ice"          => ">=-2.50 ice"
+  ">=-3"                => "<=3"
+  "0.00"                => "0.00"
+  "missing:dry suspect" => "missing:dry suspect"
+}
+
 test "a sum that needs more than six digits gives up places, and a limit stays true" {
   expect plus("9999.99", "0.02") == "10000.0"
   expect plus("<=9999.99", "0.02") == "<=10000.1"

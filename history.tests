@@ -112,6 +112,13 @@ test steep {
   "<=-0.0010", :to_even      => "5600, <=5598, <=5595, <=5593, <=5590"
 }
 
+test "a shift between two exact ones follows the policy's ties, even if the stage is a limit" {
+  history = shifted([(0, "0"), (4, "0.0010")], rating_through([(1, 0), (2, 10_000)], 0))
+  sign = each("<=", ">=")
+  expect converted(history, "{sign}1.50", 1) == "{sign}5002"
+  expect converted(history, "{sign}1.50", 1, Policy { ties: :away_from_zero }) == "{sign}5003"
+}
+
 test "limits in both directions leave no flow" {
   history = shifted([(0, "0"), (2, "<=-0.20 ice"), (4, ">=0.10")])
   winter = Policy { estimated_when: Warnings.of([:ice]) }
@@ -129,6 +136,12 @@ test "a missing shift leaves no flow between its neighbors" {
     == "7.00, missing:rejected suspect, missing:dry suspect, missing:rejected suspect, 8.00"
 }
 
+test "a missing shift that's the last leaves no flow until the next period" {
+  history = History.new([on_a(0, 4, [(0, "0.10"), (2, "missing:equipment")]), on_a(4, none)])
+  expect converted(history, steady("1.50", 5))
+    == "8.00, missing:indeterminate, missing:indeterminate, missing:indeterminate, 7.00"
+}
+
 test "a logger's code among the shifts dries up the river, unless it's named first" {
   expect converted(shifted([(0, "0"), (4, "-9999")]), "1.50, 1.50") == "7.00, 0.00"
 
@@ -136,6 +149,16 @@ test "a logger's code among the shifts dries up the river, unless it's named fir
   make_codes_missing(edit visits, [-9999])
   expect converted(shifted([(0, "{visits[0]}"), (4, "{visits[1]}")]), "1.50, 1.50")
     == "7.00, missing:indeterminate"
+}
+
+test "a policy that rejects its own estimates only does so at the next step" {
+  policy = Policy { estimated_when: Warnings.of([:ice]), rejects: Warnings.of([:estimated]) }
+  sum = Reading.parse("1.40 ice").plus(Reading.parse("0.10"), policy)
+  expect "{sum}" == "1.50 estimated ice"
+  expect "{rating_a().flow(Reading.parse("1.50 ice"), policy)}" == "7.00 estimated ice"
+  expect "{rating_a().flow(sum, policy)}" == "missing:rejected estimated ice"
+  expect converted(shifted([]), "1.50 ice, {sum}", 0, policy)
+    == "7.00 estimated ice, missing:rejected estimated ice"
 }
 
 test "a shift can take a stage past either end of the rating" {
@@ -169,6 +192,13 @@ test "a shift applies up to the cutoff, whatever the stage's places" {
 
 test "a stage is compared with the cutoff before its shift is added" {
   expect converted(cut_off([(0, "0.10")]), "1.95, 2, 2.20, 2.95") == "12.90, 13.80, 15.60, 29.10"
+}
+
+test "rounding can move a stage across the cutoff" {
+  in_meters =
+    [2, 4].map(places => "{Reading.parse("6.57").scaled(3048, 10_000, places, Policy {})}")
+  expect in_meters == ["2.00", "2.0025"]
+  expect converted(cut_off([(0, "0.10")]), in_meters.join(", ")) == "13.80, 12.04"
 }
 
 test "a flood has its period's warnings, and doesn't interrupt the line between two shifts" {

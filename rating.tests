@@ -58,3 +58,16 @@ test "a table that could make a limit false is refused" {
   expect rating_of([(1, 1), (1_000_000_000, 1)]) fails :out_of_range(1)
   expect rating_of([(1, 1), (2, 1)]) succeeds
 }
+
+fn complaint(pairs: [(Amount, Amount)]) -> Text {
+  _ = rating_of(pairs) catch fault { return "{fault}" }
+  "accepted"
+}
+
+test "a refusal names the first point at fault, and its first fault" {
+  expect complaint([(1, 1)]) == "a rating needs at least two points"
+  expect complaint([(1, 2), (1, -1)])
+    == "point 1 has a negative flow, or a value too large for a reading"
+  expect complaint([(1, 2), (1, 1)]) == "point 1 has a stage no higher than the one before"
+  expect complaint([(1, 2), (2, 1), (2, 3)]) == "point 1 has less flow than the one before"
+}

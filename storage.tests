@@ -27,3 +27,15 @@ test "a series of several chunks comes back, and its first damage is the one rep
     expect decode(stored) fails :invalid_word(offset) and offset == 4 * i
   }
 }
+
+test "bytes in the wrong order can pass for another reading" {
+  expect decode([0x40, 0xc5, 0x03, 0x80]) == [Reading.parse("1.20")]
+  expect decode([0x80, 0x03, 0xc5, 0x40]) == [Reading.parse("<=-517984")]
+}
+
+test "a refusal gives the byte, and reports a cut before an invalid word" {
+  expect decode([0x40, 0xc5, 0x03, 0x80, 0xff, 0xff, 0xff, 0xff]) fails invalid
+    and "{invalid}" == "the word at byte 4 isn't a reading"
+  expect decode([0xff, 0xff, 0xff, 0xff, 0x40, 0xc5, 0x03]) fails cut
+    and "{cut}" == "the reading at byte 4 is incomplete"
+}

@@ -25,6 +25,18 @@ test "a gap isn't averaged in as zero, and leaves no total" {
     == "4 incomplete, 4 incomplete, 4 incomplete, missing:too_few incomplete"
 }
 
+test "a dry reading is a gap, and only a zero counts as no flow" {
+  expect mean("missing:dry, 4.00, 4.00, 4.00") == "4.00 incomplete"
+  expect mean("0, 4.00, 4.00, 4.00") == "3.00"
+}
+
+test "a mean has its readings' places, so a trickle needs more of them first" {
+  expect mean("0, 0, 0, 1") == "0"
+  var finer = series("0, 0, 0, 1")
+  scale_each(edit finer, 1, 1, 2, three_of_four)
+  expect "{summarize(finer, 4, three_of_four).mean}" == "0.25"
+}
+
 test "too few usable readings give no average" {
   expect mean("4, missing, missing:frozen ice, 4") == "missing:too_few ice incomplete"
   expect mean("4, 4") == "missing:too_few incomplete"
