@@ -1,4 +1,5 @@
 import random
+import ./helpers { rating_of }
 import ./samples
 
 fn one_by_one(history: History, stages: [Reading], first: Size, policy: Policy) -> List<Reading> {
@@ -76,7 +77,7 @@ test "a band is found among points that are crowded into one cell" {
 }
 
 test "usable stages take the fast path, in the rating and on both sides of it" {
-  rating = Rating.new([Point { stage: 1, flow: 0 }, Point { stage: 2, flow: 20_000 }], 2)
+  rating = rating_of([(1, 0), (2, 20_000)])
   policy = Policy { extrapolates: each(false, true) }
   ramp = Ramp { start: 0, from: Reading.exact(-12, 2), end: 2920, to: Reading.exact(7, 2) }
   stages = List.filled_by(batch_size, i => if i % 2 == 0 {
@@ -91,7 +92,7 @@ test "usable stages take the fast path, in the rating and on both sides of it" {
 }
 
 test "stages on both sides of a cutoff take the fast path, even if the shift isn't usable" {
-  rating = Rating.new([Point { stage: 1, flow: 0 }, Point { stage: 2, flow: 20 }], 2)
+  rating = rating_of([(1, 0), (2, 20)])
   policy = Policy { rejects: Warnings.of([:suspect]) }
   ramp = Ramp.level(0, endless, Reading.parse(each("missing", "0.10 suspect")))
   stages = List.filled_by(batch_size, i => Reading.exact(3 * i, 2))

@@ -1,10 +1,11 @@
 import random
+import ./helpers { rating_of }
 import ./samples
 
 const wary = Policy { rejects: Warnings.of([:suspect]) }
 
 fn flows(stages: [Reading]) -> List<Text> {
-  rating = Rating.new([Point { stage: 0, flow: 0 }, Point { stage: 100, flow: 200 }], 1)
+  rating = rating_of([(0, 0), (100, 200)], 1)
   rating.flows(stages, wary).map(flow => "{flow}")
 }
 
@@ -24,7 +25,7 @@ test "stages with the same digits don't share a flow" {
 }
 
 test "a series with more stages than are remembered" {
-  rating = Rating.new([Point { stage: 0, flow: 0 }, Point { stage: 100, flow: 200 }], 3)
+  rating = rating_of([(0, 0), (100, 200)], 3)
   stages = List.filled_by(max_remembered + 100, i => Reading.exact(i, 3))
   expect rating.flows(stages, wary) == List.filled_by(stages.size, i => Reading.exact(2 * i, 3))
 }
@@ -41,7 +42,7 @@ test "a series that's long enough for tables agrees with the plain version" (see
 }
 
 test "a gauge that gains a place gets a table for each part of its record" {
-  rating = Rating.new([Point { stage: 0, flow: 0 }, Point { stage: 100, flow: 200 }], 3)
+  rating = rating_of([(0, 0), (100, 200)], 3)
   stages =
     List.filled_by(3 * chunk_size, i => Reading.exact(i % 301, if i < 20_000 { 2 } else { 3 }))
   expect rating.tables_for(stages, wary).map(table => table.places) == [2, 3]

@@ -1,10 +1,8 @@
-fn rating_through(pairs: [(Amount, Amount)], places: Places) -> Rating {
-  Rating.new(pairs.map(((stage, flow)) => Point { stage, flow }), places)
-}
+import ./helpers { rating_of, series_of }
 
-fn rating_a() -> Rating { rating_through([(0.2, 0), (1, 2), (2, 12), (3, 30)], 2) }
+fn rating_a() -> Rating { rating_of([(0.2, 0), (1, 2), (2, 12), (3, 30)]) }
 
-fn rating_b() -> Rating { rating_through([(0.5, 1), (2.5, 21)], 1) }
+fn rating_b() -> Rating { rating_of([(0.5, 1), (2.5, 21)], 1) }
 
 fn on_a(start: Size, end: Size?, shifts: [(Size, Str)] = []) -> Period {
   Period {
@@ -44,13 +42,17 @@ test "a refusal names the first period at fault, and its first fault" {
     == "period 0 has shifts whose positions don't rise"
 }
 
-// One period, from 0 with no end.
-fn shifted(shifts: [(Size, Str)], rating: Rating = rating_a()) -> History {
-  History.new([Period { ..on_a(0, none, shifts), rating }])
+// It starts at 0, and has no end.
+fn one_period(
+  shifts: [(Size, Str)],
+  rating: Rating = rating_a(),
+  cutoff: Amount? = none,
+) -> History {
+  History.new([Period { ..on_a(0, none, shifts), rating, cutoff }])
 }
 
 fn flows_by(history: History, stages: Str, first: Size, policy: Policy) -> List<Reading> {
-  var series = stages.split(',').map(cell => Reading.parse(cell))
+  var series = series_of(stages)
   one_by_one = List.filled_by(series.size, i => history.flow(series[i], first + i, policy))
   history.convert_each(edit series, first, policy)
   expect series == one_by_one
@@ -89,16 +91,16 @@ test "a period has its start, and not its end" {
 
 test "there's no shift before the first, a straight line between two, and the last holds" {
   shifts: List<(Size, Str)> = [(2, "0.10"), (6, "-0.10 estimated")]
-  expect converted(shifted(shifts), steady("1.50", 8))
+  expect converted(one_period(shifts), steady("1.50", 8))
     == "7.00, 7.00, 8.00, 7.50 estimated, 7.00 estimated, 6.50 estimated, "
       + "6.00 estimated, 6.00 estimated"
-  for history in [shifted(shifts), History.new([on_a(3, 5, shifts)])] {
+  for history in [one_period(shifts), History.new([on_a(3, 5, shifts)])] {
     expect converted(history, "1.50, 1.50", 3) == "7.50 estimated, 7.00 estimated"
   }
 }
 
 fn steep(last_shift: Str, ties: Ties) -> Text {
-  history = shifted([(0, "0"), (4, last_shift)], rating_through([(1234, 0), (1235, 10_000)], 0))
+  history = one_period([(0, "0"), (4, last_shift)], rating_of([(1234, 0), (1235, 10_000)], 0))
   converted(history, steady("1234.56", 5), 0, Policy { ties })
 }
 
@@ -113,21 +115,21 @@ test steep {
 }
 
 test "a shift between two exact ones follows the policy's ties, even if the stage is a limit" {
-  history = shifted([(0, "0"), (4, "0.0010")], rating_through([(1, 0), (2, 10_000)], 0))
+  history = one_period([(0, "0"), (4, "0.0010")], rating_of([(1, 0), (2, 10_000)], 0))
   sign = each("<=", ">=")
   expect converted(history, "{sign}1.50", 1) == "{sign}5002"
   expect converted(history, "{sign}1.50", 1, Policy { ties: :away_from_zero }) == "{sign}5003"
 }
 
 test "limits in both directions leave no flow" {
-  history = shifted([(0, "0"), (2, "<=-0.20 ice"), (4, ">=0.10")])
+  history = one_period([(0, "0"), (2, "<=-0.20 ice"), (4, ">=0.10")])
   winter = Policy { estimated_when: Warnings.of([:ice]) }
   expect converted(history, ">=1.50, >=1.50, 1.50, 1.50, 1.50", 0, winter)
     == ">=7.00, missing:indeterminate ice, <=5.00 estimated ice, missing:indeterminate ice, >=8.00"
 }
 
 test "a missing shift leaves no flow between its neighbors" {
-  history = shifted([(0, "0"), (2, "missing:equipment suspect"), (4, "0.10")])
+  history = one_period([(0, "0"), (2, "missing:equipment suspect"), (4, "0.10")])
   stages = "1.50, 1.50, missing:dry, 1.50, 1.50"
   expect converted(history, stages)
     == "7.00, missing:indeterminate suspect, missing:dry suspect, "
@@ -143,11 +145,11 @@ test "a missing shift that's the last leaves no flow until the next period" {
 }
 
 test "a logger's code among the shifts dries up the river, unless it's named first" {
-  expect converted(shifted([(0, "0"), (4, "-9999")]), "1.50, 1.50") == "7.00, 0.00"
+  expect converted(one_period([(0, "0"), (4, "-9999")]), "1.50, 1.50") == "7.00, 0.00"
 
   var visits = parse_lines("0\n-9999\n")
   make_codes_missing(edit visits, [-9999])
-  expect converted(shifted([(0, "{visits[0]}"), (4, "{visits[1]}")]), "1.50, 1.50")
+  expect converted(one_period([(0, "{visits[0]}"), (4, "{visits[1]}")]), "1.50, 1.50")
     == "7.00, missing:indeterminate"
 }
 
@@ -157,21 +159,21 @@ test "a policy that rejects its own estimates only does so at the next step" {
   expect "{sum}" == "1.50 estimated ice"
   expect "{rating_a().flow(Reading.parse("1.50 ice"), policy)}" == "7.00 estimated ice"
   expect "{rating_a().flow(sum, policy)}" == "missing:rejected estimated ice"
-  expect converted(shifted([]), "1.50 ice, {sum}", 0, policy)
+  expect converted(one_period([]), "1.50 ice, {sum}", 0, policy)
     == "7.00 estimated ice, missing:rejected estimated ice"
 }
 
 test "a shift can take a stage past either end of the rating" {
-  raised = shifted([(0, "0.10")])
+  raised = one_period([(0, "0.10")])
   expect converted(raised, "2.90, 2.95, <=2.95") == "30.00, >=30.00, missing:outside_rating"
   expect converted(raised, "2.95", 0, Policy { extrapolates: true }) == "30.90 extrapolated"
-  expect converted(shifted([(0, "-0.10")]), "0.25") == "0.00"
-  expect converted(shifted([(0, "-0.10")], rating_b()), "0.55") == "<=1.0"
+  expect converted(one_period([(0, "-0.10")]), "0.25") == "0.00"
+  expect converted(one_period([(0, "-0.10")], rating_b()), "0.55") == "<=1.0"
 }
 
 test "the largest shifts and stages can be used at the farthest positions" {
   last = each(1_000_000_000_000, Size.largest())
-  history = shifted([(0, "-999999000"), (last, "999999000")])
+  history = one_period([(0, "-999999000"), (last, "999999000")])
   expect converted(history, "-999999000") == "0.00"
   expect converted(history, "1.50", last / 2) == "7.00"
   expect converted(history, "999999000", last) == ">=30.00"
@@ -179,26 +181,23 @@ test "the largest shifts and stages can be used at the farthest positions" {
     == "missing:too_large extrapolated"
 }
 
-// One period, from 0 with no end.
-fn cut_off(shifts: [(Size, Str)], cutoff: Amount = 2, rating: Rating = rating_a()) -> History {
-  History.new([Period { ..on_a(0, none, shifts), rating, cutoff }])
-}
-
 test "a shift applies up to the cutoff, whatever the stage's places" {
   stages = "1.50, 2.00, 2.0001, 2.05, 2.90"
-  expect converted(cut_off([(0, "-0.10")]), stages) == "6.00, 11.00, 12.00, 12.90, 28.20"
-  expect converted(shifted([(0, "-0.10")]), stages) == "6.00, 11.00, 11.00, 11.50, 26.40"
+  expect converted(one_period([(0, "-0.10")], cutoff: 2), stages)
+    == "6.00, 11.00, 12.00, 12.90, 28.20"
+  expect converted(one_period([(0, "-0.10")]), stages) == "6.00, 11.00, 11.00, 11.50, 26.40"
 }
 
 test "a stage is compared with the cutoff before its shift is added" {
-  expect converted(cut_off([(0, "0.10")]), "1.95, 2, 2.20, 2.95") == "12.90, 13.80, 15.60, 29.10"
+  expect converted(one_period([(0, "0.10")], cutoff: 2), "1.95, 2, 2.20, 2.95")
+    == "12.90, 13.80, 15.60, 29.10"
 }
 
 test "rounding can move a stage across the cutoff" {
   in_meters =
     [2, 4].map(places => "{Reading.parse("6.57").scaled(3048, 10_000, places, Policy {})}")
   expect in_meters == ["2.00", "2.0025"]
-  expect converted(cut_off([(0, "0.10")]), in_meters.join(", ")) == "13.80, 12.04"
+  expect converted(one_period([(0, "0.10")], cutoff: 2), in_meters.join(", ")) == "13.80, 12.04"
 }
 
 test "a flood has its period's warnings, and doesn't interrupt the line between two shifts" {
@@ -212,17 +211,18 @@ test "a flood has its period's warnings, and doesn't interrupt the line between 
 }
 
 test "a shift that's missing, rejected or a limit makes no difference to a flood" {
-  history = cut_off([(0, "missing:equipment suspect")])
+  history = one_period([(0, "missing:equipment suspect")], cutoff: 2)
   stages = "1.50, 2.50, missing:dry, 2.50 suspect"
   expect converted(history, stages)
     == "missing:indeterminate suspect, 21.00, missing:dry suspect, 21.00 suspect"
   expect converted(history, stages, 0, Policy { rejects: Warnings.of([:suspect]) })
     == "missing:rejected suspect, 21.00, missing:dry suspect, missing:rejected suspect"
-  expect converted(cut_off([(0, each("<=0.10", ">=0.10"))]), "2.50, >=2.50") == "21.00, >=21.00"
+  expect converted(one_period([(0, each("<=0.10", ">=0.10"))], cutoff: 2), "2.50, >=2.50")
+    == "21.00, >=21.00"
 }
 
 test "limits and stages above the rating get their flows on each side of a cutoff" {
-  history = cut_off([(0, "0.10")])
+  history = one_period([(0, "0.10")], cutoff: 2)
   expect converted(history, "<=0.50, >=2.50, 3.05") == "<=1.00, >=21.00, >=30.00"
   expect converted(history, "3.05", 0, Policy { extrapolates: true }) == "30.90 extrapolated"
 }
@@ -243,7 +243,9 @@ test "each period has its own cutoff, which needn't lie within its rating" {
   expect with_first_cutoff(Amount.units(Int.max_value())) == with_first_cutoff(50)
 }
 
-fn near_cutoff(stage: Str, shift: Str) -> Text { converted(cut_off([(0, shift)]), stage) }
+fn near_cutoff(stage: Str, shift: Str) -> Text {
+  converted(one_period([(0, shift)], cutoff: 2), stage)
+}
 
 test near_cutoff {
   "<=2.05", "0.10 ice"    => "<=13.80 ice"
@@ -266,19 +268,21 @@ test near_cutoff {
 
 test "a rejected shift refuses an upper limit, whether or not it would loosen its flow" {
   strict = Policy { rejects: Warnings.of([:suspect]) }
-  expect converted(cut_off([(0, "0.10 suspect")]), "<=2.05, <=2.50", 0, strict)
+  expect converted(one_period([(0, "0.10 suspect")], cutoff: 2), "<=2.05, <=2.50", 0, strict)
     == "missing:rejected suspect, missing:rejected suspect"
 }
 
 test "an upper limit above the cutoff has its shift's warnings, and is rejected for them" {
-  (history, stages) = (cut_off([(0, "-0.10 suspect")]), "<=2.05, <=2.90, 2.05, >=2.05")
+  (history, stages) =
+    (one_period([(0, "-0.10 suspect")], cutoff: 2), "<=2.05, <=2.90, 2.05, >=2.05")
   expect converted(history, stages, 0, Policy { rejects: Warnings.of([:suspect]) })
     == "missing:rejected suspect, missing:rejected suspect, 12.90, >=12.90"
   expect converted(history, stages) == "<=12.90 suspect, <=28.20 suspect, 12.90, >=12.90"
 }
 
 test "an upper limit above the cutoff is an estimate if its shift makes it one" {
-  (history, winter) = (cut_off([(0, "0.10 ice")]), Policy { estimated_when: Warnings.of([:ice]) })
+  (history, winter) =
+    (one_period([(0, "0.10 ice")], cutoff: 2), Policy { estimated_when: Warnings.of([:ice]) })
   expect converted(history, "<=2.05, <=2.10, <=2.50, >=1.95, <=3.05", 0, winter)
     == "<=13.80 estimated ice, <=13.80 estimated ice, <=21.00 estimated ice, "
       + ">=12.00 estimated ice, missing:outside_rating ice"
@@ -287,7 +291,7 @@ test "an upper limit above the cutoff is an estimate if its shift makes it one" 
 }
 
 test "an upper limit above the cutoff is missing for the same reasons as at low water" {
-  history = cut_off([(0, each("missing:equipment ice", ">=0.10 ice"))])
+  history = one_period([(0, each("missing:equipment ice", ">=0.10 ice"))], cutoff: 2)
   stages = "<=2.90, <=3.05, 3.05"
   expect converted(history, stages)
     == "missing:indeterminate ice, missing:indeterminate ice, >=30.00"
@@ -296,19 +300,22 @@ test "an upper limit above the cutoff is missing for the same reasons as at low 
 }
 
 test "an upper limit above the cutoff has the warnings of just the shifts at its position" {
-  expect converted(cut_off([(1, "0.10 ice"), (3, "-0.10 suspect")]), steady("<=2.50", 4))
-    == "<=21.00, <=21.00 ice, <=21.00 ice suspect, <=21.00 suspect"
+  expect converted(
+    one_period([(1, "0.10 ice"), (3, "-0.10 suspect")], cutoff: 2),
+    steady("<=2.50", 4),
+  ) == "<=21.00, <=21.00 ice, <=21.00 ice suspect, <=21.00 suspect"
 }
 
 test "a limit that reaches across a cutoff below the rating gets no flow above zero" {
-  expect converted(cut_off([(0, "0.30")], 0.4, rating_b()), ">=0.30") == "missing:outside_rating"
-  coarse = rating_through([(0.5, 0.1), (2.5, 1)], 0)
-  expect converted(cut_off([(0, "0.30")], 0.4, coarse), ">=0.30") == ">=0"
+  expect converted(one_period([(0, "0.30")], rating_b(), cutoff: 0.4), ">=0.30")
+    == "missing:outside_rating"
+  coarse = rating_of([(0.5, 0.1), (2.5, 1)], 0)
+  expect converted(one_period([(0, "0.30")], coarse, cutoff: 0.4), ">=0.30") == ">=0"
 }
 
 test "a limit's flow is the farthest that any stage within it gets" {
-  whole_slopes = rating_through([(0.2, 0), (1, 4), (2, 14), (3, 30)], 2)
-  history = cut_off([(0, each("-0.30", "0", "0.01", "0.30"))], 1.5, whole_slopes)
+  whole_slopes = rating_of([(0.2, 0), (1, 4), (2, 14), (3, 30)])
+  history = one_period([(0, each("-0.30", "0", "0.01", "0.30"))], whole_slopes, cutoff: 1.5)
   numbers = List.filled_by(201, i => 5000 + 100 * i) + [15_001]
   flow_of = numbers.map(n => (n, history.flow(Reading.exact(n, 4), 0, Policy {}).units()))
   for limit in numbers[..201] {

@@ -1,6 +1,4 @@
-fn rating_of(pairs: [(Amount, Amount)]) -> Rating {
-  Rating.new(pairs.map(((stage, flow)) => Point { stage, flow }), 2)
-}
+import ./helpers { rating_of }
 
 fn creek() -> Rating { rating_of([(0.5, 0.2), (1, 2), (2, 12), (3, 30)]) }
 

@@ -1,4 +1,5 @@
 import random
+import ./helpers { rating_of, series_of }
 import ./samples
 
 test "a series is corrected and converted to meters" {
@@ -40,11 +41,9 @@ test "every chunk of a long series is changed once" {
   expect series == List.filled_by(size, i => Reading.exact(3 * (i + 10), 2))
 }
 
-fn series_of(text: Str) -> List<Reading> { text.split(',').map(cell => Reading.parse(cell)) }
-
 test "a logger's code for no data isn't taken for no flow" {
   policy = Policy { coverage: Coverage { usable: 3, out_of: 4 } }
-  rating = Rating.new([Point { stage: 0.2, flow: 0 }, Point { stage: 2.2, flow: 10 }], 2)
+  rating = rating_of([(0.2, 0), (2.2, 10)])
   parsed = parse_lines("1.20\n-9999\n1.20\n1.20\n")
   var stages = each(parsed, decode(encode(parsed)))
   make_codes_missing(edit stages, [-9999])

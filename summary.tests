@@ -1,6 +1,6 @@
-const three_of_four = Policy { coverage: Coverage { usable: 3, out_of: 4 } }
+import ./helpers { series_of }
 
-fn series(text: Str) -> List<Reading> { text.split(',').map(cell => Reading.parse(cell)) }
+const three_of_four = Policy { coverage: Coverage { usable: 3, out_of: 4 } }
 
 fn results(summary: Summary) -> Text {
   "{summary.mean}, {summary.minimum}, {summary.maximum}, {summary.total}"
@@ -8,11 +8,11 @@ fn results(summary: Summary) -> Text {
 
 // The mean, minimum, maximum and total of a day in which four readings were due.
 fn day(text: Str, policy: Policy = three_of_four) -> Text {
-  results(summarize(series(text), 4, policy))
+  results(summarize(series_of(text), 4, policy))
 }
 
 fn mean(text: Str, policy: Policy = three_of_four) -> Text {
-  "{summarize(series(text), 4, policy).mean}"
+  "{summarize(series_of(text), 4, policy).mean}"
 }
 
 test "a whole day" {
@@ -32,7 +32,7 @@ test "a dry reading is a gap, and only a zero counts as no flow" {
 
 test "a mean has its readings' places, so a trickle needs more of them first" {
   expect mean("0, 0, 0, 1") == "0"
-  var finer = series("0, 0, 0, 1")
+  var finer = series_of("0, 0, 0, 1")
   scale_each(edit finer, 1, 1, 2, three_of_four)
   expect "{summarize(finer, 4, three_of_four).mean}" == "0.25"
 }
@@ -71,7 +71,7 @@ test "a total that's too large doesn't spoil the mean" {
 }
 
 test "days are summarized in turn, and the last may be cut short" {
-  days = summarize_days(series("1, 1, 1, 1, 2 ice, 2, 2, missing, 3"), 4, three_of_four)
+  days = summarize_days(series_of("1, 1, 1, 1, 2 ice, 2, 2, missing, 3"), 4, three_of_four)
   expect days.map(summary => "{summary.mean}")
     == ["1", "2 ice incomplete", "missing:too_few incomplete"]
   expect days.map(summary => summary.usable) == [4, 3, 1]
@@ -86,23 +86,23 @@ test "a flood day doesn't drop out of the next summary, or the one after" {
   days = "2, 2, 2, {mean(flood)}"
   for means in [days, "2, 2, 2, {mean(days)}"] {
     expect day(means) == all_four("missing:indeterminate incomplete")
-    expect summarize(series(means), 4, three_of_four).usable == 3
+    expect summarize(series_of(means), 4, three_of_four).usable == 3
   }
 }
 
 test "a volume that's too large leaves no number, and so no estimate" {
   policy = Policy { ..three_of_four, estimated_when: each(no_warnings, Warnings.of([:ice])) }
-  var volumes = series("2, 2, 2, >=12000 ice")
+  var volumes = series_of("2, 2, 2, >=12000 ice")
   scale_each(edit volumes, 86_400, 1, 0, policy)
   expected = "172800, 172800, 172800, missing:too_large ice"
-  expect volumes == series(expected)
+  expect volumes == series_of(expected)
   expect day(expected, policy) == all_four("missing:indeterminate ice incomplete")
 }
 
 test "a reading that can't be stated counts even when too few are usable" {
   sparse = "5, missing:equipment, missing:equipment"
   expect day("{sparse}, missing:outside_rating") == all_four("missing:indeterminate incomplete")
-  expect summarize(series("{sparse}, missing:outside_rating"), 4, three_of_four).usable == 1
+  expect summarize(series_of("{sparse}, missing:outside_rating"), 4, three_of_four).usable == 1
   expect day("{sparse}, missing:zero_divisor") == all_four("missing:too_few incomplete")
 }
 
@@ -116,7 +116,7 @@ test "a flood's mean drops out of a summary that rejects a warning that it only 
   strict = Policy { ..three_of_four, rejects: Warnings.of([:ice]) }
   flood = mean("2 ice, 900, 900, 900", strict)
   expect flood == "900 ice incomplete"
-  means = series("{flood}, 2, 2, 2")
+  means = series_of("{flood}, 2, 2, 2")
   expect "{summarize(means, 4, strict).maximum}" == "2 ice incomplete"
   expect "{summarize(means, 4, three_of_four).maximum}" == "900 ice incomplete"
 }
@@ -126,7 +126,7 @@ test "arithmetic can make a flood a plain gap, which only full coverage rules ou
   sum = flood.plus(Reading.missing(:equipment), Policy {})
   quotient = flood.divided_by(Reading.parse("0"), 0, Policy {})
   expect "{sum}, {quotient}" == "missing:equipment, missing:zero_divisor"
-  flows = series("{each(sum, quotient)}, 2, 2, 2")
+  flows = series_of("{each(sum, quotient)}, 2, 2, 2")
   expect "{summarize(flows, 4, three_of_four).maximum}" == "2 incomplete"
   expect "{summarize(flows, 4, Policy {}).maximum}" == "missing:too_few incomplete"
 }
