@@ -262,4 +262,4 @@ These are only tested:
 - Which number is read from text that the package doesn't print, such as `.5` or `1.5E-3`, which text is refused, the line, problem and word that a refusal names, and how much of that word its message shows.
 - That ordinary readings really take the fast paths.
 
-Each fast path is also compared with the plain code on generated series, and summaries and a history's flows with models in tests/model.tests. test/decades.stet takes 26 million readings from storage to daily means and through a history with and without cutoffs, and test/every_number.stet prints, parses, corrects and scales every number that a reading can have.
+Each fast path is also compared with the plain code on generated series, and summaries and a history's flows with models in test/model.tests. test/decades.stet takes 26 million readings from storage to daily means and through a history with and without cutoffs, and test/every_number.stet prints, parses, corrects and scales every number that a reading can have.

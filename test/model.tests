@@ -1,5 +1,6 @@
-// Plain versions of summaries and of a history's flows, written from the rules. They treat each
-// reading as the range of values that it allows, and share none of the package's arithmetic.
+// A model of summaries and of a history's flows, written from the rules. It treats each reading as
+// the range of values that it allows, and shares none of the package's arithmetic. From this
+// folder, it can only see what a user can.
 import random
 import readings {
   Amount, Coverage, History, Kind, Period, Places, Policy, Rating, Reading, Reason, Shift, Ties,
@@ -69,7 +70,7 @@ fn present(
 }
 
 // The mean, minimum, maximum and total.
-fn plain_summary(period: [Reading], due: Int, policy: Policy) -> List<Expected> {
+fn model_summary(period: [Reading], due: Int, policy: Policy) -> List<Expected> {
   usable = period.filter(reading => range_of(reading, policy) is not none)
   warnings = Warning.all.filter(
     warning => period.any(reading => reading.warnings().has(warning))
@@ -126,7 +127,7 @@ fn described(reading: Reading) -> Expected {
 fn expect_agreement(period: [Reading], due: Size, policy: Policy) {
   summary = readings.summarize(period, due, policy)
   found = [summary.mean, summary.minimum, summary.maximum, summary.total].map(described)
-  expect found == plain_summary(period, due, policy)
+  expect found == model_summary(period, due, policy)
   expect summary.usable == period.count(reading => range_of(reading, policy) is not none)
 }
 
@@ -161,19 +162,19 @@ fn any_period(edit rng: random.Rng, size: Size) -> List<Reading> {
   })
 }
 
-test "summaries of any readings agree with the plain version" (period: List<Reading>, seed: Int) {
+test "summaries of any readings agree with the model" (period: List<Reading>, seed: Int) {
   var rng = random.new(seed)
   expect_agreement(period, period.size + rng.below(2), any_policy(edit rng))
 }
 
-test "summaries of a gauge's days agree with the plain version" (seed: Int) {
+test "summaries of a gauge's days agree with the model" (seed: Int) {
   var rng = random.new(seed)
   for size in [1, 2, 4, rng.below(40), 96, rng.below(600)] {
     expect_agreement(any_period(edit rng, size), size + rng.below(3) / 2, any_policy(edit rng))
   }
 }
 
-test "every short day of a few readings agrees with the plain version" {
+test "every short day of a few readings agrees with the model" {
   cells = ["1", "2.0", "<=1", "<=2", ">=1", ">=2", "3 ice", "missing ice"].map(
     cell => Reading.parse(cell)
   )
@@ -185,7 +186,7 @@ test "every short day of a few readings agrees with the plain version" {
   }
 }
 
-test "a missing reading of every reason agrees with the plain version, wherever it is" {
+test "a missing reading of every reason agrees with the model, wherever it is" {
   odd = Reading.missing(each(Reason.all)).marked(each(Warning.ice, Warning.suspect))
   policy = Policy { rejects: Warnings.of([:suspect]), coverage: Coverage { usable: 1, out_of: 2 } }
   for (size, at) in [(1, 0), (4, 3), (96, 0), (96, 70), (99, 98), (2100, 5), (2100, 2099)] {
@@ -212,7 +213,7 @@ fn limit_among(parts: [Reading]) -> Kind {
   parts.map(reading => reading.kind()).first_where(kind => kind != :exact) else :exact
 }
 
-fn plain_shift(shifts: [Shift], position: Int, ties: Ties) -> i128 {
+fn model_shift(shifts: [Shift], position: Int, ties: Ties) -> i128 {
   match shifts {
     [only] => units_of(only.reading)
     [a, b] => {
@@ -224,7 +225,7 @@ fn plain_shift(shifts: [Shift], position: Int, ties: Ties) -> i128 {
   }
 }
 
-fn plain_rated(
+fn model_rated(
   rating: Rating,
   kind: Kind,
   height: i128,
@@ -255,7 +256,7 @@ fn plain_rated(
 }
 
 // The flow if the period had no cutoff.
-fn plain_shifted(
+fn model_shifted(
   period: Period,
   stage: Reading,
   units: i128,
@@ -264,18 +265,18 @@ fn plain_shifted(
 ) -> Expected {
   shifts = shifts_that_count(period.shifts, position)
   parts = [stage] + shifts.map(shift => shift.reading)
-  warnings = plain_warnings(period, stage, position)
+  warnings = model_warnings(period, stage, position)
   if warnings.any(warning => policy.rejects.has(warning)) { return absent(:rejected, warnings) }
   kinds = parts.map(reading => reading.kind())
   if kinds.has(:missing) or (kinds.has(:at_most) and kinds.has(:at_least)) {
     return absent(:indeterminate, warnings)
   }
 
-  height = units + plain_shift(shifts, position, policy.ties)
-  plain_rated(period.rating, limit_among(parts), height, warnings, policy)
+  height = units + model_shift(shifts, position, policy.ties)
+  model_rated(period.rating, limit_among(parts), height, warnings, policy)
 }
 
-fn plain_warnings(period: Period, stage: Reading, position: Int) -> List<Warning> {
+fn model_warnings(period: Period, stage: Reading, position: Int) -> List<Warning> {
   parts = [stage] + shifts_that_count(period.shifts, position).map(shift => shift.reading)
   Warning.all.filter(
     warning => period.warnings.has(warning) or parts.any(reading => reading.warnings().has(warning))
@@ -298,54 +299,54 @@ fn looser(own: Expected, other: Expected) -> Expected {
   if own.value is :missing(_) or covers { own } else { other }
 }
 
-fn plain_in_period(period: Period, stage: Reading, position: Int, policy: Policy) -> Expected {
-  warnings = plain_warnings(period, stage, position)
+fn model_in_period(period: Period, stage: Reading, position: Int, policy: Policy) -> Expected {
+  warnings = model_warnings(period, stage, position)
   if stage.value() is :missing(reason) { return absent(reason, warnings) }
   units = units_of(stage)
-  shifted = plain_shifted(period, stage, units, position, policy)
+  shifted = model_shifted(period, stage, units, position, policy)
   cutoff = period.cutoff?.units else return shifted
   match stage.kind() {
     :at_most if units > cutoff => {
-      low_water = plain_shifted(period, stage, cutoff, position, policy)
+      low_water = model_shifted(period, stage, cutoff, position, policy)
       if low_water.value is :missing(:rejected | :indeterminate) { return low_water }
-      looser(plain_rated(period.rating, :at_most, units, warnings, policy), low_water)
+      looser(model_rated(period.rating, :at_most, units, warnings, policy), low_water)
     }
     :at_least if units <= cutoff =>
-      looser(shifted, plain_rated(period.rating, :at_least, cutoff, warnings, policy))
+      looser(shifted, model_rated(period.rating, :at_least, cutoff, warnings, policy))
     _ if units > cutoff =>
-      plain_shifted(Period { ..period, shifts: [] }, stage, units, position, policy)
+      model_shifted(Period { ..period, shifts: [] }, stage, units, position, policy)
     else => shifted
   }
 }
 
-fn plain_flow(history: History, stage: Reading, position: Int, policy: Policy) -> Expected {
+fn model_flow(history: History, stage: Reading, position: Int, policy: Policy) -> Expected {
   found = history.periods.first_where(
     period => period.start <= position < (period.end else Int.max_value())
   )
-  if found is some(period) { return plain_in_period(period, stage, position, policy) }
+  if found is some(period) { return model_in_period(period, stage, position, policy) }
   warnings = stage.warnings().list()
   if stage.value() is :missing(reason) { return absent(reason, warnings) }
   absent(if is_rejected(stage, policy) { :rejected } else { :outside_rating }, warnings)
 }
 
-test "a history's flows agree with the plain version" (seed: Int) {
+test "a history's flows agree with the model" (seed: Int) {
   var rng = random.new(seed)
   for first in [0, 7, 1_000_000_000_000] {
     (stages, policy) = (samples.any_series(edit rng, 40), samples.any_policy(edit rng))
     history = samples.any_history(edit rng, stages, first)
     for i, stage in stages {
       expect described(history.flow(stage, first + i, policy))
-        == plain_flow(history, stage, first + i, policy)
+        == model_flow(history, stage, first + i, policy)
     }
   }
 }
 
-test "the flows of limits around a cutoff agree with the plain version" (seed: Int) {
+test "the flows of limits around a cutoff agree with the model" (seed: Int) {
   var rng = random.new(seed)
   exact = samples.any_series(edit rng, 200)
   (history, policy) = (samples.any_history(edit rng, exact, 0), samples.any_policy(edit rng))
   for i, stage in samples.as_limits(edit rng, exact) {
-    expect described(history.flow(stage, i, policy)) == plain_flow(history, stage, i, policy)
+    expect described(history.flow(stage, i, policy)) == model_flow(history, stage, i, policy)
   }
 }
 
