@@ -1,4 +1,4 @@
-// Inputs for the tests that compare the package with its plain versions.
+// Inputs for the tests that compare the package with its plain code, or with the model.
 import random
 import ./readings {
   Amount, Coverage, History, Period, Places, Point, Policy, Rating, Reading, Reason, Shift, Ties,
@@ -6,9 +6,10 @@ import ./readings {
 }
 
 pub fn any_policy(edit rng: random.Rng) -> Policy {
+  estimated_odds = [3, 6][rng.below(2)]
   Policy {
     rejects: Warnings.of(Warning.all.filter(_ => rng.below(6) == 0)),
-    estimated_when: Warnings.of(Warning.all.filter(_ => rng.below(3) == 0)),
+    estimated_when: Warnings.of(Warning.all.filter(_ => rng.below(estimated_odds) == 0)),
     ties: Ties.all[rng.below(2)],
     extrapolates: rng.below(2) == 0,
     coverage: Coverage { usable: 1 + rng.below(10), out_of: 10 },
@@ -22,7 +23,9 @@ pub fn any_series(edit rng: random.Rng, size: Size) -> List<Reading> {
   places = any_places(edit rng)
   spread = [2, 30, 500, 20_000, 999_999][rng.below(5)]
   center = [0, 0, min(spread, 999_999 - spread), 999_999 - spread, spread - 999_999][rng.below(5)]
-  odds = [1, 4, 30, 300][rng.below(4)]
+
+  // At the longest odds, a whole day or block usually has no odd reading.
+  odds = [1, 2, 4, 20, 30, 200, 300, 20_000][rng.below(8)]
   is_provisional = rng.below(4) == 0
   List.filled_by(size, _ => {
     number = center - spread + rng.below(2 * spread + 1)

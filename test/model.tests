@@ -131,46 +131,19 @@ fn expect_agreement(period: [Reading], due: Size, policy: Policy) {
   expect summary.usable == period.count(reading => range_of(reading, policy) is not none)
 }
 
-fn any_policy(edit rng: random.Rng) -> Policy {
-  Policy {
-    rejects: Warnings.of(Warning.all.filter(_ => rng.below(6) == 0)),
-    estimated_when: Warnings.of(Warning.all.filter(_ => rng.below(6) == 0)),
-    ties: Ties.all[rng.below(2)],
-    coverage: Coverage { usable: 1 + rng.below(10), out_of: 10 },
-  }
-}
-
-// A gauge's record: mostly alike, with a few readings that are odd in one way each.
-fn any_period(edit rng: random.Rng, size: Size) -> List<Reading> {
-  places: Places = rng.below(8) - 3
-  spread = [2, 500, 999_999][rng.below(3)]
-  center = [0, 999_999 - spread, spread - 999_999][rng.below(3)]
-  odds = [2, 20, 200, 20_000][rng.below(4)]
-  is_provisional = rng.below(4) == 0
-  List.filled_by(size, _ => {
-    number = center - spread + rng.below(2 * spread + 1)
-    reading = match if rng.below(odds) == 0 { rng.below(6) } else { 6 } {
-      0 => Reading.missing(Reason.all[rng.below(Reason.all.size)])
-      1 => Reading.at_most(number, places)
-      2 => Reading.at_least(number, places)
-      3 => Reading.exact(number, rng.below(8) - 3)
-      4 | 5 => Reading.exact(number, places).marked(Warning.all[rng.below(6)])
-      else => Reading.exact(number, places)
-    }
-
-    if is_provisional { reading.marked(:provisional) } else { reading }
-  })
-}
-
 test "summaries of any readings agree with the model" (period: List<Reading>, seed: Int) {
   var rng = random.new(seed)
-  expect_agreement(period, period.size + rng.below(2), any_policy(edit rng))
+  expect_agreement(period, period.size + rng.below(2), samples.any_policy(edit rng))
 }
 
 test "summaries of a gauge's days agree with the model" (seed: Int) {
   var rng = random.new(seed)
   for size in [1, 2, 4, rng.below(40), 96, rng.below(600)] {
-    expect_agreement(any_period(edit rng, size), size + rng.below(3) / 2, any_policy(edit rng))
+    expect_agreement(
+      samples.any_series(edit rng, size),
+      size + rng.below(3) / 2,
+      samples.any_policy(edit rng),
+    )
   }
 }
 
