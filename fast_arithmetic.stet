@@ -3,8 +3,6 @@
 
 part of readings
 
-const powers_of_ten: [Step; 8] = [1, 10, 100, 1000, 10_000, 100_000, 1_000_000, 10_000_000]
-
 // Returns none unless both readings are exact and usable, and the sum needs no rounding.
 inline fn Reading.quick_plus(self, other: Reading, policy: Policy) -> Reading? {
   claim if result is some(sum) {

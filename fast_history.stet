@@ -400,8 +400,6 @@ inline fn refused_word(stage: u32, added: Marks, policy: Policy) -> u32 {
   (if stage & kind_mask == 0 { stage } else { reason }) | warnings
 }
 
-const indeterminate = Reading.missing(:indeterminate)
-
 // Puts a flow together from its band's `zero`, its number's quarters and its inputs' marks.
 inline fn flow_word(stage: u32, added: Marks, zero: u32, quarters: u32, policy: Policy) -> u32 {
   kind = kind_bits_of_sum(kind_bits_of_sum(stage & kind_mask, added.kind), zero & kind_mask)

@@ -3,8 +3,6 @@
 
 part of readings
 
-const each_byte: u64 = 0x0101_0101_0101_0101
-
 // Returns none for anything but an exact number in its usual form, and warnings after single
 // spaces.
 inline fn quick_parse(text: Str) -> Reading? {

@@ -97,9 +97,6 @@ fn usual_range(numbers: [Number], max_width: Size) -> (Number, Number)? {
   if high - low <= max_width { (low, high) } else { none }
 }
 
-// Each chunk starts with nothing remembered, so a conversion has fewer chunks than other work does.
-fn conversion_chunk_size(stages: Size) -> Size { max(2 * chunk_size, stages.ceil_div(16)) }
-
 // Enough for 16 m of stage in millimeters, in 128 KB.
 const max_remembered = 1 << 14
 

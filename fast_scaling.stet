@@ -5,9 +5,6 @@
 
 part of readings
 
-// What `step` gives, by a word's three bits for places.
-const steps: [u32; 8] = [10_000_000, 1_000_000, 100_000, 10_000, 1000, 100, 10, 1]
-
 // Returns none unless the reading is exact and usable, and the result fits at these places. It's
 // also none if it's too near a tie to be sure of.
 inline fn Reading.quick_scaled(

@@ -4,8 +4,6 @@ part of readings
 
 const lanes = 32
 
-type Payload = u32 where it < 2 * number_bias
-
 // Replaces each reading with its `plain(reading)`, but calls that only for the odd ones. `quick`
 // gives the result for an exact payload that has these places and no warnings, or any missing
 // reading if it can't. Every result gets the `added` warnings. If `plain` is slow, its results can
@@ -186,4 +184,19 @@ inline fn lane_result(
   (if is_found { carried } else if is_odd { input } else { refused }, is_odd)
 }
 
-const rejected = Reading.missing(:rejected)
+inline fn exact_or_blank(payload: i32, places: Places) -> Reading {
+  claim result
+    == if min_payload <= payload <= max_payload {
+      Reading.exact(payload - number_bias, places)
+    } else {
+      blank
+    }
+
+  word = (u32.wrap(payload) <<% payload_shift) | exact_shape(places)
+  Reading { word: if min_payload <= payload <= max_payload { word } else { blank.word } }
+}
+
+// A wrong guess only costs time. Returns none if all the readings are missing.
+fn usual_places(readings: [Reading]) -> Places? {
+  (try readings.first_where(reading => reading.kind() != :missing)).places()
+}

@@ -101,24 +101,6 @@ fn pieces_of(text: [u8], piece_size: Size) -> List<[u8]> {
   pieces
 }
 
-// Where parts of these sizes start when they're laid end to end, and then where the last ends.
-fn bounds_of(sizes: [Size]) -> List<Int> {
-  claim result.size == sizes.size + 1
-  claim every k in 1..result.size { 0 <= result[k - 1] <= result[k] <= result[sizes.size] }
-  claim result[sizes.size] >= 0
-  claim result[0] == 0 and every k, size in sizes { result[k + 1] == result[k] + size }
-
-  var bounds: List<Int> = [0], end: Size = 0
-  for size in sizes {
-    invariant bounds.size >= 1 and bounds[bounds.size - 1] == end
-
-    end = Size.of(end + size) else panic("the parts fit in memory")
-    bounds.push(end)
-  }
-
-  bounds
-}
-
 simd fn count_lines(piece: [u8]) -> Size {
   claim result == piece.line_list().size
 

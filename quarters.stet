@@ -38,8 +38,6 @@ inline fn round_quarters(quarters: Quarters, kind: u32, ties: Ties) -> Int {
   (quarters + if kind == exact_kind { 1 + tie_goes_up } else { limit_nudge }) >> 2
 }
 
-inline fn kind_bits(kind: Kind) -> u32 { u32(Int(kind)) << kind_shift }
-
 // Does what `kind_of_sum` does, to kinds' bits, and gives 0 for none.
 inline fn kind_bits_of_sum(a: u32, b: u32) -> u32 {
   if a == exact_kind { b } else if (b == exact_kind) | (a == b) { a } else { 0 }

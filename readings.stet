@@ -10,7 +10,7 @@ import masks
 import parallel
 
 part warnings, word, text, storage, policy, arithmetic, rating, history, tally, summary
-part series, lanes, bands, quarters, parse_lines, line_form, print_lines, layout
+part series, chunks, lanes, bands, quarters, parse_lines, line_form, print_lines, layout
 part fast_arithmetic, fast_scaling, fast_rating, fast_history, fast_summary
 part fast_parsing, fast_printing
 part rating_proof, history_proof, summary_proof, text_proof
@@ -19,6 +19,3 @@ part rating_proof, history_proof, summary_proof, text_proof
 part proofs/arithmetic_proof, proofs/lanes_proof, proofs/blocks_proof, proofs/bands_proof
 part proofs/printing_proof, proofs/print_lines_proof
 part proofs/parsing_proof, proofs/line_form_proof, proofs/parse_lines_proof
-
-// A long series is shared among the cores in chunks of this many readings.
-const chunk_size = 1 << 15

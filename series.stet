@@ -127,24 +127,3 @@ simd fn scale_chunk(
     reading => reading.scaled(numerator, denominator, places, policy),
   )
 }
-
-inline fn exact_or_blank(payload: i32, places: Places) -> Reading {
-  claim result
-    == if min_payload <= payload <= max_payload {
-      Reading.exact(payload - number_bias, places)
-    } else {
-      blank
-    }
-
-  word = (u32.wrap(payload) <<% payload_shift) | exact_shape(places)
-  Reading { word: if min_payload <= payload <= max_payload { word } else { blank.word } }
-}
-
-inline fn exact_shape(places: Places) -> u32 {
-  (u32(places - min_places) << places_shift) | exact_kind
-}
-
-// A wrong guess only costs time. Returns none if all the readings are missing.
-fn usual_places(readings: [Reading]) -> Places? {
-  (try readings.first_where(reading => reading.kind() != :missing)).places()
-}

@@ -202,3 +202,6 @@ fn fit_digits(digits: Str, after_point: Size, exponent: Int) -> (Number, Places)
 
   none
 }
+
+// The fast paths for text hold eight characters in a u64. A byte times this is in all eight.
+const each_byte: u64 = 0x0101_0101_0101_0101

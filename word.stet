@@ -25,6 +25,9 @@ const number_bias = 1 << 20
 const min_payload = number_bias - max_number
 const max_payload = number_bias + max_number
 
+// A word's highest 21 bits.
+type Payload = u32 where it < 2 * number_bias
+
 // A reading's digits, without the decimal point: 1.25 is the number 125 with 2 places.
 pub type Number = Int where -max_number <= it <= max_number
 
@@ -69,6 +72,9 @@ pub Reading is Equal
 // A list of these is all zeros, which is the quickest kind to make.
 const blank = Reading.missing(:unrecorded)
 
+const rejected = Reading.missing(:rejected)
+const indeterminate = Reading.missing(:indeterminate)
+
 fn is_valid_word(word: u32) -> Bool {
   payload = word >> payload_shift
   if (word >> kind_shift) & 3 == 0 {
@@ -108,6 +114,13 @@ fn pack_missing(reason: Reason, warnings: Warnings) -> Reading {
   claim result.value() == :missing(reason) and result.warnings() == warnings
 
   Reading { word: (u32(Int(reason)) << payload_shift) | u32(warnings.bits) }
+}
+
+inline fn kind_bits(kind: Kind) -> u32 { u32(Int(kind)) << kind_shift }
+
+// The bits under `shape_mask` of an exact reading with these places.
+inline fn exact_shape(places: Places) -> u32 {
+  (u32(places - min_places) << places_shift) | exact_kind
 }
 
 // Returns none if no reading has these bits.
@@ -206,3 +219,8 @@ table step(places: Places) -> Step {
 claim every places: Places { step(places) == 10.pow(max_places - places) }
 
 type Step = Int where 1 <= it <= 10_000_000
+
+// What `step` gives, by a word's three bits for places.
+const steps: [u32; 8] = [10_000_000, 1_000_000, 100_000, 10_000, 1000, 100, 10, 1]
+
+const powers_of_ten: [Step; 8] = [1, 10, 100, 1000, 10_000, 100_000, 1_000_000, 10_000_000]
