@@ -19,6 +19,9 @@ inline fn Reading.quick_plus(self, other: Reading, policy: Policy) -> Reading? {
 
   tested_bits = shape_mask | u32(policy.rejects.bits)
   ours = @word & tested_bits
+
+  // Only `other` is tested for being exact and usable, and `self` has to match it. If it isn't, it
+  // gets bit 16, which `ours` never has. So two limits, or two rejected readings, never match.
   theirs = (other.word & tested_bits) | (u32(not policy.is_clean(other.word)) << 16)
 
   // If the two differ in anything but places, the rotation makes their difference far more than 7.

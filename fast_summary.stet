@@ -196,8 +196,11 @@ inline fn survey(block: [Reading], policy: Policy) -> Survey {
 }
 
 // Reorders the words so that those of `too_large`, `indeterminate` and `outside_rating` come first.
+// This depends on their stored codes, 9, 8 and 11, which an exclusive or with 9 makes 0, 1 and 2.
+// The claim on `quick_is_unstated` fails if those stop being the reasons that count.
 inline fn rank_of(word: u32) -> u32 { word ^ (u32(Int(Reason.too_large)) << payload_shift) }
 
+// Just those three reasons rank below this, whatever their warnings.
 const unstated_ranks: u32 = 3 << payload_shift
 
 inline fn Policy.quick_is_unstated(self, reading: Reading) -> Bool {

@@ -7,6 +7,8 @@ pub data UnreadableLine { line_number: Size, problem: Unreadable }
 
 pub UnreadableLine is Shown {
   fn text(self) -> Text {
+    // The problem has up to 230 bytes, the line's number 17 and the wording 7. That's 254, rounded
+    // up.
     claim result.size <= 260
 
     "line {@line_number}: {@problem}"
@@ -53,7 +55,7 @@ fn parse_in_pieces(text: Str, piece_size: Size) -> List<Reading>? {
 
   if is_cut_off(text) { return none }
   spec lines = text.trim_prefix("\u{feff}").bytes.line_list()
-  proof marks_are_dropped(text)
+  proof byte_order_mark_is_skipped(text)
   pieces = pieces_of(text.trim_prefix("\u{feff}").bytes, piece_size)
   bounds = bounds_of(parallel.map(pieces, piece => count_lines(piece)))
   proof parts_are_between(pieces.map(piece => piece.line_list()), bounds)

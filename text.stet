@@ -15,6 +15,8 @@ pub type Unreadable =
 
 pub Unreadable is Shown {
   fn text(self) -> Text {
+    // An excerpt has up to 40 characters of 4 bytes and 3 dots, and the longest wording adds 62.
+    // That's 225 bytes, rounded up.
     claim result.size <= 230
 
     match self {

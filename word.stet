@@ -45,6 +45,7 @@ const max_units = max_number * 10_000_000
 pub type Kind = missing | exact | at_most | at_least
 
 // Why a reading is missing. A case's position is its stored code, so add new ones at the end.
+// `rank_of` depends on the codes of `indeterminate`, `too_large` and `outside_rating` too.
 pub type Reason =
   | unrecorded
   | equipment

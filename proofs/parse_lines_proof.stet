@@ -42,7 +42,7 @@ proof fn lines_join(text: [u8], at: Int) {
   }
 }
 
-proof fn marks_are_dropped(text: Str) {
+proof fn byte_order_mark_is_skipped(text: Str) {
   claim text.lines() == text.trim_prefix("\u{feff}").bytes.line_list()
 
   if text.starts_with("\u{feff}") { prove text.trim_prefix("\u{feff}").bytes == text.bytes[3..] }
