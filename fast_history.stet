@@ -81,8 +81,11 @@ fn Period.convert_along(
   proved require every band in index.bands { @rating.has_band(band, policy) }
   claim every i, stage in old stages { stages[i] == @flow(stage, ramp, first + i, policy) }
 
-  if @cutoff is none and not @sides(ramp).below.are_usable(policy) {
-    for i, edit stage in stages { stage = @shifted_flow(stage, ramp, first + i, policy) }
+  if @cutoff is none and not @sides(ramp).with_shifts.are_usable(policy) {
+    for i, edit stage in stages {
+      stage = @flow_of_number(stage, :low_water, ramp, first + i, policy)
+    }
+
     return
   }
 
@@ -122,7 +125,7 @@ simd fn Period.convert_batch(
 
   prove every k, stage in stages {
     if flows[k] != blank.word {
-      flows[k] == @shifted_flow(stage, @ramp_for(stage, ramp), first + k, policy).word
+      flows[k] == @flow_of_number(stage, @standing_of(stage), ramp, first + k, policy).word
     }
   } by {
     lane_flows_are_plain(self, stage, ramp, first + k, index, policy)
@@ -181,7 +184,7 @@ inline fn Period.loosen_each(
   }
 
   proved require every k, stage in stages {
-    is_blank_or(flows[k], @shifted_flow(stage, @ramp_for(stage, ramp), first + k, policy))
+    is_blank_or(flows[k], @flow_of_number(stage, @standing_of(stage), ramp, first + k, policy))
   }
 
   claim every k, stage in stages { is_blank_or(flows[k], @flow(stage, ramp, first + k, policy)) }
@@ -194,7 +197,7 @@ inline fn Period.loosen_each(
 
     invariant every j in k..stages.size { flows[j] == (old flows)[j] }
 
-    if flows[k] & kind_mask == 0 or not @reaches_across_cutoff(stage) { continue }
+    if flows[k] & kind_mask == 0 or not @standing_of(stage).reaches_across { continue }
     (flow, shift) = (Reading { word: flows[k] }, drift.shift_at(start, k, policy.ties))
     flows[k] = @quick_loosened(flow, stage, ramp, first + k, shift, index, policy).word
   }
@@ -213,23 +216,17 @@ inline fn Period.quick_loosened(
 ) -> Reading {
   proved require ramp.start <= position < ramp.end, shift == ramp.line().units_at(position, policy)
   proved require every band in index.bands { @rating.has_band(band, policy) }
-  proved require @reaches_across_cutoff(stage), flow.kind() != :missing, ramp.kind() != :missing
+  proved require @standing_of(stage).reaches_across,
+    flow.kind() != :missing,
+    ramp.kind() != :missing
   claim is_blank_or(result.word, @loosened(flow, stage, ramp, position, policy))
 
   height = @height_across_cutoff(stage, shift) else return flow
-  other = quick_flow(stage.word, @sides(ramp).below, height, index, policy)
+  other = quick_flow(stage.word, @sides(ramp).with_shifts, height, index, policy)
   if other == blank.word { return blank }
-  spec warnings = @warnings_with(stage, ramp)
+  spec warnings = stage.warnings().union(@warnings_along(ramp))
   prove other == @rating.flow_at(stage.kind(), height, warnings, policy).word by {
-    quick_flows_are_plain(
-      @rating,
-      stage,
-      ramp.kind(),
-      @warnings.union(ramp.warnings()),
-      height,
-      index,
-      policy,
-    )
+    quick_flows_are_plain(@rating, stage, ramp.kind(), @warnings_along(ramp), height, index, policy)
   }
 
   looser(flow, Reading { word: other })
@@ -288,23 +285,28 @@ inline fn Marks.are_usable(self, policy: Policy) -> Bool {
   (@kind != 0) & (@warnings & u32(policy.rejects.bits) == 0)
 }
 
-// What's added to a stage's marks if it could be at or below a period's cutoff, and if it can't.
-type Sides { cutoff: Int, below: Marks, above: Marks }
+// A cutoff for vector code, which can't branch on a Standing. It has what's added to a stage's
+// marks if the shifts count, and if they don't.
+type Sides { cutoff: Int, with_shifts: Marks, without_shifts: Marks }
 
 inline fn Period.sides(self, ramp: Ramp) -> Sides {
   Sides {
-    cutoff: @cutoff_units(),
-    below: Marks.new(ramp.kind(), @warnings.union(ramp.warnings())),
-    above: Marks.new(:exact, @warnings),
+    cutoff: @cutoff?.units else Int.max_value(),
+    with_shifts: Marks.new(ramp.kind(), @warnings_along(ramp)),
+    without_shifts: Marks.new(:exact, @warnings),
   }
 }
 
-inline fn Sides.marks(self, is_above: Bool) -> Marks {
-  if is_above { @above } else { @below }
+// These two are Standing's columns of the same names, as `sides_follow_standing` proves.
+inline fn Sides.adds_shift(self, units: Int) -> Bool { units <= @cutoff }
+
+inline fn Sides.shifts_count(self, stage: u32, units: Int) -> Bool {
+  @adds_shift(units) | (stage & exact_kind == 0)  // A gap and an "at most" lack this bit.
 }
 
-// Whether a stage is exact or an "at least", which are the two kinds with this bit.
-inline fn has_floor(stage: u32) -> Bool { stage & exact_kind != 0 }
+inline fn Sides.marks(self, shifts_count: Bool) -> Marks {
+  if shifts_count { @with_shifts } else { @without_shifts }
+}
 
 // Gives the word of each stage's flow, before it's loosened, or blank for one that's left to the
 // plain code. `start` is the first stage's shift. Each step has its own loop, so that all but
@@ -325,15 +327,15 @@ inline fn quick_flows(
   var scales = [u32(0); batch_size], zeros = [u32(0); batch_size]
   var quarters = [u32(0); batch_size], words = [u32(0); batch_size]
   var heights: [LaneHeight; batch_size] = [0; batch_size]
-  var floods = [u32(0); batch_size]  // 1 for a stage that's surely above the cutoff.
+  var shifts_count = [u32(0); batch_size]
   var cells: [Size; batch_size] = [0; batch_size]
   var dividends: [Dividend; batch_size] = [0; batch_size]
   var divisors: [Divisor; batch_size] = [1; batch_size]
   for k, stage in stages { scales[k] = steps[Int((stage.word >> places_shift) & 7)] }
   for k, stage in stages {
     invariant every j in 0..k {
-      (floods[j] != 0)
-        == (number_in(stages[j].word) * scales[j] > sides.cutoff and has_floor(stages[j].word))
+      (shifts_count[j] != 0)
+        == sides.shifts_count(stages[j].word, number_in(stages[j].word) * scales[j])
     }
 
     invariant every j in 0..k {
@@ -346,8 +348,8 @@ inline fn quick_flows(
     invariant every j in 0..k { cells[j] == index.cell_of(heights[j]) }
 
     (units, shift) = (number_in(stage.word) * scales[k], drift.shift_at(start, k, policy.ties))
-    floods[k] = u32(Int((units > sides.cutoff) & has_floor(stage.word)))
-    heights[k] = units + if units > sides.cutoff { 0 } else { shift }
+    shifts_count[k] = u32(Int(sides.shifts_count(stage.word, units)))
+    heights[k] = units + if sides.adds_shift(units) { shift } else { 0 }
     cells[k] = index.cell_of(heights[k])
   }
 
@@ -363,17 +365,23 @@ inline fn quick_flows(
 
   for k, stage in stages {
     invariant every j in 0..k {
-      words[j]
-        == flow_word(stages[j].word, sides.marks(floods[j] != 0), zeros[j], quarters[j], policy)
+      words[j] == flow_word(
+        stages[j].word,
+        sides.marks(shifts_count[j] != 0),
+        zeros[j],
+        quarters[j],
+        policy,
+      )
     }
 
-    words[k] = flow_word(stage.word, sides.marks(floods[k] != 0), zeros[k], quarters[k], policy)
+    words[k] =
+      flow_word(stage.word, sides.marks(shifts_count[k] != 0), zeros[k], quarters[k], policy)
   }
 
   // `flow_word` doesn't test the added warnings, and would leave every refusal to the plain code.
-  if not sides.below.are_usable(policy) {
+  if not sides.with_shifts.are_usable(policy) {
     for k, stage in stages {
-      marks = sides.marks(floods[k] != 0)
+      marks = sides.marks(shifts_count[k] != 0)
       if not marks.are_usable(policy) { words[k] = refused_word(stage.word, marks, policy) }
     }
   }

@@ -91,58 +91,62 @@ fn unrated(stage: Reading, policy: Policy) -> Reading {
   pack_missing(policy.refusal(stage) else :outside_rating, stage.warnings())
 }
 
+// How a stage stands to its period's cutoff, and all that follows from that. Water at or below the
+// cutoff is low water, and above it is a flood. The first and last rows are surely so, and the two
+// between are limits whose number is on one side, and that point to the other.
+//
+// If the shifts count, the flow has their warnings and limits, and is missing if they can't be
+// used. They count for any stage that may have been low water, but are never added to a number
+// above the cutoff. A limit that reaches across could be on either side, so its flow is `loosened`.
+table Standing       | shifts_count: Bool | adds_shift: Bool | reaches_across: Bool {
+  low_water          | true               | true             | false
+  at_least_low_water | true               | true             | true
+  at_most_flood      | true               | false            | true
+  flood              | false              | false            | false
+}
+
+// A missing stage is treated as low water, and so is every stage if there's no cutoff.
+inline fn Period.standing_of(self, stage: Reading) -> Standing {
+  cutoff = @cutoff else return :low_water
+  if stage.kind() != :missing and stage.units() > cutoff.units {
+    if stage.kind() == :at_most { :at_most_flood } else { :flood }
+  } else {
+    if stage.kind() == :at_least { :at_least_low_water } else { :low_water }
+  }
+}
+
 fn Period.flow(self, stage: Reading, ramp: Ramp, position: Size, policy: Policy) -> Reading {
   proved require ramp.start <= position < ramp.end
 
-  flow = @shifted_flow(stage, @ramp_for(stage, ramp), position, policy)
-  if flow.kind() == :missing or not @reaches_across_cutoff(stage) { return flow }
+  standing = @standing_of(stage)
+  flow = @flow_of_number(stage, standing, ramp, position, policy)
+  if flow.kind() == :missing or not standing.reaches_across { return flow }
   @loosened(flow, stage, ramp, position, policy)
 }
 
-fn Period.ramp_for(self, stage: Reading, ramp: Ramp) -> Ramp {
-  if @is_surely_above_cutoff(stage) { no_shift } else { ramp }
-}
-
-// An "at most" may have been low water, so the shifts count for it whatever its number.
-fn Period.is_surely_above_cutoff(self, stage: Reading) -> Bool {
-  stage.kind() != :at_most and @is_above_cutoff(stage)
-}
-
-// A limit is compared by its number.
-fn Period.is_above_cutoff(self, stage: Reading) -> Bool {
-  stage.kind() != :missing and stage.units() > @cutoff_units()
-}
-
-// Whether a stage is a limit whose true value could be on either side of the cutoff.
-inline fn Period.reaches_across_cutoff(self, stage: Reading) -> Bool {
-  stage.kind() != :exact
-    and @cutoff is not none
-    and stage.kind() == if @is_above_cutoff(stage) { :at_most } else { :at_least }
-}
-
-// With no cutoff, no stage is above this.
-fn Period.cutoff_units(self) -> Int { @cutoff?.units else Int.max_value() }
-
-fn Period.shifted_flow(
+// The flow of the stage's own number, which may yet be false on the other side of the cutoff.
+fn Period.flow_of_number(
   self,
   stage: Reading,
+  standing: Standing,
   ramp: Ramp,
   position: Size,
   policy: Policy,
 ) -> Reading {
   proved require ramp.start <= position < ramp.end
 
-  warnings = @warnings_with(stage, ramp)
+  counted = if standing.shifts_count { ramp } else { no_shift }
+  warnings = stage.warnings().union(@warnings_along(counted))
   if stage.kind() == :missing { return pack_missing(stage.reason(), warnings) }
   if warnings.has_any(policy.rejects) { return pack_missing(:rejected, warnings) }
-  kind = kind_of_sum(stage.kind(), ramp.kind()) else return pack_missing(:indeterminate, warnings)
-  shift = if @is_above_cutoff(stage) { 0 } else { ramp.units_at(position, policy) }
+  kind =
+    kind_of_sum(stage.kind(), counted.kind()) else return pack_missing(:indeterminate, warnings)
+  shift = if standing.adds_shift { counted.units_at(position, policy) } else { 0 }
   @rating.flow_at(kind, stage.units() + shift, warnings, policy)
 }
 
-fn Period.warnings_with(self, stage: Reading, ramp: Ramp) -> Warnings {
-  stage.warnings().union(@warnings.union(ramp.warnings()))
-}
+// The warnings that a flow gets from its period and from the shifts that count.
+inline fn Period.warnings_along(self, ramp: Ramp) -> Warnings { @warnings.union(ramp.warnings()) }
 
 // The flow can fall as the stage rises past the cutoff. So if the stage is a limit that reaches
 // across it, the flow of its number may be false, and then gives way to the one from the other
@@ -155,18 +159,20 @@ fn Period.loosened(
   position: Size,
   policy: Policy,
 ) -> Reading {
-  proved require ramp.start <= position < ramp.end, @reaches_across_cutoff(stage)
+  proved require ramp.start <= position < ramp.end, @standing_of(stage).reaches_across
   proved require flow.kind() != :missing, ramp.kind() != :missing
 
   height = @height_across_cutoff(stage, ramp.units_at(position, policy)) else return flow
-  looser(flow, @rating.flow_at(stage.kind(), height, @warnings_with(stage, ramp), policy))
+  warnings = stage.warnings().union(@warnings_along(ramp))
+  looser(flow, @rating.flow_at(stage.kind(), height, warnings, policy))
 }
 
-// The farthest height that a limit reaches across the cutoff, if that's beyond its own.
+// The farthest height that a limit reaches across the cutoff, if that's beyond its own. An "at
+// most" could be at the cutoff, and shifted. An "at least" could be just above it, and not.
 inline fn Period.height_across_cutoff(self, stage: Reading, shift: Units) -> Height? {
-  proved require @reaches_across_cutoff(stage)
+  proved require @standing_of(stage).reaches_across
 
-  cutoff = @cutoff_units()
+  cutoff = @cutoff?.units else never
   if not (stage.units() - shift < cutoff < stage.units() + shift) { return none }
   if stage.kind() == :at_most { cutoff + shift } else { cutoff }
 }

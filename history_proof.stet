@@ -40,6 +40,8 @@ pub spec fn Period.shifts_at(self, position: Int) -> (Shift?, Shift?) {
   (@shifts[last], if @shifts[last].position == position { none } else { @shifts.get(last + 1) })
 }
 
+// Whether water that truly stands this high is a flood. Of a limit's number, that only makes the
+// stage a flood if it's an "at least".
 pub spec fn Period.is_flood(self, units: Int) -> Bool {
   @cutoff is some(cutoff) and units > cutoff.units
 }
@@ -135,32 +137,23 @@ proof fn holds_on_both_sides(
   claim rating.is_true_at(flow, true_height, line, true_flow, policy)
 
   if flow.kind() == :missing { return }
-  own_ramp = period.ramp_for(stage, ramp)
-  own = period.shifted_flow(stage, own_ramp, position, policy)
+  standing = period.standing_of(stage)
+  counted = if standing.shifts_count { ramp } else { no_shift }
+  warnings = stage.warnings().union(period.warnings_along(counted))
+  own = period.flow_of_number(stage, standing, ramp, position, policy)
   prove own.kind() != :missing
-  kind = kind_of_sum(stage.kind(), own_ramp.kind()) else never
-  height = stage.units()
-    + if period.is_above_cutoff(stage) { 0 } else { ramp.units_at(position, policy) }
+  kind = kind_of_sum(stage.kind(), counted.kind()) else never
+  height = stage.units() + if standing.adds_shift { ramp.units_at(position, policy) } else { 0 }
 
   // One of the two heights is a true limit, and the flow is no tighter than that one's.
   if could_stand_for(kind, height, true_height) {
-    holds_at(
-      rating,
-      kind,
-      height,
-      period.warnings_with(stage, own_ramp),
-      true_height,
-      line,
-      true_flow,
-      policy,
-    )
+    holds_at(rating, kind, height, warnings, true_height, line, true_flow, policy)
     if flow != own {
       holds_if_looser(rating, flow, own, true_height, line, true_flow, policy)
     }
   } else {
-    prove period.reaches_across_cutoff(stage) and kind_of_sum(stage.kind(), ramp.kind()) == kind
+    prove standing.reaches_across and kind_of_sum(stage.kind(), ramp.kind()) == kind
     across = period.height_across_cutoff(stage, ramp.units_at(position, policy)) else never
-    warnings = period.warnings_with(stage, ramp)
     holds_at(rating, kind, across, warnings, true_height, line, true_flow, policy)
     other = rating.flow_at(kind, across, warnings, policy)
     holds_if_looser(rating, flow, other, true_height, line, true_flow, policy)
@@ -265,17 +258,13 @@ pub proof fn shifted_flows_keep_doubts(
   ramps_join_the_shifts(period, position)
   (ramp, (a, b)) = (period.ramp_at(position), period.shifts_at(position))
   prove ramp.warnings() == or_zero(a).warnings().union(or_zero(b).warnings())
-  if period.is_surely_above_cutoff(stage) {
-    no_shift_adds_nothing(period, stage, position, policy)
-    own = period.shifted_flow(stage, no_shift, position, policy)
+  standing = period.standing_of(stage)
+  own = period.flow_of_number(stage, standing, ramp, position, policy)
+  if standing == :flood {
+    no_shift_adds_nothing(period, stage, ramp, position, policy)
     prove period.keeps_doubts(own, stage, (none, none), policy)
   } else {
-    prove period.keeps_doubts(
-      period.shifted_flow(stage, ramp, position, policy),
-      stage,
-      (a, b),
-      policy,
-    )
+    prove period.keeps_doubts(own, stage, (a, b), policy)
     prove period.keeps_doubts(flow, stage, (a, b), policy)
   }
 }
@@ -364,7 +353,7 @@ pub proof fn floods_are_not_shifted(
   claim history.flow(stage, position, policy) == period.unshifted_flow(stage, policy)
 
   periods_are_found(history, period, stage, position, policy)
-  no_shift_adds_nothing(period, stage, position, policy)
+  no_shift_adds_nothing(period, stage, period.ramp_at(position), position, policy)
 }
 
 // A cutoff changes nothing for a stage that's missing, or is known not to be above it.
@@ -388,14 +377,20 @@ pub proof fn cutoffs_leave_low_water_alone(
   periods_are_found(uncut, uncut_period, stage, position, policy)
 }
 
-proof fn no_shift_adds_nothing(period: Period, stage: Reading, position: Size, policy: Policy) {
-  require stage.kind() != :missing
+proof fn no_shift_adds_nothing(
+  period: Period,
+  stage: Reading,
+  ramp: Ramp,
+  position: Size,
+  policy: Policy,
+) {
+  require stage.kind() != :missing, ramp.start <= position < ramp.end
 
-  claim period.shifted_flow(stage, no_shift, position, policy)
+  claim period.flow_of_number(stage, :flood, ramp, position, policy)
     == period.unshifted_flow(stage, policy)
 
   marked = stage.with_warnings(stage.warnings().union(period.warnings))
-  prove marked.warnings() == period.warnings_with(stage, no_shift)
+  prove marked.warnings() == stage.warnings().union(period.warnings_along(no_shift))
   prove marked.kind() == stage.kind()
   prove marked.number() == stage.number() and marked.known_places() == stage.known_places()
 }
@@ -427,8 +422,9 @@ pub proof fn shifted_stages_get_flows(
   claim flow.answers(:exact, rating.flow_times_run(line, height), rating.run(line), rating.places)
 
   ramps_join_the_shifts(period, position)
-  if not period.is_above_cutoff(stage) { shifts_are_true(period, position, truth, policy) }
-  ramp = period.ramp_for(stage, period.ramp_at(position))
+  standing = period.standing_of(stage)
+  if standing.adds_shift { shifts_are_true(period, position, truth, policy) }
+  ramp = if standing.shifts_count { period.ramp_at(position) } else { no_shift }
   prove ramp.kind() == :exact and ramp.warnings() == a.warnings().union(b.warnings())
   heights_get_flows(rating, :exact, height, warnings, line, policy)
 }

@@ -125,8 +125,8 @@ spec fn lane_flow(
   index: BandIndex,
   policy: Policy,
 ) -> u32 {
-  marks = sides.marks(lane_units(stage) > sides.cutoff and has_floor(stage))
-  if not sides.below.are_usable(policy) and not marks.are_usable(policy) {
+  marks = sides.marks(sides.shifts_count(stage, lane_units(stage)))
+  if not sides.with_shifts.are_usable(policy) and not marks.are_usable(policy) {
     return refused_word(stage, marks, policy)
   }
 
@@ -134,12 +134,23 @@ spec fn lane_flow(
 }
 
 spec fn Sides.height(self, units: Int, shift: Int) -> Int {
-  units + if units > @cutoff { 0 } else { shift }
+  units + if @adds_shift(units) { shift } else { 0 }
 }
 
 spec fn lane_units(word: u32) -> Int { number_in(word) * steps[Int((word >> places_shift) & 7)] }
 
 spec fn is_blank_or(word: u32, flow: Reading) -> Bool { word == blank.word or word == flow.word }
+
+proof fn sides_follow_standing(period: Period, stage: Reading, ramp: Ramp) {
+  spec (sides, standing) = (period.sides(ramp), period.standing_of(stage))
+  spec units = lane_units(stage.word)
+  claim sides.shifts_count(stage.word, units) == standing.shifts_count
+  claim if stage.kind() != :missing {
+    units == stage.units() and sides.adds_shift(units) == standing.adds_shift
+  }
+
+  prove if stage.kind() != :missing { units == stage.units() }
+}
 
 proof fn lane_flows_are_plain(
   period: Period,
@@ -157,41 +168,44 @@ proof fn lane_flows_are_plain(
 
   require word != blank.word
 
-  spec own_ramp = period.ramp_for(stage, ramp)
-  claim word == period.shifted_flow(stage, own_ramp, position, policy).word
+  spec standing = period.standing_of(stage)
+  claim word == period.flow_of_number(stage, standing, ramp, position, policy).word
 
-  prove if stage.kind() != :missing { lane_units(stage.word) == stage.units() }
-  added = period.warnings.union(own_ramp.warnings())
-  marks = Marks.new(own_ramp.kind(), added)
-  prove marks == sides.marks(period.is_surely_above_cutoff(stage))
-  prove if sides.below.are_usable(policy) { sides.above.are_usable(policy) }
+  sides_follow_standing(period, stage, ramp)
+  counted = if standing.shifts_count { ramp } else { no_shift }
+  added = period.warnings_along(counted)
+  marks = Marks.new(counted.kind(), added)
+  prove marks == sides.marks(standing.shifts_count)
+  prove if sides.with_shifts.are_usable(policy) { sides.without_shifts.are_usable(policy) }
   if marks.are_usable(policy) {
     prove stage.word & kind_mask != 0 and stage.word & u32(policy.rejects.bits) == 0
     prove not stage.warnings().union(added).has_any(policy.rejects)
-    height = sides.height(stage.units(), own_ramp.units_at(position, policy))
-    quick_flows_are_plain(period.rating, stage, own_ramp.kind(), added, height, index, policy)
+    height = sides.height(stage.units(), counted.units_at(position, policy))
+    quick_flows_are_plain(period.rating, stage, counted.kind(), added, height, index, policy)
   } else {
-    refusals_are_plain(period, stage, own_ramp, position, policy)
+    refusals_are_plain(period, stage, standing, ramp, position, policy)
   }
 }
 
 proof fn refusals_are_plain(
   period: Period,
   stage: Reading,
+  standing: Standing,
   ramp: Ramp,
   position: Size,
   policy: Policy,
 ) {
-  spec marks = Marks.new(ramp.kind(), period.warnings.union(ramp.warnings()))
+  spec counted = if standing.shifts_count { ramp } else { no_shift }
+  spec marks = Marks.new(counted.kind(), period.warnings_along(counted))
 
   require ramp.start <= position < ramp.end, not marks.are_usable(policy)
 
-  claim refused_word(stage.word, marks, policy)
-    == period.shifted_flow(stage, ramp, position, policy).word
+  spec flow = period.flow_of_number(stage, standing, ramp, position, policy)
+  claim refused_word(stage.word, marks, policy) == flow.word
 
-  warnings = period.warnings_with(stage, ramp)
+  warnings = stage.warnings().union(period.warnings_along(counted))
   prove u32(warnings.bits) == (stage.word & warnings_mask) | marks.warnings
-  prove ramp.kind() == :missing or warnings.has_any(policy.rejects)
+  prove counted.kind() == :missing or warnings.has_any(policy.rejects)
   reason: Reason = if stage.kind() == :missing {
     stage.reason()
   } else if warnings.has_any(policy.rejects) {
@@ -200,7 +214,7 @@ proof fn refusals_are_plain(
     :indeterminate
   }
 
-  prove period.shifted_flow(stage, ramp, position, policy) == pack_missing(reason, warnings)
+  prove flow == pack_missing(reason, warnings)
   if stage.kind() == :missing { gaps_gain_warnings(stage, warnings) }
 }
 
