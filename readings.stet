@@ -10,9 +10,9 @@ import masks
 import parallel
 
 part warnings, word, text, storage, policy, arithmetic, rating, history, tally, summary
-part series, chunks, lanes, bands, quarters, parse_lines, line_form, print_lines, layout
-part fast_arithmetic, fast_scaling, fast_rating, fast_history, fast_summary
-part fast_parsing, fast_printing
+part series, chunks, lanes, parse_lines, line_form, print_lines, layout
+part fast_arithmetic, fast_scaling, fast_rating, fast_summary, fast_parsing, fast_printing
+part fast_history, batches, drift, fast_cutoff, flow_words, bands, quarters
 part rating_proof, history_proof, summary_proof, text_proof
 
 // These only show that the fast paths give the plain code's answers.
