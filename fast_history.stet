@@ -79,9 +79,13 @@ fn Period.convert_along(
   proved require every band in index.bands { @rating.has_band(band, policy) }
   claim every i, stage in old stages { stages[i] == @flow(stage, ramp, first + i, policy) }
 
-  if @cutoff is none and not @sides(ramp).with_shifts.are_usable(policy) {
+  // With no cutoff, an unusable shift leaves no stage a flow. A batch would refuse them in the same
+  // way, but only after working out heights and numbers that it didn't need.
+  marks = @sides(ramp).with_shifts
+  if @cutoff is none and not marks.are_usable(policy) {
     for i, edit stage in stages {
-      stage = @flow_of_number(stage, :low_water, ramp, first + i, policy)
+      proof refusals_are_plain(self, stage, :low_water, ramp, first + i, policy)
+      stage = Reading { word: refused_word(stage.word, marks, policy) }
     }
 
     return
