@@ -45,8 +45,7 @@ simd fn Period.convert_batch(
 }
 
 // Gives the word of each stage's flow, before it's loosened, or blank for one that's left to the
-// plain code. `start` is the first stage's shift. Each step has its own loop, so that all but
-// `look_up` are vector code.
+// plain code. `start` is the first stage's shift.
 inline fn quick_flows(
   stages: [Reading],
   start: Halves,
@@ -60,72 +59,113 @@ inline fn quick_flows(
     result[k] == lane_flow(stage.word, drift.shift_at(start, k, policy.ties), sides, index, policy)
   }
 
-  var scales = [u32(0); batch_size], zeros = [u32(0); batch_size]
-  var quarters = [u32(0); batch_size], words = [u32(0); batch_size]
-  var heights: [LaneHeight; batch_size] = [0; batch_size]
-  var shifts_count = [u32(0); batch_size]
-  var cells: [Size; batch_size] = [0; batch_size]
+  shifted = shift_each(stages, start, drift, sides, index, policy.ties)
+  rated = rate_each(shifted, stages.size, index)
+  pack_each(stages, shifted, rated, sides, policy)
+}
+
+// For each stage, its height, that height's cell in the BandIndex, and 1 if the shifts count.
+type Shifted {
+  heights: [LaneHeight; batch_size] = [0; batch_size],
+  cells: [Size; batch_size] = [0; batch_size],
+  shifts_count: [u32; batch_size] = [0; batch_size],
+}
+
+inline fn shift_each(
+  stages: [Reading],
+  start: Halves,
+  drift: Drift,
+  sides: Sides,
+  index: BandIndex,
+  ties: Ties,
+) -> Shifted {
+  require stages.size <= batch_size, stages.size <= drift.counts.size
+  claim every k, stage in stages {
+    result.has_lane(k, stage.word, drift.shift_at(start, k, ties), sides, index)
+  }
+
+  // A lookup has a loop of its own, so that the loop beside it can be vector code.
+  var scales = [u32(0); batch_size]
+  for k, stage in stages { scales[k] = steps[Int((stage.word >> places_shift) & 7)] }
+
+  var shifted = Shifted {}
+  for k, stage in stages {
+    invariant every j in 0..k {
+      shifted.has_lane(j, stages[j].word, drift.shift_at(start, j, ties), sides, index)
+    }
+
+    (units, shift) = (number_in(stage.word) * scales[k], drift.shift_at(start, k, ties))
+    shifted.shifts_count[k] = u32(Int(sides.shifts_count(stage.word, units)))
+    shifted.heights[k] = units + if sides.adds_shift(units) { shift } else { 0 }
+    shifted.cells[k] = index.cell_of(shifted.heights[k])
+  }
+
+  shifted
+}
+
+// For each height, its band's `zero` and the quarters of its flow's number.
+type Rated {
+  zeros: [u32; batch_size] = [0; batch_size],
+  quarters: [u32; batch_size] = [0; batch_size],
+}
+
+inline fn rate_each(shifted: Shifted, size: Size, index: BandIndex) -> Rated {
+  require size <= batch_size
+  proved require every k in 0..size { shifted.cells[k] < index.guesses.size }
+  claim every k in 0..size {
+    found = index.look_up(shifted.heights[k], shifted.cells[k])
+    result.zeros[k] == found.0 and result.quarters[k] == quarters_of(found.1, found.2)
+  }
+
+  var rated = Rated {}
   var dividends: [Dividend; batch_size] = [0; batch_size]
   var divisors: [Divisor; batch_size] = [1; batch_size]
-  for k, stage in stages { scales[k] = steps[Int((stage.word >> places_shift) & 7)] }
-  for k, stage in stages {
-    invariant every j in 0..k {
-      (shifts_count[j] != 0)
-        == sides.shifts_count(stages[j].word, number_in(stages[j].word) * scales[j])
-    }
-
-    invariant every j in 0..k {
-      heights[j] == sides.height(
-        number_in(stages[j].word) * scales[j],
-        drift.shift_at(start, j, policy.ties),
-      )
-    }
-
-    invariant every j in 0..k { cells[j] == index.cell_of(heights[j]) }
-
-    (units, shift) = (number_in(stage.word) * scales[k], drift.shift_at(start, k, policy.ties))
-    shifts_count[k] = u32(Int(sides.shifts_count(stage.word, units)))
-    heights[k] = units + if sides.adds_shift(units) { shift } else { 0 }
-    cells[k] = index.cell_of(heights[k])
+  for k in 0..size {
+    (rated.zeros[k], dividends[k], divisors[k]) =
+      index.look_up(shifted.heights[k], shifted.cells[k])
   }
 
-  for k in 0..stages.size {
-    (zeros[k], dividends[k], divisors[k]) = index.look_up(heights[k], cells[k])
+  // The divisions can only be vector code in a loop that has no lookups.
+  for k in 0..size {
+    invariant every j in 0..k { rated.quarters[j] == quarters_of(dividends[j], divisors[j]) }
+
+    rated.quarters[k] = quarters_of(dividends[k], divisors[k])
   }
 
-  for k in 0..stages.size {
-    invariant every j in 0..k { quarters[j] == quarters_of(dividends[j], divisors[j]) }
+  rated
+}
 
-    quarters[k] = quarters_of(dividends[k], divisors[k])
+inline fn pack_each(
+  stages: [Reading],
+  shifted: Shifted,
+  rated: Rated,
+  sides: Sides,
+  policy: Policy,
+) -> [u32; batch_size] {
+  require stages.size <= batch_size
+  claim every k, stage in stages {
+    marks = sides.marks(shifted.shifts_count[k] != 0)
+    result[k] == flow_or_refusal(stage.word, marks, rated.zeros[k], rated.quarters[k], policy)
   }
 
-  for k, stage in stages {
-    invariant every j in 0..k {
-      words[j] == flow_word(
-        stages[j].word,
-        sides.marks(shifts_count[j] != 0),
-        zeros[j],
-        quarters[j],
-        policy,
-      )
-    }
-
-    words[k] =
-      flow_word(stage.word, sides.marks(shifts_count[k] != 0), zeros[k], quarters[k], policy)
-  }
-
-  // `flow_word` doesn't test the added warnings, and would leave every refusal to the plain code.
-  if not sides.with_shifts.are_usable(policy) {
+  // Most batches have usable shifts, and would take about 4% longer if they looked for refusals.
+  var words = [u32(0); batch_size]
+  if sides.with_shifts.are_usable(policy) and sides.without_shifts.are_usable(policy) {
     for k, stage in stages {
-      marks = sides.marks(shifts_count[k] != 0)
-      if not marks.are_usable(policy) { words[k] = refused_word(stage.word, marks, policy) }
+      marks = sides.marks(shifted.shifts_count[k] != 0)
+      words[k] = flow_word(stage.word, marks, rated.zeros[k], rated.quarters[k], policy)
+    }
+  } else {
+    for k, stage in stages {
+      marks = sides.marks(shifted.shifts_count[k] != 0)
+      words[k] = flow_or_refusal(stage.word, marks, rated.zeros[k], rated.quarters[k], policy)
     }
   }
 
   words
 }
 
-// Does the same for one stage, once it has its height.
+// Does what `rate_each` and `pack_each` do, for one stage whose added marks are usable.
 inline fn quick_flow(
   stage: u32,
   marks: Marks,

@@ -13,7 +13,19 @@ inline fn Marks.are_usable(self, policy: Policy) -> Bool {
   (@kind != 0) & (@warnings & u32(policy.rejects.bits) == 0)
 }
 
-// Puts a flow together from its band's `zero`, its number's quarters and its inputs' marks.
+inline fn flow_or_refusal(
+  stage: u32,
+  added: Marks,
+  zero: u32,
+  quarters: u32,
+  policy: Policy,
+) -> u32 {
+  if not added.are_usable(policy) { return refused_word(stage, added, policy) }
+  flow_word(stage, added, zero, quarters, policy)
+}
+
+// Puts a flow together from its band's `zero`, its number's quarters and its inputs' marks. The
+// added marks have to be usable. It's blank if the stage isn't, or if the band gives no number.
 inline fn flow_word(stage: u32, added: Marks, zero: u32, quarters: u32, policy: Policy) -> u32 {
   kind = kind_bits_of_sum(kind_bits_of_sum(stage & kind_mask, added.kind), zero & kind_mask)
   number = u32(round_quarters(quarters, kind, policy.ties))

@@ -126,11 +126,25 @@ spec fn lane_flow(
   policy: Policy,
 ) -> u32 {
   marks = sides.marks(sides.shifts_count(stage, lane_units(stage)))
-  if not sides.with_shifts.are_usable(policy) and not marks.are_usable(policy) {
-    return refused_word(stage, marks, policy)
-  }
+  if not marks.are_usable(policy) { return refused_word(stage, marks, policy) }
 
   quick_flow(stage, marks, sides.height(lane_units(stage), shift), index, policy)
+}
+
+// Whether lane k has what `shift_each` should give this stage.
+spec fn Shifted.has_lane(
+  self,
+  k: Int,
+  stage: u32,
+  shift: Int,
+  sides: Sides,
+  index: BandIndex,
+) -> Bool {
+  require 0 <= k < batch_size
+
+  (@shifts_count[k] != 0) == sides.shifts_count(stage, lane_units(stage))
+    and @heights[k] == sides.height(lane_units(stage), shift)
+    and @cells[k] == index.cell_of(@heights[k])
 }
 
 spec fn Sides.height(self, units: Int, shift: Int) -> Int {
@@ -176,7 +190,6 @@ proof fn lane_flows_are_plain(
   added = period.warnings_along(counted)
   marks = Marks.new(counted.kind(), added)
   prove marks == sides.marks(standing.shifts_count)
-  prove if sides.with_shifts.are_usable(policy) { sides.without_shifts.are_usable(policy) }
   if marks.are_usable(policy) {
     prove stage.word & kind_mask != 0 and stage.word & u32(policy.rejects.bits) == 0
     prove not stage.warnings().union(added).has_any(policy.rejects)
