@@ -13,9 +13,15 @@ part warnings, word, text, storage, policy, arithmetic, rating, history, tally, 
 part series, chunks, lanes, parse_lines, line_form, print_lines, layout
 part fast_arithmetic, fast_scaling, fast_rating, fast_summary, fast_parsing, fast_printing
 part fast_history, batches, drift, fast_cutoff, flow_words, bands, quarters
-part rating_proof, history_proof, summary_proof, text_proof
+part summary_proof, text_proof
 
-// These only show that the fast paths give the plain code's answers.
+// What's promised to users, and the terms that it's stated in. proved.stet has an index.
+part promises/terms, promises/ratings, promises/histories
+
+// The lemmas that show that the plain code keeps those promises.
+part proofs/rating_proof, proofs/history_proof
+
+// The lemmas that show that the fast paths give the plain code's answers.
 part proofs/arithmetic_proof, proofs/lanes_proof, proofs/blocks_proof, proofs/bands_proof
 part proofs/printing_proof, proofs/print_lines_proof
 part proofs/parsing_proof, proofs/line_form_proof, proofs/parse_lines_proof

@@ -16,10 +16,6 @@ proof fn is_what_finish_gives(found: Reading, value: Fraction, warnings: Warning
   prove policy.rounded(:exact, value, found.known_places()) == found.number()
 }
 
-spec fn is_nearest(number: Int, dividend: Int, divisor: Int) -> Bool {
-  -divisor < 2 * (dividend - number * divisor) < divisor
-}
-
 proof fn is_the_plain_sum(a: Reading, b: Reading, sum: Reading, policy: Policy) {
   require a.kind() == :exact, b.kind() == :exact, sum.kind() == :exact
   require policy.can_use(a), policy.can_use(b), sum.units() == a.units() + b.units()
@@ -30,10 +26,6 @@ proof fn is_the_plain_sum(a: Reading, b: Reading, sum: Reading, policy: Policy) 
 
   value = Fraction { numerator: a.units() + b.units() }
   is_what_finish_gives(sum, value, a.warnings().union(b.warnings()), policy)
-}
-
-spec fn is_floor(number: Int, dividend: Int, divisor: Int) -> Bool {
-  number * divisor <= dividend < (number + 1) * divisor
 }
 
 proof fn rounds_alike(number: Int, units: Int, ratio: Int, dividend: Int, divisor: Int) {
@@ -82,13 +74,6 @@ proof fn needs_no_rounding(number: Number, places: Places, warnings: Warnings, p
   claim found == policy.finish(:exact, value, places, warnings)
 
   is_what_finish_gives(found, value, warnings, policy)
-}
-
-// Whether a number is the nearest to a quotient, or else the one that the policy picks in a tie.
-spec fn Policy.rounds_to(self, number: Int, dividend: Int, divisor: Int) -> Bool {
-  error = 2 * (number * divisor - dividend)
-  is_picked = if @ties == :to_even { number % 2 == 0 } else { (error > 0) == (dividend > 0) }
-  is_nearest(number, dividend, divisor) or (error.abs() == divisor and is_picked)
 }
 
 proof fn is_what_rounded_gives(
