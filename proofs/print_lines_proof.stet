@@ -2,13 +2,6 @@
 
 part of readings
 
-spec fn line_text(reading: Reading) -> [u8] {
-  opaque
-  text_of(reading) + ['\n']
-}
-
-spec fn lines_text(readings: [Reading]) -> [u8] { readings.flat_map(reading => line_text(reading)) }
-
 proof fn chunks_print_alike(chunks: [[Reading]]) {
   claim chunks.map(chunk => lines_text(chunk)).flat_map(text => text)
     == lines_text(chunks.flat_map(chunk => chunk))

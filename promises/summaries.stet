@@ -1,4 +1,5 @@
-// The proofs that a summary is true, and says all that it can. None of this is compiled.
+// A summary is true, and says all that it can. `summarize` has more claims, and tally.stet defines
+// the counts and sums. The lemmas are in proofs/summary_proof.stet. None of this is compiled.
 
 part of readings
 
@@ -50,29 +51,6 @@ pub proof fn extremes_are_true(
   }
 }
 
-// Whether one of the readings might stand for this value.
-spec fn Tally.allows(self, truth: Int) -> Bool {
-  (@exact is some(span) and span.low <= truth <= span.high)
-    or (@at_most is some(below) and truth <= below.high)
-    or (@at_least is some(above) and truth >= above.low)
-}
-
-proof fn minimum_is_true(tally: Tally, truth: Int, due: Size, policy: Policy) {
-  require tally.allows(truth)
-  require if tally.exact is some(span) { truth <= span.low }
-  require if tally.at_most is some(span) { truth <= span.low }
-
-  claim tally.summary(due, policy).minimum.is_true_of(truth, 1)
-}
-
-proof fn maximum_is_true(tally: Tally, truth: Int, due: Size, policy: Policy) {
-  require tally.allows(truth)
-  require if tally.exact is some(span) { truth >= span.high }
-  require if tally.at_least is some(span) { truth >= span.high }
-
-  claim tally.summary(due, policy).maximum.is_true_of(truth, 1)
-}
-
 // So are the mean and the total.
 pub proof fn means_are_true(readings: [Reading], truths: [Int], due: Size, policy: Policy) {
   require readings.size <= due, could_all_be(readings, truths)
@@ -83,28 +61,6 @@ pub proof fn means_are_true(readings: [Reading], truths: [Int], due: Size, polic
   claim summary.total.is_true_of(sum, 1)
 
   limits_bound_the_sum(readings, truths, readings.size, policy)
-}
-
-spec fn could_all_be(readings: [Reading], truths: [Int]) -> Bool {
-  truths.size == readings.size and every i, reading in readings { reading.could_be(truths[i]) }
-}
-
-spec fn true_sum(readings: [Reading], truths: [Int], count: Int, policy: Policy) -> Int {
-  require 0 <= count <= readings.size, truths.size == readings.size
-
-  range_list(0, count).sum(i => if is_usable(readings[i], policy) { truths[i] } else { 0 })
-}
-
-proof fn limits_bound_the_sum(readings: [Reading], truths: [Int], count: Int, policy: Policy) {
-  require 0 <= count <= readings.size, could_all_be(readings, truths)
-  decreases count
-
-  spec (sum, stated) =
-    (true_sum(readings, truths, count, policy), usable_sum(readings[..count], policy))
-  claim has_usable(readings, :at_least, policy) or sum <= stated
-  claim has_usable(readings, :at_most, policy) or sum >= stated
-
-  if count > 0 { limits_bound_the_sum(readings, truths, count - 1, policy) }
 }
 
 // A summary that was always missing, or always a loose limit, would be true too.
@@ -143,14 +99,7 @@ pub proof fn enough_readings_get_answers(
   }
 }
 
-// Whether an extreme has the value of a usable reading, as nearly as these places allow.
-spec fn is_one_of(extreme: Reading, readings: [Reading], places: Places, policy: Policy) -> Bool {
-  extreme.kind() != :missing and any reading in readings {
-    is_usable(reading, policy)
-      and extreme.answers(extreme.kind(), units_or_zero(reading), 1, places)
-  }
-}
-
+// Each result has every reading's warnings, and `incomplete` if any that was due wasn't usable.
 pub proof fn summaries_are_marked(readings: [Reading], due: Size, policy: Policy) {
   require readings.size <= due
 
@@ -165,4 +114,24 @@ pub proof fn summaries_are_marked(readings: [Reading], due: Size, policy: Policy
   claim summary.minimum.is_marked_for(warnings, policy)
   claim summary.maximum.is_marked_for(warnings, policy)
   claim summary.total.is_marked_for(warnings, policy)
+}
+
+// The rest of this file defines the terms that those promises use.
+
+spec fn could_all_be(readings: [Reading], truths: [Int]) -> Bool {
+  truths.size == readings.size and every i, reading in readings { reading.could_be(truths[i]) }
+}
+
+spec fn true_sum(readings: [Reading], truths: [Int], count: Int, policy: Policy) -> Int {
+  require 0 <= count <= readings.size, truths.size == readings.size
+
+  range_list(0, count).sum(i => if is_usable(readings[i], policy) { truths[i] } else { 0 })
+}
+
+// Whether an extreme has the value of a usable reading, as nearly as these places allow.
+spec fn is_one_of(extreme: Reading, readings: [Reading], places: Places, policy: Policy) -> Bool {
+  extreme.kind() != :missing and any reading in readings {
+    is_usable(reading, policy)
+      and extreme.answers(extreme.kind(), units_or_zero(reading), 1, places)
+  }
 }

@@ -1,65 +1,6 @@
-// What a reading's text is, and the proof that it reads back. None of this is compiled.
+// Why a printed reading or series reads back, whole or cut. None of this is compiled.
 
 part of readings
-
-spec fn text_of(reading: Reading) -> [u8] {
-  value_text(reading) + names_text(listed(reading.warnings()))
-}
-
-spec fn value_text(reading: Reading) -> [u8] {
-  if reading.kind() == :missing { return "missing:".bytes + reading.reason().name.bytes }
-  number = Written.of(reading.number(), reading.known_places()).bytes()
-  match reading.kind() {
-    :at_most => "<=".bytes + number
-    :at_least => ">=".bytes + number
-    else => number
-  }
-}
-
-spec fn listed(warnings: Warnings) -> [Warning] {
-  Warning.all.filter(warning => warnings.has(warning))
-}
-
-spec fn names_text(warnings: [Warning]) -> [u8] {
-  warnings.flat_map(warning => [' '] + warning.name.bytes)
-}
-
-// The parts of a number as it's written. An exponent of 0 isn't written.
-spec data Written {
-  is_negative: Bool,
-  whole: List<u8>,
-  has_point: Bool = false,
-  fraction: List<u8> = [],
-  exponent: Int = 0,
-}
-
-spec fn Written.of(number: Number, places: Places) -> Written {
-  (is_negative, magnitude) = (number < 0, number.abs())
-  if places > 0 {
-    Written {
-      is_negative,
-      whole: decimal(magnitude / ten_to(places)),
-      has_point: true,
-      fraction: zero_padded(magnitude % ten_to(places), places),
-    }
-  } else if places == 0 or magnitude >= 100_000 {
-    Written { is_negative, whole: decimal(magnitude * ten_to(-places)) }
-  } else {
-    Written { is_negative, whole: decimal(magnitude), exponent: -places }
-  }
-}
-
-spec fn Written.unsigned(self) -> [u8] {
-  if @has_point { @whole + ['.'] + @fraction } else { @whole }
-}
-
-spec fn Written.mantissa(self) -> [u8] {
-  if @is_negative { ['-'] + @unsigned() } else { @unsigned() }
-}
-
-spec fn Written.bytes(self) -> [u8] {
-  if 1 <= @exponent <= 9 { @mantissa() + ['e', u8('0' + @exponent)] } else { @mantissa() }
-}
 
 spec fn Written.spells(self, number: Number, places: Places) -> Bool {
   @whole.size >= 1
@@ -89,61 +30,10 @@ spec fn is_digits(text: [u8]) -> Bool {
   every byte in text { '0' <= byte <= '9' }
 }
 
-spec fn ten_to(power: Int) -> Int {
-  claim result >= 1
-  claim if 0 <= power <= 7 { result == powers_of_ten[power] }
-  claim if power == 8 { result == 100_000_000 }
-  claim if power > 8 { result >= 1_000_000_000 }
-
-  if power <= 0 { 1 } else { 10 * ten_to(power - 1) }
-}
-
-// What `plain_parse` does, for a text that's only known by its words.
-spec fn reads_as(words: [[u8]], reading: Reading) -> Bool {
-  opaque
-  first = words.first() else return reading == blank
-  is_utf8(first)
-    and first.size <= Size.max_items()
-    and parse_value(first) returns value
-    and warnings_named(words[1..]) is some(warnings)
-    and reading == value.with_warnings(warnings)
-}
-
-// Whether a reading has the kind and the warnings that its words show, however they're spelled.
-spec fn has_written_doubts(reading: Reading, words: [[u8]]) -> Bool {
-  first = words.first() else return reading.kind() == :missing and reading.warnings() == no_warnings
-  reading.kind() == written_kind(first) and reading.warnings() == warnings_named(words[1..])
-}
-
-spec fn written_kind(word: [u8]) -> Kind {
-  match word.first() {
-    some('<') => :at_most
-    some('>') => :at_least
-    some('0'..='9' | '.' | '-' | '+') => :exact
-    else => :missing
-  }
-}
-
 proof fn doubts_are_read(reading: Reading, words: [[u8]]) {
   require reads_as(words, reading)
 
   claim has_written_doubts(reading, words)
-}
-
-// Returns none if any word isn't a warning's name.
-spec fn warnings_named(words: [[u8]]) -> Warnings? {
-  claim if result is not none {
-    every word in words { warning_named(word) is not none }
-  }
-
-  last = words.last() else return no_warnings
-  (try warnings_named(words[..words.size - 1])).including(try warning_named(last))
-}
-
-spec fn warning_named(word: [u8]) -> Warning? {
-  claim every warning: Warning { (result == warning) == (word == warning.name.bytes) }
-
-  Warning.all[try Warning.all.find_where(warning => word == warning.name.bytes)]
 }
 
 proof fn zeros_multiply(digits: [u8], count: Int) {
@@ -313,15 +203,66 @@ proof fn text_reads_back(text: Str, reading: Reading) {
   values_read_back(words[0], reading)
 }
 
-// Wherever a printed series is cut, it's refused, or gives just its first readings.
-pub proof fn cut_lines_are_never_misread(series: [Reading], cut: Str) {
-  require series.size <= Size.max_items(), cut.size <= Size.max_items()
+proof fn lines_read_back(text: Str, readings: [Reading]) {
+  require text.bytes == lines_text(readings), readings.size <= Size.max_items()
 
-  claim if to_lines(series).starts_with(cut) and parse_lines(cut) returns found {
-    found.size <= series.size and found == series[..found.size]
+  claim plain_parse_lines(text) returns found and found == readings
+
+  lines_are_texts(readings)
+  lines = text.lines()
+  prove lines == readings.map(reading => text_of(reading))
+  prove every i, reading in readings { reads_as(lines[i].bytes.word_list(), reading) } by {
+    text_reads_back(lines[i], reading)
   }
+}
 
-  if to_lines(series).starts_with(cut) and plain_parse_lines(cut) returns found {
-    first_lines_read_back(cut, found, series)
+proof fn first_lines_read_back(cut: Str, found: [Reading], series: [Reading]) {
+  spec whole = lines_text(series)
+
+  require cut.size <= Size.max_items(), whole.starts_with(cut.bytes)
+  require not is_cut_off(cut), are_read(cut.lines(), found)
+
+  claim found.size <= series.size and found == series[..found.size]
+
+  lines_are_texts(series)
+  lines_join(whole, cut.size)
+  lines = cut.lines()
+  prove lines.size <= series.size
+  prove every i, line in lines { line.bytes == text_of(series[i]) }
+  prove every i, reading in found { reading == series[i] } by {
+    text_reads_back(lines[i], series[i])
+  }
+}
+
+proof fn lines_are_texts(readings: [Reading]) {
+  decreases readings.size
+
+  spec text = lines_text(readings)
+  claim text.line_list() == readings.map(reading => text_of(reading))
+  claim text.size == 0 or text[0] < 128 and text[text.size - 1] == '\n'
+
+  if readings.size == 0 { return }
+  (first, rest) = (text_of(readings[0]), lines_text(readings[1..]))
+  values_are_words(readings[0])
+  names_are_words(listed(readings[0].warnings()))
+  prove every byte in first { ' ' <= byte < 128 }
+  prove readings == readings[..1] + readings[1..]
+  flat_map_join(readings[..1], readings[1..], reading => line_text(reading))
+  prove lines_text(readings[..1]) == line_text(readings[0])
+  prove line_text(readings[0]) == first + ['\n']
+  prove text == first + ['\n'] + rest
+  prove text.find_or_end('\n') == first.size
+  lines_are_texts(readings[1..])
+}
+
+proof fn lines_join(text: [u8], at: Int) {
+  require 0 <= at <= text.size, at == 0 or at == text.size or text[at - 1] == '\n'
+  decreases at
+
+  claim text.line_list() == text[..at].line_list() + text[at..].line_list()
+
+  if 0 < at < text.size {
+    end = text.find_or_end('\n')
+    lines_join(text[end + 1..], at - end - 1)
   }
 }
