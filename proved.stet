@@ -1,5 +1,28 @@
-// The rules of NOTES.md, stated from a user's side. Nothing imports this file, which is only here
-// to be proved.
+// The promises that can be stated with public names alone, as a user would. Nothing imports this
+// file, which is only here to be proved. The others are in promises/, or on the functions
+// themselves.
+//
+// This is where each rule of NOTES.md is claimed. A name with no file after it is in this one.
+//
+//    1  Missing isn't zero       sums_keep_doubts, products_keep_doubts, flows_keep_doubts,
+//                                scaling_is_true_and_keeps_doubts, summarize (summary.stet),
+//                                shifted_flows_keep_doubts (promises/histories.stet)
+//    2  Limits stay true limits  The same, and sums_are_true, products_are_true,
+//                                quotients_are_true and each `_are_true` in promises/
+//    3  Warnings are carried     The same as 1, and results_are_marked, flows_are_marked,
+//                                summaries_are_marked (promises/summaries.stet)
+//    4  Too few for a mean       summarize (summary.stet)
+//    5  Storage                  what_was_stored_comes_back, encode (storage.stet)
+//    6  The plain answers        pieces_get_the_same_flows, and each call that has a fast path.
+//                                Real threads are only tested, by test/any_cores.sh.
+//    7  Unstated readings        measurements_stay_in_summaries, and the two after it
+//    8  A logger's codes         make_codes_missing (series.stet)
+//    9  Cut text                 cut_lines_are_never_misread (promises/texts.stet)
+//   10  No gaps from a history   measurements_stay_in_flows
+//   11  A history's flows        shifted_flows_are_true (promises/histories.stet)
+//   12  Floods                   floods_ignore_shifts
+//   13  Rejected shifts          flows_never_hide_a_shift (promises/histories.stet)
+//   14  Short messages           Unreadable (text.stet), UnreadableLine (parse_lines.stet)
 import ./readings {
   History, Kind, Number, Period, Places, Policy, Rating, Reading, Reason, Shift, Summary, Warning,
   decode, encode, summarize,
