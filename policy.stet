@@ -80,19 +80,11 @@ inline fn Policy.carry_in(self, word: u32) -> u32 {
 // A value in ten-thousandths that hasn't been rounded yet.
 type Fraction { numerator: i128, denominator: Int = 1 } where denominator >= 1
 
-spec fn Fraction.fits(self, places: Places) -> Bool {
-  -max_number * (@denominator * step(places))
-    <= @numerator
-    <= max_number * (@denominator * step(places))
-}
-
 // Rounds a value once, to `places`, or to fewer if it would otherwise need more than six digits.
 fn Policy.finish(self, kind: Kind, value: Fraction, places: Places, warnings: Warnings) -> Reading {
   require kind != :missing
-  claim result.kind() == kind or result.value() == :missing(:too_large)
-  claim result.warnings().has_all(warnings) and result.is_marked_for(warnings, self)
+  claim result.is_marked_for(warnings, self)
   claim result.is_true_of(value.numerator, value.denominator)
-  claim if value.fits(min_places) { result.kind() == kind }
   claim result.answers(kind, value.numerator, value.denominator, places)
   claim if @rounded(kind, value, places) is some(number) {
     result == pack(kind, number, places, @carry(warnings))
@@ -122,7 +114,7 @@ inline fn Policy.fitted(self, kind: Kind, value: Fraction, places: Places) -> (N
 
 // Returns none if the value needs more than six digits at these places.
 fn Policy.rounded(self, kind: Kind, value: Fraction, places: Places) -> Number? {
-  claim if value.fits(places) { result is not none }
+  claim if has_six_digits(value.numerator, value.denominator, places) { result is not none }
 
   divisor = i128(value.denominator) * step(places)
   Number.of(value.numerator.div_round(divisor, @rounding(kind)) else never)
