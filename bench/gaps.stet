@@ -1,4 +1,5 @@
-// Times the package on fifty years of readings at 15-minute intervals, or as many years as you ask.
+// Times what gaps cost, on fifty years of readings at 15-minute intervals, or as many as you ask.
+// No other benchmark varies how many readings are missing, or summarizes a whole record at once.
 import random
 import readings { Amount, Coverage, Point, Policy, Rating, Reading, Warnings }
 import extra/timing
@@ -25,7 +26,7 @@ fn years_asked() -> Size? {
 
 fn main() -> u8 {
   years = years_asked() else {
-    Log.line("usage: bench [YEARS]")
+    Log.line("usage: gaps [YEARS]")
     return 2
   }
 
