@@ -20,22 +20,34 @@ None.
 14. A refusal's message stays short, however long the text is.
 
 ## Other rules
-- No policy can leave a reading out for being a limit, or put half the limit in its place.
-- There's no bit left for an agency's own warning. Nothing holds a billion, so a day's volume at 12,000 a second is `missing:too_large` unless it's in larger units.
-- A mean has its readings' places, so the mean of 0, 0, 0 and 1 is exactly 0. A caller can scale the readings to more places first.
-- A limit includes its own value, so `<0.05` is read as `<=0.05`.
-- Blank text is read as `missing:unrecorded`. A number that doesn't fit, or an unknown warning, is refused and never rounded or dropped.
-- In a series of lines, a blank line is a missing reading and is never skipped. One line that can't be read refuses them all. The `csv` package does skip blank lines, so write a gap in a CSV file of one column as `missing`.
-- A `dry` reading is missing like any other. To record no flow, write an exact zero.
-- A sum or a summary has the places of its most precise input. Products, quotients and flows have the places that the caller asks for.
-- A result that needs more than six digits gives up places, with no warning. If it doesn't fit in thousands either, it's `missing:too_large`.
+### Text and storage
+- There's no bit left for an agency's own warning.
+- `<0.05` is read as `<=0.05`. Blank text and a word of zeros are both `missing:unrecorded`.
+- A number that doesn't fit, or an unknown warning, is refused and never rounded or dropped.
+- `parse_lines` never skips a blank line. The first line that can't be read refuses them all, and a last line with no line feed is refused as `no_line_feed`, whatever it holds.
+- A refusal's message shows the first 40 code points of its word, and then `...` if there were more. The `Unreadable` has the whole word.
+- A logger's code matches a reading's value, whatever its places.
+
+### Arithmetic and ratings
+- A sum or a summary has the places of its most precise usable input. Products, quotients and flows have the places that the caller asks for.
+- A result that needs more than six digits gives up places with no warning.
 - If both inputs of arithmetic are unusable, the result has the first one's reason, unless only the second is `indeterminate`, `outside_rating` or `too_large`. Then it has the second's, even if the policy rejects either input.
-- A summary with too many plain gaps says `too_few`, whatever their reasons were.
+- A result that could be anything, such as `<=1` plus `>=1`, is `missing:indeterminate`. Dividing by an exact zero gives `missing:zero_divisor`.
 - If only the sign of a quotient is known, it's a limit of zero, so `>=1` over `>=3` is `>=0`.
 - A limit times zero is still a limit, and a missing reading times zero is still missing.
-- A refused rating names its point by an index from 0.
-- A mean gives each usable reading the same weight, so readings should be evenly spaced. It doesn't matter whether a day's gaps are together or apart.
-- A minimum or a maximum can be exact on a day with limits, if no limit could be beyond it.
 - `estimated_when` only marks results that have a value. A policy that also rejects `estimated` will refuse those results as inputs to the next step.
-- A shift between two others keeps four places, however many digits that takes. It's rounded by its own kind, so two exact shifts follow the policy's ties even if the stage is a limit.
+- A refused rating names its point by an index from 0, and a refused history its period.
+
+### Summaries
+- No policy can leave a reading out for being a limit, or put half the limit in its place.
+- A summary with too many plain gaps says `too_few`, whatever their reasons were.
+- A mean gives each usable reading the same weight. It doesn't matter whether a day's gaps are together or apart.
+- A minimum or a maximum can be exact on a day with limits, if no limit could be beyond it.
+
+### Histories
+- A period has its start and not its end. Only its own shifts matter, though they may lie outside it.
+- At a shift's own position it alone counts, and between two, both count. A flood doesn't interrupt the line between them.
+- A shift between two others keeps four places, however many digits that takes. It's rounded by its own kind, so two exact shifts follow the policy's ties even if the stage is a limit. Its sum with the stage is never rounded.
+- A missing flow has the first reason that applies: the stage's own; `rejected`; `outside_rating` if no period has its position; and `indeterminate` if a shift that counts is missing, or the stage and those shifts have limits in both directions.
+- A cutoff needn't lie within the rating. A stage is compared with it before any shift is added, and there's no blending. No shift is added to the number of an "at most" above it.
 - A limit that reaches across a cutoff keeps the flow of its number, unless the flow from the cutoff's other side is beyond that, or can't be stated. Then it gets that one.

@@ -1,265 +1,209 @@
 # readings
-A 32-bit measurement for stream gauges. It packs a value, its decimal places and its quality marks into one word, so that warnings survive conversion, totals and daily averages.
+This Stet package turns a stream gauge's water levels into daily flows without losing the doubts about them. A measurement may be estimated, affected by ice, beyond the instrument's range or missing. The package keeps those marks with the number, in four bytes, and carries them through arithmetic, conversion and daily summaries.
 
-Add it to a Stet project with `stet add PATH/TO/THIS/FOLDER gauge/readings`, and then:
+## The words that it uses
+- A **reading** is one measurement. It's exact, a limit, or missing for a reason, as in `missing:frozen`.
+- A **limit** only says that the true value is at most or at least some number, as in `<=0.05` or `>=9.50`. The value may be that number itself.
+- A **warning** is a doubt that any reading can carry, as in `1.40 ice`. The six are `estimated`, `ice`, `provisional`, `suspect`, `extrapolated` and `incomplete`.
+- A **series** is a list of evenly spaced readings. It has no timestamps, so a reading's **position** gives its time.
+- A **stage** is the height of the water, which is what a gauge measures. A **flow** is how much water passes in a second.
+- A **rating** is a table of stages and their flows, which is read along straight lines between its points.
+- A **shift** is a correction that's added to the stage before the rating is read, because weed or gravel has changed the channel.
+- A **policy** holds your agency's choices, such as which warnings make it reject a reading. A reading is **usable** if it's neither missing nor rejected.
+
+## From a logger's lines to daily flows
+Run `stet add PATH/TO/THIS/FOLDER gauge/readings` in your project. **Adding the package takes minutes,** though later builds take seconds. Then put this in your main.stet, and run it with `stet run`.
 
 ```stet
-import gauge/readings { Coverage, Point, Policy, Rating, Reading, Warnings }
+import gauge/readings { Coverage, Point, Policy, Rating, Warnings }
 
 fn main() {
+  // The logger writes a stage every six hours, or the code -9999 if it has none.
+  logged = "1.20\n1.20\n1.40\n1.40\n"
+    + "1.20\n1.40 ice\n-9999\n<0.30\n"
+    + "-9999\n-9999\n1.20\n1.20\n"
+  var stages = readings.parse_lines(logged)
+  readings.make_codes_missing(edit stages, [-9999])
+
   policy = Policy {
     estimated_when: Warnings.of([:ice]),
     coverage: Coverage { usable: 3, out_of: 4 },
   }
 
+  // The flows get two decimal places.
   rating = Rating.new([Point { stage: 0.2, flow: 0 }, Point { stage: 2.2, flow: 10 }], 2)
-  stages = ["1.20", "1.40 ice", "missing:equipment", "<0.30"].map(text => Reading.parse(text))
-  day = readings.summarize(rating.flows(stages, policy), 4, policy)  // Four readings were due.
-  Console.print("{day.mean}")  // <=3.84 estimated ice incomplete
-
-  match day.mean.value() {
-    :exact(flow) => Console.print("The mean flow was {flow}.")
-    :at_most(_) | :at_least(_) => Console.print("Only a limit is known.")
-    :missing(reason) => Console.print("There's no mean: {reason.name}.")
+  flows = rating.flows(stages, policy)
+  for i, day in readings.summarize_days(flows, 4, policy) {
+    Console.print("day {i + 1}: {day.mean}")
   }
 }
 ```
 
-demo/main.stet is a longer program, which `stet build demo/main.stet -o tmp/demo` builds.
+It prints each day's mean flow. The second is a limit because one of its stages was, and the third day has too few readings for a mean.
 
-## A reading
-| Part | What it can be |
-|-|-|
-| Number | Up to six digits, of either sign |
-| Places | From 4 (ten-thousandths) to -3 (thousands), so values run from 0.0001 to 999,999,000 |
-| Kind | `exact`, `at_most`, `at_least`, or `missing` with a reason such as `equipment`, `frozen` or `dry` |
-| Warnings | Any of `estimated`, `ice`, `provisional`, `suspect`, `extrapolated` and `incomplete` |
-
-The bits are laid out at the top of word.stet. A word of zeros is a missing reading. A series is a `List<Reading>`, which takes four bytes a reading in memory too. It has no timestamps: a reading's position gives its time.
-
-| To | Call |
-|-|-|
-| Make one | `Reading.exact(125, 2)` for 1.25, `Reading.at_most`, `Reading.at_least`, `Reading.missing(:dry)`, `Reading.parse(text)` |
-| Look at one | `value()`, `kind()`, `places()`, `warnings()`, or print it. JSON uses the same text |
-| Change its warnings | `marked(:ice)`, `unmarked(:provisional)` |
-| Calculate | `plus`, `minus`, `negated`, `times`, `divided_by`, `scaled` |
-| Make a logger's codes for no data missing | `make_codes_missing` |
-| Correct or scale a series in place | `add_to_each`, `scale_each` |
-| Convert stage to flow | `Rating.new(points, places)`, and then `flow` for one reading, `flows` for a series, or `convert_each` to change one in place |
-| Convert by the ratings and shifts of the time | `History.new(periods)`, and then `flow` for one reading, or `convert_each` for a series in place |
-| Get a mean, minimum, maximum and total | `summarize` for one period, `summarize_days` for a series |
-| Store | `encode` and `decode`, or `bits()` and `Reading.from_bits` |
-| Read or print a series, a reading to a line | `parse_lines`, which says which line it couldn't read, and `to_lines` |
-
-A result that can't be worked out is a missing reading that says why, such as `missing:indeterminate` for "at most 1" plus "at least 1". Arithmetic keeps the reason of an input that's `indeterminate`, `outside_rating` or `too_large`, whichever side it's on. The only calls that panic are a caller's mistakes: more readings than were due, no readings per day, a denominator below 1, a series that runs past position 2^56, or a number outside its type's range.
-
-## A gauge's history
-A riverbed moves, so a gauge gets a new rating every few years, and a shift at each visit in between. Describe those once, and convert the record by them. A position counts readings from the start of the record, from 0 to 2^56.
-
-```stet
-history = History.new([
-  Period { start: 0, end: 2, rating },  // The rating of the first example.
-  Period {
-    start: 3,  // The last period needn't end.
-    rating,
-    warnings: Warnings.of([:provisional]),
-    shifts: [
-      Shift { position: 3, reading: Reading.parse("0.10") },
-      Shift { position: 7, reading: Reading.parse("-0.10 estimated") },
-    ],
-  },
-])
-
-var series = readings.parse_lines("1.20\n1.20\n1.20\n1.20\n")
-history.convert_each(edit series, 1, policy)  // Its first reading is at position 1.
-// 5.00, missing:outside_rating, 5.50 provisional, 5.25 estimated provisional
-
-later = history.flow(Reading.parse("1.20"), 9, policy)  // 4.50 estimated provisional
+```text
+day 1: 5.50
+day 2: <=3.84 estimated ice incomplete
+day 3: missing:too_few incomplete
 ```
 
-A period has its start and not its end. `History.new` refuses the first period that `ends_too_soon`, `starts_too_soon` or has `shifts_not_rising`, and gives its index from 0.
+demo/main.stet is a longer program, which compares two agencies' policies. A policy has these fields:
 
-Only the shifts of a position's own period matter, though they may lie outside it. **There's no shift before the first, and the last holds from then on.** At a shift's own position it alone counts. Between two, both count, and the straight line between them is rounded to four places. Its sum with the stage is never rounded, and is a limit if the stage or a shift that counts is.
-
-A flow has every warning of its stage, its period and the shifts that count. The first of these that applies makes it missing:
-
-| If | The reason is |
-|-|-|
-| The stage is missing | The stage's |
-| The policy rejects one of those warnings | `rejected` |
-| No period has the position | `outside_rating` |
-| A shift that counts is missing, or the stage and those shifts have limits in both directions | `indeterminate` |
-
-### A cutoff
-Weed or gravel changes the flow at low water, but a flood drowns it out. So a period can have a `cutoff`, the highest stage at which its shifts apply. It needn't lie within the rating.
-
-```stet
-shifts: List<Shift> = [Shift { position: 0, reading: Reading.parse("0.10 estimated") }]
-history = History.new([Period { start: 0, rating, shifts, cutoff: 1.5 }])
-
-var series = readings.parse_lines("1.50\n2.00\n<=2.00\n<=1.55\n>=1.45\n")
-history.convert_each(edit series, 0, policy)
-// 7.00 estimated, 9.00, <=9.00 estimated, <=7.00 estimated, >=6.50 estimated
-```
-
-If an exact stage or an "at least" is above the cutoff before any shift is added, no shift counts, even one that's missing, a limit or rejected. The flow is the rating's for the stage alone, with the warnings of the stage and the period. There's no blending, and a flood doesn't interrupt the line between two shifts.
-
-**An "at most" above the cutoff may have been low water, so the shifts at its position always count.** They aren't added to its number, but its flow has their warnings, and is missing for the same reasons as at low water. So it gets no flow if a shift is rejected, is missing or is an "at least".
-
-**A limit that reaches across the cutoff gets a flow that's true on both sides.** Above, `<=1.55` could be 1.50, whose flow is 7.00, so it doesn't get its number's `<=6.75`. And `>=1.45` could be just over 1.50, whose flow is just over 6.50. Where its number's flow could be false like that, it gets the limit from the other side, or is missing if there's none.
-
-## Damaged files
-Every line of a series needs its line feed. If the last has none, it may be cut off, so `parse_lines` refuses it with the problem `:no_line_feed`, unless an earlier line can't be read. **A cut between two lines can't be seen,** and just gives a shorter series.
-
-A refusal's message shows at most the first 40 characters (Unicode code points) of the word that it names, and then `...` if there were more. The `Unreadable` itself still has the whole word.
-
-**There's no checksum, so keep your own** with each file, whether it's text or bytes. Most flipped bits in a stored reading give another valid one, and can make a limit exact.
-
-## A logger's codes
-**Parsing reads a code for no data, such as `-9999`, as a number.** Left in, it's averaged like any other, and a rating can give it a flow of exactly zero. So name your logger's codes as soon as a series is parsed or decoded, before any offset or scaling changes them:
-
-```stet
-var stages = readings.parse_lines("1.20\n-9999 ice\n")
-readings.make_codes_missing(edit stages, [-9999, 999.9])  // 1.20, missing:unrecorded ice
-readings.add_to_each(edit stages, datum_offset, policy)
-```
-
-**Shifts and offsets need their codes named too, before they're used.** An offset of `-9999` is added to every stage. With shifts of `0` at position 0 and `-9999` at 4, a stage of `1.50` gets a clean `0.00` from position 1 on. So pass their readings through `make_codes_missing` first. Then the sums are `missing:unrecorded`, and those flows are `missing:indeterminate`.
-
-```stet
-var visits = readings.parse_lines("0\n-9999\n")
-readings.make_codes_missing(edit visits, [-9999])
-shifts = List.filled_by(visits.size, i => Shift { position: 4 * i, reading: visits[i] })
-```
-
-A code matches an exact reading of that value, whatever its places. A limit is never a code. One that doesn't fit in a reading, such as `-9999.999`, is refused by the parser, so replace it with `missing` in the text.
-
-## A policy
 | Field | What it decides | Default |
 |-|-|-|
 | `rejects` | The warnings that make a reading unusable | None |
 | `estimated_when` | The warnings that also mark a result as `estimated` | None |
-| `coverage` | The share of a period's readings that must be usable for a mean | All of them |
-| `extrapolates` | Whether a stage above the rating gets an `extrapolated` flow, and not a limit | No |
+| `coverage` | The share of the readings due that must be usable for a mean, minimum or maximum | All of them |
+| `extrapolates` | Whether a stage above the rating gets an `extrapolated` flow from its last line, and not a limit | No |
 | `ties` | Whether a half rounds `to_even` or `away_from_zero` | `to_even` |
 
-## Gaps in a summary
-A reading that's `missing:indeterminate`, `missing:outside_rating` or `missing:too_large` was measured but can't be stated, and may be the flood that matters most. If a period has one, its mean, minimum, maximum and total are all `missing:indeterminate`, however many readings are usable. So are those of a summary of such results.
-
-That rule has three limits. Each leaves a plain gap, which only counts against `coverage`:
-- Every other reason is a plain gap, `too_few` included. So a day with too few readings can drop out of a summary of days, however high those readings were.
-- So is a reading with a warning that the policy rejects, whatever its kind or reason. A summary's results carry all of their period's warnings, and `incomplete` if it had a gap, so rejecting any of those makes them plain gaps in the next summary.
-- Arithmetic can't tell which input was the flood, so `900` plus `missing:equipment` is `missing:equipment`, and `900` divided by `0` is `missing:zero_divisor`. If 3 readings out of 4 are enough, the maximum of either and `2, 2, 2` is `2 incomplete`. **Only full coverage rules these out.** That's the default, and gives `missing:too_few incomplete`.
-
-### Summaries of summaries
-**Summarize results by a policy that rejects nothing.** The first summary has already left out the readings that you reject, but its results still carry their warnings, and a daily mean can't be told from any other reading. Here the ice breaks up, and the day's mean uses no icy reading:
+## When the riverbed moves
+A gauge gets a new rating every few years, and a shift at each visit in between. A **history** lists the **periods** for which its ratings served, each with its own shifts and warnings. Between two shifts, the correction follows a straight line. A flood drowns out weed and gravel, so a period can have a **cutoff**, which is the highest stage at which its shifts apply.
 
 ```stet
-strict = Policy { rejects: Warnings.of([:ice]), coverage: Coverage { usable: 3, out_of: 4 } }
-flood = readings.summarize(readings.parse_lines("2 ice\n900\n900\n900\n"), 4, strict)
-low = Reading.parse("2")
-means = [flood.mean, low, low, low]  // 900 ice incomplete, 2, 2, 2
+import gauge/readings { History, Period, Point, Policy, Rating, Reading, Shift }
 
-lenient = Policy { ..strict, rejects: readings.no_warnings }
-highest = readings.summarize(means, 4, lenient).maximum  // 900 ice incomplete
-without_flood = readings.summarize(means, 4, strict).maximum  // 2 ice incomplete
+fn main() {
+  rating = Rating.new([Point { stage: 0.2, flow: 0 }, Point { stage: 2.2, flow: 10 }], 2)
+  visit = Shift { position: 2, reading: Reading.parse("0.10 estimated") }
+  history = History.new([
+    Period { start: 0, end: 1, rating },
+    Period { start: 2, rating, shifts: [visit], cutoff: 1.5 },  // The last period needn't end.
+  ])
+
+  var series = readings.parse_lines("1.50\n1.50\n1.50\n2.00\n<=1.55\n")
+  history.convert_each(edit series, 0, Policy {})  // Its first reading is at position 0.
+  for flow in series { Console.print("{flow}") }
+}
 ```
+
+No period has the second stage's position. The third stage is shifted, and the fourth is above the cutoff. The last could really be 1.50, so its flow has to allow for 7.00.
+
+```text
+6.50
+missing:outside_rating
+7.00 estimated
+9.00
+<=7.00 estimated
+```
+
+## What to watch out for
+### A logger's codes
+- **A code for no data, such as `-9999`, is parsed as a number.** Left in, it's averaged like any other, and can get a flow of exactly zero. Call `make_codes_missing` as soon as a series is parsed or decoded, before any offset or scaling.
+- **Shifts and offsets need their codes named too.** An offset of `-9999` is added to every stage, and such a shift can give a clean `0.00` on both sides of it. Pass their readings through `make_codes_missing` first. Then the sums are `missing:unrecorded`, and the flows are `missing:indeterminate`.
+- **A code that doesn't fit in a reading is refused.** Replace one such as `-9999.999` with `missing` in the text.
+
+### Damaged files
+- **There's no checksum, so keep your own** with each file, whether it's text or bytes. Most flipped bits give another valid reading, and can make a limit exact.
+- **Bytes in another format can read as valid.** Stored big-endian, `1.20` decodes as `<=-517984`. Floats can pass too, and so can a read that starts a byte late.
+- **Some cuts in text can't be seen.** `parse_lines` refuses a last line that has no line feed, but a cut between two lines just gives a shorter series. Text that has lost its start can read `<=0.05` as `0.05`.
+- **Text that's appended to a cut line can read as valid.** If a logger stops after the `1` of `1.21`, and restarts with `1.22`, you get a clean `11.22`, and every later reading is one position early.
+- **The `csv` package accepts a last cell that's cut off, and skips blank lines.** In a file of one column, write a gap as `missing`, or every later reading will move.
+
+### Gaps in a summary
+A reading that's `missing:indeterminate`, `missing:outside_rating` or `missing:too_large` was **measured but can't be stated**, and may be the flood that matters most. One of those makes all of a summary's results `missing:indeterminate`, however many readings are usable. Any other unusable reading is a **plain gap**, which only counts against `coverage`. So if your policy allows gaps, a flood or a limit can drop out, and leave an exact answer that's marked `incomplete`. **Only full coverage, which is the default, rules these out:**
+
+- **A day with too few readings is a plain gap** in a summary of days, however high those readings were.
+- **A reading with a rejected warning is a plain gap,** whatever its kind or reason.
+- **A summary's results carry the warnings of the readings that it left out,** and `incomplete`. If ice is rejected, the mean of `2 ice, 900, 900, 900` is `900 ice incomplete`, which the next summary would reject in turn. So summarize results by a policy that rejects nothing, such as `Policy { ..strict, rejects: readings.no_warnings }`.
+- **Arithmetic can't tell which input was the flood.** `900` plus `missing:equipment` is a plain gap, and so is `900` divided by `0`.
+- **A dry river is a gap, and isn't zero.** The mean of `missing:dry, 4.00, 4.00, 4.00` is `4.00 incomplete`. To record no flow, write an exact zero.
+
+### Shifts and cutoffs
+- **There's no shift before a period's first, and its last holds from then on.**
+- **A missing shift costs the time on both sides of it.** From the shift before it to the one after, only a stage that's surely above the cutoff gets a flow. With visits thirty days apart, that's sixty days.
+- **An "at most" above the cutoff may have been low water, so the shifts still count.** Its flow has their warnings, and it gets none if a shift is rejected, is missing or is an "at least".
+- **A limit that reaches across the cutoff gets a flow that's true on both sides.** That may be looser than its number's flow, or missing.
+
+### Rounding and range
+- **Rounding can move a stage across a cutoff.** 6.57 feet is `2.00` meters at two places, which a cutoff of 2 shifts. At four places it's `2.0025`, which isn't shifted.
+- **A rounded result is taken at its word by the next step.** A flow of 0.0025 that became `0.00` scales to a day's volume of exactly zero.
+- **A mean has its readings' places,** so that of `0, 0, 0, 1` is exactly `0`. Scale the readings to more places first.
+- **A reading has six digits, and from 4 to -3 decimal places,** so it runs from 0.0001 to 999,999,000, of either sign. A day's volume at 12,000 a second is `missing:too_large`, unless it's in larger units.
+
+### Panics
+A result that can't be worked out is a missing reading that says why. The only calls that panic are a caller's mistakes: more readings than were due, no readings per day, a denominator below 1, a series that runs past position 2^56, or a number outside its type's range.
+
+## The calls
+NOTES.md has their finer rules, and word.stet lays out a reading's bits.
+
+| To | Call |
+|-|-|
+| Make a reading | `Reading.exact(125, 2)` for 1.25, `Reading.at_most`, `Reading.at_least`, `Reading.missing(:dry)`, `Reading.parse(text)` |
+| Look at one | `value()`, `kind()`, `places()`, `warnings()`, or print it. JSON uses the same text |
+| Change its warnings | `marked(:ice)`, `unmarked(:provisional)` |
+| Calculate | `plus`, `minus`, `negated`, `times`, `divided_by`, `scaled` |
+| Clean, correct or scale a series in place | `make_codes_missing`, `add_to_each`, `scale_each` |
+| Convert by a rating | `Rating.new`, and then `flow` for one stage, `flows` for a series, or `convert_each` in place |
+| Convert by a history | `History.new`, and then `flow` or `convert_each` |
+| Get a mean, minimum, maximum and total | `summarize`, or `summarize_days` for each day |
+| Store | `encode` and `decode`, or `bits()` and `Reading.from_bits` |
+| Read or print a reading to a line | `parse_lines`, which says which line it couldn't read, and `to_lines` |
 
 ## Speed
-For a long series, use the calls that take all of it. They give the same answers as a loop over its readings, but use all the cores, or as many as `STET_CORES` allows, and most use vector code.
+For a long series, use the calls that take all of it. They use all the cores, or as many as `STET_CORES` allows. bench/archive.stet times 100 gauges of fifty years each, or 175 million readings, of which a tenth are parsed and printed. These times are from four cores, and a busy machine can take 60% longer.
 
-```stet
-var series = readings.decode(stored)  // Or readings.parse_lines(text)
-readings.make_codes_missing(edit series, [-9999])
-readings.add_to_each(edit series, datum_offset, policy)
-readings.scale_each(edit series, 3048, 10_000, 3, policy)  // From feet to meters
-rating.convert_each(edit series, policy)
-days = readings.summarize_days(series, 96, policy)
-```
+| | Whole series | Your own loops |
+|-|-:|-:|
+| Decode | 53 ms | 44 ms |
+| Parse | 31 ms | 341 ms |
+| Add an offset | 27 ms | 292 ms |
+| Convert to meters | 40 ms | 350 ms |
+| Convert to flows | 67 ms | 102 ms |
+| Summarize by day | 57 ms | 58 ms |
+| Encode | 44 ms | 35 ms |
+| Print | 30 ms | 352 ms |
+| **In all** | **0.35 s** | **1.6 s** |
+| Peak memory | 34 MB | 55 MB |
 
-bench/archive.stet times that, apart from the codes, on 100 gauges of fifty years each, 175 million readings in all. One gauge in ten arrives as text and is printed. These times are from four cores, and a busy machine took up to 60% longer.
+On one core, the first column comes to about a second. The fast paths are for exact readings with the same places, whatever their gaps and warnings, and bench/unusual.stet times input that misses them. Scaling is also slower for a tie, for readings over ten million, and for a ratio that keeps changing, is over two million or has a term over four trillion. Refusing a long text is slow: 26 million lines parse in 0.03 s, but take about 2 s and three times the memory if the last is bad.
 
-| | Whole series | A caller's own loops | Before tuning |
-|-|-:|-:|-:|
-| Decode | 42 ms | 39 ms | 276 ms |
-| Parse | 32 ms | 337 ms | 1,151 ms |
-| Add an offset | 24 ms | 302 ms | 2,313 ms |
-| Convert to meters | 38 ms | 388 ms | 2,859 ms |
-| Convert to flows | 69 ms | 100 ms | 713 ms |
-| Summarize by day | 57 ms | 55 ms | 332 ms |
-| Encode | 35 ms | 32 ms | 154 ms |
-| Print | 32 ms | 375 ms | 711 ms |
-| **In all** | **0.33 s** | **1.6 s** | **8.5 s** |
-| Peak memory | 33 MB | 54 MB | 64 MB |
-
-On one core, the first column comes to 0.83 s. Most of its memory is the gauge's own series, bytes and text.
-
-The fast paths are for exact readings with the same places, whatever their gaps and warnings. bench/unusual.stet times input that misses them. Tuning made a call on a tiny series some 20 to 40 ns slower, and adding to, parsing or printing a limit about a fifth slower. On one core, `flows` takes up to 2.5 times as long as it did for a series that's all limits, or whose stages are few and far apart.
-
-Scaling multiplies by a fixed-point ratio, which a loop works out once. So `scaled` takes about 1 ns in a loop, and about 10 ns if its ratio changes at every call. It takes the plain code's time for a tie, for a ratio that's over two million or has a term over four trillion, and increasingly for readings over ten million.
-
-bench/history.stet converts fifty years at 96 a day by twenty periods, with a shift each month. **That takes 3.5 ms on four cores, against 0.7 ms by one rating,** or 13 ms against 2.2 ms on one core. It's the same with a cutoff in each period, even if the shifts are missing. Its other records take up to about seven times as long as by one rating, or nine without AVX-512. The exception is one in which every stage is a limit that reaches just across the cutoff, which takes 11 to 13 times. A history's `flow` takes about 100 ns, so a loop of your own is some fifty times slower than `convert_each`, except on a piece with fewer readings than its rating has points.
+In bench/history.stet, a history with a shift each month converts fifty years in 3 ms, against 0.7 ms for one rating. It takes 10 to 15 ms if every stage is a limit that reaches across the cutoff or has no flow in the rating, or if the ratings have 10,000 points. A period a day takes 40 ms, and a shift at every reading 80 ms. A history's `flow` takes about 100 ns, so your own loop is some fifty times slower than `convert_each`, except on a piece with fewer readings than its rating has points.
 
 ## What's proved
-For arithmetic (`plus`, `minus`, `times`, `divided_by` and `scaled`) and for a rating's `flow`, under every policy:
-- A missing or rejected input gives a missing result, and a limit never gives an exact one.
+The compiler proves these for every input and policy. proved.stet says where each claim is. A result is **true** if, whatever values its inputs' limits stand for, a limit holds and an exact result is right to its last place.
+
+**Arithmetic and ratings** (`plus`, `minus`, `times`, `divided_by`, `scaled` and a rating's `flow`)
+- The result is true. A missing or rejected input gives a missing result, and a limit never gives an exact one.
 - The result has every warning of its inputs. It gains `estimated` just when `estimated_when` says so, `extrapolated` just when the rating was extended, and no other.
-- The result is true, whatever values the inputs' limits stand for. A limit holds, and an exact result is right to its last place.
-- For a flow, that's by the rating's straight lines. Below the first point, it's true of any flow from zero up to that point's. Above the last, unless the policy extrapolates, it's true of any flow from that point's up.
-- Exact, usable inputs get an exact result, unless the divisor is zero or the stage is outside the rating. It only gives up places if it needs more than six digits, and is only `too_large` beyond 999,999,000.
-- Arithmetic on usable limits gets a limit in the same way, unless the true result could be anything or the divisor could be zero. So does a usable limit that's converted within the rating. Rounding loosens it by less than one in its last place.
+- Usable inputs get an answer, unless the true result could be anything, the divisor could be zero or the stage is outside the rating. It's exact if they are, and off by less than one in its last place. It only gives up places, or is `too_large`, if it has to.
 - An exact, usable stage outside the rating gets the nearest point's flow as a limit, unless it's extrapolated. Below a point of no flow, it gets exactly zero.
+- Arithmetic on two readings keeps the reason of one that was measured but can't be stated.
 
-Arithmetic also keeps the reason of an input that was measured but can't be stated, and the first one's if both were.
+**Histories**
+- A history is refused just when its periods or shifts are out of order, or a period is empty or overlaps another. The refusal names the first fault.
+- A flow is true of the rating at the stage plus its shift, or at the stage alone if that's really above the cutoff. A shift between two others is first rounded to four places.
+- An exact stage or an "at least" above the cutoff gets the rating's own flow, with the period's warnings. For every other stage, the shifts at its position count. A cutoff changes nothing for a stage that's missing, or surely not above it.
+- A flow has every warning of its stage, its period and the shifts that count, and only gains those that the policy asks for. It's only exact if the stage and those shifts are. It's missing if one of them is, if a warning of theirs or the period's is rejected, or if no period has its position.
+- A flow never depends on the value of a rejected shift, and has all the warnings of any shift whose value could change it.
+- A measured stage never becomes a plain gap, unless the policy rejects one of its flow's warnings. If nothing is rejected, an exact stage and exact shifts whose sum is within the rating get an exact flow.
 
-For a history, under every policy:
-- It's refused just when a period `ends_too_soon`, `starts_too_soon` or has `shifts_not_rising`, and the refusal names the first such fault.
-- A stage that was measured gets a flow with a value, or one that's `indeterminate`, `outside_rating` or `too_large`, unless the policy rejects one of that flow's warnings.
-- A flow is true, whatever values the limits stand for. The true flow is the rating's for the stage plus its shift, or for the stage alone if that's really above the cutoff. Between two shifts, the shift follows a straight line, rounded to four places by the policy's ties.
-- A flow has every warning of its stage, its period and the shifts that count, and is only exact if the stage and those shifts are. It gains `estimated` as above, `extrapolated` only if the policy extrapolates, and no other.
-- If a row of the table in "A gauge's history" applies, the flow is missing, for the first such reason.
-- An exact stage or an "at least" above the cutoff gets the rating's own flow, with the period's warnings, whatever the shifts are. For every other stage, including an "at most" there, the shifts at its position count.
-- A flow never depends on the value of a shift that the policy rejects. If a shift's value could change a flow, that flow has all of the shift's warnings.
-- A missing stage gets just the flow that it would with no cutoff. So does an exact stage or an "at most" that's at or below the cutoff.
-- If the stage and the shifts that count are exact, and their sum is within the rating, they get an exact flow, with as many of its places as fit, unless the policy rejects one of their warnings or the period's.
-- Its `convert_each` gives each reading just what its `flow` does at its position, so a record gets the same flows whole or in pieces.
-
-For `summarize`, and for each day of `summarize_days`:
-- All four results have every warning of every reading, used or not, and `incomplete` if any that was due wasn't usable. They gain `estimated` as above, and no other.
-- All four are `missing:indeterminate` together just when a reading that isn't rejected was measured but can't be stated. A summary that takes in one of those results is the same, unless the policy rejects one of that result's warnings.
+**Summaries** (`summarize`, and each day of `summarize_days`)
+- All four results are true of the usable readings. A usable limit makes the mean and the total limits in the same direction, or missing.
+- They have every warning of every reading, used or not, and `incomplete` if any that was due wasn't usable. They gain `estimated` as above, and no other.
+- All four are `missing:indeterminate` together just when a reading that isn't rejected was measured but can't be stated. That holds for summaries of summaries too.
 - There's no mean, minimum or maximum if too few readings are usable, and no total unless every reading that was due is.
-- All four are true of the usable readings, whatever their limits stand for. A usable limit makes the mean and the total limits in the same direction, or missing.
-- With enough readings, and only plain gaps, there's a minimum and a maximum, and they're exact if all the usable readings are. There's a mean too, and with no gap a total, unless there are limits in both directions or the total is too large. Each has the places of the most precise usable reading, or as many as fit.
+- Otherwise each has a value, except a mean or total of limits in both directions, or a total that's too large. They're exact if all the usable readings are.
 
-For whole series and text:
-- `add_to_each`, `scale_each`, `flows`, `convert_each`, `parse_lines` and `to_lines` give just what the plain code does one reading at a time, and so do the shortcuts in `plus`, `scaled`, `summarize`, printing and parsing. `parse_lines` also refuses the same line for the same reason.
-- `make_codes_missing` makes each exact reading that equals a code `missing:unrecorded`, with the same warnings, and leaves every other bit for bit in its place.
-- A printed reading or series parses back to the same words, with every gap, limit and warning.
-- If a printed series loses its end, `parse_lines` refuses it, or gives just its first readings, unchanged. It always refuses a last line that has no line feed.
-- Text that parses has just the warnings that were written. It's a limit if it starts with `<` or `>`, and missing if it's blank or says so. The reader that JSON and CSV call gives what `Reading.parse` does.
-- The message of a refusal by `Reading.parse` or `parse_lines` is at most 260 bytes, however long the text is.
-- `decode` gives back what `encode` was given, at four bytes a reading.
+**Series, text and storage**
+- The calls on a whole series give just what simple code does one reading at a time, so a record gets the same flows whole or in pieces.
+- `make_codes_missing` makes each exact reading that equals a code `missing:unrecorded`, with the same warnings, and changes no other.
+- A printed reading or series parses back unchanged, and `decode` gives back what `encode` was given, at four bytes a reading.
+- If a printed series loses its end, `parse_lines` refuses it, or gives just its first readings, unchanged.
+- Text that parses has just the warnings that were written. It's a limit if it starts with `<` or `>`, and missing if it's blank or says so. A refusal's message is at most 260 bytes.
+- A new reading holds just what it was given, and every reading that the package makes is valid. No index or sum in the package can go out of range.
+- `Rating.new` accepts a table just when it has two or more points, none is `out_of_range`, its stages rise and its flows never fall.
 
-Also, a new reading or set of warnings holds just what it was given. `Rating.new` accepts a table just when it has two or more points, none is `out_of_range`, its stages rise and its flows never fall. Every word that the package makes is a valid reading, and no index or sum in it can go out of range.
+Most of these are about one call, and take its inputs at their word. That's why the traps above remain.
 
-The claims are on the functions themselves, and in proved.stet, rating_proof.stet, history_proof.stet, summary_proof.stet and text_proof.stet.
+## What's only tested
+- Real threads give the same answers, on 1, 2, 3, 4, 7 and 16 cores. A proof takes a parallel loop's passes in order.
+- `to_lines` and `parse_lines` don't panic. They check their own measurements on every call, and their proofs are of the calls that pass.
+- Ties round as the policy says, and a missing result of arithmetic or a rating has the right reason, other than as above.
+- A limit is as close as it can be, and isn't needlessly missing, in three cases. They're a minimum or maximum among limits, a limit outside the rating, and a history's flow that involves a limit or lies outside the rating. Such a minimum or maximum is exact when it can be.
+- A history marks a flow `extrapolated` just when it extends the rating.
+- A rating's point is `out_of_range` just when its flow is negative, or a value is too large for a reading.
+- Text that the package doesn't print, such as `.5` or `1.5E-3`, gives the right number or is refused. A refusal of text, bytes or a rating names the right place and problem.
+- Ordinary readings really take the fast paths.
 
-## Where the proofs stop
-- **One step at a time.** Most of the rules are about one call. If a step turns a limit into a plain gap, as by rejecting it or adding a missing reading to it, a later summary only sees that gap, and a policy that allows gaps can give it an exact answer that's marked `incomplete`.
-- **Inputs are taken at their word.** That includes one that an earlier step rounded, so a flow of 0.0025 that became `0.00` scales to a day's volume of exactly zero.
-- **Other damage.** Text that has lost its start can be misread, as when `<=0.05` becomes `0.05`. So can a CSV file that's cut off in its last cell.
-- **Threads.** A proof takes a parallel loop's passes in order. That real threads give the same answers is tested, by test/any_cores.sh, on 1, 2, 3, 4, 7 and 16 cores.
-- **Checks at run time.** `to_lines` and `parse_lines` check their own measurements on every call, and would panic if one were wrong. Their proofs are of the calls that don't, and it's only tested that none does.
-
-These are only tested:
-- Which way a tie rounds, and which reason a missing result of arithmetic or a rating's `flow` gives, other than as above.
-- On a day with limits, when a minimum or a maximum is exact, and that it's the closest limit when it isn't.
-- Which flow a limit outside the rating gets, if it isn't extrapolated. It's only proved to be true, as a missing one would be.
-- That a history's flow is the closest limit, and not a looser one or missing, if the stage or a shift is a limit or their sum is outside the rating.
-- That a limit which reaches across a cutoff keeps its number's flow, unless the other side's is beyond it or missing.
-- That a history marks a flow `extrapolated` whenever it extends the rating, and only then.
-- Which points of a rating are `out_of_range`: those with a negative flow, or a value too large for a reading.
-- Which number is read from text that the package doesn't print, such as `.5` or `1.5E-3`, which text is refused, the line, problem and word that a refusal names, and how much of that word its message shows.
-- That ordinary readings really take the fast paths.
-
-Each fast path is also compared with the plain code on generated series, and summaries and a history's flows with models in test/model.tests. test/decades.stet takes 26 million readings from storage to daily means and through a history with and without cutoffs, and test/every_number.stet prints, parses, corrects and scales every number that a reading can have.
+The tests also compare summaries and a history's flows with a separate model, take 26 million readings from storage to daily means, and try every number that a reading can have.
