@@ -12,7 +12,7 @@ This Stet package turns a stream gauge's water levels into daily flows without l
 - A **policy** holds your agency's choices, such as which warnings make it reject a reading. A reading is **usable** if it's neither missing nor rejected.
 
 ## From a logger's lines to daily flows
-Run `stet add PATH/TO/THIS/FOLDER gauge/readings` in your project. **Adding the package takes minutes,** though later builds take seconds. Then put this in your main.stet, and run it with `stet run`.
+Run `stet add PATH/TO/THIS/FOLDER gauge/readings` in your project. **Adding the package takes minutes,** though later builds take seconds. Then put this in src/main.stet, and run it with `stet run`.
 
 ```stet
 import gauge/readings { Coverage, Point, Policy, Rating, Warnings }
@@ -111,7 +111,7 @@ A reading that's `missing:indeterminate`, `missing:outside_rating` or `missing:t
 
 ### Shifts and cutoffs
 - **There's no shift before a period's first, and its last holds from then on.**
-- **A missing shift costs the time on both sides of it.** From the shift before it to the one after, only a stage that's surely above the cutoff gets a flow. With visits thirty days apart, that's sixty days.
+- **A missing shift costs the time on both sides of it.** Between the shift before it and the one after, only a stage that's surely above the cutoff gets a flow. With visits thirty days apart, that's sixty days.
 - **An "at most" above the cutoff may have been low water, so the shifts still count.** Its flow has their warnings, and it gets none if a shift is rejected, is missing or is an "at least".
 - **A limit that reaches across the cutoff gets a flow that's true on both sides.** That may be looser than its number's flow, or missing.
 
@@ -167,6 +167,7 @@ The compiler proves these for every input and policy. proved.stet says where eac
 - The result is true. A missing or rejected input gives a missing result, and a limit never gives an exact one.
 - The result has every warning of its inputs. It gains `estimated` just when `estimated_when` says so, `extrapolated` just when the rating was extended, and no other.
 - Usable inputs get an answer, unless the true result could be anything, the divisor could be zero or the stage is outside the rating. It's exact if they are, and off by less than one in its last place. It only gives up places, or is `too_large`, if it has to.
+- Below a rating, a flow is true of any from zero up to the first point's. Above it, unless the policy extrapolates, it's true of any from the last point's up.
 - An exact, usable stage outside the rating gets the nearest point's flow as a limit, unless it's extrapolated. Below a point of no flow, it gets exactly zero.
 - Arithmetic on two readings keeps the reason of one that was measured but can't be stated.
 
