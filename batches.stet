@@ -126,11 +126,7 @@ inline fn rate_each(shifted: Shifted, size: Size, index: BandIndex) -> Rated {
   }
 
   // The divisions can only be vector code in a loop that has no lookups.
-  for k in 0..size {
-    invariant every j in 0..k { rated.quarters[j] == quarters_of(dividends[j], divisors[j]) }
-
-    rated.quarters[k] = quarters_of(dividends[k], divisors[k])
-  }
+  for k in 0..size { rated.quarters[k] = quarters_of(dividends[k], divisors[k]) }
 
   rated
 }

@@ -355,7 +355,6 @@ pub proof fn limits_get_answers(a: Reading, b: Reading, places: Places, policy: 
     is_near_quotient(quotient, a.negated(), b.negated(), places)
   } by {
     quotients_get_answers(a.negated(), b.negated(), places, policy)
-    prove quotient == a.negated().divided_by(b.negated(), places, policy)
   }
 }
 

@@ -96,7 +96,6 @@ pub proof fn floods_are_not_shifted(
 
   claim history.flow(stage, position, policy) == period.unshifted_flow(stage, policy)
 
-  periods_are_found(history, period, stage, position, policy)
   no_shift_adds_nothing(period, stage, period.ramp_at(position), position, policy)
 }
 
@@ -116,9 +115,6 @@ pub proof fn cutoffs_leave_low_water_alone(
     or stage.kind() != :at_least and not period.is_flood(stage.units())
 
   claim history.flow(stage, position, policy) == uncut.flow(stage, position, policy)
-
-  periods_are_found(history, period, stage, position, policy)
-  periods_are_found(uncut, uncut_period, stage, position, policy)
 }
 
 // Calling every flow missing would keep the rules above. Exact, usable inputs get the rating's own

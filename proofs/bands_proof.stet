@@ -162,8 +162,6 @@ proof fn sides_follow_standing(period: Period, stage: Reading, ramp: Ramp) {
   claim if stage.kind() != :missing {
     units == stage.units() and sides.adds_shift(units) == standing.adds_shift
   }
-
-  prove if stage.kind() != :missing { units == stage.units() }
 }
 
 proof fn lane_flows_are_plain(

@@ -101,7 +101,6 @@ proof fn sums_are_shortcuts(
 
   if is_usual(input, usual, policy) and found.kind() != :missing {
     warnings = input.warnings().union(other.warnings())
-    prove found.warnings().union(warnings) == warnings
     sum = found.with_warnings(policy.carry(warnings))
     prove sum.kind() == :exact and sum.known_places() == places
     prove sum.number() == input.number() * factor + other.number() * other_factor
