@@ -307,7 +307,12 @@ pub proof fn good_readings_get_answers(
 
   spec quotient = a.divided_by(b, places, policy)
   claim if true_b > 0 { quotient.answers(:exact, 10_000 * true_a, true_b, places) }
-  claim if true_b < 0 { quotient.answers(:exact, -10_000 * true_a, -true_b, places) }
+  claim if true_b < 0 { quotient.answers(:exact, -10_000 * true_a, -true_b, places) } by {
+    // Dividing by a negative reading is the same as turning both around.
+    prove quotient == a.negated().divided_by(b.negated(), places, policy)
+    prove face_value(a.negated()) == -true_a and face_value(b.negated()) == -true_b
+    quotients_get_answers(a.negated(), b.negated(), places, policy)
+  }
 }
 
 // A limit gets a limit, which a negative ratio turns around.
