@@ -59,6 +59,7 @@ inline fn quick_flows(
     result[k] == lane_flow(stage.word, drift.shift_at(start, k, policy.ties), sides, index, policy)
   }
 
+  // Each step fills its arrays and then makes its record. Filling a record's fields is slower.
   shifted = shift_each(stages, start, drift, sides, index, policy.ties)
   rated = rate_each(shifted, stages.size, index)
   pack_each(stages, shifted, rated, sides, policy)
@@ -66,9 +67,9 @@ inline fn quick_flows(
 
 // For each stage, its height, that height's cell in the BandIndex, and 1 if the shifts count.
 type Shifted {
-  heights: [LaneHeight; batch_size] = [0; batch_size],
-  cells: [Size; batch_size] = [0; batch_size],
-  shifts_count: [u32; batch_size] = [0; batch_size],
+  heights: [LaneHeight; batch_size],
+  cells: [Size; batch_size],
+  shifts_count: [u32; batch_size],
 }
 
 inline fn shift_each(
@@ -88,26 +89,30 @@ inline fn shift_each(
   var scales = [u32(0); batch_size]
   for k, stage in stages { scales[k] = steps[Int((stage.word >> places_shift) & 7)] }
 
-  var shifted = Shifted {}
+  var heights: [LaneHeight; batch_size] = [0; batch_size]
+  var cells: [Size; batch_size] = [0; batch_size], shifts_count = [u32(0); batch_size]
   for k, stage in stages {
     invariant every j in 0..k {
-      shifted.has_lane(j, stages[j].word, drift.shift_at(start, j, ties), sides, index)
+      Shifted { heights, cells, shifts_count }.has_lane(
+        j,
+        stages[j].word,
+        drift.shift_at(start, j, ties),
+        sides,
+        index,
+      )
     }
 
     (units, shift) = (number_in(stage.word) * scales[k], drift.shift_at(start, k, ties))
-    shifted.shifts_count[k] = u32(Int(sides.shifts_count(stage.word, units)))
-    shifted.heights[k] = units + if sides.adds_shift(units) { shift } else { 0 }
-    shifted.cells[k] = index.cell_of(shifted.heights[k])
+    shifts_count[k] = u32(Int(sides.shifts_count(stage.word, units)))
+    heights[k] = units + if sides.adds_shift(units) { shift } else { 0 }
+    cells[k] = index.cell_of(heights[k])
   }
 
-  shifted
+  Shifted { heights, cells, shifts_count }
 }
 
 // For each height, its band's `zero` and the quarters of its flow's number.
-type Rated {
-  zeros: [u32; batch_size] = [0; batch_size],
-  quarters: [u32; batch_size] = [0; batch_size],
-}
+type Rated { zeros: [u32; batch_size], quarters: [u32; batch_size] }
 
 inline fn rate_each(shifted: Shifted, size: Size, index: BandIndex) -> Rated {
   require size <= batch_size
@@ -117,18 +122,17 @@ inline fn rate_each(shifted: Shifted, size: Size, index: BandIndex) -> Rated {
     result.zeros[k] == found.0 and result.quarters[k] == quarters_of(found.1, found.2)
   }
 
-  var rated = Rated {}
+  var zeros = [u32(0); batch_size], quarters = [u32(0); batch_size]
   var dividends: [Dividend; batch_size] = [0; batch_size]
   var divisors: [Divisor; batch_size] = [1; batch_size]
   for k in 0..size {
-    (rated.zeros[k], dividends[k], divisors[k]) =
-      index.look_up(shifted.heights[k], shifted.cells[k])
+    (zeros[k], dividends[k], divisors[k]) = index.look_up(shifted.heights[k], shifted.cells[k])
   }
 
   // The divisions can only be vector code in a loop that has no lookups.
-  for k in 0..size { rated.quarters[k] = quarters_of(dividends[k], divisors[k]) }
+  for k in 0..size { quarters[k] = quarters_of(dividends[k], divisors[k]) }
 
-  rated
+  Rated { zeros, quarters }
 }
 
 inline fn pack_each(
